@@ -1,0 +1,29 @@
+# Notes
+
+## Open questions
+- **May an editor do fieldwork too?** We assume so, since teams are small. Their answers carry their own name, and follow the same rules as anyone's.
+- **Does a grouping belong to a spelling or to one answer?** We assume the spelling, within one meaning. So once "Anke" is grouped under "butter", the next village's "Anke" counts at once.
+- **What if a village has both grouped and ungrouped answers?** We follow the brief to the letter, and compare the grouped ones. Such a difference counts, and is marked as one that may change.
+- **Should people read without signing in?** We assume not. Anyone can join, and starts as a reader.
+
+## Rules that must always hold
+Each role may also do all that the ones above it in this table may.
+
+| Who | May |
+|-|-|
+| A visitor | Join and sign in, and see nothing of the word list |
+| A reader | See the chart, the boundaries and every standing answer, with who recorded it |
+| A fieldworker | See the gaps and the field notes, record answers, and withdraw or correct their own |
+| An editor | Keep the villages, their order and the meanings, and group spellings |
+| An admin | Invite people, give roles and disable accounts |
+
+1. Two villages differ on a meaning only when both have grouped answers and share no word.
+2. A missing, ungrouped or withdrawn answer never counts as a difference.
+3. What a fieldworker wrote down is never altered or deleted, by anyone. That includes their note.
+4. An answer is recorded by a fieldworker, in their own name, and only they can withdraw it.
+5. Only an editor changes the villages, the meanings or the grouping.
+6. A village or a meaning that has answers is never deleted.
+7. Within a meaning, a spelling belongs to one word at most.
+8. A reader never sees a field note, since it may name the speaker.
+
+## Other rules
