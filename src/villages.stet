@@ -1,0 +1,43 @@
+// The villages, which an editor keeps in order from the head of the valley to its mouth.
+import calls
+import unicode
+import server/backend { Tx, User }
+import ./access
+import ./rows { Village }
+import ./state { State }
+
+pub type VillageName = rows.VillageName
+
+pub data ListedVillage { key id: Text, name: VillageName, is_set_aside: Bool }
+
+// Every village, including those that are set aside.
+pub fn in_order(db: State) -> List<ListedVillage> {
+  sorted = db.villages.all().to_list().sorted_by(((_, village)) => village.position)
+  sorted.map(((id, village)) => listed(id, village))
+}
+
+fn listed(id: Str, village: Village) -> ListedVillage {
+  ListedVillage { id, name: village.name, is_set_aside: village.is_set_aside }
+}
+
+export query list(user: User, db: State) -> List<ListedVillage> {
+  access.permit(user, :editing)
+  in_order(db)
+}
+
+// A new village goes last, at the mouth of the valley. This returns its id.
+export mutation add(user: User, edit db: State, edit tx: Tx, name: VillageName) -> Text {
+  access.permit(user, :editing)
+  id = tx.new_id()
+  check_name_is_free(db, id, name)
+  last = db.villages.all().values().map(village => village.position).max() else 0
+  db.villages.insert(id, Village { name, position: last + 1 })
+  id
+}
+
+fn check_name_is_free(db: State, id: Str, name: Str) {
+  wanted = unicode.name_key(name)
+  if in_order(db).any(other => other.id != id and unicode.name_key(other.name) == wanted) {
+    fail calls.invalid("There's already a village with that name.", field: "name")
+  }
+}
