@@ -27,3 +27,5 @@ Each role may also do all that the ones above it in this table may.
 8. A reader never sees a field note, since it may name the speaker.
 
 ## Other rules
+- No two villages have the same name, whatever its case.
+- A village that's set aside keeps its place and its answers, but isn't compared. The villages on either side of it become neighbors.

@@ -1,5 +1,5 @@
 // The villages, which an editor keeps in order from the head of the valley to its mouth.
-import calls
+import calls { Edit, Seen }
 import unicode
 import server/backend { Tx, User }
 import ./access
@@ -20,6 +20,10 @@ fn listed(id: Str, village: Village) -> ListedVillage {
   ListedVillage { id, name: village.name, is_set_aside: village.is_set_aside }
 }
 
+pub fn find(db: State, id: Str) -> Village {
+  db.villages.get(id) else fail calls.not_found("That village isn't in the survey.")
+}
+
 export query list(user: User, db: State) -> List<ListedVillage> {
   access.permit(user, :editing)
   in_order(db)
@@ -35,9 +39,49 @@ export mutation add(user: User, edit db: State, edit tx: Tx, name: VillageName) 
   id
 }
 
+export mutation rename(
+  user: User,
+  edit db: State,
+  id: Text,
+  change: Edit<VillageName>,
+) -> VillageName {
+  access.permit(user, :editing)
+  village = find(db, id)
+  name = change.over(village.name)
+  check_name_is_free(db, id, name)
+  db.villages.put(id, Village { ..village, name })
+  name
+}
+
+// `seen` is the order that the editor was looking at, so one editor can't undo another's move.
+export mutation reorder(user: User, edit db: State, seen: Seen<List<Text>>, order: List<Text>) {
+  access.permit(user, :editing)
+  current = in_order(db).map(village => village.id)
+  seen.check_unchanged(current, "Someone else has just changed the villages. Try that move again.")
+  if order.sorted() != current.sorted() {
+    fail calls.invalid("The new order has to list each village once.")
+  }
+
+  for index, id in order {
+    db.villages.put(id, Village { ..find(db, id), position: index + 1 })
+  }
+}
+
+export mutation set_aside(user: User, edit db: State, id: Text, is_set_aside: Bool) {
+  access.permit(user, :editing)
+  db.villages.put(id, Village { ..find(db, id), is_set_aside })
+}
+
+export mutation delete(user: User, edit db: State, seen: Seen<ListedVillage>) {
+  access.permit(user, :editing)
+  id = seen.value.id
+  seen.check_unchanged(listed(id, find(db, id)))
+  db.villages.remove(id)
+}
+
 fn check_name_is_free(db: State, id: Str, name: Str) {
   wanted = unicode.name_key(name)
   if in_order(db).any(other => other.id != id and unicode.name_key(other.name) == wanted) {
-    fail calls.invalid("There's already a village with that name.", field: "name")
+    fail calls.invalid("There's already a village with that name.")
   }
 }

@@ -1,9 +1,13 @@
 import test_tabs { css }
-import server/scenarios
+import server/scenarios { TestClient }
 import ./main { play }
 import ./people { invited }
 
 with scenarios
+
+fn names_in_order(editor: TestClient) -> List<Text> {
+  editor.send(Server.villages.list()).map(village => Text(village.name))
+}
 
 test "an editor adds villages in order, but none twice" with test_tabs {
   play(() => {
@@ -16,5 +20,51 @@ test "an editor adds villages in order, but none twice" with test_tabs {
 
     expect tab.is_visible("There's already a village with that name.")
     expect tab.texts(css(".village-name")) == ["Zälg", "Au"]
+  })
+}
+
+test "an editor moves, renames, sets aside and deletes villages" with test_tabs {
+  play(() => {
+    (eva, _) = invited("eva", :editor)
+    for name in ["Au", "Ried", "Matt"] { _ = eva.send(Server.villages.add(name)) }
+    tab = eva.open_tab("/villages")
+    tab.click("Move Au")
+    tab.press("arrowdown")
+    tab.press("enter")
+    expect names_in_order(eva) == ["Ried", "Au", "Matt"]
+
+    tab.click("Change Au")
+    tab.click("Rename")
+    tab.type("Name", "Ried")
+    tab.click("Save")
+    expect tab.is_visible("There's already a village with that name.")
+    tab.type("Name", "Oberau")
+    tab.click("Save")
+    tab.click("Change Matt")
+    tab.click("Set aside")
+    expect tab.texts(css(".set-aside .village-name")) == ["Matt"]
+
+    tab.click("Change Ried")
+    tab.click("Delete")
+    tab.click("Delete village")
+    expect tab.texts(css(".village-name")) == ["Oberau", "Matt"]
+  })
+}
+
+test "a move is refused if it would undo another editor's, or lose or repeat a village" {
+  play(() => {
+    (eva, _) = invited("eva", :editor)
+    ids = ["Au", "Ried", "Matt"].map(name => eva.send(Server.villages.add(name)))
+    [au, ried, matt] = ids else panic("three were added")
+    bad_orders: List<List<Text>> = [[au, ried], [au, au, matt], [au, ried, matt, "other"]]
+    for order in bad_orders {
+      expect eva.send(Server.villages.reorder(Seen.of(ids), order)) fails e
+        and e.message.contains("each village once")
+    }
+
+    eva.send(Server.villages.reorder(Seen.of(ids), [matt, au, ried]))
+    expect eva.send(Server.villages.reorder(Seen.of(ids), [ried, au, matt])) fails e
+      and e.message.contains("Someone else")
+    expect names_in_order(eva) == ["Matt", "Au", "Ried"]
   })
 }

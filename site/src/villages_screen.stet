@@ -1,19 +1,114 @@
 // The editor's list of villages, from the head of the valley to its mouth.
-import ../../src/villages
-import ./layout { Shell }
+import calls { Seen }
+import editing { Draft }
+import icons { Icon }
+import extra/sortable { Sortable }
+import widgets/dialog
+import widgets/menus
+import ../../src/villages { ListedVillage }
+import ./layout { Field, Shell }
 
 view VillagesScreen() at "/villages" in Shell {
   live listed = await Server.villages.list()
 
   <title>"Villages"</title>
   <main class="flow">
-    <h1>"Villages"</h1>
-    if @listed.is_empty() { <p class="empty">"There are no villages yet."</p> }
-    <ul class="list">
-      for village in @listed { <li class="village-name">{village.name}</li> }
-    </ul>
-    <NewVillageForm/>
+    <hgroup>
+      <h1>"Villages"</h1>
+      <p>"Drag them into the order in which you'd pass them. Each is compared with the next."</p>
+    </hgroup>
+    <div class="stack village-order">
+      if @listed.is_empty() {
+        <p class="empty">"There are no villages yet."</p>
+      } else {
+        <p class="valley-end"><Icon name={icons.mountain_snow}/>"Head of the valley"</p>
+        <VillageOrder saved={@listed}/>
+        <p class="valley-end"><Icon name={icons.sailboat}/>"Mouth of the valley"</p>
+      }
+      <NewVillageForm/>
+    </div>
   </main>
+}
+
+view VillageOrder(saved: List<ListedVillage>) {
+  // A move shows at once, and goes back if the server refuses it.
+  live shown = match Server.villages.reorder.pending.last() {
+    some(call) => saved.sorted_by(village => call.args.order.find(village.id) else saved.size)
+    none => saved
+  }
+
+  fn save(move: sortable.Move<Text>) {
+    seen = @shown.map(village => village.id)
+    var order = copy seen
+    move.apply(edit order, id => id)
+    Server.villages.reorder(Seen.of(seen), order)
+  }
+
+  <Sortable
+    items={@shown}
+    id={village => village.id}
+    name={village => village.name}
+    label="Villages"
+    by_handle_only
+    on.move={save(value)}
+  >
+    view row(village) { <VillageRow village={village}/> }
+  </Sortable>
+}
+
+view VillageRow(village: ListedVillage) {
+  live decision = calls.deciding_on(village)
+  var is_renaming = false
+
+  action delete() {
+    skip if running
+
+    if await dialog.confirm(
+      "Delete {village.name}?",
+      accept: "Delete village",
+      is_destructive: true,
+    ) {
+      await Server.villages.delete(@decision.seen)
+    }
+  }
+
+  <div class="row village" class.set-aside={village.is_set_aside}>
+    <span class="village-name">{village.name}</span>
+    if village.is_set_aside { <span class="badge">"Set aside, and not compared"</span> }
+    <menus.Menu class="ghost icon end" aria-label="Change {village.name}">
+      view label() { <Icon name={icons.ellipsis}/> }
+      <menus.MenuItem on.click={@is_renaming = true}>"Rename"</menus.MenuItem>
+      <menus.MenuItem on.click={Server.villages.set_aside(village.id, not village.is_set_aside)}>
+        if village.is_set_aside { "Put back" } else { "Set aside" }
+      </menus.MenuItem>
+      <menus.MenuItem on.click={delete()}>"Delete"</menus.MenuItem>
+    </menus.Menu>
+  </div>
+  if @is_renaming {
+    <RenameDialog village={village} on.close={@is_renaming = false}/>
+  }
+}
+
+view RenameDialog(village: ListedVillage, on.close) {
+  var draft = Draft.of(village.name)
+
+  <dialog.Dialog aria-label="Rename the village" on.close={on.close()}>
+    <form
+      edits={edit @draft}
+      key={village.id}
+      on.submit={
+        await Server.villages.rename(village.id, form)
+        on.close()
+      }
+    >
+      <h2>"Rename the village"</h2>
+      <Field label="Name" value={edit @draft} required autofocus/>
+      <footer>
+        <button type="button" on.click={on.close()}>"Cancel"</button>
+        <button class="primary">"Save"</button>
+      </footer>
+    </form>
+  </dialog.Dialog>
 }
 
 view NewVillageForm() {
