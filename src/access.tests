@@ -11,6 +11,7 @@ test "each route keeps users apart" with scenarios {
   access_test.run(play, set_up_users, [
     :shared("/_calls/account/join"),
     :shared("/_calls/reset/*"),
+    :shared("/_calls/meanings/*"),
     :shared("/_calls/villages/*"),
   ])
 }

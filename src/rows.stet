@@ -1,4 +1,5 @@
 // The rows that the server saves. A form shows the message that follows each `where`.
+import ../share/topics { Topic }
 
 pub type UserName = Text
   where not it.is_blank() and it.char_count() <= 100, "Enter a name of up to 100 characters."
@@ -11,3 +12,21 @@ pub type VillageName = Text
 // `position` counts from the head of the valley. A village that's set aside keeps its place and
 // its answers, but isn't compared.
 pub data Village { name: VillageName, position: Int, is_set_aside: Bool = false }
+
+// ## Meanings
+
+pub type Gloss = Text
+  where not it.is_blank() and it.char_count() <= 80, "Enter a meaning of up to 80 characters."
+
+pub type GermanGloss = Text where it.char_count() <= 80, "Keep this to 80 characters."
+pub type Prompt = Text where it.char_count() <= 300, "Keep this to 300 characters."
+
+pub data Wording {
+  gloss: Gloss,
+  german: GermanGloss = "",
+  topic: Topic = :other,
+  prompt: Prompt = "",
+}
+
+// A meaning that's set aside keeps its answers, but isn't asked or compared.
+pub data Meaning { wording: Wording, is_set_aside: Bool = false }

@@ -4,12 +4,13 @@ import server/members
 import server/saved_state
 import server/store
 import ./roles { Role }
-import ./rows { UserName, Village }
+import ./rows { Meaning, UserName, Village }
 
 pub type State {
   // By user id. Others are shown these, and not email addresses.
   pub names: store.Table<Text, UserName> = store.Table(),
   pub villages: store.Table<Text, Village> = store.Table(),
+  pub meanings: store.Table<Text, Meaning> = store.Table(),
 }
 
 pub State is store.Tables
@@ -32,7 +33,7 @@ pub State is saved_state.Stored {
 
   // This runs after every change. If a rule is broken, nothing is saved.
   fn rules(before: State, after: State, edit tx: saved_state.Tx) {
-    State { names, villages } = after
+    State { names, villages, meanings } = after
 
     only_own_name = names.all_changes(before.names, (member_id, _, _) => member_id == tx.user_id)
     tx.guard_rule(
@@ -41,8 +42,9 @@ pub State is saved_state.Stored {
     )
 
     is_unedited = villages.all_changes(before.villages, (_, _, _) => false)
+      and meanings.all_changes(before.meanings, (_, _, _) => false)
     kept_editing = tx.keeps_rule(
-      "only an editor changes the villages",
+      "only an editor changes the villages or the meanings",
       is_unedited or tx.role >= Role.editor.rank(),
     )
     proved require kept_editing

@@ -1,10 +1,13 @@
 // These tests break each rule on purpose. The mutations never do, so nothing else would notice if a
 // rule were weakened or removed.
+import ./rows { Wording }
 
 fn sample_state() -> State {
   var sample = State {}
   sample.villages.insert("au", Village { name: "Au", position: 1 })
   sample.villages.insert("ried", Village { name: "Ried", position: 2 })
+  sample.meanings.insert("butter", Meaning { wording: Wording { gloss: "butter" } })
+  sample.meanings.insert("ant", Meaning { wording: Wording { gloss: "ant" } })
   sample
 }
 
@@ -31,4 +34,10 @@ test "only an editor changes the villages" {
   id = each("ried", "matt")
   expect takes_an_editor(db => db.villages.put(id, village))
   expect takes_an_editor(db => db.villages.remove("ried"))
+}
+
+test "only an editor changes the meanings" {
+  id = each("ant", "bee")
+  expect takes_an_editor(db => db.meanings.put(id, Meaning { wording: Wording { gloss: "bee" } }))
+  expect takes_an_editor(db => db.meanings.remove("ant"))
 }

@@ -5,6 +5,7 @@ import site
 import ./layout { PlainLayout }
 import ./account_screen
 import ./people_screen
+import ./questionnaire_screen
 import ./reset_screens
 import ./sign_in { SignInForm }
 import ./valley_screen

@@ -50,7 +50,10 @@ view Sections(me: Me) {
   <nav>
     if me.may_edit {
       <a href="/villages" aria-current={if @section == "villages" { "page" }}>
-        <Icon name={icons.signpost}/>"Survey"
+        <Icon name={icons.signpost}/>"Villages"
+      </a>
+      <a href="/questionnaire" aria-current={if @section == "questionnaire" { "page" }}>
+        <Icon name={icons.clipboard_list}/>"Meanings"
       </a>
     }
   </nav>
@@ -70,3 +73,10 @@ view AccountMenu(me: Me) {
 // An input and its label. If what's typed is refused, Stet puts the reason after the label, inside
 // the div.
 pub view Field(label: Str, ...input) {<div><label>{label} <input .../></label></div>}
+
+pub view SaveOrCancel(on.cancel) {
+  <footer>
+    <button type="button" on.click={on.cancel()}>"Cancel"</button>
+    <button class="primary">"Save"</button>
+  </footer>
+}

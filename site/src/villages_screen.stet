@@ -6,7 +6,7 @@ import extra/sortable { Sortable }
 import widgets/dialog
 import widgets/menus
 import ../../src/villages { ListedVillage }
-import ./layout { Field, Shell }
+import ./layout { Field, SaveOrCancel, Shell }
 
 view VillagesScreen() at "/villages" in Shell {
   live listed = await Server.villages.list()
@@ -103,10 +103,7 @@ view RenameDialog(village: ListedVillage, on.close) {
     >
       <h2>"Rename the village"</h2>
       <Field label="Name" value={edit @draft} required autofocus/>
-      <footer>
-        <button type="button" on.click={on.close()}>"Cancel"</button>
-        <button class="primary">"Save"</button>
-      </footer>
+      <SaveOrCancel on.cancel={on.close()}/>
     </form>
   </dialog.Dialog>
 }

@@ -1,0 +1,88 @@
+// The editor's list of meanings.
+import calls
+import fields
+import icons { Icon }
+import extra/data_table { DataTable }
+import widgets/dialog
+import widgets/menus
+import ../../share/topics { Topic }
+import ../../src/meanings { ListedMeaning }
+import ./layout { Shell }
+import ./meaning_forms { NewMeaningDialog, RewordDialog }
+
+data Row { meaning: ListedMeaning }
+
+Row is fields.Fields
+
+// The word list has this column too.
+pub fn topic_column(field: Str, hidden: Bool = false) -> data_table.Column {
+  options =
+    Topic.all.map(topic => data_table.FilterOption { value: topic.name, label: topic.label })
+  data_table.column(field, "Topic", options: options, hidden: hidden)
+}
+
+view QuestionnaireScreen() at "/questionnaire" in Shell {
+  live listed = await Server.meanings.list()
+  live rows = @listed.map(meaning => Row { meaning })
+  live columns = [
+    data_table.column("meaning.wording.gloss", "Meaning"),
+    data_table.column("meaning.wording.german", "Standard German"),
+    topic_column("meaning.wording.topic"),
+    data_table.column("meaning.wording.prompt", "How to ask", cell_class: "wrap"),
+    data_table.actions_column("Change"),
+  ]
+  live table = data_table.table(@rows, row => row.meaning.id, @columns)
+  var is_adding = false
+
+  <title>"Questionnaire"</title>
+  <main class="flow">
+    <header>
+      <hgroup>
+        <h1>"Questionnaire"</h1>
+        <p>"The everyday things that each village is asked to name."</p>
+      </hgroup>
+      <button class="primary" on.click={@is_adding = true}>"Add a meaning"</button>
+    </header>
+    <DataTable table={@table} label="Meanings" empty="There are no meanings yet.">
+      view cell(row, field) {
+        match field {
+          "meaning.wording.gloss" => <Gloss meaning={row.meaning}/>
+          "actions" => <MeaningMenu meaning={row.meaning}/>
+          else => "{@table.cell_text(row, field)}"
+        }
+      }
+    </DataTable>
+  </main>
+  if @is_adding { <NewMeaningDialog on.close={@is_adding = false}/> }
+}
+
+view Gloss(meaning: ListedMeaning) {
+  <span class="gloss" class.muted={meaning.is_set_aside}>{meaning.wording.gloss}</span>
+  if meaning.is_set_aside { " " <span class="badge">"Set aside"</span> }
+}
+
+view MeaningMenu(meaning: ListedMeaning) {
+  live decision = calls.deciding_on(meaning)
+  var is_rewording = false
+
+  action delete() {
+    skip if running
+
+    question = "Delete “{meaning.wording.gloss}”?"
+    if await dialog.confirm(question, accept: "Delete meaning", is_destructive: true) {
+      await Server.meanings.delete(@decision.seen)
+    }
+  }
+
+  <menus.Menu class="ghost icon" aria-label="Change {meaning.wording.gloss}">
+    view label() { <Icon name={icons.ellipsis}/> }
+    <menus.MenuItem on.click={@is_rewording = true}>"Reword"</menus.MenuItem>
+    <menus.MenuItem on.click={Server.meanings.set_aside(meaning.id, not meaning.is_set_aside)}>
+      if meaning.is_set_aside { "Put back" } else { "Set aside" }
+    </menus.MenuItem>
+    <menus.MenuItem on.click={delete()}>"Delete"</menus.MenuItem>
+  </menus.Menu>
+  if @is_rewording {
+    <RewordDialog meaning={meaning} on.close={@is_rewording = false}/>
+  }
+}

@@ -1,0 +1,68 @@
+// The questionnaire, which lists the everyday things that each village is asked to name.
+import calls { Edit, Seen }
+import unicode
+import server/backend { Tx, User }
+import ./access
+import ./rows { Meaning }
+import ./state { State }
+
+pub type Wording = rows.Wording
+
+pub data ListedMeaning { key id: Text, wording: Wording, is_set_aside: Bool }
+
+// Every meaning, including those that are set aside. They go by topic, and then oldest first.
+pub fn in_order(db: State) -> List<ListedMeaning> {
+  oldest_first = db.meanings.all().map(row => listed(row.key(), row.value()))
+  oldest_first.sorted_by(meaning => Int(meaning.wording.topic))
+}
+
+fn listed(id: Str, meaning: Meaning) -> ListedMeaning {
+  ListedMeaning { id, wording: meaning.wording, is_set_aside: meaning.is_set_aside }
+}
+
+pub fn find(db: State, id: Str) -> Meaning {
+  db.meanings.get(id) else fail calls.not_found("That meaning isn't in the questionnaire.")
+}
+
+export query list(user: User, db: State) -> List<ListedMeaning> {
+  access.permit(user, :editing)
+  in_order(db)
+}
+
+// Returns the new meaning's id.
+export mutation add(user: User, edit db: State, edit tx: Tx, wording: Wording) -> Text {
+  access.permit(user, :editing)
+  id = tx.new_id()
+  check_gloss_is_free(db, id, wording.gloss)
+  db.meanings.insert(id, Meaning { wording })
+  id
+}
+
+export mutation reword(user: User, edit db: State, id: Text, change: Edit<Wording>) -> Wording {
+  access.permit(user, :editing)
+  meaning = find(db, id)
+  wording = change.over(meaning.wording)
+  check_gloss_is_free(db, id, wording.gloss)
+  db.meanings.put(id, Meaning { ..meaning, wording })
+  wording
+}
+
+export mutation set_aside(user: User, edit db: State, id: Text, is_set_aside: Bool) {
+  access.permit(user, :editing)
+  db.meanings.put(id, Meaning { ..find(db, id), is_set_aside })
+}
+
+export mutation delete(user: User, edit db: State, seen: Seen<ListedMeaning>) {
+  access.permit(user, :editing)
+  id = seen.value.id
+  seen.check_unchanged(listed(id, find(db, id)))
+  db.meanings.remove(id)
+}
+
+// A meaning that was listed twice would count twice at every boundary.
+fn check_gloss_is_free(db: State, id: Str, gloss: Str) {
+  wanted = unicode.name_key(gloss)
+  if in_order(db).any(other => other.id != id and unicode.name_key(other.wording.gloss) == wanted) {
+    fail calls.invalid("That meaning is already in the questionnaire.", field: "gloss")
+  }
+}
