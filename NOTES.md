@@ -29,3 +29,7 @@ Each role may also do all that the ones above it in this table may.
 ## Other rules
 - No two villages have the same name, whatever its case.
 - A village that's set aside keeps its place and its answers, but isn't compared. The villages on either side of it become neighbors.
+- No two meanings have the same wording either. One that's set aside keeps its answers, but isn't compared. Neither it nor a village that's set aside takes new answers, apart from corrections.
+- A village can have any number of answers for a meaning.
+- A correction withdraws an answer and records a new one. A withdrawn answer stays in its author's notebook, where they can restore it.
+- An answer keeps the names that its village and its meaning had when it was recorded. Those are shown if an editor has changed them since.

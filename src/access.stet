@@ -2,7 +2,10 @@
 // and mutations ask here, and don't test the user themselves.
 import calls
 import server/backend { User }
+import server/private_rows
 import ./roles { Role }
+import ./rows { Answer, FieldNote }
+import ./state { State }
 
 pub table Job | least_role: Role | refusal: Str {
   fieldwork   | :fieldworker     | "That's for fieldworkers. An admin can make you one."
@@ -13,4 +16,23 @@ pub fn may_do(user: User, job: Job) -> Bool { user.role >= job.least_role.rank()
 
 pub fn permit(user: User, job: Job) {
   if not may_do(user, job) { fail calls.forbidden(job.refusal) }
+}
+
+pub fn own_answer(db: State, user: User, id: Str) -> Answer {
+  permit(user, :fieldwork)
+  answer = db.answers.get(id) else fail calls.not_found("There's no such answer.")
+  if answer.entry.author_id != user.id {
+    fail calls.forbidden("Only the fieldworker who recorded an answer can correct or withdraw it.")
+  }
+
+  answer
+}
+
+// A note may name the speaker, so it stays within the team.
+pub fn field_note(db: State, user: User, answer_id: Str) -> FieldNote? {
+  claim if user.role <= Role.reader.rank() { result is none }
+
+  if not may_do(user, :fieldwork) { return none }
+  stored = try db.field_notes.get(answer_id)
+  stored.read(private_rows.read_as(stored.owner))
 }

@@ -2,8 +2,10 @@ import server/access_test { Customer }
 import server/scenarios { anonymous }
 import server/two_worlds
 import ./account { joined, signed_in }
+import ./answers { Heard }
 import ./main { play }
 import ./people { invited }
+import ./team { Team }
 
 // This finds each export by itself, and fails if a role can use one that isn't listed for it below.
 test "each route keeps users apart" with scenarios {
@@ -27,6 +29,23 @@ test "only an admin can tell what a member's email address is" with scenarios {
       outsiders: [bo, anonymous()],
       () => admin.post_call(Server.people.invite("Ann", "ann@example.com", :reader)),
       () => admin.post_call(Server.people.invite("Ann", "amy@example.com", :reader)),
+    )
+  })
+}
+
+test "nothing that a reader is sent depends on a field note" with scenarios {
+  set_time_limit(5m)
+  two_worlds.run(play, worlds => {
+    (team, rita) = (Team(["Au", "Ried"], ["butter"]), joined("rita"))
+    question = team.question("Au", "butter")
+    _ = worlds.secretly_either(
+      owner: team.fritz,
+      outsiders: [rita, anonymous()],
+      () => team.fritz.post_call(Server.answers.record(question, Heard { spelling: "Anke" })),
+      () => team.fritz.post_call(Server.answers.record(question, Heard {
+        spelling: "Anke",
+        note: "Rosa, 81",
+      })),
     )
   })
 }

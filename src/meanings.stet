@@ -56,6 +56,10 @@ export mutation delete(user: User, edit db: State, seen: Seen<ListedMeaning>) {
   access.permit(user, :editing)
   id = seen.value.id
   seen.check_unchanged(listed(id, find(db, id)))
+  if db.answers.count_by(it => it.meaning, id) > 0 {
+    fail calls.invalid("That meaning has answers, so it can't be deleted. You can set it aside.")
+  }
+
   db.meanings.remove(id)
 }
 

@@ -1,13 +1,16 @@
 // The rows that the server saves. A form shows the message that follows each `where`.
+import unicode
 import ../share/topics { Topic }
 
 pub type UserName = Text
-  where not it.is_blank() and it.char_count() <= 100, "Enter a name of up to 100 characters."
+  where not unicode.trim(it).is_empty() and it.char_count() <= 100,
+    "Enter a name of up to 100 characters."
 
 // ## Villages
 
 pub type VillageName = Text
-  where not it.is_blank() and it.char_count() <= 60, "Enter a name of up to 60 characters."
+  where not unicode.trim(it).is_empty() and it.char_count() <= 60,
+    "Enter a name of up to 60 characters."
 
 // `position` counts from the head of the valley. A village that's set aside keeps its place and
 // its answers, but isn't compared.
@@ -16,7 +19,8 @@ pub data Village { name: VillageName, position: Int, is_set_aside: Bool = false 
 // ## Meanings
 
 pub type Gloss = Text
-  where not it.is_blank() and it.char_count() <= 80, "Enter a meaning of up to 80 characters."
+  where not unicode.trim(it).is_empty() and it.char_count() <= 80,
+    "Enter a meaning of up to 80 characters."
 
 pub type GermanGloss = Text where it.char_count() <= 80, "Keep this to 80 characters."
 pub type Prompt = Text where it.char_count() <= 300, "Keep this to 300 characters."
@@ -30,3 +34,21 @@ pub data Wording {
 
 // A meaning that's set aside keeps its answers, but isn't asked or compared.
 pub data Meaning { wording: Wording, is_set_aside: Bool = false }
+
+// ## Answers
+
+pub type Spelling = Text
+  where not unicode.trim(it).is_empty() and it.char_count() <= 80,
+    "Write what you heard, in up to 80 characters."
+
+pub type FieldNote = Text where it.char_count() <= 500, "Keep the note to 500 characters."
+
+// An answer keeps the names that its village and its meaning had at the time. Otherwise an editor
+// could change what it says by renaming them.
+pub data Question { village_id: Text, village: Text, meaning_id: Text, gloss: Text }
+
+// What a fieldworker wrote down, which never changes.
+pub data Entry { asked: Question, spelling: Spelling, author_id: Text, recorded_at: Moment }
+
+// An answer is standing unless it has been withdrawn.
+pub data Answer { entry: Entry, is_withdrawn: Bool = false }

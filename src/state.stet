@@ -1,19 +1,36 @@
 // What the server saves, and the rules that every change has to follow. The rows' types are in
 // rows.stet, and access.stet says who may see what.
 import server/members
+import server/private_rows { Private }
 import server/saved_state
 import server/store
 import ./roles { Role }
-import ./rows { Meaning, UserName, Village }
+import ./rows { Answer, FieldNote, Meaning, UserName, Village }
 
 pub type State {
   // By user id. Others are shown these, and not email addresses.
   pub names: store.Table<Text, UserName> = store.Table(),
   pub villages: store.Table<Text, Village> = store.Table(),
   pub meanings: store.Table<Text, Meaning> = store.Table(),
+  pub answers: store.Table<Text, Answer, store.InMemory, AnswerIndexes> = store.Table(),
+  pub field_notes: store.Table<Text, Private<FieldNote>> = store.Table(),  // by the answer's id
 }
 
 pub State is store.Tables
+
+pub data AnswerIndexes {
+  meaning: store.Index<Text>,
+  village: store.Index<Text>,
+  author: store.Index<Text>,
+}
+
+pub AnswerIndexes is store.Indexes<Text, Answer> {
+  fn add_keys(edit self, _id: Text, answer: Answer) {
+    @meaning.add(answer.entry.asked.meaning_id)
+    @village.add(answer.entry.asked.village_id)
+    @author.add(answer.entry.author_id)
+  }
+}
 
 pub const database = saved_state.Database<State>.new()
 
@@ -33,7 +50,7 @@ pub State is saved_state.Stored {
 
   // This runs after every change. If a rule is broken, nothing is saved.
   fn rules(before: State, after: State, edit tx: saved_state.Tx) {
-    State { names, villages, meanings } = after
+    State { names, villages, meanings, answers, field_notes } = after
 
     only_own_name = names.all_changes(before.names, (member_id, _, _) => member_id == tx.user_id)
     tx.guard_rule(
@@ -48,5 +65,52 @@ pub State is saved_state.Stored {
       is_unedited or tx.role >= Role.editor.rank(),
     )
     proved require kept_editing
+
+    is_unaltered = field_notes.all_old_rows(before.field_notes, _ => false)
+      and answers.all_changes(before.answers, (_, old_answer, new_answer) => {
+        old_answer is none or new_answer?.entry == old_answer?.entry
+      })
+
+    kept_unaltered = tx.keeps_rule("what a fieldworker wrote down is never altered", is_unaltered)
+    proved require kept_unaltered
+
+    is_own_work = answers.all_changes(before.answers, (_, _, answer) => {
+      answer?.entry.author_id == tx.user_id and tx.role >= Role.fieldworker.rank()
+    })
+
+    kept_own_work =
+      tx.keeps_rule("a fieldworker records and withdraws only their own answers", is_own_work)
+    proved require kept_own_work
+
+    came_with_answer = field_notes.all_changes(before.field_notes, (id, _, _) => {
+      answers.has(id) and not before.answers.has(id)
+    })
+
+    kept_notes = tx.keeps_rule("a note is never added to an earlier answer", came_with_answer)
+    proved require kept_notes
+  }
+
+  fn invariants(before: State, after: State, edit checks: saved_state.Checks) {
+    State { villages, meanings, answers, .. } = after
+
+    question_exists = answers.all_new_values(
+      before.answers,
+      answer => answer.entry.asked,
+      asked => villages.has(asked.village_id) and meanings.has(asked.meaning_id),
+    )
+    checks.guard_rule("an answer's village and meaning exist", question_exists)
+
+    no_answer_is_stranded = villages.all_changes(before.villages, (id, _, _) => {
+      villages.has(id) or answers.count_by(it => it.village, id) == 0
+    })
+      and meanings.all_changes(before.meanings, (id, _, _) => {
+        meanings.has(id) or answers.count_by(it => it.meaning, id) == 0
+      })
+
+    kept_questions = checks.keeps_rule(
+      "a village or a meaning that has answers isn't deleted",
+      no_answer_is_stranded,
+    )
+    proved require kept_questions
   }
 }

@@ -1,6 +1,6 @@
 // These tests break each rule on purpose. The mutations never do, so nothing else would notice if a
 // rule were weakened or removed.
-import ./rows { Wording }
+import ./rows { Entry, Question, Wording }
 
 fn sample_state() -> State {
   var sample = State {}
@@ -8,7 +8,20 @@ fn sample_state() -> State {
   sample.villages.insert("ried", Village { name: "Ried", position: 2 })
   sample.meanings.insert("butter", Meaning { wording: Wording { gloss: "butter" } })
   sample.meanings.insert("ant", Meaning { wording: Wording { gloss: "ant" } })
+  sample.answers.insert("1", answer_by("fritz", "Anke"))
+  sample.answers.insert("2", answer_by("fritz", "Ankä"))
+  sample.field_notes.insert("1", Private("fritz", "Rosa, 81"))
   sample
+}
+
+fn answer_by(
+  author_id: Str,
+  spelling: Str,
+  village_id: Str = "au",
+  meaning_id: Str = "butter",
+) -> Answer {
+  asked = Question { village_id, village: "Au", meaning_id, gloss: "butter" }
+  Answer { entry: Entry { asked, spelling, author_id, recorded_at: Moment.epoch() } }
 }
 
 fn is_allowed(user_id: Str, role: Role, make_edit: fn(edit State)) -> Bool {
@@ -40,4 +53,33 @@ test "only an editor changes the meanings" {
   id = each("ant", "bee")
   expect takes_an_editor(db => db.meanings.put(id, Meaning { wording: Wording { gloss: "bee" } }))
   expect takes_an_editor(db => db.meanings.remove("ant"))
+}
+
+test "what a fieldworker wrote down is never altered, even by them or by an admin" {
+  user = each("fritz", "ada")
+  expect not is_allowed(user, :admin, db => db.answers.put("1", answer_by("fritz", "Butter")))
+  expect not is_allowed(user, :admin, db => db.answers.put("1", answer_by("fritz", "Anke", "ried")))
+  expect not is_allowed(user, :admin, db => db.answers.put("1", answer_by("ada", "Anke")))
+  expect not is_allowed(user, :admin, db => db.answers.remove("2"))
+  expect not is_allowed(user, :admin, db => db.field_notes.remove("1"))
+  id = each("1", "2", "3")
+  expect not is_allowed(user, :admin, db => db.field_notes.put(id, Private("fritz", "Unsure")))
+}
+
+test "a fieldworker records and withdraws only their own answers" {
+  (id, answer) = each(
+    ("3", answer_by("fritz", "Schmalz")),
+    ("1", Answer { ..answer_by("fritz", "Anke"), is_withdrawn: true }),
+  )
+  expect is_allowed("fritz", :fieldworker, db => db.answers.put(id, answer))
+  expect not is_allowed("fritz", :reader, db => db.answers.put(id, answer))
+  expect not is_allowed("ada", :admin, db => db.answers.put(id, answer))
+}
+
+test "an answer's village and meaning exist, and go on existing" {
+  stray =
+    each(answer_by("eva", "Anke", village_id: "matt"), answer_by("eva", "Anke", meaning_id: "bee"))
+  expect not is_allowed("eva", :editor, db => db.answers.put("3", stray))
+  expect not is_allowed("eva", :editor, db => db.villages.remove("au"))
+  expect not is_allowed("eva", :editor, db => db.meanings.remove("butter"))
 }

@@ -76,6 +76,10 @@ export mutation delete(user: User, edit db: State, seen: Seen<ListedVillage>) {
   access.permit(user, :editing)
   id = seen.value.id
   seen.check_unchanged(listed(id, find(db, id)))
+  if db.answers.count_by(it => it.village, id) > 0 {
+    fail calls.invalid("That village has answers, so it can't be deleted. You can set it aside.")
+  }
+
   db.villages.remove(id)
 }
 

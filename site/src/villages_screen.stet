@@ -41,6 +41,8 @@ view VillageOrder(saved: List<ListedVillage>) {
     seen = @shown.map(village => village.id)
     var order = copy seen
     move.apply(edit order, id => id)
+
+    // allow(unchecked-edit): a row is dropped among the others as they are at that moment.
     Server.villages.reorder(Seen.of(seen), order)
   }
 

@@ -1,0 +1,91 @@
+// What fieldworkers write down. An answer is never edited: its author withdraws it, and records
+// another.
+import calls { Seen }
+import server/backend { Tx, User }
+import server/private_rows { Private }
+import ./access
+import ./account
+import ./meanings
+import ./rows { Answer, Entry, FieldNote, Spelling }
+import ./state { State }
+import ./villages
+
+pub type Question = rows.Question
+
+pub data Heard { spelling: Spelling, note: FieldNote = "" }
+
+// `note` is empty for someone who may not read it.
+pub data ShownAnswer {
+  key id: Text,
+  asked: Question,
+  heard: Heard,
+  author: Text,
+  recorded_at: Moment,
+  is_withdrawn: Bool,
+}
+
+pub fn shown(db: State, user: User, id: Str, answer: Answer) -> ShownAnswer {
+  ShownAnswer {
+    id,
+    asked: answer.entry.asked,
+    heard: Heard { spelling: answer.entry.spelling, note: access.field_note(db, user, id) else "" },
+    author: account.name_of(db, answer.entry.author_id),
+    recorded_at: answer.entry.recorded_at,
+    is_withdrawn: answer.is_withdrawn,
+  }
+}
+
+// The user's own answers, newest first, including those that they've withdrawn.
+export query mine(user: User, db: State) -> List<ShownAnswer> {
+  access.permit(user, :fieldwork)
+  newest_first = db.answers.all_with_key(it => it.author, user.id).reversed()
+  newest_first.map(row => shown(db, user, row.key(), row.value()))
+}
+
+// `seen` is the question as the fieldworker saw it, so an answer can't land under a name that an
+// editor has changed since. This returns the answer's id.
+export mutation record(
+  user: User,
+  edit db: State,
+  edit tx: Tx,
+  seen: Seen<Question>,
+  heard: Heard,
+) -> Text {
+  access.permit(user, :fieldwork)
+  asked = open_question(db, seen.value.village_id, seen.value.meaning_id)
+  seen.check_unchanged(
+    asked,
+    "This question now reads “{asked.gloss}” in {asked.village}. Check that your answer still fits.",
+  )
+  write_down(edit db, edit tx, asked, heard)
+}
+
+// Withdraws an answer, and records another to the same question. This returns the new one's id.
+export mutation correct(user: User, edit db: State, edit tx: Tx, id: Text, heard: Heard) -> Text {
+  answer = access.own_answer(db, user, id)
+  if answer.is_withdrawn {
+    fail calls.invalid("You've already withdrawn or corrected that answer.")
+  }
+
+  db.answers.put(id, Answer { ..answer, is_withdrawn: true })
+  write_down(edit db, edit tx, answer.entry.asked, heard)
+}
+
+export mutation set_withdrawn(user: User, edit db: State, id: Text, is_withdrawn: Bool) {
+  db.answers.put(id, Answer { ..access.own_answer(db, user, id), is_withdrawn })
+}
+
+fn open_question(db: State, village_id: Str, meaning_id: Str) -> Question {
+  (village, meaning) = (villages.find(db, village_id), meanings.find(db, meaning_id))
+  if village.is_set_aside { fail calls.invalid("An editor has set that village aside.") }
+  if meaning.is_set_aside { fail calls.invalid("An editor has set that meaning aside.") }
+  Question { village_id, village: village.name, meaning_id, gloss: meaning.wording.gloss }
+}
+
+pub fn write_down(edit db: State, edit tx: Tx, asked: Question, heard: Heard) -> Text {
+  id = tx.new_id()
+  entry = Entry { asked, spelling: heard.spelling, author_id: tx.user_id, recorded_at: tx.now }
+  db.answers.insert(id, Answer { entry })
+  if not heard.note.is_blank() { db.field_notes.insert(id, Private(tx.user_id, heard.note)) }
+  id
+}

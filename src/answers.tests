@@ -1,0 +1,86 @@
+import calls { Edit }
+import tasks
+import server/scenarios { anonymous, kill, start }
+import ./account { joined, signed_in }
+import ./main { play }
+import ./people { invited }
+import ./rows { Wording }
+import ./team { Team }
+
+with scenarios
+
+test "a spelling is kept exactly as it was typed, and saved once through a restart" {
+  play(() => {
+    team = Team(["Au"], ["butter"])
+    heard = Heard { spelling: " A\u{0300}ŋkχə  ", note: "Rosa, 81" }
+    recording = Server.answers.record(team.question("Au", "butter"), heard)
+    same_call = team.fritz.with_header("idempotency-key", "k1")
+    _ = same_call.send(recording)
+    kill()
+    start([])
+    _ = same_call.send(recording)
+    expect team.fritz.send(Server.answers.mine()).map(answer => answer.heard) == [heard]
+  })
+}
+
+test "a reader or a visitor can't record an answer" {
+  play(() => {
+    team = Team(["Au"], ["butter"])
+    recording = Server.answers.record(team.question("Au", "butter"), Heard { spelling: "Anke" })
+    expect joined("rita").send(recording) fails e and e.kind is :forbidden
+    expect anonymous().send(recording) fails e and e.kind is :signed_out
+  })
+}
+
+test "not even an editor or an admin can correct or withdraw someone else's answer" {
+  play(() => {
+    team = Team(["Au"], ["butter"])
+    id = team.record("Au", "butter", "Anke")
+    for other in [copy team.eva, signed_in("admin"), invited("flo", :fieldworker).0] {
+      expect other.send(Server.answers.correct(id, Heard { spelling: "Butter" })) fails e
+        and e.kind is :forbidden
+      expect other.send(Server.answers.set_withdrawn(id, true)) fails e and e.kind is :forbidden
+      expect other.send(Server.answers.mine()).is_empty()
+    }
+  })
+}
+
+test "of two corrections at once, one is saved, and the first spelling is kept" {
+  play(() => {
+    team = Team(["Au"], ["butter"])
+    id = team.record("Au", "butter", "Ankr")
+    simulate(only: [], () => {
+      correcting = Server.answers.correct(id, Heard { spelling: "Anke" })
+      replies = tasks.map_index(2, _ => team.fritz.post_call(correcting))
+      expect replies.count(reply => reply.status() == 200) == 1
+    })
+
+    [newer, older] = team.fritz.send(Server.answers.mine()) else panic("not two answers")
+    expect newer.heard.spelling == "Anke" and not newer.is_withdrawn
+    expect older.heard.spelling == "Ankr" and older.is_withdrawn
+  })
+}
+
+test "an answer is refused if its question has been reworded or set aside meanwhile" {
+  play(() => {
+    team = Team(["Au", "Ried"], ["butter", "ant", "bee"])
+    rewording = Edit.of(Wording { gloss: "butter" }, Wording { gloss: "cream" })
+    _ = team.eva.send(Server.meanings.reword(team.id("butter"), rewording))
+    expect team.record("Au", "butter", "Anke") fails e and e.message.contains("now reads “cream”")
+    team.eva.send(Server.meanings.set_aside(team.id("ant"), true))
+    expect team.record("Au", "ant", "Ameisi") fails e and e.message.contains("that meaning aside")
+    team.eva.send(Server.villages.set_aside(team.id("Ried"), true))
+    expect team.record("Ried", "bee", "Biili") fails e and e.message.contains("that village aside")
+  })
+}
+
+test "a village or a meaning can't be deleted once it has an answer, even a withdrawn one" {
+  play(() => {
+    team = Team(["Au"], ["butter"])
+    village = Seen.of(team.eva.send(Server.villages.list())[0])
+    meaning = Seen.of(team.eva.send(Server.meanings.list())[0])
+    team.fritz.send(Server.answers.set_withdrawn(team.record("Au", "butter", "Anke"), true))
+    expect team.eva.send(Server.villages.delete(village)) fails e and e.message.contains("aside")
+    expect team.eva.send(Server.meanings.delete(meaning)) fails e and e.message.contains("aside")
+  })
+}

@@ -1,0 +1,37 @@
+// A survey with an editor and a fieldworker, which scenes begin from. Its methods go by the names
+// of villages and meanings, and make the calls that the page would.
+import calls { Seen }
+import server/scenarios { TestClient }
+import ./answers { Heard, Question }
+import ./meanings { Wording }
+import ./people { invited }
+import ./villages
+
+pub data Team { eva: TestClient, fritz: TestClient, ids: Map<Text, Text> = Map() }
+
+pub fn Team.new(village_names: [Str], glosses: [Str]) -> Team {
+  var team = Team { eva: invited("eva", :editor).0, fritz: invited("fritz", :fieldworker).0 }
+  for name in village_names { team.ids[name] = team.eva.send(Server.villages.add(name)) }
+  for gloss in glosses {
+    team.ids[gloss] = team.eva.send(Server.meanings.add(Wording { gloss }))
+  }
+
+  team
+}
+
+pub fn Team.id(self, name: Str) -> Text { @ids.get(name) else panic("not in the survey") }
+
+pub fn Team.question(self, village: Str, gloss: Str) -> Seen<Question> {
+  Seen.of(Question { village_id: @id(village), village, meaning_id: @id(gloss), gloss })
+}
+
+// Has Fritz record an answer, and returns its id.
+pub fn Team.record(
+  self,
+  village: Str,
+  gloss: Str,
+  spelling: Str,
+  note: Str = "",
+) -> ignorable Text {
+  @fritz.send(Server.answers.record(@question(village, gloss), Heard { spelling, note }))
+}
