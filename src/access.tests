@@ -1,11 +1,15 @@
+import calls { Seen }
 import server/access_test { Customer }
-import server/scenarios { anonymous }
+import server/scenarios { TestClient, anonymous }
 import server/two_worlds
 import ./account { joined, signed_in }
-import ./answers { Heard }
+import ./answers { Heard, Question }
 import ./main { play }
 import ./people { invited }
+import ./rows { Wording }
 import ./team { Team }
+import ./villages
+import ./meanings
 
 // This finds each export by itself, and fails if a role can use one that isn't listed for it below.
 test "each route keeps users apart" with scenarios {
@@ -13,6 +17,7 @@ test "each route keeps users apart" with scenarios {
   access_test.run(play, set_up_users, [
     :shared("/_calls/account/join"),
     :shared("/_calls/reset/*"),
+    :shared("/_calls/answers/record"),
     :shared("/_calls/meanings/*"),
     :shared("/_calls/villages/*"),
   ])
@@ -55,17 +60,35 @@ const not_for_readers = """
   /_calls/* except /_calls/account/* /_calls/reset/* /_calls/session /_calls/sign_out
   """
 
+const not_for_fieldworkers: Text = "{not_for_readers} /_calls/answers/*"
+
 // This is called for each of two users, on one server.
 fn set_up_users(name: Str) -> Customer {
   (reader, signed_out, admin) = (joined("reader-{name}"), joined("old-{name}"), signed_in("admin"))
   expect signed_out.post("/_calls/sign_out", "").status() == 204
   (editor, _) = invited(name, :editor)
   (leaver, leaver_id) = invited("left-{name}", :editor)
+  (fieldworker, _) = invited("worker-{name}", :fieldworker)
+  do_some_work(editor, name)
   Customer {
     people: [editor],
     staff: [copy admin],
     staff_only: ["/_calls/people/*"],
-    refused: [(signed_out, "/_calls/account/me"), (reader, not_for_readers)],
+    refused: [
+      (signed_out, "/_calls/account/me"),
+      (reader, not_for_readers),
+      (fieldworker, not_for_fieldworkers),
+    ],
     leavers: [(leaver, admin.new_call(Server.people.set_disabled(leaver_id, true)))],
   }
+}
+
+// The test can't make up calls whose arguments have to agree, so this shows it one of each.
+fn do_some_work(editor: TestClient, name: Str) {
+  village_id = editor.send(Server.villages.add(name))
+  meaning_id = editor.send(Server.meanings.add(Wording { gloss: name }))
+  question = Seen.of(Question { village_id, village: name, meaning_id, gloss: name })
+  first = editor.send(Server.answers.record(question, Heard { spelling: "{name}i" }))
+  second = editor.send(Server.answers.correct(first, Heard { spelling: "{name}li" }))
+  editor.send(Server.answers.set_withdrawn(second, false))
 }
