@@ -33,3 +33,5 @@ Each role may also do all that the ones above it in this table may.
 - A village can have any number of answers for a meaning.
 - A correction withdraws an answer and records a new one. A withdrawn answer stays in its author's notebook, where they can restore it.
 - An answer keeps the names that its village and its meaning had when it was recorded. Those are shown if an editor has changed them since.
+- Two spellings are the same if they differ only in the spaces around them, or in how an accent was typed. Case counts.
+- Within a meaning, no two words have the same name. A spelling stays in its word when its answers are withdrawn.

@@ -2,6 +2,7 @@ import calls { Seen }
 import server/access_test { Customer }
 import server/scenarios { TestClient, anonymous }
 import server/two_worlds
+import ../share/words
 import ./account { joined, signed_in }
 import ./answers { Heard, Question }
 import ./main { play }
@@ -10,6 +11,7 @@ import ./rows { Wording }
 import ./team { Team }
 import ./villages
 import ./meanings
+import ./grouping
 
 // This finds each export by itself, and fails if a role can use one that isn't listed for it below.
 test "each route keeps users apart" with scenarios {
@@ -18,6 +20,7 @@ test "each route keeps users apart" with scenarios {
     :shared("/_calls/account/join"),
     :shared("/_calls/reset/*"),
     :shared("/_calls/answers/record"),
+    :shared("/_calls/grouping/*"),
     :shared("/_calls/meanings/*"),
     :shared("/_calls/villages/*"),
   ])
@@ -91,4 +94,6 @@ fn do_some_work(editor: TestClient, name: Str) {
   first = editor.send(Server.answers.record(question, Heard { spelling: "{name}i" }))
   second = editor.send(Server.answers.correct(first, Heard { spelling: "{name}li" }))
   editor.send(Server.answers.set_withdrawn(second, false))
+  grouped = words.moved(Map(), "{name}li", "{name}li")
+  editor.send(Server.grouping.regroup(meaning_id, Seen.of(words.Grouping()), grouped))
 }

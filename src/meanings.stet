@@ -16,7 +16,7 @@ pub fn in_order(db: State) -> List<ListedMeaning> {
   oldest_first.sorted_by(meaning => Int(meaning.wording.topic))
 }
 
-fn listed(id: Str, meaning: Meaning) -> ListedMeaning {
+pub fn listed(id: Str, meaning: Meaning) -> ListedMeaning {
   ListedMeaning { id, wording: meaning.wording, is_set_aside: meaning.is_set_aside }
 }
 

@@ -4,6 +4,7 @@ import server/members
 import server/private_rows { Private }
 import server/saved_state
 import server/store
+import ../share/words { Headword }
 import ./roles { Role }
 import ./rows { Answer, FieldNote, Meaning, UserName, Village }
 
@@ -14,6 +15,7 @@ pub type State {
   pub meanings: store.Table<Text, Meaning> = store.Table(),
   pub answers: store.Table<Text, Answer, store.InMemory, AnswerIndexes> = store.Table(),
   pub field_notes: store.Table<Text, Private<FieldNote>> = store.Table(),  // by the answer's id
+  pub words: store.Table<(Text, Text), Headword> = store.Table(),  // by meaning id and spelling
 }
 
 pub State is store.Tables
@@ -50,7 +52,7 @@ pub State is saved_state.Stored {
 
   // This runs after every change. If a rule is broken, nothing is saved.
   fn rules(before: State, after: State, edit tx: saved_state.Tx) {
-    State { names, villages, meanings, answers, field_notes } = after
+    State { names, villages, meanings, answers, field_notes, words } = after
 
     only_own_name = names.all_changes(before.names, (member_id, _, _) => member_id == tx.user_id)
     tx.guard_rule(
@@ -60,8 +62,9 @@ pub State is saved_state.Stored {
 
     is_unedited = villages.all_changes(before.villages, (_, _, _) => false)
       and meanings.all_changes(before.meanings, (_, _, _) => false)
+      and words.all_changes(before.words, (_, _, _) => false)
     kept_editing = tx.keeps_rule(
-      "only an editor changes the villages or the meanings",
+      "only an editor changes the villages, the meanings or the grouping",
       is_unedited or tx.role >= Role.editor.rank(),
     )
     proved require kept_editing

@@ -11,6 +11,7 @@ fn sample_state() -> State {
   sample.answers.insert("1", answer_by("fritz", "Anke"))
   sample.answers.insert("2", answer_by("fritz", "Ankä"))
   sample.field_notes.insert("1", Private("fritz", "Rosa, 81"))
+  sample.words.insert(("butter", "Anke"), "Anke")
   sample
 }
 
@@ -53,6 +54,12 @@ test "only an editor changes the meanings" {
   id = each("ant", "bee")
   expect takes_an_editor(db => db.meanings.put(id, Meaning { wording: Wording { gloss: "bee" } }))
   expect takes_an_editor(db => db.meanings.remove("ant"))
+}
+
+test "only an editor changes the grouping" {
+  spelling = each("Anke", "Ankä")
+  expect takes_an_editor(db => db.words.put(("butter", spelling), "Anken"))
+  expect takes_an_editor(db => db.words.remove(("butter", "Anke")))
 }
 
 test "what a fieldworker wrote down is never altered, even by them or by an admin" {

@@ -3,6 +3,7 @@
 import calls { Seen }
 import server/scenarios { TestClient }
 import ./answers { Heard, Question }
+import ./grouping
 import ./meanings { Wording }
 import ./people { invited }
 import ./villages
@@ -34,4 +35,12 @@ pub fn Team.record(
   note: Str = "",
 ) -> ignorable Text {
   @fritz.send(Server.answers.record(@question(village, gloss), Heard { spelling, note }))
+}
+
+// Has Eva put these spellings in one word.
+pub fn Team.group(self, gloss: Str, headword: Str, spellings: [Str]) {
+  seen = @eva.send(Server.grouping.board(@id(gloss))).grouping
+  var next = copy seen
+  for spelling in spellings { next[spelling] = headword }
+  @eva.send(Server.grouping.regroup(@id(gloss), Seen.of(seen), next))
 }

@@ -1,0 +1,54 @@
+// How one meaning's spellings are grouped into words. The editor's page makes a change with these
+// functions, and sends the server the grouping that results.
+import unicode
+
+// The name that an editor gives a word.
+pub type Headword = Text
+  where not unicode.trim(it).is_empty() and it.char_count() <= 100,
+    "Name the word in up to 100 characters."
+
+// The word that each grouped spelling belongs to. A word exists for as long as it has a spelling.
+pub type Grouping = Map<Text, Headword>
+
+// Puts a spelling in a word, or with none, takes it out of the one that it's in.
+pub fn moved(take grouping: Grouping, spelling: Str, to: Headword?) -> Grouping {
+  claim result.get(spelling) == to
+  claim every other: Text {
+    other == spelling or result.get(other) == (old grouping).get(other)
+  }
+
+  match to {
+    some(headword) => grouping[spelling] = headword
+    none => _ = grouping.swap_remove(spelling)
+  }
+
+  grouping
+}
+
+// If `to` is another word's headword, this merges the two.
+pub fn renamed(grouping: Grouping, from: Str, to: Headword) -> Grouping {
+  var next = copy grouping
+  for spelling, headword in grouping {
+    if headword == from { next[spelling] = to }
+  }
+
+  next
+}
+
+// Finds the word that a reader would take this name for.
+pub fn word_named(grouping: Grouping, name: Str) -> Headword? {
+  wanted = unicode.name_key(name)
+  grouping.values().first_where(headword => unicode.name_key(headword) == wanted)
+}
+
+// A new word is named after its first spelling, with a number if another word has that name.
+pub fn new_headword(grouping: Grouping, spelling: Str) -> Headword {
+  stem = spelling.first_bytes(80)
+  var name = Text(stem), number = 1
+  while word_named(grouping, name) is not none {
+    number += 1
+    name = "{stem} ({number})"
+  }
+
+  Headword.of(name) else panic("a spelling is never blank")
+}

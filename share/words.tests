@@ -1,0 +1,19 @@
+fn butter() -> Grouping {
+  var grouping = Grouping()
+  for (spelling, headword) in [("Anke", "Anke"), ("Ankä", "Anke"), ("Schmaalz", "Schmalz")] {
+    grouping[spelling] = headword
+  }
+
+  grouping
+}
+
+test "renaming a word takes all of its spellings along, and no others" {
+  expect renamed(butter(), "Anke", "Anken").values() == ["Anken", "Anken", "Schmalz"]
+  expect renamed(butter(), "Anke", "Schmalz").values() == ["Schmalz", "Schmalz", "Schmalz"]
+}
+
+test "a new word never takes the name of another" {
+  expect new_headword(butter(), "Putter") == "Putter"
+  expect new_headword(butter(), "anke") == "anke (2)"
+  expect new_headword(moved(butter(), "Anke", "Anke (2)"), "anke") == "anke (3)"
+}

@@ -1,0 +1,112 @@
+// An editor's grouping of spellings into words. It's saved apart from the answers, so regrouping
+// never touches what a fieldworker wrote down.
+import calls { Seen }
+import unicode
+import server/backend { User }
+import ../share/words { Grouping }
+import ./access
+import ./meanings { ListedMeaning }
+import ./rows { Entry }
+import ./state { State }
+import ./villages
+
+// Two answers have the same spelling if they differ only in what nobody can see: the spaces around
+// them, or whether an accent was typed apart from its letter. Case counts, as it may mark a sound.
+pub fn spelling_of(entry: Entry) -> Text { unicode.nfc(unicode.trim(entry.spelling)) }
+
+pub fn standing_entries(db: State, meaning_id: Str) -> List<Entry> {
+  answers = db.answers.all_with_key(it => it.meaning, meaning_id).values()
+  answers.filter_map(answer => if answer.is_withdrawn { none } else { some(copy answer.entry) })
+}
+
+pub fn saved(db: State, meaning_id: Str) -> Grouping {
+  var grouping = Grouping()
+  for row in db.words.all().under(meaning_id) { grouping[row.key().1] = row.value() }
+  grouping
+}
+
+// ## The editor's queue
+
+pub data Pile { key id: Text, gloss: Text, word_count: Int, ungrouped_count: Int }
+
+export query piles(user: User, db: State) -> List<Pile> {
+  access.permit(user, :editing)
+  meanings.in_order(db)
+    .filter(meaning => not meaning.is_set_aside)
+    .map(meaning => pile(db, meaning))
+}
+
+fn pile(db: State, meaning: ListedMeaning) -> Pile {
+  grouping = saved(db, meaning.id)
+  spellings = standing_entries(db, meaning.id).map(spelling_of)
+  Pile {
+    id: meaning.id,
+    gloss: meaning.wording.gloss,
+    word_count: Set.of(grouping.values()).size,
+    ungrouped_count: Set.of(spellings.filter(spelling => not grouping.has(spelling))).size,
+  }
+}
+
+// ## One meaning's spellings
+
+// `heard_in` is empty for a grouped spelling whose answers have all been withdrawn.
+pub data Slip { key spelling: Text, heard_in: List<Text> }
+pub data Board { meaning: ListedMeaning, slips: List<Slip>, grouping: Grouping }
+
+export query board(user: User, db: State, id: Text) -> Board {
+  access.permit(user, :editing)
+  meaning = meanings.listed(id, meanings.find(db, id))
+  (grouping, entries) = (saved(db, id), standing_entries(db, id))
+  var places = Map<Text, List<Text>>()
+  for village in villages.in_order(db) {
+    for entry in entries {
+      if entry.asked.village_id != village.id { continue }
+      edit heard_in = places.get_or_insert(spelling_of(entry), [])
+      if not heard_in.has(village.name) { heard_in.push(village.name) }
+    }
+  }
+
+  for spelling, _ in grouping {
+    if not places.has(spelling) { places[spelling] = [] }
+  }
+
+  Board {
+    meaning,
+    slips: places.map((spelling, heard_in) => Slip { spelling, heard_in }),
+    grouping,
+  }
+}
+
+// Replaces a meaning's grouping. `seen` is the one that the editor was looking at, so one editor
+// can't undo another's work unawares.
+export mutation regroup(
+  user: User,
+  edit db: State,
+  id: Text,
+  seen: Seen<Grouping>,
+  next: Grouping,
+) {
+  access.permit(user, :editing)
+  _ = meanings.find(db, id)
+  current = saved(db, id)
+  seen.check_unchanged(current, "These spellings have been regrouped meanwhile. Take another look.")
+  check_grouping(db, id, next)
+  for spelling, _ in current {
+    if not next.has(spelling) { db.words.remove((id, spelling)) }
+  }
+
+  for spelling, headword in next { db.words.put((id, spelling), headword) }
+}
+
+fn check_grouping(db: State, meaning_id: Str, grouping: Grouping) {
+  answers = db.answers.all_with_key(it => it.meaning, meaning_id).values()
+  recorded = Set.of(answers.map(answer => spelling_of(answer.entry)))
+  if grouping.any((spelling, _) => not recorded.has(spelling)) {
+    fail calls.invalid("Only a spelling that a fieldworker has recorded can be grouped.")
+  }
+
+  // Two words that look like one would show a difference that no reader could explain.
+  if grouping.any((_, headword) => words.word_named(grouping, headword) != headword) {
+    fail calls.invalid("Two words can't have the same name. Merge them, or rename one.")
+  }
+}
