@@ -23,6 +23,8 @@ test "each route keeps users apart" with scenarios {
     :shared("/_calls/grouping/*"),
     :shared("/_calls/meanings/*"),
     :shared("/_calls/villages/*"),
+    // This only works on an empty survey, so sample.tests tries it with each role.
+    :untested("/_calls/sample/load"),
   ])
 }
 
@@ -94,6 +96,6 @@ fn do_some_work(editor: TestClient, name: Str) {
   first = editor.send(Server.answers.record(question, Heard { spelling: "{name}i" }))
   second = editor.send(Server.answers.correct(first, Heard { spelling: "{name}li" }))
   editor.send(Server.answers.set_withdrawn(second, false))
-  grouped = words.moved(Map(), "{name}li", "{name}li")
+  grouped = words.moved(words.moved(Map(), "{name}i", name), "{name}li", name)
   editor.send(Server.grouping.regroup(meaning_id, Seen.of(words.Grouping()), grouped))
 }

@@ -8,6 +8,7 @@ import ./grouping
 import ./meanings
 import ./people
 import ./reset
+import ./sample
 import ./state { database }
 import ./villages
 
@@ -25,6 +26,7 @@ pub fn add(edit router: backend.Router) {
   meanings.add_routes(edit router)
   people.add_routes(edit router)
   reset.add_routes(edit router)
+  sample.add_routes(edit router)
   villages.add_routes(edit router)
   backend.add_sign_out(edit router, database)
   router.background(() => account_mail.send_codes(database))

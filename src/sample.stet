@@ -1,0 +1,48 @@
+// An invented valley, for trying the app out. Its words are modeled on Swiss German ones, but
+// nobody recorded them.
+//
+// sample_valley.txt begins with the villages, and then has a paragraph for each meaning. That has a
+// line for each word, with its spelling in each village, or "-". The line "?" is left ungrouped.
+import calls
+import server/backend { Tx, User }
+import ../share/topics { Topic }
+import ./access
+import ./answers { Heard, Question }
+import ./rows { Meaning, Village, Wording }
+import ./state { State }
+
+const source: Str = embed "sample_valley.txt"
+
+export mutation load(user: User, edit db: State, edit tx: Tx) {
+  access.permit(user, :editing)
+  if db.villages.size() > 0 or db.meanings.size() > 0 {
+    fail calls.invalid("The sample can only be loaded into an empty survey.")
+  }
+
+  paragraphs = source.split_text("\n\n").list()
+  for position, name in paragraphs[0].words().list()[1..] {
+    db.villages.insert(tx.new_id(), Village { name, position })
+  }
+
+  for paragraph in paragraphs[1..] { add_meaning(edit db, edit tx, paragraph.lines()) }
+}
+
+fn add_meaning(edit db: State, edit tx: Tx, lines: [Str]) {
+  (meaning_id, wording) = (tx.new_id(), read_wording(lines[0]))
+  db.meanings.insert(meaning_id, Meaning { wording })
+  for line in lines[1..] {
+    columns = line.words().list()
+    for index, (village_id, village) in db.villages.all().to_list() {
+      (headword, spelling) = (columns[0], columns[index + 1])
+      if spelling == "-" { continue }
+      asked = Question { village_id, village: village.name, meaning_id, gloss: wording.gloss }
+      _ = answers.write_down(edit db, edit tx, asked, Heard { spelling })
+      if headword != "?" { db.words.put((meaning_id, spelling), headword) }
+    }
+  }
+}
+
+fn read_wording(line: Str) -> Wording {
+  [topic, gloss, german, prompt] = line.split_text(" | ").list() else panic("not four columns")
+  Wording { gloss, german, topic: Topic.from_name(topic) else panic("no such topic"), prompt }
+}
