@@ -12,6 +12,7 @@ import ./team { Team }
 import ./villages
 import ./meanings
 import ./grouping
+import ./boundaries
 
 // This finds each export by itself, and fails if a role can use one that isn't listed for it below.
 test "each route keeps users apart" with scenarios {
@@ -20,6 +21,7 @@ test "each route keeps users apart" with scenarios {
     :shared("/_calls/account/join"),
     :shared("/_calls/reset/*"),
     :shared("/_calls/answers/record"),
+    :shared("/_calls/boundaries/*"),
     :shared("/_calls/grouping/*"),
     :shared("/_calls/meanings/*"),
     :shared("/_calls/villages/*"),
@@ -63,6 +65,7 @@ test "nothing that a reader is sent depends on a field note" with scenarios {
 // These list what a role may use after `except`, so that a route that's added later is refused too.
 const not_for_readers = """
   /_calls/* except /_calls/account/* /_calls/reset/* /_calls/session /_calls/sign_out
+  /_calls/boundaries/*
   """
 
 const not_for_fieldworkers: Text = "{not_for_readers} /_calls/answers/*"
@@ -98,4 +101,6 @@ fn do_some_work(editor: TestClient, name: Str) {
   editor.send(Server.answers.set_withdrawn(second, false))
   grouped = words.moved(words.moved(Map(), "{name}i", name), "{name}li", name)
   editor.send(Server.grouping.regroup(meaning_id, Seen.of(words.Grouping()), grouped))
+  neighbor_id = editor.send(Server.villages.add("Lower {name}"))
+  _ = editor.send(Server.boundaries.evidence(village_id, neighbor_id))
 }

@@ -4,6 +4,7 @@ import server/http
 import ./account
 import ./account_mail
 import ./answers
+import ./boundaries
 import ./grouping
 import ./meanings
 import ./people
@@ -22,6 +23,7 @@ pub fn config() -> http.Config {
 pub fn add(edit router: backend.Router) {
   account.add_routes(edit router)
   answers.add_routes(edit router)
+  boundaries.add_routes(edit router)
   grouping.add_routes(edit router)
   meanings.add_routes(edit router)
   people.add_routes(edit router)

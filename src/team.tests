@@ -44,3 +44,38 @@ pub fn Team.group(self, gloss: Str, headword: Str, spellings: [Str]) {
   for spelling in spellings { next[spelling] = headword }
   @eva.send(Server.grouping.regroup(@id(gloss), Seen.of(seen), next))
 }
+
+// This has one of each case. Brackets mark a spelling that isn't grouped.
+//
+//             Alp       Berg              Ried            See
+//   butter    Anke      Ankä              Butter          (Putter)
+//   onion     Zibele    Zibele, Böle      Böle
+//   spring    Langsi    Uustag            Früelig, (Ustig)
+//   ant       Amessa                      Wurmeisle
+//   girl      Meitja    (Meitschi)
+pub fn small_valley() -> Team {
+  team = Team(["Alp", "Berg", "Ried", "See"], ["butter", "onion", "spring", "ant", "girl"])
+  for (village, gloss, spelling, word) in [
+    ("Alp", "butter", "Anke", "Anke"),
+    ("Berg", "butter", "Ankä", "Anke"),
+    ("Ried", "butter", "Butter", "Butter"),
+    ("See", "butter", "Putter", ""),
+    ("Alp", "onion", "Zibele", "Zibele"),
+    ("Berg", "onion", "Zibele", "Zibele"),
+    ("Berg", "onion", "Böle", "Böle"),
+    ("Ried", "onion", "Böle", "Böle"),
+    ("Alp", "spring", "Langsi", "Langsi"),
+    ("Berg", "spring", "Uustag", "Uustag"),
+    ("Ried", "spring", "Früelig", "Früelig"),
+    ("Ried", "spring", "Ustig", ""),
+    ("Alp", "ant", "Amessa", "Ameise"),
+    ("Ried", "ant", "Wurmeisle", "Wurmeisle"),
+    ("Alp", "girl", "Meitja", "Meitli"),
+    ("Berg", "girl", "Meitschi", ""),
+  ] {
+    team.record(village, gloss, spelling)
+    if word != "" { team.group(gloss, word, [spelling]) }
+  }
+
+  team
+}

@@ -1,0 +1,85 @@
+import calls { Seen }
+import server/scenarios
+import ./answers
+import ./main { play }
+import ./meanings
+import ./team { Team, small_valley }
+import ./villages
+
+with scenarios
+
+fn chart(team: Team) -> List<Text> {
+  team.fritz.send(Server.boundaries.valley()).boundaries.map(it => {
+    "{it.upper.name}-{it.lower.name} {it.tally.different} of {it.tally.different + it.tally.same}"
+  })
+}
+
+test "the chart follows the order of the villages, and what's set aside" {
+  play(() => {
+    team = small_valley()
+    expect chart(team) == ["Alp-Berg 1 of 3", "Berg-Ried 2 of 3", "Ried-See 0 of 0"]
+    team.eva.send(Server.villages.set_aside(team.id("Berg"), true))
+    expect chart(team) == ["Alp-Ried 4 of 4", "Ried-See 0 of 0"]
+    team.eva.send(Server.meanings.set_aside(team.id("ant"), true))
+    expect chart(team) == ["Alp-Ried 3 of 3", "Ried-See 0 of 0"]
+
+    order = ["Alp", "Berg", "Ried", "See"].map(name => team.id(name))
+    team.eva.send(Server.villages.reorder(Seen.of(order), order.reversed()))
+    expect chart(team) == ["See-Ried 0 of 0", "Ried-Alp 3 of 3"]
+  })
+}
+
+test "a spelling that's already grouped counts as soon as it's recorded, and until it's withdrawn" {
+  play(() => {
+    team = small_valley()
+    id = team.record("See", "butter", "Anke")
+    expect chart(team)[2] == "Ried-See 1 of 1"
+    team.fritz.send(Server.answers.set_withdrawn(id, true))
+    expect chart(team)[2] == "Ried-See 0 of 0"
+  })
+}
+
+// ## Against a plain model
+
+type OneOfThree = Int where 0 <= it < 3
+
+data Said { village: OneOfThree, meaning: OneOfThree, spelling: OneOfThree, is_withdrawn: Bool }
+
+// Each meaning groups the three spellings in its own way. A 0 leaves one ungrouped.
+const word_numbers = [[1, 2, 3], [1, 1, 2], [2, 0, 1]]
+
+fn words_in(history: [Said], village: Int, meaning: Int) -> List<Int> {
+  said =
+    history.filter(it => it.village == village and it.meaning == meaning and not it.is_withdrawn)
+  said.map(it => word_numbers[meaning][it.spelling]).filter(word => word != 0)
+}
+
+fn expected_bar(history: [Said], upper: Int) -> Text {
+  var different = 0, compared = 0
+  for meaning in 0..3 {
+    (above, below) = (words_in(history, upper, meaning), words_in(history, upper + 1, meaning))
+    if above.is_empty() or below.is_empty() { continue }
+    compared += 1
+    if not above.any(word => below.has(word)) { different += 1 }
+  }
+
+  "v{upper}-v{upper + 1} {different} of {compared}"
+}
+
+test "the chart matches a plain count, whatever is recorded" (history: List<Said>) {
+  set_time_limit(2m)
+  play(() => {
+    team = Team(["v0", "v1", "v2"], ["m0", "m1", "m2"])
+    for said in history {
+      id = team.record("v{said.village}", "m{said.meaning}", "s{said.spelling}")
+      word = word_numbers[said.meaning][said.spelling]
+      if word != 0 {
+        team.group("m{said.meaning}", "w{word}", ["s{said.spelling}"])
+      }
+
+      if said.is_withdrawn { team.fritz.send(Server.answers.set_withdrawn(id, true)) }
+    }
+
+    expect chart(team) == [expected_bar(history, 0), expected_bar(history, 1)]
+  })
+}

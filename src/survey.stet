@@ -1,0 +1,46 @@
+// The standing answers as a grid, with a line for each meaning and a column for each village. The
+// chart, the word list and the gaps are all worked out from it, so they can't disagree.
+import ./compare { Form }
+import ./grouping
+import ./meanings { Wording }
+import ./state { State }
+import ./villages
+
+pub data Place { key id: Text, name: Text }
+
+// `cells` has each village's forms, in the order of the valley.
+pub data Line { key id: Text, wording: Wording, cells: List<List<Form>> }
+
+pub data Survey { places: List<Place>, lines: List<Line> }
+
+// This leaves out the villages and meanings that are set aside.
+pub fn Survey.new(db: State) -> Survey {
+  places = compared_places(db)
+  asked = meanings.in_order(db).filter(meaning => not meaning.is_set_aside)
+  lines = asked.map(meaning => Line {
+    id: meaning.id,
+    wording: meaning.wording,
+    cells: cells_for(db, places, meaning.id),
+  })
+
+  Survey { places, lines }
+}
+
+pub fn compared_places(db: State) -> List<Place> {
+  compared = villages.in_order(db).filter(village => not village.is_set_aside)
+  compared.map(village => Place { id: village.id, name: village.name })
+}
+
+// A spelling that was recorded several times in a village is listed once.
+pub fn cells_for(db: State, places: [Place], meaning_id: Str) -> List<List<Form>> {
+  words = grouping.saved(db, meaning_id)
+  var by_village = Map<Text, List<Form>>()
+  for entry in grouping.standing_entries(db, meaning_id) {
+    spelling = grouping.spelling_of(entry)
+    form = Form { spelling, word: words.get(spelling) }
+    edit forms = by_village.get_or_insert(entry.asked.village_id, [])
+    if not forms.has(form) { forms.push(form) }
+  }
+
+  places.map(place => by_village.get(place.id) else [])
+}
