@@ -6,7 +6,17 @@
 :root {
   --font-words: "Charis SIL", Charter, "Iowan Old Style", Cambria, "Noto Serif", "Liberation Serif", serif;
   --font-heading: var(--font-words);
+  --font-size: .9375rem;
+  --line: light-dark(#b5332a, #f0776b);
+  --river: light-dark(#5b93b8, #6ea6cc);
 }
+
+h1 { font-size: clamp(1.6rem, 1.2rem + 1.4vw, 2.2rem) }
+h2 { font-size: 1.4rem }
+h2, h3 { font-family: var(--font-words) }
+
+.spelling { font: italic 1.15em var(--font-words); overflow-wrap: anywhere }
+.ungrouped, .no-answer { color: var(--muted-foreground) }
 
 .sign-in { width: 100%; max-width: 24rem; margin-inline: auto }
 .signed-out { visibility: hidden }

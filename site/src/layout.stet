@@ -45,18 +45,24 @@ pub view Shell(children: view()) in Layout {
 }
 
 view Sections(me: Me) {
-  live section = router.segments().first() else ""
-
   <nav>
+    <a href="/" aria-current={if_in(["", "boundaries"])}>
+      <Icon name={icons.chart_column}/>"Valley"
+    </a>
     if me.may_edit {
-      <a href="/villages" aria-current={if @section == "villages" { "page" }}>
+      <a href="/villages" aria-current={if_in(["villages"])}>
         <Icon name={icons.signpost}/>"Villages"
       </a>
-      <a href="/questionnaire" aria-current={if @section == "questionnaire" { "page" }}>
+      <a href="/questionnaire" aria-current={if_in(["questionnaire"])}>
         <Icon name={icons.clipboard_list}/>"Meanings"
       </a>
     }
   </nav>
+}
+
+// Marks a link as current if the address begins with one of these.
+fn if_in(sections: [Str]) -> Literal? {
+  if sections.has(router.segments().first() else "") { "page" } else { none }
 }
 
 view AccountMenu(me: Me) {
