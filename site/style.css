@@ -18,6 +18,9 @@ h2, h3 { font-family: var(--font-words) }
 .spelling { font: italic 1.15em var(--font-words); overflow-wrap: anywhere }
 .ungrouped, .no-answer { color: var(--muted-foreground) }
 
+/* A red line runs down the side of a cell whose village differs from the one before it. */
+td:has(.changes) { box-shadow: inset 3px 0 var(--line) }
+
 .sign-in { width: 100%; max-width: 24rem; margin-inline: auto }
 .signed-out { visibility: hidden }
 .sign-in-again { width: 26rem; border: 0; background: none; box-shadow: none }

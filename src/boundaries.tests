@@ -1,5 +1,7 @@
 import calls { Seen }
+import test_tabs { css }
 import server/scenarios
+import ./account { joined }
 import ./answers
 import ./main { play }
 import ./meanings
@@ -36,6 +38,41 @@ test "a spelling that's already grouped counts as soon as it's recorded, and unt
     expect chart(team)[2] == "Ried-See 1 of 1"
     team.fritz.send(Server.answers.set_withdrawn(id, true))
     expect chart(team)[2] == "Ried-See 0 of 0"
+  })
+}
+
+test "a reader opens a boundary, and sees why each meaning does or doesn't count" with test_tabs {
+  play(() => {
+    (_, tab) = (small_valley(), joined("rita").open_tab("/"))
+    tab.click("Berg and Ried: 2 of 3 differ")
+    expect tab.is_visible("They differ on 2 of the 3 meanings that can be compared.")
+    expect tab.texts(css("thead th")) == ["Meaning", "Berg", "Ried", "Why"]
+    expect tab.texts(css(".spellings")) == ["Ankä", "Butter", "Uustag", "Früelig, (Ustig)"]
+    expect tab.texts(css(".remark")) == [
+      "Anke gives way to Butter",
+      "Uustag gives way to Früelig. An ungrouped spelling may change that",
+    ]
+
+    tab.click("Shared (1)")
+    expect tab.texts(css(".remark")) == ["Both have the word Böle"]
+    tab.click("Not compared (2)")
+    expect tab.texts(css(".gloss")) == ["ant", "girl"]
+    expect tab.texts(css(".remark"))
+      == ["No answer from Berg", "Not grouped yet for Berg. No answer from Ried"]
+
+    tab.click("Up the valley")
+    expect tab.texts(css(".gloss")) == ["spring"] and not tab.is_visible("Up the valley")
+    for _ in 0..2 { tab.click("Down the valley") }
+    expect tab.texts(css("h1")) == ["Ried – See"] and not tab.is_visible("Down the valley")
+    expect tab.texts(css("[role=tab]")) == ["Different (0)", "Shared (0)", "Not compared (5)"]
+  })
+}
+
+test "a link to a boundary that has gone says so" with test_tabs {
+  play(() => {
+    team = Team(["Alp", "Berg", "Ried"], [])
+    tab = team.fritz.open_tab("/boundaries/{team.id("Alp")}/{team.id("Ried")}")
+    expect tab.has_text(css("h1"), "That boundary isn't on the chart.")
   })
 }
 

@@ -4,6 +4,7 @@ import calls { CallError }
 import site
 import ./layout { PlainLayout }
 import ./account_screen
+import ./boundary_screen
 import ./people_screen
 import ./questionnaire_screen
 import ./reset_screens

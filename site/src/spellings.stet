@@ -1,5 +1,15 @@
 import ../../src/compare { Form }
 
+// The words that these forms belong to, each once, in the order in which they first come.
+pub fn words_of(forms: [Form]) -> List<Text> {
+  var words = List<Text>()
+  for form in forms {
+    if form.word is some(word) and not words.has(word) { words.push(word) }
+  }
+
+  words
+}
+
 // What one village says for a meaning.
 pub view Spellings(forms: [Form]) {
   <span class="spellings">
