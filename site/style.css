@@ -18,6 +18,20 @@ h2, h3 { font-family: var(--font-words) }
 .spelling { font: italic 1.15em var(--font-words); overflow-wrap: anywhere }
 .ungrouped, .no-answer { color: var(--muted-foreground) }
 
+.word-chips { display: inline-flex; flex-wrap: wrap; gap: .2rem }
+.word-chip { padding: .1rem .4rem; border-radius: .3rem; background: light-dark(oklch(92% .05 var(--hue)), oklch(37% .06 var(--hue))) }
+.word-0 { --hue: 240 }
+.word-1 { --hue: 90 }
+.word-2 { --hue: 150 }
+.word-3 { --hue: 310 }
+.word-4 { --hue: 45 }
+.word-5 { --hue: 195 }
+.word-6 { --hue: 355 }
+.word-7 { --hue: 120 }
+
+.word-list .spelling { white-space: nowrap; font-size: 1rem }
+.word-list :is(td, th):not(:first-child) { padding-inline: .45rem .15rem }
+
 /* A red line runs down the side of a cell whose village differs from the one before it. */
 td:has(.changes) { box-shadow: inset 3px 0 var(--line) }
 

@@ -12,6 +12,7 @@ import ./reset
 import ./sample
 import ./state { database }
 import ./villages
+import ./word_list
 
 pub fn config() -> http.Config {
   http.Config {
@@ -30,6 +31,7 @@ pub fn add(edit router: backend.Router) {
   reset.add_routes(edit router)
   sample.add_routes(edit router)
   villages.add_routes(edit router)
+  word_list.add_routes(edit router)
   backend.add_sign_out(edit router, database)
   router.background(() => account_mail.send_codes(database))
   router.background(() => account_mail.send_links(database))

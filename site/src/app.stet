@@ -11,6 +11,7 @@ import ./reset_screens
 import ./sign_in { SignInForm }
 import ./valley_screen
 import ./villages_screen
+import ./word_list_screen
 
 // The page's settings, which an ordinary app leaves as they are.
 const config = site.Config {}

@@ -49,6 +49,7 @@ view Sections(me: Me) {
     <a href="/" aria-current={if_in(["", "boundaries"])}>
       <Icon name={icons.chart_column}/>"Valley"
     </a>
+    <a href="/words" aria-current={if_in(["words"])}><Icon name={icons.book_open}/>"Words"</a>
     if me.may_edit {
       <a href="/villages" aria-current={if_in(["villages"])}>
         <Icon name={icons.signpost}/>"Villages"

@@ -16,13 +16,34 @@ pub view Spellings(forms: [Form]) {
     if forms.is_empty() { <span class="no-answer">"no answer"</span> }
     for index, form in forms key form.spelling {
       if index > 0 { ", " }
-      if form.word is some(word) {
-        <span class="spelling" lang="gsw" data-tip="Grouped as {word}">{form.spelling}</span>
-      } else {
-        <span class="spelling ungrouped" lang="gsw" data-tip="Not grouped yet">
-          "({form.spelling})"
+      <Spelling form={form}/>
+    }
+  </span>
+}
+
+const color_count = 8
+
+// The same, with each spelling in the color of its word. `words` lists all of the meaning's.
+pub view Chips(forms: [Form], words: [Text]) {
+  <span class="word-chips">
+    for index, form in forms key form.spelling {
+      if index > 0 { " " }
+      match words.find(form.word else "") {
+        some(number) => <span class="word-chip word-{number % color_count}">
+          <Spelling form={form}/>
         </span>
+        none => <Spelling form={form}/>
       }
     }
   </span>
+}
+
+view Spelling(form: Form) {
+  if form.word is some(word) {
+    <span class="spelling" lang="gsw" data-tip="Grouped as {word}">{form.spelling}</span>
+  } else {
+    <span class="spelling ungrouped" lang="gsw" data-tip="Not grouped yet">
+      "({form.spelling})"
+    </span>
+  }
 }

@@ -1,0 +1,104 @@
+// The whole word list as one table, in which the red lines stack up where the words change.
+import fields
+import extra/data_table { DataTable, Query }
+import ../../src/meanings { Wording }
+import ../../src/survey { Place }
+import ../../src/word_list { Cell, ListedLine }
+import ./layout { Shell }
+import ./questionnaire_screen { topic_column }
+import ./spellings { Chips }
+
+// `spellings` is only there to be searched.
+data Row { id: Text, wording: Wording, cells: List<Cell>, words: List<Text>, spellings: Text }
+
+Row is fields.Fields
+
+fn Row.new(line: ListedLine) -> Row {
+  forms = line.cells.flat_map(cell => cell.forms)
+  Row {
+    id: line.id,
+    wording: line.wording,
+    cells: line.cells,
+    words: spellings.words_of(forms),
+    spellings: forms.map(form => "{form.spelling} {form.word else ""}").join(" "),
+  }
+}
+
+fn columns_for(places: [Place]) -> List<data_table.Column> {
+  var columns: List<data_table.Column> = [
+    data_table.column("wording.gloss", "Meaning", also_shows: ["wording.german", "spellings"]),
+    topic_column("wording.topic", hidden: true),
+  ]
+  for place in places {
+    columns.push(data_table.column(place.id, place.name, has_data: false))
+  }
+
+  columns
+}
+
+view WordListScreen(
+  edit search: Text = "",
+  edit filter: Text = "",
+  edit sort: Text = "",
+  edit page: Int = 1,
+  edit page_size: Int = 50,
+) at "/words" in Shell {
+  live list = await Server.word_list.whole()
+  live rows = @list.lines.map(line => Row(line))
+  live columns = columns_for(@list.places)
+  live query = Query {
+    search: @search,
+    filter: @filter,
+    sort: @sort,
+    page: @page,
+    page_size: @page_size,
+  }
+
+  live table = data_table.table(
+    @rows,
+    row => row.id,
+    @columns,
+    @query,
+    on.query: (@search, @filter, @sort, @page, @page_size) = value.parts(),
+  )
+
+  <title>"Word list"</title>
+  <main class="flow word-list">
+    <header>
+      <hgroup>
+        <h1>"Word list"</h1>
+        <p>
+          "In each row, spellings of one word share a color, and a red line parts neighbors that share no word. A spelling in brackets isn't grouped yet."
+        </p>
+      </hgroup>
+    </header>
+    <DataTable
+      table={@table}
+      label="Word list"
+      empty="There are no meanings yet."
+      cards={false}
+      class="pin-first"
+    >
+      view cell(row, field) {
+        if @list.places.find_where(place => place.id == field) is some(column) {
+          <VillageCell cell={row.cells[column]} words={row.words}/>
+        } else if field == "wording.gloss" {
+          <a class="gloss" href="/words/{row.id}">{row.wording.gloss}</a>
+        } else {
+          "{@table.cell_text(row, field)}"
+        }
+      }
+    </DataTable>
+  </main>
+}
+
+view VillageCell(cell: Cell, words: [Text]) {
+  if cell.differs_from_previous { <span class="sr-only">"Changes to "</span> }
+  <span class="cell" class.changes={cell.differs_from_previous}>
+    if cell.forms.is_empty() {
+      <span class="no-answer" role="img" aria-label="No answer">"–"</span>
+    } else {
+      <Chips forms={cell.forms} words={words}/>
+    }
+  </span>
+}
