@@ -1,12 +1,18 @@
 // The standing answers as a grid, with a line for each meaning and a column for each village. The
 // chart, the word list and the gaps are all worked out from it, so they can't disagree.
+import ../share/words { Grouping }
 import ./compare { Form }
 import ./grouping
 import ./meanings { Wording }
+import ./rows { Entry, Question }
 import ./state { State }
 import ./villages
 
 pub data Place { key id: Text, name: Text }
+
+pub fn Place.question(self, meaning_id: Str, wording: Wording) -> Question {
+  Question { village_id: @id, village: @name, meaning_id, gloss: wording.gloss }
+}
 
 // `cells` has each village's forms, in the order of the valley.
 pub data Line { key id: Text, wording: Wording, cells: List<List<Form>> }
@@ -33,14 +39,18 @@ pub fn compared_places(db: State) -> List<Place> {
 
 // A spelling that was recorded several times in a village is listed once.
 pub fn cells_for(db: State, places: [Place], meaning_id: Str) -> List<List<Form>> {
-  words = grouping.saved(db, meaning_id)
+  grouped = grouping.saved(db, meaning_id)
   var by_village = Map<Text, List<Form>>()
   for entry in grouping.standing_entries(db, meaning_id) {
-    spelling = grouping.spelling_of(entry)
-    form = Form { spelling, word: words.get(spelling) }
+    form = form_of(entry, grouped)
     edit forms = by_village.get_or_insert(entry.asked.village_id, [])
     if not forms.has(form) { forms.push(form) }
   }
 
   places.map(place => by_village.get(place.id) else [])
+}
+
+pub fn form_of(entry: Entry, grouped: Grouping) -> Form {
+  spelling = grouping.spelling_of(entry)
+  Form { spelling, word: grouped.get(spelling) }
 }

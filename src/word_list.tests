@@ -1,8 +1,10 @@
+import calls { Edit }
 import test_tabs { css }
 import server/scenarios
 import ./account { joined }
 import ./main { play }
-import ./team { small_valley }
+import ./team { Team, small_valley }
+import ./villages
 
 with scenarios
 
@@ -18,5 +20,38 @@ test "the word list colors each word, and draws a line only where neighbors diff
     expect tab.texts(css(".word-0")) == ["Anke", "Ankä"] and tab.texts(css(".word-1")) == ["Butter"]
     tab.type(css("input[type=search]"), "ant")
     expect tab.texts(css(".cell")) == ["Amessa", "–", "Wurmeisle", "–"]
+  })
+}
+
+test "a meaning's screen has each standing answer, and its notes only for the team" with test_tabs {
+  play(() => {
+    team = small_valley()
+    team.record("Alp", "butter", "Anke", note: "Rosa, 81")
+    team.fritz.send(Server.answers.set_withdrawn(team.record("Ried", "butter", "Anke"), true))
+    tab = joined("rita").open_tab("/words")
+    tab.click("butter")
+    expect tab.texts(css(".spelling")) == ["Anke", "Anke", "Ankä", "Butter", "(Putter)"]
+    expect tab.texts(css(".change + .stop h2")) == ["Ried"]
+    expect tab.texts(css(".source"))[2] == "Grouped as Anke · recorded by fritz, Mar 1, 2027"
+    expect not tab.received_text().contains("Rosa")
+    expect team.fritz.open_tab(tab.address()).texts(css(".note")) == ["Rosa, 81"]
+  })
+}
+
+test "renaming can't pass an answer off as another village's, or another meaning's" with test_tabs {
+  play(() => {
+    team = Team(["Au"], ["butter"])
+    team.record("Au", "butter", "Anke")
+    tab = team.fritz.open_tab("/words/{team.id("butter")}")
+    expect not tab.has_text(css("main"), "Asked as")
+    if each(true, false) {
+      _ = team.eva.send(Server.villages.rename(team.id("Au"), Edit.of("Au", "Ried")))
+    } else {
+      rewording = Edit.of(Wording { gloss: "butter" }, Wording { gloss: "cream" })
+      _ = team.eva.send(Server.meanings.reword(team.id("butter"), rewording))
+    }
+
+    tab.reload()
+    expect tab.is_visible("Asked as “butter” in Au")
   })
 }

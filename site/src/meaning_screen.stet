@@ -1,0 +1,63 @@
+// One meaning, followed down the valley, with who recorded each answer.
+import locale
+import ../../src/answers { Question }
+import ../../src/word_list { SourcedForm, Stop }
+import ./layout { Shell }
+import ./spellings { Chips }
+
+view MeaningScreen(id: Text) at "/words/{id}" in Shell {
+  live meaning = await Server.word_list.one(id)
+  live words = spellings.words_of(@meaning.stops.flat_map(stop => stop.answers.map(it => it.form)))
+
+  <title>{@meaning.wording.gloss}</title>
+  <main class="flow">
+    <header>
+      <hgroup>
+        <h1>
+          {@meaning.wording.gloss} <small class="muted" lang="de">
+            " {@meaning.wording.german}"
+          </small>
+        </h1>
+        <p>{@meaning.wording.prompt}</p>
+      </hgroup>
+    </header>
+    <ol class="river card">
+      for stop in @meaning.stops key stop.question.village_id {
+        <StopRow stop={stop} words={@words}/>
+      }
+    </ol>
+  </main>
+}
+
+view StopRow(stop: Stop, words: [Text]) {
+  <li>
+    if stop.differs_from_previous { <p class="change">"The word changes"</p> }
+    <div class="stop">
+      <h2>{stop.question.village}</h2>
+      <div class="answers">
+        if stop.answers.is_empty() { <p class="no-answer">"No answer yet"</p> }
+        for sourced in stop.answers key sourced.answer.id {
+          <AnswerLine sourced={sourced} question={stop.question} words={words}/>
+        }
+      </div>
+    </div>
+  </li>
+}
+
+view AnswerLine(sourced: SourcedForm, question: Question, words: [Text]) {
+  live answer = sourced.answer
+
+  <div class="answer">
+    <div><Chips forms={[sourced.form]} words={words}/></div>
+    <div>
+      <p class="source">
+        if sourced.form.word is some(word) { "Grouped as {word}" } else { "Not grouped yet" }
+        " · recorded by {@answer.author}, {locale.moment_date(@answer.recorded_at)}"
+      </p>
+      if @answer.asked != question {
+        <p class="warning">"Asked as “{@answer.asked.gloss}” in {@answer.asked.village}"</p>
+      }
+      if not @answer.heard.note.is_empty() { <p class="note">{@answer.heard.note}</p> }
+    </div>
+  </div>
+}
