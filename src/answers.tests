@@ -1,6 +1,7 @@
 import calls { Edit }
 import tasks
-import server/scenarios { anonymous, kill, start }
+import test_tabs { css }
+import server/scenarios { anonymous, kill, start, wait }
 import ./account { joined, signed_in }
 import ./main { play }
 import ./people { invited }
@@ -82,5 +83,46 @@ test "a village or a meaning can't be deleted once it has an answer, even a with
     team.fritz.send(Server.answers.set_withdrawn(team.record("Au", "butter", "Anke"), true))
     expect team.eva.send(Server.villages.delete(village)) fails e and e.message.contains("aside")
     expect team.eva.send(Server.meanings.delete(meaning)) fails e and e.message.contains("aside")
+  })
+}
+
+// ## Through the page
+
+const spelling_field = "Spelling, as you heard it"
+
+test "a fieldworker records an answer once, whatever the network does" with test_tabs {
+  play(() => {
+    team = Team(["Au", "Ried"], ["butter"])
+    tab = team.fritz.open_tab("/words/{team.id("butter")}")
+    tab.click("Record in Ried")
+    tab.type(spelling_field, "\u{a0}")
+    tab.click("Save")
+    expect tab.is_visible("Write what you heard, in up to 80 characters.")
+
+    tab.type(spelling_field, "Anke")
+    tab.type(css("textarea"), "Rosa, 81")
+    tab.set_network(each(:lost_request(1), :lost_reply(1), :repeat(5s)))
+    tab.click("Save")
+    wait(45s)
+    [answer] = team.fritz.send(Server.answers.mine()) else panic("not one answer")
+    expect answer.asked.village == "Ried"
+      and answer.heard == Heard { spelling: "Anke", note: "Rosa, 81" }
+    expect tab.texts(css(".spelling")) == ["(Anke)"] and not tab.is_visible("Save")
+    expect not joined("rita").open_tab(tab.address()).is_visible("Record in Ried")
+  })
+}
+
+test "a special letter goes in at the caret" with test_tabs {
+  test_tabs.browser_only()
+  play(() => {
+    team = Team(["Au"], ["butter"])
+    tab = team.fritz.open_tab("/words/{team.id("butter")}")
+    tab.click("Record in Au")
+    tab.type(spelling_field, "Äe")
+    tab.press("arrowleft")
+    for letter in ["ŋ", "χ"] { tab.click(letter) }
+    tab.press("end")
+    tab.click("ː")
+    expect tab.value(spelling_field) == "Äŋχeː" and tab.is_focused(spelling_field)
   })
 }

@@ -1,11 +1,16 @@
 // One meaning, followed down the valley, with who recorded each answer.
+import icons { Icon }
 import locale
+import ../../src/account
 import ../../src/answers { Question }
+import ../../src/meanings { Wording }
 import ../../src/word_list { SourcedForm, Stop }
+import ./answer_forms { RecordDialog }
 import ./layout { Shell }
 import ./spellings { Chips }
 
 view MeaningScreen(id: Text) at "/words/{id}" in Shell {
+  live me = await Server.account.me()
   live meaning = await Server.word_list.one(id)
   live words = spellings.words_of(@meaning.stops.flat_map(stop => stop.answers.map(it => it.form)))
 
@@ -23,13 +28,15 @@ view MeaningScreen(id: Text) at "/words/{id}" in Shell {
     </header>
     <ol class="river card">
       for stop in @meaning.stops key stop.question.village_id {
-        <StopRow stop={stop} words={@words}/>
+        <StopRow stop={stop} wording={@meaning.wording} words={@words} may_record={@me.may_record}/>
       }
     </ol>
   </main>
 }
 
-view StopRow(stop: Stop, words: [Text]) {
+view StopRow(stop: Stop, wording: Wording, words: [Text], may_record: Bool) {
+  var is_recording = false
+
   <li>
     if stop.differs_from_previous { <p class="change">"The word changes"</p> }
     <div class="stop">
@@ -40,7 +47,19 @@ view StopRow(stop: Stop, words: [Text]) {
           <AnswerLine sourced={sourced} question={stop.question} words={words}/>
         }
       </div>
+      if may_record {
+        <button
+          class="ghost small"
+          aria-label="Record in {stop.question.village}"
+          on.click={@is_recording = true}
+        >
+          <Icon name={icons.plus}/>"Record"
+        </button>
+      }
     </div>
+    if @is_recording {
+      <RecordDialog question={stop.question} wording={wording} on.close={@is_recording = false}/>
+    }
   </li>
 }
 

@@ -1,0 +1,84 @@
+// The dialogs in which a fieldworker writes down what they heard.
+import calls
+import editing { Draft }
+import widgets/dialog
+import widgets/toasts
+import ../../src/answers { Heard, Question }
+import ../../src/meanings { Wording }
+import ./layout { SaveOrCancel }
+
+pub view RecordDialog(question: Question, wording: Wording, on.close) {
+  live decision = calls.deciding_on(question)
+  var draft = Draft<Heard>.blank()
+
+  <dialog.Dialog aria-label="Record an answer" on.close={on.close()}>
+    <form
+      edits={edit @draft}
+      key={(question.village_id, question.meaning_id)}
+      on.submit={
+        _ = await Server.answers.record(@decision.seen, form)
+        form.reset()
+        toasts.show("Recorded “{question.gloss}” in {question.village}", kind: :success)
+        on.close()
+      }
+    >
+      <hgroup>
+        <h2>"“{question.gloss}” in {question.village}"</h2>
+        <p>{wording.prompt}</p>
+      </hgroup>
+      <HeardFields heard={edit @draft}/>
+      <SaveOrCancel on.cancel={on.close()}/>
+    </form>
+  </dialog.Dialog>
+}
+
+// Letters from Dieth's spelling and the IPA, which keyboards lack.
+const special_letters: List<Text> = [
+  "ä", "ö", "ü", "à", "è", "ì", "ò", "ù", "ǜ", "ə", "æ", "ɔ", "ŋ", "ʃ", "χ", "ː",
+]
+
+view HeardFields(edit heard: Draft<Heard>) {
+  var selection: (Int, Int)? = none
+
+  fn insert(letter: Str) {
+    typed = Text(@heard.spelling.text())
+    (start, end) = @selection else (typed.size, typed.size)
+    before = "{typed.first_bytes(start)}{letter}"
+    editing.enter(edit @heard.spelling, "{before}{typed[typed.first_bytes(end).size..]}")
+    @selection = (before.size, before.size)
+    Window.focus("spelling")
+    Window.place_caret("spelling", before)
+  }
+
+  <div>
+    <label>
+      "Spelling, as you heard it"
+      // A phone would otherwise correct the dialect to the standard language.
+      <input
+        id="spelling"
+        lang="gsw"
+        value={edit @heard.spelling}
+        required
+        autofocus
+        autocomplete="off"
+        autocapitalize="off"
+        autocorrect="off"
+        spellcheck="false"
+        on.input={@selection = event.selection}
+        on.selectionchange={@selection = event.selection}
+      />
+    </label>
+  </div>
+  <div class="letters" role="group" aria-label="Special letters">
+    for letter in special_letters {
+      <button type="button" on.click={insert(letter)}>{letter}</button>
+    }
+  </div>
+  <div>
+    <label>
+      "Field note (optional)"
+      <textarea value={edit @heard.note}></textarea>
+      <small>"Who said it, or how sure they were. Readers don't see this."</small>
+    </label>
+  </div>
+}
