@@ -113,7 +113,6 @@ test "a fieldworker records an answer once, whatever the network does" with test
 }
 
 test "a special letter goes in at the caret" with test_tabs {
-  test_tabs.browser_only()
   play(() => {
     team = Team(["Au"], ["butter"])
     tab = team.fritz.open_tab("/words/{team.id("butter")}")
