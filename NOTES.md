@@ -4,6 +4,7 @@
 - **May an editor do fieldwork too?** We assume so, since teams are small. Their answers carry their own name, and follow the same rules as anyone's.
 - **Does a grouping belong to a spelling or to one answer?** We assume the spelling, within one meaning. So once "Anke" is grouped under "butter", the next village's "Anke" counts at once.
 - **What if a village has both grouped and ungrouped answers?** We follow the brief to the letter, and compare the grouped ones. Such a difference counts, and is marked as one that may change.
+- **Which gaps are most worth filling?** We put first those that hide where a word changes, and then those that would allow the most new comparisons. Ties go to the village beside the stronger boundary.
 - **Should people read without signing in?** We assume not. Anyone can join, and starts as a reader.
 
 ## Rules that must always hold
@@ -35,3 +36,5 @@ Each role may also do all that the ones above it in this table may.
 - An answer keeps the names that its village and its meaning had when it was recorded. Those are shown if an editor has changed them since.
 - Two spellings are the same if they differ only in the spaces around them, or in how an accent was typed. Case counts.
 - Within a meaning, no two words have the same name. A spelling stays in its word when its answers are withdrawn.
+- A gap is a village with no standing answer for a meaning. An answer that's waiting to be grouped isn't one.
+- The chart ranks boundaries by their count of differences, and not by their share of what was compared.

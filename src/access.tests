@@ -22,6 +22,7 @@ test "each route keeps users apart" with scenarios {
     :shared("/_calls/reset/*"),
     :shared("/_calls/answers/record"),
     :shared("/_calls/boundaries/*"),
+    :shared("/_calls/fieldwork/*"),
     :shared("/_calls/grouping/*"),
     :shared("/_calls/meanings/*"),
     :shared("/_calls/villages/*"),
@@ -69,7 +70,7 @@ const not_for_readers = """
   /_calls/boundaries/* /_calls/word_list/*
   """
 
-const not_for_fieldworkers: Text = "{not_for_readers} /_calls/answers/*"
+const not_for_fieldworkers: Text = "{not_for_readers} /_calls/answers/* /_calls/fieldwork/*"
 
 // This is called for each of two users, on one server.
 fn set_up_users(name: Str) -> Customer {

@@ -5,6 +5,7 @@ import ./account
 import ./account_mail
 import ./answers
 import ./boundaries
+import ./fieldwork
 import ./grouping
 import ./meanings
 import ./people
@@ -25,6 +26,7 @@ pub fn add(edit router: backend.Router) {
   account.add_routes(edit router)
   answers.add_routes(edit router)
   boundaries.add_routes(edit router)
+  fieldwork.add_routes(edit router)
   grouping.add_routes(edit router)
   meanings.add_routes(edit router)
   people.add_routes(edit router)
