@@ -1,6 +1,8 @@
-import server/scenarios
+import test_tabs { css }
+import server/scenarios { becomes_true }
+import ./account { joined }
 import ./main { play }
-import ./team { Team }
+import ./team { Team, small_valley }
 
 with scenarios
 
@@ -11,5 +13,52 @@ test "the second page begins where the first ends, and any later page is the las
     expect first.gap_count == 21 and first.page_count == 2 and first.questions.size == 20
     last = team.fritz.send(Server.fieldwork.agenda(none, each(2, Int.max_value())))
     expect last.questions.map(it => it.question) == [team.question("G", "cow").value]
+  })
+}
+
+test "a fieldworker sees the best gap first, and fills it" with test_tabs {
+  play(() => {
+    tab = small_valley().fritz.open_tab("/fieldwork")
+    expect tab.texts(css(".gap")) == [
+      "ant in Berg", "onion in See", "spring in See", "ant in See", "girl in Ried", "girl in See",
+    ]
+    reasons = tab.texts(css(".reason"))
+    expect reasons[0] == "Alp and Ried differ. This answer would show where the word changes."
+    expect reasons[1] == "It could be compared with one neighbor."
+    expect reasons[4] == "No neighbor has a grouped answer yet."
+    expect tab.texts(css(".covered")) == ["5 of 5", "4 of 5", "4 of 5", "1 of 5"]
+    expect tab.has_text(css("main"), "6 questions have no answer.")
+
+    tab.click("Berg: 4 of 5 answered")
+    expect tab.texts(css(".gap")) == ["ant in Berg"]
+    tab.click("Record ant in Berg")
+    tab.type("Spelling, as you heard it", "Ameisi")
+    tab.click("Save")
+    expect tab.is_visible("There's nothing to ask.") and tab.is_visible("Berg: 5 of 5 answered")
+  })
+}
+
+test "two fieldworkers fill the same gap, and both answers are kept" with test_tabs {
+  play(() => {
+    team = Team(["Au"], ["ant"])
+    tab = team.eva.open_tab("/fieldwork")
+    tab.click("Record ant in Au")
+    tab.type("Spelling, as you heard it", "Ameisi")
+    team.record("Au", "ant", "Ambeissi")
+    expect becomes_true(15s, () => tab.count(css(".gap")) == 0)
+    tab.click("Save")
+    tab.visit("/words/{team.id("ant")}")
+    expect tab.texts(css(".spelling")) == ["(Ambeissi)", "(Ameisi)"]
+  })
+}
+
+test "a reader isn't offered the team's screens, and is told why they're closed" with test_tabs {
+  play(() => {
+    tab = joined("rita").open_tab("/")
+    expect tab.texts(css("nav a")) == ["Valley", "Words"]
+    tab.visit("/fieldwork")
+    expect tab.is_visible("That's for fieldworkers. An admin can make you one.")
+    tab.visit("/villages")
+    expect tab.is_visible("That's for editors. An admin can make you one.")
   })
 }

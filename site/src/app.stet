@@ -5,6 +5,7 @@ import site
 import ./layout { PlainLayout }
 import ./account_screen
 import ./boundary_screen
+import ./fieldwork_screen
 import ./meaning_screen
 import ./people_screen
 import ./questionnaire_screen

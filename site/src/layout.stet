@@ -50,6 +50,11 @@ view Sections(me: Me) {
       <Icon name={icons.chart_column}/>"Valley"
     </a>
     <a href="/words" aria-current={if_in(["words"])}><Icon name={icons.book_open}/>"Words"</a>
+    if me.may_record {
+      <a href="/fieldwork" aria-current={if_in(["fieldwork"])}>
+        <Icon name={icons.notebook_pen}/>"Fieldwork"
+      </a>
+    }
     if me.may_edit {
       <a href="/villages" aria-current={if_in(["villages"])}>
         <Icon name={icons.signpost}/>"Villages"
