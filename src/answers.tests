@@ -125,3 +125,26 @@ test "a special letter goes in at the caret" with test_tabs {
     expect tab.value(spelling_field) == "Äŋχeː" and tab.is_focused(spelling_field)
   })
 }
+
+test "a fieldworker corrects, withdraws and restores answers in their notebook" with test_tabs {
+  play(() => {
+    team = Team(["Au"], ["butter", "ant"])
+    team.record("Au", "butter", "Ankr", note: "Rosa, 81")
+    team.record("Au", "ant", "Ameisi")
+    tab = team.fritz.open_tab("/fieldwork")
+    tab.click("Your notebook")
+    tab.click("Change Ankr in Au")
+    tab.click("Correct")
+    tab.type(spelling_field, "Anke")
+    tab.click("Save")
+    expect tab.texts(css(".spelling")) == ["Anke", "Ameisi", "Ankr"]
+    expect team.fritz.send(Server.answers.mine())[0].heard.note == "Rosa, 81"
+
+    tab.click("Change Ameisi in Au")
+    tab.click("Withdraw")
+    expect tab.texts(css("del")) == ["Ameisi", "Ankr"]
+    tab.click("Change Ameisi in Au")
+    tab.click("Restore")
+    expect tab.texts(css("del")) == ["Ankr"]
+  })
+}

@@ -3,7 +3,7 @@ import calls
 import editing { Draft }
 import widgets/dialog
 import widgets/toasts
-import ../../src/answers { Heard, Question }
+import ../../src/answers { Heard, Question, ShownAnswer }
 import ../../src/meanings { Wording }
 import ./layout { SaveOrCancel }
 
@@ -25,6 +25,29 @@ pub view RecordDialog(question: Question, wording: Wording, on.close) {
       <hgroup>
         <h2>"“{question.gloss}” in {question.village}"</h2>
         <p>{wording.prompt}</p>
+      </hgroup>
+      <HeardFields heard={edit @draft}/>
+      <SaveOrCancel on.cancel={on.close()}/>
+    </form>
+  </dialog.Dialog>
+}
+
+pub view CorrectDialog(answer: ShownAnswer, on.close) {
+  var draft = Draft.of(answer.heard)
+
+  <dialog.Dialog aria-label="Correct an answer" on.close={on.close()}>
+    <form
+      edits={edit @draft}
+      key={answer.id}
+      on.submit={
+        _ = await Server.answers.correct(answer.id, form)
+        form.reset()
+        on.close()
+      }
+    >
+      <hgroup>
+        <h2>"“{answer.asked.gloss}” in {answer.asked.village}"</h2>
+        <p>"What you first wrote stays in your notebook, marked as withdrawn."</p>
       </hgroup>
       <HeardFields heard={edit @draft}/>
       <SaveOrCancel on.cancel={on.close()}/>

@@ -7,6 +7,7 @@ import ./account_screen
 import ./boundary_screen
 import ./fieldwork_screen
 import ./meaning_screen
+import ./notebook_screen
 import ./people_screen
 import ./questionnaire_screen
 import ./reset_screens

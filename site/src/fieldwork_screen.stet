@@ -26,6 +26,7 @@ view FieldworkScreen(village: Text? = none, edit page: Int = 1) at "/fieldwork" 
           "{@agenda.gap_count.with_noun("question has", "questions have")} no answer. Those that would add most to the chart come first."
         </p>
       </hgroup>
+      <a class="button" href="/fieldwork/notebook">"Your notebook"</a>
     </header>
     <div class="fieldwork">
       <VillagePicker agenda={@agenda} chosen={village}/>

@@ -1,0 +1,81 @@
+// A fieldworker's own answers, which only they can correct or withdraw.
+import fields
+import icons { Icon }
+import locale
+import extra/data_table { DataTable }
+import widgets/menus
+import ../../src/answers { ShownAnswer }
+import ./answer_forms { CorrectDialog }
+import ./layout { Shell }
+
+data Row { answer: ShownAnswer }
+
+Row is fields.Fields
+
+view NotebookScreen() at "/fieldwork/notebook" in Shell {
+  live mine = await Server.answers.mine()
+  live rows = @mine.map(answer => Row { answer })
+  live columns = [
+    data_table.column("answer.heard.spelling", "Spelling"),
+    data_table.column("answer.asked.gloss", "Meaning"),
+    data_table.column("answer.asked.village", "Village", filter: true),
+    data_table.column("answer.heard.note", "Field note", cell_class: "wrap"),
+    data_table.column("answer.recorded_at", "Recorded"),
+    data_table.actions_column("Change"),
+  ]
+  live table = data_table.table(@rows, row => row.answer.id, @columns)
+
+  <title>"Your notebook"</title>
+  <main class="flow">
+    <header>
+      <hgroup>
+        <h1>"Your notebook"</h1>
+        <p>"All that you've written down. Only you can correct or withdraw it."</p>
+      </hgroup>
+      <a class="button" href="/fieldwork">"Back to the gaps"</a>
+    </header>
+    <DataTable table={@table} label="Your answers" empty="You haven't recorded anything yet.">
+      view cell(row, field) {
+        match field {
+          "answer.heard.spelling" => <Written answer={row.answer}/>
+          "answer.asked.gloss" => <a href="/words/{row.answer.asked.meaning_id}">
+            {row.answer.asked.gloss}
+          </a>
+          "answer.recorded_at" => "{locale.moment_date(row.answer.recorded_at)}"
+          "actions" => <AnswerMenu answer={row.answer}/>
+          else => "{@table.cell_text(row, field)}"
+        }
+      }
+    </DataTable>
+  </main>
+}
+
+view Written(answer: ShownAnswer) {
+  if answer.is_withdrawn {
+    <del class="spelling muted" lang="gsw">{answer.heard.spelling}</del>
+    " "
+    <span class="badge">"Withdrawn"</span>
+  } else {
+    <span class="spelling" lang="gsw">{answer.heard.spelling}</span>
+  }
+}
+
+view AnswerMenu(answer: ShownAnswer) {
+  var is_correcting = false
+
+  <menus.Menu
+    class="ghost icon"
+    aria-label="Change {answer.heard.spelling} in {answer.asked.village}"
+  >
+    view label() { <Icon name={icons.ellipsis}/> }
+    if not answer.is_withdrawn {
+      <menus.MenuItem on.click={@is_correcting = true}>"Correct"</menus.MenuItem>
+    }
+    <menus.MenuItem on.click={Server.answers.set_withdrawn(answer.id, not answer.is_withdrawn)}>
+      if answer.is_withdrawn { "Restore" } else { "Withdraw" }
+    </menus.MenuItem>
+  </menus.Menu>
+  if @is_correcting {
+    <CorrectDialog answer={answer} on.close={@is_correcting = false}/>
+  }
+}
