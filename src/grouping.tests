@@ -1,5 +1,6 @@
 import tasks
-import server/scenarios
+import test_tabs { css }
+import server/scenarios { wait }
 import ./main { play }
 import ./people { invited }
 import ./team { Team }
@@ -62,5 +63,63 @@ test "of two editors who regroup at once, the second is told, and a fieldworker 
       winner = replies.find_where(reply => reply.status() == 200) else panic("nobody won")
       expect board_of(team).grouping.values() == ["Word {winner}"]
     })
+  })
+}
+
+// ## Through the page
+
+fn three_spellings() -> Team {
+  team = Team(["Au", "Ried"], ["ant", "butter"])
+  for (village, spelling) in [
+    ("Au", "Anke"), ("Ried", "Anke"), ("Ried", "Ankä"), ("Ried", "Putter"),
+  ] {
+    team.record(village, "butter", spelling)
+  }
+
+  team
+}
+
+test "an editor works through the queue, and can undo a step" with test_tabs {
+  play(() => {
+    tab = three_spellings().eva.open_tab("/grouping")
+    expect tab.is_visible("3 spellings are waiting")
+      and tab.texts(css(".gloss")) == ["butter", "ant"]
+    tab.click("Group butter")
+    expect tab.texts(css(".slip small")) == ["Au, Ried", "Ried", "Ried"]
+    for (spelling, choice) in [("Anke", "A word of its own"), ("Ankä", "Same word as Anke")] {
+      wait(10s)  // The last step's toast goes away.
+      tab.click("Group {spelling}")
+      tab.click(choice)
+    }
+
+    expect tab.texts(css("[aria-label=Anke] .spelling")) == ["Anke", "Ankä"]
+    expect tab.is_visible("1 to group") and tab.is_visible("1 word")
+    tab.click("Undo")
+    expect tab.texts(css(".loose .spelling")) == ["Ankä", "Putter"]
+  })
+}
+
+test "a slip can be dragged to a word, to a new word, and back out" with test_tabs {
+  play(() => {
+    team = three_spellings()
+    team.group("butter", "Anke", ["Anke"])
+    tab = team.eva.open_tab("/grouping/{team.id("butter")}")
+    tab.drag("Move Ankä", css("ul[aria-label=Anke]"))
+    tab.drag("Move Putter", css("ul[aria-label='New word']"))
+    tab.drag("Move Anke", css("ul[aria-label='Not grouped yet']"))
+    expect board_of(team).grouping.map((spelling, word) => "{spelling}: {word}")
+      == ["Ankä: Anke", "Putter: Putter"]
+  })
+}
+
+test "Undo doesn't wipe out what another editor has done since" with test_tabs {
+  play(() => {
+    team = three_spellings()
+    tab = invited("emil", :editor).0.open_tab("/grouping/{team.id("butter")}")
+    tab.click("Group Anke")
+    tab.click("A word of its own")
+    team.group("butter", "Anke", ["Ankä"])
+    tab.click("Undo")
+    expect tab.has_text(css("body"), "regrouped meanwhile") and board_of(team).grouping.size == 2
   })
 }

@@ -6,6 +6,7 @@ import ./layout { PlainLayout }
 import ./account_screen
 import ./boundary_screen
 import ./fieldwork_screen
+import ./grouping_screens
 import ./meaning_screen
 import ./notebook_screen
 import ./people_screen

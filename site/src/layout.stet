@@ -56,6 +56,9 @@ view Sections(me: Me) {
       </a>
     }
     if me.may_edit {
+      <a href="/grouping" aria-current={if_in(["grouping"])}>
+        <Icon name={icons.group}/>"Grouping"
+      </a>
       <a href="/villages" aria-current={if_in(["villages"])}>
         <Icon name={icons.signpost}/>"Villages"
       </a>

@@ -25,6 +25,9 @@ view MeaningScreen(id: Text) at "/words/{id}" in Shell {
         </h1>
         <p>{@meaning.wording.prompt}</p>
       </hgroup>
+      if @me.may_edit {
+        <a class="button" href="/grouping/{id}">"Group the spellings"</a>
+      }
     </header>
     <ol class="river card">
       for stop in @meaning.stops key stop.question.village_id {

@@ -21,21 +21,24 @@ pub view Spellings(forms: [Form]) {
   </span>
 }
 
-const color_count = 8
-
 // The same, with each spelling in the color of its word. `words` lists all of the meaning's.
 pub view Chips(forms: [Form], words: [Text]) {
   <span class="word-chips">
     for index, form in forms key form.spelling {
       if index > 0 { " " }
       match words.find(form.word else "") {
-        some(number) => <span class="word-chip word-{number % color_count}">
-          <Spelling form={form}/>
-        </span>
+        some(number) => <WordChip number={number}><Spelling form={form}/></WordChip>
         none => <Spelling form={form}/>
       }
     }
   </span>
+}
+
+const color_count = 8
+
+// `number` is the word's place among its meaning's words.
+pub view WordChip(number: Int, children: view()) {
+  <span class="word-chip word-{number % color_count}">children()</span>
 }
 
 view Spelling(form: Form) {
