@@ -123,3 +123,23 @@ test "Undo doesn't wipe out what another editor has done since" with test_tabs {
     expect tab.has_text(css("body"), "regrouped meanwhile") and board_of(team).grouping.size == 2
   })
 }
+
+test "an editor renames and merges words, but can't merge them by a slip of the pen"
+    with test_tabs {
+  play(() => {
+    team = three_spellings()
+    for spelling in ["Anke", "Ankä", "Putter"] { team.group("butter", spelling, [spelling]) }
+    tab = team.eva.open_tab("/grouping/{team.id("butter")}")
+    tab.click("Change the word Putter")
+    tab.click("Rename")
+    tab.type("Name", "anke")
+    tab.click("Save")
+    expect tab.is_visible("Another word has that name. To make them one, merge them.")
+    tab.type("Name", "Butter")
+    tab.click("Save")
+    tab.click("Change the word Ankä")
+    tab.click("Merge into Anke")
+    expect tab.texts(css("h2 .word-chip")) == ["Anke", "Butter"]
+    expect board_of(team).grouping.values() == ["Anke", "Anke", "Butter"]
+  })
+}

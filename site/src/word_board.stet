@@ -7,6 +7,7 @@ import widgets/toasts
 import ../../share/words { Grouping, Headword }
 import ../../src/grouping { Board, Slip }
 import ./spellings { WordChip }
+import ./word_menu { WordMenu }
 
 // `seen` is what the editor was looking at. The server refuses a change, or its undoing, if the
 // grouping is no longer that.
@@ -45,6 +46,10 @@ pub view WordBoard(saved: Board) {
     regroup(@id, @grouped, words.moved(@grouped, spelling, to), news)
   }
 
+  fn rename(from: Str, to: Headword, news: Str) {
+    regroup(@id, @grouped, words.renamed(@grouped, from, to), news)
+  }
+
   fn drop(dropped: sortable.Move<Text>) {
     box = dropped.to.list
     if box == dropped.from.list { return }
@@ -72,6 +77,16 @@ pub view WordBoard(saved: Board) {
           />
         }
       </sortable.Column>
+      if headword is some(word) {
+        <WordMenu
+          key={word}
+          word={word}
+          grouped={@grouped}
+          headwords={@headwords}
+          on.rename={rename(word, value, "Renamed {word} to {value}")}
+          on.merge={rename(word, value, "Merged {word} into {value}")}
+        />
+      }
     </div>
   }
 }
