@@ -143,3 +143,15 @@ test "an editor renames and merges words, but can't merge them by a slip of the 
     expect board_of(team).grouping.values() == ["Anke", "Anke", "Butter"]
   })
 }
+
+test "a spelling that looks like a word is offered to it, but only the editor groups it"
+    with test_tabs {
+  play(() => {
+    team = three_spellings()
+    team.group("butter", "Anke", ["Anke"])
+    tab = team.eva.open_tab("/grouping/{team.id("butter")}")
+    expect board_of(team).grouping.size == 1 and not tab.is_visible("Group Putter as Anke")
+    tab.click("Group Ankä as Anke")
+    expect board_of(team).grouping.get("Ankä") == "Anke"
+  })
+}

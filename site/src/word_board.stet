@@ -4,6 +4,7 @@ import icons { Icon }
 import extra/sortable
 import widgets/menus
 import widgets/toasts
+import ../../share/likeness
 import ../../share/words { Grouping, Headword }
 import ../../src/grouping { Board, Slip }
 import ./spellings { WordChip }
@@ -119,6 +120,16 @@ view SlipCard(slip: Slip, grouped: Grouping, headwords: [Headword], on.move: Hea
         if slip.heard_in.is_empty() { "Withdrawn" } else { {slip.heard_in.join(", ")} }
       </small>
     </div>
+    if @current is none and likeness.suggestion(grouped, slip.spelling) is some(likely) {
+      <button
+        class="small"
+        aria-label="Group {slip.spelling} as {likely}"
+        data-tip="It looks like this word"
+        on.click={on.move(likely)}
+      >
+        <Icon name={icons.corner_right_down}/>"{likely}?"
+      </button>
+    }
     <menus.Menu class="ghost icon" aria-label="Group {slip.spelling}">
       view label() { <Icon name={icons.chevron_down}/> }
       for word in headwords if @current != word {
