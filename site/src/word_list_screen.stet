@@ -1,5 +1,6 @@
 // The whole word list as one table, in which the red lines stack up where the words change.
 import fields
+import icons { Icon }
 import extra/data_table { DataTable, Query }
 import ../../src/meanings { Wording }
 import ../../src/survey { Place }
@@ -71,6 +72,9 @@ view WordListScreen(
           "In each row, spellings of one word share a color, and a red line parts neighbors that share no word. A spelling in brackets isn't grouped yet."
         </p>
       </hgroup>
+      <a class="button" href="/word-list.csv" download="word-list.csv">
+        <Icon name={icons.download}/>"Download CSV"
+      </a>
     </header>
     <DataTable
       table={@table}
