@@ -2,7 +2,7 @@
 // import that file here.
 import calls { CallError }
 import site
-import ./layout { PlainLayout }
+import ./layout { Layout }
 import ./account_screen
 import ./boundary_screen
 import ./fieldwork_screen
@@ -12,22 +12,23 @@ import ./notebook_screen
 import ./people_screen
 import ./questionnaire_screen
 import ./reset_screens
-import ./sign_in { SignInForm }
 import ./valley_screen
 import ./villages_screen
+import ./welcome { Welcome }
 import ./word_list_screen
 
-// The page's settings, which an ordinary app leaves as they are.
 const config = site.Config {}
 
 // This takes a screen's place if there's no such address, or if a query that the screen awaits is
 // refused.
-view ErrorPage(error: CallError) at else in PlainLayout {
+view ErrorPage(error: CallError) at else in Layout {
   // If a session has just ended, the layout is already offering a sign-in.
   if error.kind is :signed_out and not Server.session_ended {
-    <SignInForm/>
+    <Welcome/>
   } else {
-    <h1>{error.message}</h1>
-    <a href="/">"Back to the valley"</a>
+    <main class="flow narrow">
+      <h1>{error.message}</h1>
+      <a href="/">"Back to the valley"</a>
+    </main>
   }
 }
