@@ -1,7 +1,7 @@
 @import "stet/look";
 
-/* Red is kept for differences, as it is for the lines in a dialect atlas, so buttons are in ink. */
-@palette { color: #b5332a; gray: warm; buttons: ink }
+/* Red is kept for differences, as it is for the lines in a dialect atlas. */
+@palette { color: #2c5f85; gray: warm; buttons: ink }
 
 :root {
   --font-words: "Charis SIL", Charter, "Iowan Old Style", Cambria, "Noto Serif", "Liberation Serif", serif;
@@ -18,7 +18,7 @@ h2, h3 { font-family: var(--font-words) }
 .spelling { font: italic 1.15em var(--font-words); overflow-wrap: anywhere }
 .ungrouped, .no-answer { color: var(--muted-foreground) }
 
-.word-chips { display: inline-flex; flex-wrap: wrap; gap: .2rem }
+.word-chips { display: inline-flex; flex-wrap: wrap; align-items: baseline; gap: .2rem }
 .word-chip { padding: .1rem .4rem; border-radius: .3rem; background: light-dark(oklch(92% .05 var(--hue)), oklch(37% .06 var(--hue))) }
 .word-0 { --hue: 240 }
 .word-1 { --hue: 90 }
@@ -29,11 +29,13 @@ h2, h3 { font-family: var(--font-words) }
 .word-6 { --hue: 355 }
 .word-7 { --hue: 120 }
 
+@media screen { .word-list .pin-first { max-height: 85dvh } }
+@media (width >= 48rem) { main.word-list { max-width: 96rem; margin-inline: auto; padding-inline: 1.25rem } }
 .word-list .spelling { white-space: nowrap; font-size: 1rem }
 .word-list :is(td, th):not(:first-child) { padding-inline: .45rem .15rem }
 
 /* A red line runs down the side of a cell whose village differs from the one before it. */
-td:has(.changes) { box-shadow: inset 3px 0 var(--line) }
+td:has(.changes) { padding-inline-start: .75rem; box-shadow: inset 3px 0 var(--line) }
 
 .sign-in { width: 100%; max-width: 24rem; margin-inline: auto }
 .signed-out { visibility: hidden }

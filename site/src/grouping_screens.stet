@@ -40,7 +40,9 @@ view QueueScreen() at "/grouping" in QueueLayout {
   live waiting = @piles.sum(pile => pile.ungrouped_count)
 
   <title>"Grouping"</title>
-  <article>
+
+  // A phone shows just the list, which an article would take the place of.
+  <div class="wide-only">
     <div class="empty">
       <h1>
         if @waiting == 0 {
@@ -54,7 +56,7 @@ view QueueScreen() at "/grouping" in QueueLayout {
         <a class="button primary" href="/grouping/{first.id}">"Begin with “{first.gloss}”"</a>
       }
     </div>
-  </article>
+  </div>
 }
 
 view GroupingScreen(id: Text) at "/grouping/{id}" in QueueLayout {
@@ -62,7 +64,7 @@ view GroupingScreen(id: Text) at "/grouping/{id}" in QueueLayout {
   live piles = await Server.grouping.piles()
 
   <title>"Grouping “{@board.meaning.wording.gloss}”"</title>
-  <article class="stack">
+  <article>
     <header class="row">
       <h1>{@board.meaning.wording.gloss}</h1>
       <a class="button ghost end" href="/words/{id}">"Answers and notes"</a>
@@ -73,6 +75,6 @@ view GroupingScreen(id: Text) at "/grouping/{id}" in QueueLayout {
     <p class="muted">
       "Drag together the spellings that are really one word, or use their menus. What the fieldworkers wrote stays as it is."
     </p>
-    <WordBoard saved={@board}/>
+    <div class="stack" style.--gap="0.5rem"><WordBoard saved={@board}/></div>
   </article>
 }

@@ -14,7 +14,7 @@ h2 { font-size: 1.1rem; overflow-wrap: anywhere }
 .answer p { font-size: .875rem; overflow-wrap: anywhere }
 .source { color: var(--muted-foreground) }
 
-.change { display: flex; align-items: center; gap: .75rem; margin-inline-start: -1rem; color: var(--line); font-size: .8rem; font-weight: 600 }
+.change { display: flex; max-width: none; align-items: center; gap: .75rem; margin-inline-start: -1rem; color: var(--line); font-size: .8rem; font-weight: 600 }
 .change::before { content: ""; flex: 1; border-top: 3px solid }
 
 @media (width < 48rem) {

@@ -1,7 +1,7 @@
 // The whole word list as one table, in which the red lines stack up where the words change.
 import fields
 import icons { Icon }
-import extra/data_table { DataTable, Query }
+import extra/data_table { Query }
 import ../../src/meanings { Wording }
 import ../../src/survey { Place }
 import ../../src/word_list { Cell, ListedLine }
@@ -76,7 +76,11 @@ view WordListScreen(
         <Icon name={icons.download}/>"Download CSV"
       </a>
     </header>
-    <DataTable
+    // There's no column chooser, since hiding a village would put its lines beside the wrong one.
+    <div class="row">
+      <data_table.Search table={@table}/><data_table.Filter table={@table} field="wording.topic"/>
+    </div>
+    <data_table.Table
       table={@table}
       label="Word list"
       empty="There are no meanings yet."
@@ -86,13 +90,12 @@ view WordListScreen(
       view cell(row, field) {
         if @list.places.find_where(place => place.id == field) is some(column) {
           <VillageCell cell={row.cells[column]} words={row.words}/>
-        } else if field == "wording.gloss" {
-          <a class="gloss" href="/words/{row.id}">{row.wording.gloss}</a>
         } else {
-          "{@table.cell_text(row, field)}"
+          <a class="gloss" href="/words/{row.id}">{row.wording.gloss}</a>
         }
       }
-    </DataTable>
+    </data_table.Table>
+    <data_table.Footer table={@table}/>
   </main>
 }
 

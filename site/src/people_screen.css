@@ -1,0 +1,2 @@
+li { align-items: center; gap: .75rem }
+li > * { align-self: center }
