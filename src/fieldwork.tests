@@ -1,5 +1,5 @@
 import test_tabs { css }
-import server/scenarios { becomes_true }
+import server/scenarios { becomes_true, wait }
 import ./account { joined }
 import ./main { play }
 import ./team { Team, small_valley }
@@ -60,5 +60,32 @@ test "a reader isn't offered the team's screens, and is told why they're closed"
     expect tab.is_visible("That's for fieldworkers. An admin can make you one.")
     tab.visit("/villages")
     expect tab.is_visible("That's for editors. An admin can make you one.")
+  })
+}
+
+test "what was typed for one question isn't offered for another" with test_tabs {
+  play(() => {
+    tab = Team(["Au"], ["ant", "bee"]).fritz.open_tab("/fieldwork")
+    tab.click("Record ant in Au")
+    tab.type("Spelling, as you heard it", "Ameisi")
+    if each(true, false) { tab.click("Cancel") } else { tab.reload() }
+    tab.click("Record bee in Au")
+    expect tab.value("Spelling, as you heard it") == ""
+  })
+}
+
+test "an answer outlasts a spell with no signal" with test_tabs {
+  play(() => {
+    team = Team(["Au"], ["ant"])
+    tab = team.fritz.open_tab("/fieldwork")
+    tab.click("Record ant in Au")
+    tab.type("Spelling, as you heard it", "Ameisi")
+    tab.set_network(:offline)
+    tab.click("Save")
+    wait(10m)
+    expect tab.value("Spelling, as you heard it") == "Ameisi"
+    tab.set_network(:ok)
+    tab.click("Save")
+    expect team.fritz.send(Server.answers.mine()).size == 1
   })
 }

@@ -155,3 +155,18 @@ test "a spelling that looks like a word is offered to it, but only the editor gr
     expect board_of(team).grouping.get("Ankä") == "Anke"
   })
 }
+
+test "quick steps on a slow connection show at once, and are all saved" with test_tabs {
+  play(() => {
+    team = three_spellings()
+    tab = team.eva.open_tab("/grouping/{team.id("butter")}")
+    tab.set_network(each(:late_request(5s), :lost_reply(1), :lost_request(1)))
+    tab.click("Group Anke")
+    tab.click("A word of its own")
+    tab.set_network(:ok)
+    tab.click("Group Ankä as Anke")
+    expect tab.texts(css("[aria-label=Anke] .spelling")) == ["Anke", "Ankä"]
+    wait(45s)
+    expect board_of(team).grouping.values() == ["Anke", "Anke"]
+  })
+}
