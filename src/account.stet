@@ -1,5 +1,5 @@
 // Joining, signing in, and a user's own account.
-import calls
+import calls { Edit }
 import server/backend { Password, Session, User }
 import ../share/joining { anyone_may_join }
 import ./access
@@ -10,10 +10,10 @@ import ./state { database, State }
 
 pub type UserName = rows.UserName
 
-pub fn name_of(db: State, user_id: Str) -> Text { db.names.get(user_id) else "" }
+pub fn name_of(db: State, user_id: Str) -> UserName { db.names.get(user_id) else "Someone" }
 
 // The page offers just the screens and buttons that these allow.
-pub data Me { name: Text, role: Role, may_record: Bool, may_edit: Bool }
+pub data Me { name: UserName, role: Role, may_record: Bool, may_edit: Bool }
 
 export query me(user: User, db: State) -> Me {
   Me {
@@ -22,6 +22,12 @@ export query me(user: User, db: State) -> Me {
     may_record: access.may_do(user, :fieldwork),
     may_edit: access.may_do(user, :editing),
   }
+}
+
+export mutation rename(user: User, edit db: State, change: Edit<UserName>) -> UserName {
+  name = change.over(name_of(db, user.id))
+  db.names.put(user.id, name)
+  name
 }
 
 // The page calls this twice: the first call mails a code, and the second brings it. Without that, a

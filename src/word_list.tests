@@ -38,6 +38,18 @@ test "a meaning's screen has each standing answer, and its notes only for the te
   })
 }
 
+test "an answer is credited to the name that its author now goes by" with test_tabs {
+  play(() => {
+    team = Team(["Au"], ["butter"])
+    team.record("Au", "butter", "Anke")
+    tab = team.fritz.open_tab("/account")
+    tab.type("Your name, as others see it", "Fritz Imhof")
+    tab.click("Change name")
+    tab.visit("/words/{team.id("butter")}")
+    expect tab.texts(css(".source")) == ["Not grouped yet · recorded by Fritz Imhof, Mar 1, 2027"]
+  })
+}
+
 test "renaming can't pass an answer off as another village's, or another meaning's" with test_tabs {
   play(() => {
     team = Team(["Au"], ["butter"])

@@ -1,5 +1,6 @@
 // A user's own account.
-import ../../src/account
+import editing { Draft }
+import ../../src/account { UserName }
 import ./layout { Field, Shell }
 
 view AccountScreen() at "/account" in Shell {
@@ -9,6 +10,7 @@ view AccountScreen() at "/account" in Shell {
   <title>"Your account"</title>
   <main class="flow narrow">
     <hgroup><h1>"Your account"</h1><p>"{@me.name}, {@me.role.name}"</p></hgroup>
+    <NameForm name={@me.name}/>
     <form
       class="card"
       on.submit={
@@ -38,4 +40,13 @@ view AccountScreen() at "/account" in Shell {
       </p>
     </form>
   </main>
+}
+
+view NameForm(name: UserName) {
+  var draft = Draft.of(name)
+
+  <form class="card" edits={edit @draft} key={1} on.submit={await Server.account.rename(form)}>
+    <Field label="Your name, as others see it" value={edit @draft} required autocomplete="name"/>
+    <button>"Change name"</button>
+  </form>
 }
