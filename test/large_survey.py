@@ -1,0 +1,85 @@
+#!/usr/bin/env python3
+"""Fills the built server with a large survey, and checks the chart against a count of its own."""
+import http.client
+import json
+import os
+import random
+import subprocess
+import time
+from concurrent.futures import ThreadPoolExecutor
+
+VILLAGES, MEANINGS = 30, 300
+ADMIN = {"email": "admin@example.com", "password": "a-long-test-password"}
+WORD_OF = {"Anke": "Anke", "Ankä": "Anke", "Schmalz": "Schmalz", "Putter": "Butter", "Aahe": None}
+headers = {"content-type": "application/json", "origin": os.environ["URL"].rstrip("/")}
+
+
+def call(export, **arguments):
+    connection = http.client.HTTPConnection("127.0.0.1", int(os.environ["PORT"]), timeout=60)
+    connection.request("POST", f"/_calls/{export}", json.dumps(arguments), headers)
+    reply = connection.getresponse()
+    body = reply.read()
+    connection.close()
+    assert reply.status == 200, (export, reply.status, body)
+    if export == "account/sign_in":
+        headers["cookie"] = reply.getheader("set-cookie").split(";")[0]
+    return json.loads(body)
+
+
+def timed(export, **arguments):
+    start = time.monotonic()
+    result = call(export, **arguments)
+    print(f"{export}: {(time.monotonic() - start) * 1000:.0f} ms")
+    return result
+
+
+def sign_in_once_started():
+    for _ in range(300):
+        try:
+            return call("account/sign_in", **ADMIN)
+        except ConnectionRefusedError:
+            time.sleep(0.1)
+    raise TimeoutError("the server didn't start")
+
+
+def survey_meaning(gloss, villages):
+    """Records and groups one meaning's answers, and returns each village's spellings."""
+    rng = random.Random(gloss)
+    meaning_id = call("meanings/add", wording={"gloss": gloss})
+    said = [rng.sample(list(WORD_OF), rng.randrange(3)) for _ in villages]
+    for (name, village_id), spellings in zip(villages.items(), said):
+        asked = {"village_id": village_id, "village": name, "meaning_id": meaning_id, "gloss": gloss}
+        for spelling in spellings:
+            call("answers/record", seen=asked, heard={"spelling": spelling})
+    grouping = {spelling: WORD_OF[spelling] for cell in said for spelling in cell if WORD_OF[spelling]}
+    call("grouping/regroup", id=meaning_id, seen={}, next=grouping)
+    return said
+
+
+def differ(here, there):
+    ours, theirs = ({WORD_OF[spelling] for spelling in cell} - {None} for cell in (here, there))
+    return bool(ours and theirs and not ours & theirs)
+
+
+def check_survey():
+    villages = {f"V{n}": call("villages/add", name=f"V{n}") for n in range(VILLAGES)}
+    with ThreadPoolExecutor(8) as pool:
+        lines = list(pool.map(lambda n: survey_meaning(f"thing {n}", villages), range(MEANINGS)))
+
+    expected = [sum(differ(line[n], line[n + 1]) for line in lines) for n in range(VILLAGES - 1)]
+    assert [it["tally"]["different"] for it in timed("boundaries/valley")["boundaries"]] == expected
+    cells = [cell for line in lines for cell in line]
+    assert timed("fieldwork/agenda", village_id=None, page=1)["gap_count"] == cells.count([])
+    assert len(timed("word_list/whole")["lines"]) == MEANINGS
+    assert len(timed("answers/mine")) == sum(map(len, cells))
+
+
+settings = {"ADMIN_EMAIL": ADMIN["email"], "ADMIN_PASSWORD": ADMIN["password"]}
+with open("server.log", "w") as log:
+    server = subprocess.Popen(os.environ["PROGRAM"], env=os.environ | settings, stdout=log, stderr=log)
+    try:
+        sign_in_once_started()
+        check_survey()
+    finally:
+        server.terminate()
+        server.wait()
