@@ -45,6 +45,23 @@ test "having no answers isn't shown as agreeing" with test_tabs {
   })
 }
 
+test "a bar of over forty differences is drawn solid" with test_tabs {
+  set_time_limit(2m)
+  play(() => {
+    glosses = List.filled_by(41, number => "thing {number}")
+    team = Team(["Au", "Ried"], glosses.map(gloss => gloss[..]))
+    for gloss in glosses {
+      for village in ["Au", "Ried"] {
+        team.record(village, gloss, village)
+        team.group(gloss, village, [village])
+      }
+    }
+
+    tab = team.fritz.open_tab("/")
+    expect tab.texts(css(".figure b")) == ["41"] and tab.count(css(".bar i")) == 1
+  })
+}
+
 test "a new server offers the sample to its admin, and not to a reader" with test_tabs {
   play(() => {
     expect joined("rita").open_tab("/").is_visible("An editor is still setting up the survey.")

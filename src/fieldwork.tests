@@ -27,6 +27,7 @@ test "a fieldworker sees the best gap first, and fills it" with test_tabs {
     expect reasons[1] == "It could be compared with one neighbor."
     expect reasons[4] == "No neighbor has a grouped answer yet."
     expect tab.texts(css(".covered")) == ["5 of 5", "4 of 5", "4 of 5", "1 of 5"]
+    expect (tab.attribute(css("nav a:last-child .track span"), "style") else "").contains("20%")
     expect tab.has_text(css("main"), "6 questions have no answer.")
 
     tab.click("Berg: 4 of 5 answered")
@@ -35,6 +36,19 @@ test "a fieldworker sees the best gap first, and fills it" with test_tabs {
     tab.type("Spelling, as you heard it", "Ameisi")
     tab.click("Save")
     expect tab.is_visible("There's nothing to ask.") and tab.is_visible("Berg: 5 of 5 answered")
+  })
+}
+
+test "a run of gaps names the villages between which the word changes" with test_tabs {
+  play(() => {
+    team = Team(["Alp", "Berg", "Ried", "See"], ["butter"])
+    for (village, spelling) in [("Alp", "Anke"), ("See", "Butter")] {
+      team.record(village, "butter", spelling)
+      team.group("butter", spelling, [spelling])
+    }
+
+    reason = "The word changes somewhere between Alp and See."
+    expect team.fritz.open_tab("/fieldwork").texts(css(".reason")) == [reason, reason]
   })
 }
 

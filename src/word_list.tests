@@ -10,7 +10,8 @@ with scenarios
 
 test "the word list colors each word, and draws a line only where neighbors differ" with test_tabs {
   play(() => {
-    (_, tab) = (small_valley(), joined("rita").open_tab("/words"))
+    small_valley().record("Alp", "butter", "Anke")  // A second speaker says the same.
+    tab = joined("rita").open_tab("/words")
     expect tab.texts(css("thead th")) == ["Meaning", "Alp", "Berg", "Ried", "See"]
     expect tab.texts(css(".changes")) == ["Butter", "Uustag", "Früelig (Ustig)"]
 
