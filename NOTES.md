@@ -13,7 +13,7 @@ Each role may also do all that the ones above it in this table may.
 | Who | May |
 |-|-|
 | A visitor | Join and sign in, and see nothing of the word list |
-| A reader | See the chart, the boundaries and every standing answer, with who recorded it |
+| A reader | See the chart, the boundaries and the word list, with who recorded each answer |
 | A fieldworker | See the gaps and the field notes, record answers, and withdraw or correct their own |
 | An editor | Keep the villages, their order and the meanings, and group spellings |
 | An admin | Invite people, give roles and disable accounts |
@@ -28,9 +28,9 @@ Each role may also do all that the ones above it in this table may.
 8. A reader never sees a field note, since it may name the speaker.
 
 ## Other rules
-- No two villages have the same name, whatever its case.
-- A village that's set aside keeps its place and its answers, but isn't compared. The villages on either side of it become neighbors.
-- No two meanings have the same wording either. One that's set aside keeps its answers, but isn't compared. Neither it nor a village that's set aside takes new answers, apart from corrections.
+- No two villages or meanings have the same name, whatever its case.
+- A village that's set aside keeps its place and its answers, but is left out of the chart, the word list and the gaps. The villages on either side of it become neighbors.
+- A meaning can be set aside in the same way. Neither takes new answers, apart from corrections.
 - A village can have any number of answers for a meaning.
 - A correction withdraws an answer and records a new one. A withdrawn answer stays in its author's notebook, where they can restore it.
 - An answer keeps the names that its village and its meaning had when it was recorded. Those are shown if an editor has changed them since.
