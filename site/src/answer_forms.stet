@@ -33,6 +33,7 @@ pub view RecordDialog(question: Question, wording: Wording, on.close) {
 }
 
 pub view CorrectDialog(answer: ShownAnswer, on.close) {
+  // allow(unchecked-edit): a saved answer never changes, and the server refuses a second correction.
   var draft = Draft.of(answer.heard)
 
   <dialog.Dialog aria-label="Correct an answer" on.close={on.close()}>

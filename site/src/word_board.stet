@@ -18,6 +18,7 @@ action regroup(meaning_id: Text, seen: Grouping, next: Grouping, news: Text) {
   // allow(unchecked-edit): a slip is dropped among the others as they are at that moment.
   await Server.grouping.regroup(meaning_id, Seen.of(seen), next)
   if await toasts.show_with_button(news, "Undo", duration: 6s) {
+    // allow(unchecked-edit): `next` is what this step saved, so a later change stops the undo.
     await Server.grouping.regroup(meaning_id, Seen.of(next), seen)
   }
 }

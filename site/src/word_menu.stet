@@ -33,6 +33,7 @@ pub view WordMenu(
   </menus.Menu>
   if @is_renaming {
     <dialog.Dialog aria-label="Rename the word" on.close={@is_renaming = false}>
+      // allow(unchecked-edit): the board closes this form if someone else renames its word.
       <form data-never-store="" on.submit={rename(form)}>
         <h2>"Rename the word"</h2>
         <Field label="Name" name="name" value={word} required autofocus autocomplete="off"/>
