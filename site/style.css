@@ -15,6 +15,11 @@ h1 { font-size: clamp(1.6rem, 1.2rem + 1.4vw, 2.2rem) }
 h2 { font-size: 1.4rem }
 h2, h3 { font-family: var(--font-words) }
 
+/* On a tablet, an editor's six links leave no room for the names on either side. */
+@media (48rem <= width < 70rem) {
+  .shell > header:has(nav a:nth-child(4)) :is(.brand > span, .wide-only) { display: none }
+}
+
 .spelling { font: italic 1.15em var(--font-words); overflow-wrap: anywhere }
 .ungrouped, .no-answer { color: var(--muted-foreground) }
 

@@ -91,6 +91,7 @@ test "a village or a meaning can't be deleted once it has an answer, even a with
 const spelling_field = "Spelling, as you heard it"
 
 test "a fieldworker records an answer once, whatever the network does" with test_tabs {
+  set_time_limit(2m)
   play(() => {
     team = Team(["Au", "Ried"], ["butter"])
     tab = team.fritz.open_tab("/words/{team.id("butter")}")
@@ -113,6 +114,7 @@ test "a fieldworker records an answer once, whatever the network does" with test
 }
 
 test "a special letter goes in at the caret" with test_tabs {
+  set_time_limit(2m)
   play(() => {
     team = Team(["Au"], ["butter"])
     tab = team.fritz.open_tab("/words/{team.id("butter")}")

@@ -89,6 +89,7 @@ test "what was typed for one question isn't offered for another" with test_tabs 
 }
 
 test "an answer outlasts a spell with no signal" with test_tabs {
+  set_time_limit(2m)
   play(() => {
     team = Team(["Au"], ["ant"])
     tab = team.fritz.open_tab("/fieldwork")

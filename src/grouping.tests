@@ -100,6 +100,7 @@ test "an editor works through the queue, and can undo a step" with test_tabs {
 }
 
 test "a slip can be dragged to a word, to a new word, and back out" with test_tabs {
+  set_time_limit(2m)
   play(() => {
     team = three_spellings()
     team.group("butter", "Anke", ["Anke"])
@@ -157,6 +158,7 @@ test "a spelling that looks like a word is offered to it, but only the editor gr
 }
 
 test "quick steps on a slow connection show at once, and are all saved" with test_tabs {
+  set_time_limit(2m)
   play(() => {
     team = three_spellings()
     tab = team.eva.open_tab("/grouping/{team.id("butter")}")

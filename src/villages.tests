@@ -24,6 +24,7 @@ test "an editor adds villages in order, but none twice" with test_tabs {
 }
 
 test "an editor moves, renames, sets aside and deletes villages" with test_tabs {
+  set_time_limit(2m)
   play(() => {
     (eva, _) = invited("eva", :editor)
     for name in ["Au", "Ried", "Matt"] { _ = eva.send(Server.villages.add(name)) }

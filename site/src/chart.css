@@ -20,16 +20,16 @@ figcaption { margin-top: .75rem; color: var(--muted-foreground); font-size: .875
 
 /* On a wide screen the river runs from left to right, below a ridge that falls toward its mouth. */
 @media (width >= 48rem) {
-  .chart { min-width: min-content; padding: 1rem 3.5rem 4rem }
+  .chart { align-items: start; min-width: min-content; padding: 1rem 3.5rem 1.5rem }
   .chart::before {
-    content: ""; position: absolute; z-index: -1; inset: 1.5rem 0 4rem;
+    content: ""; position: absolute; z-index: -1; inset: 1.5rem 0 auto; height: 17.6rem;
     background: linear-gradient(color-mix(in oklab, var(--river) 20%, transparent), color-mix(in oklab, var(--river) 6%, transparent));
     clip-path: polygon(0 22%, 4% 2%, 7% 17%, 9% 11%, 14% 34%, 18% 19%, 21% 31%, 24% 26%, 31% 51%, 36% 41%, 43% 60%,
       48% 52%, 56% 70%, 62% 65%, 71% 80%, 78% 77%, 88% 90%, 100% 95%, 100% 100%, 0 100%);
   }
-  .place { width: 0 }
-  .place::before { bottom: -5px; left: -7px }
-  .place span { position: absolute; top: calc(100% + .9rem); left: -3rem; width: 6rem; text-align: center; overflow-wrap: anywhere }
+  .chart .place { flex: none; width: 0; margin-top: 18rem }
+  .place::before { top: -5px; left: -7px }
+  .place span { display: block; width: 6rem; margin: 1.1rem -3rem 0; text-align: center; overflow-wrap: anywhere; hyphens: auto }
   .boundary { flex: 1; min-width: 6rem; border-bottom: 4px solid var(--river) }
   .boundary a { flex-direction: column-reverse; height: 18rem; padding-bottom: 3px; border-radius: var(--radius) var(--radius) 0 0 }
   .bar { flex-direction: column; width: 2.75rem; height: calc(var(--share) * .14rem) }

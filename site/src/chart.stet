@@ -22,7 +22,7 @@ pub view Chart(valley: Valley) {
     <div class="scroller">
       <ol class="chart" aria-label="Differences between neighboring villages">
         for index, place in valley.places {
-          <li class="place"><span>{place.name}</span></li>
+          <li class="place"><span lang="de">{place.name}</span></li>
           if valley.boundaries.get(index) is some(boundary) {
             <Bar boundary={boundary} tallest={@tallest}/>
           }

@@ -36,7 +36,9 @@ pub view Shell(children: view()) in Layout {
 
   <div class="shell">
     <header>
-      <a class="brand" href="/"><Icon name={icons.mountain_snow}/>"Where the Words Change"</a>
+      <a class="brand" href="/" aria-label="Where the Words Change">
+        <Icon name={icons.mountain_snow}/><span>"Where the Words Change"</span>
+      </a>
       <Sections me={@me}/>
       <div class="row"><AccountMenu me={@me}/></div>
     </header>
