@@ -75,6 +75,32 @@ test "an answer is refused if its question has been reworded or set aside meanwh
   })
 }
 
+test "an answer can be corrected after its village and its meaning are set aside" {
+  play(() => {
+    team = Team(["Au"], ["butter"])
+    id = team.record("Au", "butter", "Ankr")
+    team.eva.send(Server.villages.set_aside(team.id("Au"), true))
+    team.eva.send(Server.meanings.set_aside(team.id("butter"), true))
+    _ = team.fritz.send(Server.answers.correct(id, Heard { spelling: "Anke" }))
+    notebook = team.fritz.send(Server.answers.mine())
+    expect notebook.map(it => it.heard.spelling) == ["Anke", "Ankr"]
+    expect notebook.map(it => it.is_withdrawn) == [false, true]
+  })
+}
+
+test "a correction keeps the names under which its question was asked" {
+  play(() => {
+    team = Team(["Au"], ["butter"])
+    id = team.record("Au", "butter", "Ankr")
+    _ = team.eva.send(Server.villages.rename(team.id("Au"), Edit.of("Au", "Ried")))
+    rewording = Edit.of(Wording { gloss: "butter" }, Wording { gloss: "cream" })
+    _ = team.eva.send(Server.meanings.reword(team.id("butter"), rewording))
+    _ = team.fritz.send(Server.answers.correct(id, Heard { spelling: "Anke" }))
+    asked = team.question("Au", "butter").value
+    expect team.fritz.send(Server.answers.mine()).map(it => it.asked) == [asked, asked]
+  })
+}
+
 test "a village or a meaning can't be deleted once it has an answer, even a withdrawn one" {
   play(() => {
     team = Team(["Au"], ["butter"])

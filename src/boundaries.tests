@@ -41,6 +41,16 @@ test "a spelling that's already grouped counts as soon as it's recorded, and unt
   })
 }
 
+test "a spelling is grouped on the chart however its spaces and accents were typed" {
+  play(() => {
+    team = small_valley()
+    team.record("See", "butter", "anke")  // Case counts, so this one isn't grouped.
+    expect chart(team)[2] == "Ried-See 0 of 0"
+    team.record("See", "butter", each("Anke ", "\u{a0}Anke", "Anka\u{0308}"))
+    expect chart(team)[2] == "Ried-See 1 of 1"
+  })
+}
+
 test "a reader opens a boundary, and sees why each meaning does or doesn't count" with test_tabs {
   play(() => {
     (_, tab) = (small_valley(), joined("rita").open_tab("/"))
