@@ -1,0 +1,160 @@
+// A survey kept in plain lists, and what each screen should show of it. It's written from SPEC.md
+// and NOTES.md, and calls none of the server's code. survey.tests compares the two.
+import ../share/topics { Topic }
+import ./boundaries { Boundary, Contrast, Evidence, Valley }
+import ./compare { Form, Tally, Verdict }
+import ./grouping { Pile, Slip }
+import ./meanings { ListedMeaning }
+import ./rows { Question }
+import ./survey { Place }
+import ./villages { ListedVillage }
+import ./word_list { Cell, ListedLine, WordList }
+
+// What a fieldworker may type, and the spelling that it counts as.
+pub table Typed   | text: Str      | spelling: Str {
+  anke            | "Anke"         | "Anke"
+  with_space      | "Anke "        | "Anke"
+  with_umlaut     | "Ankä"         | "Ankä"
+  with_dots_apart | "Anka\u{0308}" | "Ankä"
+  in_lower_case   | "anke"         | "anke"
+  putter          | "Putter"       | "Putter"
+}
+
+pub data Said { id: Text, asked: Question, typed: Typed, is_withdrawn: Bool = false }
+
+pub data Model {
+  villages: List<ListedVillage> = [],      // down the valley
+  meanings: List<ListedMeaning> = [],      // oldest first
+  answers: List<Said> = [],                // oldest first
+  words: Map<(Text, Text), Text> = Map(),  // by meaning id and spelling
+}
+
+pub fn Model.places(self) -> List<Place> {
+  @villages.filter(it => not it.is_set_aside).map(it => Place { id: it.id, name: it.name })
+}
+
+pub fn Model.asked(self) -> List<ListedMeaning> {
+  Topic.all.flat_map(
+    topic => @meanings.filter(it => it.wording.topic == topic and not it.is_set_aside)
+  )
+}
+
+pub fn Model.standing(self, village_id: Str, meaning_id: Str) -> List<Said> {
+  @answers.filter(it => {
+    it.asked.village_id == village_id and it.asked.meaning_id == meaning_id and not it.is_withdrawn
+  })
+}
+
+pub fn Model.form(self, said: Said) -> Form {
+  spelling = said.typed.spelling
+  Form { spelling, word: @words.get((said.asked.meaning_id, spelling)) }
+}
+
+fn Model.forms(self, column: Int, meaning_id: Str) -> List<Form> {
+  var forms = List<Form>()
+  place = @places().get(column) else return forms
+  for said in @standing(place.id, meaning_id) {
+    if not forms.has(@form(said)) { forms.push(@form(said)) }
+  }
+
+  forms
+}
+
+fn Model.words_at(self, column: Int, meaning_id: Str) -> List<Text> {
+  @forms(column, meaning_id).filter_map(form => form.word)
+}
+
+fn Model.verdict(self, upper: Int, lower: Int, meaning_id: Str) -> Verdict {
+  (above, below) = (@words_at(upper, meaning_id), @words_at(lower, meaning_id))
+  if above.is_empty() or below.is_empty() { return :unknown }
+  if above.any(word => below.has(word)) { :same } else { :different }
+}
+
+// ## The chart
+
+pub fn Model.valley(self) -> Valley {
+  var boundaries = List<Boundary>()
+  for lower in 1..@places().size { boundaries.push(@evidence(lower - 1).boundary) }
+  Valley { places: @places(), meaning_count: @asked().size, boundaries }
+}
+
+pub fn Model.evidence(self, upper: Int) -> Evidence {
+  contrasts = @asked().map(meaning => Contrast {
+    meaning_id: meaning.id,
+    gloss: meaning.wording.gloss,
+    german: meaning.wording.german,
+    upper: @forms(upper, meaning.id),
+    lower: @forms(upper + 1, meaning.id),
+    verdict: @verdict(upper, upper + 1, meaning.id),
+  })
+
+  differences = contrasts.filter(it => it.verdict is :different)
+  tally = Tally {
+    different: differences.size,
+    same: contrasts.count(it => it.verdict is :same),
+    unknown: contrasts.count(it => it.verdict is :unknown),
+  }
+
+  (places, examples) = (@places(), differences[..min(differences.size, 4)])
+  Evidence {
+    boundary: Boundary { upper: places[upper], lower: places[upper + 1], tally, examples },
+    contrasts,
+    previous: places.get(upper - 1),
+    next: places.get(upper + 2),
+  }
+}
+
+// ## The word list
+
+pub fn Model.cells(self, meaning_id: Str) -> List<Cell> {
+  List.filled_by(@places().size, column => Cell {
+    forms: @forms(column, meaning_id),
+    differs_from_previous: @verdict(column - 1, column, meaning_id) is :different,
+  })
+}
+
+pub fn Model.word_list(self) -> WordList {
+  lines = @asked().map(it => ListedLine { id: it.id, wording: it.wording, cells: @cells(it.id) })
+  WordList { places: @places(), lines }
+}
+
+pub fn Model.sheet(self) -> List<Text> {
+  var rows = List<Text>()
+  for meaning in @asked() {
+    about = "{meaning.wording.topic.label},{meaning.wording.gloss},{meaning.wording.german}"
+    for column, place in @places() {
+      for form in @forms(column, meaning.id) {
+        rows.push("{about},{place.name},{form.spelling},{form.word else ""}")
+      }
+    }
+  }
+
+  rows
+}
+
+// ## The editor's board
+
+// These go by spelling, and include what's said in the villages that are set aside.
+pub fn Model.slips(self, meaning_id: Str) -> List<Slip> {
+  slips = ["Anke", "Ankä", "Putter", "anke"].map(spelling => {
+    heard_in = @villages.filter(
+      it => @standing(it.id, meaning_id).any(said => said.typed.spelling == spelling)
+    )
+    Slip { spelling, heard_in: heard_in.map(it => Text(it.name)) }
+  })
+
+  slips.filter(it => not it.heard_in.is_empty() or @words.has((meaning_id, it.spelling)))
+}
+
+pub fn Model.piles(self) -> List<Pile> {
+  @asked().map(meaning => {
+    slips = @slips(meaning.id)
+    words = slips.filter_map(it => @words.get((meaning.id, it.spelling)).map(word => Text(word)))
+    Pile {
+      id: meaning.id,
+      gloss: meaning.wording.gloss,
+      word_count: Set.of(words).size,
+      ungrouped_count: slips.size - words.size,
+    }
+  })
+}

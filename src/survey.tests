@@ -1,0 +1,246 @@
+// Takes the same steps on the server and in the model of model.tests, and compares their screens.
+import calls { Edit, Seen }
+import server/scenarios { kill, start }
+import ../share/topics { Topic }
+import ../share/words
+import ./answers { Heard }
+import ./boundaries
+import ./grouping
+import ./main { play }
+import ./meanings { ListedMeaning }
+import ./model { Model, Said, Typed }
+import ./team { Team }
+import ./villages { ListedVillage }
+import ./word_list
+
+with scenarios
+
+// These are few, so that steps often meet.
+type VillageNumber = Int where 0 <= it < 4
+type MeaningNumber = Int where 0 <= it < 2
+type Name = red | green | blue
+
+type Step =
+  | record(village: VillageNumber, meaning: MeaningNumber, typed: Typed)
+  | correct(answer: u8, typed: Typed)
+  | withdraw_or_restore(answer: u8)
+  | group(meaning: MeaningNumber, typed: Typed, word: Name?)
+  | rename_word(meaning: MeaningNumber, from: Name, to: Name)
+  | move_village(from: VillageNumber, to: VillageNumber)
+  | rename_village(village: VillageNumber, name: Name)
+  | reword(meaning: MeaningNumber, name: Name, topic: Topic)
+  | village_aside_or_back(village: VillageNumber)
+  | meaning_aside_or_back(meaning: MeaningNumber)
+  | restart
+
+// Every test begins from these, so that its first step already has something to change.
+const opening: List<Step> = [
+  :record(0, 0, :anke), :record(1, 0, :with_dots_apart), :record(2, 0, :putter),
+  :record(3, 0, :with_space), :group(0, :anke, :red), :group(0, :with_umlaut, :red),
+  :group(0, :putter, :green), :record(0, 1, :anke), :record(2, 1, :with_umlaut),
+  :record(2, 1, :in_lower_case), :group(1, :anke, :green), :group(1, :with_umlaut, :blue),
+]
+
+fn opened_survey() -> (Team, Model) {
+  (names, glosses) = (["Alp", "Berg", "Ried", "See"], ["butter", "lard"])
+  team = Team(names, glosses)
+  var model = Model {
+    villages: names.map(name => ListedVillage { id: team.id(name), name, is_set_aside: false }),
+    meanings: glosses.map(gloss => ListedMeaning {
+      id: team.id(gloss),
+      wording: Wording { gloss },
+      is_set_aside: false,
+    }),
+  }
+
+  for step in opening { take_step(team, edit model, step) }
+  (team, model)
+}
+
+// The server has to refuse a step just when the model does.
+fn take_step(team: Team, edit model: Model, step: Step) {
+  match step {
+    :record(village, meaning, typed) => record(team, edit model, village, meaning, typed)
+    :correct(answer, typed) => correct(team, edit model, Int(answer) % model.answers.size, typed)
+    :withdraw_or_restore(answer) => {
+      edit said = model.answers[Int(answer) % model.answers.size]
+      said.is_withdrawn = not said.is_withdrawn
+      team.fritz.send(Server.answers.set_withdrawn(said.id, said.is_withdrawn))
+    }
+    :group(meaning, typed, word) => group(team, edit model, meaning, typed.spelling, word)
+    :rename_word(meaning, from, to) => rename_word(team, edit model, meaning, from.name, to.name)
+    :move_village(from, to) => {
+      seen = Seen.of(model.villages.map(it => it.id))
+      moved = model.villages.remove(from)
+      model.villages.insert(to, moved)
+      team.eva.send(Server.villages.reorder(seen, model.villages.map(it => it.id)))
+    }
+    :rename_village(village, name) => rename_village(team, edit model, village, name.name)
+    :reword(meaning, name, topic) =>
+      reword(team, edit model, meaning, Wording { gloss: name.name, german: "Fett", topic })
+    :village_aside_or_back(number) => {
+      edit village = model.villages[number]
+      village.is_set_aside = not village.is_set_aside
+      team.eva.send(Server.villages.set_aside(village.id, village.is_set_aside))
+    }
+    :meaning_aside_or_back(number) => {
+      edit meaning = model.meanings[number]
+      meaning.is_set_aside = not meaning.is_set_aside
+      team.eva.send(Server.meanings.set_aside(meaning.id, meaning.is_set_aside))
+    }
+    :restart => {
+      kill()
+      start([])
+    }
+  }
+}
+
+fn record(team: Team, edit model: Model, village_number: Int, meaning_number: Int, typed: Typed) {
+  (village, meaning) = (model.villages[village_number], model.meanings[meaning_number])
+  asked = Question {
+    village_id: village.id,
+    village: village.name,
+    meaning_id: meaning.id,
+    gloss: meaning.wording.gloss,
+  }
+
+  call = Server.answers.record(Seen.of(asked), Heard { spelling: typed.text })
+  if village.is_set_aside or meaning.is_set_aside {
+    expect team.fritz.send(call) fails e and e.message.contains("aside")
+  } else {
+    model.answers.push(Said { id: team.fritz.send(call), asked, typed })
+  }
+}
+
+fn correct(team: Team, edit model: Model, number: Int, typed: Typed) {
+  said = copy model.answers[number]
+  call = Server.answers.correct(said.id, Heard { spelling: typed.text })
+  if said.is_withdrawn {
+    expect team.fritz.send(call) fails e and e.message.contains("already withdrawn")
+  } else {
+    model.answers[number].is_withdrawn = true
+    model.answers.push(Said { id: team.fritz.send(call), asked: said.asked, typed })
+  }
+}
+
+// This and `rename_word` work out the new grouping as the page does.
+fn group(team: Team, edit model: Model, meaning: Int, spelling: Str, word: Name?) {
+  id = model.meanings[meaning].id
+  seen = team.eva.send(Server.grouping.board(id)).grouping
+  next = words.moved(seen, spelling, word.map(it => words.Headword(it.name)))
+  call = Server.grouping.regroup(id, Seen.of(seen), next)
+  is_recorded = model.answers.any(it => it.asked.meaning_id == id and it.typed.spelling == spelling)
+  if word is not none and not is_recorded {
+    expect team.eva.send(call) fails e and e.message.contains("has recorded")
+    return
+  }
+
+  team.eva.send(call)
+  match word {
+    some(name) => model.words[(id, spelling)] = name.name
+    none => _ = model.words.swap_remove((id, spelling))
+  }
+}
+
+fn rename_word(team: Team, edit model: Model, meaning: Int, from: Str, to: Str) {
+  id = model.meanings[meaning].id
+  seen = team.eva.send(Server.grouping.board(id)).grouping
+  team.eva.send(Server.grouping.regroup(id, Seen.of(seen), words.renamed(seen, from, to)))
+  for key in model.words.keys() {
+    if key.0 == id and model.words[key] == from { model.words[key] = to }
+  }
+}
+
+fn rename_village(team: Team, edit model: Model, number: Int, name: Str) {
+  village = copy model.villages[number]
+  call = Server.villages.rename(village.id, Edit.of(village.name, name))
+  if model.villages.any(it => it.id != village.id and it.name == name) {
+    expect team.eva.send(call) fails e and e.message.contains("already a village")
+  } else {
+    _ = team.eva.send(call)
+    model.villages[number].name = name
+  }
+}
+
+fn reword(team: Team, edit model: Model, number: Int, wording: Wording) {
+  meaning = copy model.meanings[number]
+  call = Server.meanings.reword(meaning.id, Edit.of(meaning.wording, wording))
+  if model.meanings.any(it => it.id != meaning.id and it.wording.gloss == wording.gloss) {
+    expect team.eva.send(call) fails e and e.message.contains("already in the questionnaire")
+  } else {
+    _ = team.eva.send(call)
+    model.meanings[number].wording = wording
+  }
+}
+
+// ## The screens
+
+fn expect_same_screens(team: Team, model: Model) {
+  (places, eva) = (model.places(), team.eva)
+  expect eva.send(Server.boundaries.valley()) == model.valley()
+  for lower in 1..places.size {
+    evidence = eva.send(Server.boundaries.evidence(places[lower - 1].id, places[lower].id))
+    expect evidence == model.evidence(lower - 1)
+  }
+
+  expect eva.send(Server.word_list.whole()) == model.word_list()
+  sheet = eva.get("/word-list.csv").body.replace(`"`, "")
+  expect sheet.lines()[1..].map(row => Text(row)) == model.sheet()
+  for meaning in model.asked() { expect_same_meaning(team, model, meaning.id) }
+  expect_same_boards(team, model)
+
+  notebook = team.fritz.send(Server.answers.mine()).reversed()
+  expect notebook.map(it => (it.asked, Text(it.heard.spelling), it.is_withdrawn))
+    == model.answers.map(it => (it.asked, Text(it.typed.text), it.is_withdrawn))
+}
+
+fn expect_same_meaning(team: Team, model: Model, id: Str) {
+  stops = team.eva.send(Server.word_list.one(id)).stops
+  expect stops.map(it => it.question.village_id) == model.places().map(it => it.id)
+  for column, stop in stops {
+    expect stop.differs_from_previous == model.cells(id)[column].differs_from_previous
+    expect stop.answers.map(it => (it.answer.id, it.form))
+      == model.standing(stop.question.village_id, id).map(it => (it.id, model.form(it)))
+  }
+}
+
+fn expect_same_boards(team: Team, model: Model) {
+  expect team.eva.send(Server.grouping.piles()) == model.piles()
+  for meaning in model.meanings {
+    board = team.eva.send(Server.grouping.board(meaning.id))
+    expect board.slips.sorted_by(it => it.spelling[..]) == model.slips(meaning.id)
+    for slip in board.slips {
+      expect board.grouping.get(slip.spelling) == model.words.get((meaning.id, slip.spelling))
+    }
+  }
+}
+
+fn compare_after_each(steps: [Step]) {
+  play(() => {
+    var (team, model) = opened_survey()
+    for step in steps {
+      take_step(team, edit model, step)
+      expect_same_screens(team, model)
+    }
+  })
+}
+
+test "every screen matches the model after each kind of step" {
+  set_time_limit(2m)
+  compare_after_each([
+    :move_village(3, 1), :village_aside_or_back(2), :record(2, 0, :anke), :correct(1, :putter),
+    :village_aside_or_back(2), :correct(1, :anke), :withdraw_or_restore(1), :withdraw_or_restore(2),
+    :group(0, :with_umlaut, :blue), :group(0, :anke, none), :group(0, :in_lower_case, :red),
+    :group(0, :anke, :green), :rename_word(1, :green, :blue), :rename_word(0, :green, :red),
+    :rename_village(0, :red), :rename_village(1, :red), :reword(1, :red, :food),
+    :reword(0, :red, :food), :meaning_aside_or_back(1), :record(0, 1, :putter),
+    :correct(4, :putter), :restart, :meaning_aside_or_back(1),
+  ])
+}
+
+type Steps = List<Step> where it.size <= 24
+
+test "every screen matches the model, whatever the team does" (steps: Steps) {
+  set_time_limit(5m)
+  compare_after_each(steps)
+}
