@@ -5,6 +5,7 @@ import unicode
 import server/backend { User }
 import ../share/words { Grouping }
 import ./access
+import ./facts
 import ./meanings { ListedMeaning }
 import ./rows { Entry }
 import ./state { State }
@@ -15,13 +16,42 @@ import ./villages
 pub fn spelling_of(entry: Entry) -> Text { unicode.nfc(unicode.trim(entry.spelling)) }
 
 pub fn standing_entries(db: State, meaning_id: Str) -> List<Entry> {
+  claim every entry: Entry {
+    result.has(entry) == (facts.is_standing(db, entry) and entry.asked.meaning_id == meaning_id)
+  }
+
   answers = db.answers.all_with_key(it => it.meaning, meaning_id).values()
+  prove every answer in answers { answer.entry.asked.meaning_id == meaning_id }
+  prove every answer in answers {
+    any id: Text { db.answers.row(id) == answer }
+  }
+
+  prove every id: Text {
+    if db.answers.row(id) is some(answer) and answer.entry.asked.meaning_id == meaning_id {
+      answers.has(answer)
+    }
+  }
+
   answers.filter_map(answer => if answer.is_withdrawn { none } else { some(copy answer.entry) })
 }
 
 pub fn saved(db: State, meaning_id: Str) -> Grouping {
+  claim every spelling: Text { result.get(spelling) == db.words.row((meaning_id, spelling)) }
+
   var grouping = Grouping()
-  for row in db.words.all().under(meaning_id) { grouping[row.key().1] = row.value() }
+  for row in db.words.all().under(meaning_id) {
+    invariant every spelling: Text {
+      grouping.get(spelling)
+        == if _rest.rows_left().has((meaning_id, spelling)) {
+          none
+        } else {
+          db.words.row((meaning_id, spelling))
+        }
+    }
+
+    grouping[row.key().1] = row.value()
+  }
+
   grouping
 }
 

@@ -2,6 +2,7 @@
 // chart, the word list and the gaps are all worked out from it, so they can't disagree.
 import ../share/words { Grouping }
 import ./compare { Form }
+import ./facts
 import ./grouping
 import ./meanings { Wording }
 import ./rows { Entry, Question }
@@ -21,6 +22,10 @@ pub data Survey { places: List<Place>, lines: List<Line> }
 
 // This leaves out the villages and meanings that are set aside.
 pub fn Survey.new(db: State) -> Survey {
+  claim facts.is_the_valley(db, result.places)
+  claim is_permutation(result.lines.map(line => line.id), facts.asked_ids(db))
+  claim every line in result.lines { facts.are_the_cells(db, result.places, line.id, line.cells) }
+
   places = compared_places(db)
   asked = meanings.in_order(db).filter(meaning => not meaning.is_set_aside)
   lines = asked.map(meaning => Line {
@@ -29,20 +34,42 @@ pub fn Survey.new(db: State) -> Survey {
     cells: cells_for(db, places, meaning.id),
   })
 
+  spec saved = db.meanings.entries().map(row => meanings.listed(row.0, row.1))
+  spec kept = saved.filter(meaning => not meaning.is_set_aside)
+  proof permutation_filter(meanings.in_order(db), saved, meaning => not meaning.is_set_aside)
+  proof permutation_map(asked, kept, meaning => meaning.id)
+  prove lines.map(line => line.id) == asked.map(meaning => meaning.id)
+  prove kept.map(meaning => meaning.id) == facts.asked_ids(db)
   Survey { places, lines }
 }
 
 pub fn compared_places(db: State) -> List<Place> {
+  claim facts.is_the_valley(db, result)
+
   compared = villages.in_order(db).filter(village => not village.is_set_aside)
   compared.map(village => Place { id: village.id, name: village.name })
 }
 
 // A spelling that was recorded several times in a village is listed once.
 pub fn cells_for(db: State, places: [Place], meaning_id: Str) -> List<List<Form>> {
+  claim facts.are_the_cells(db, places, meaning_id, result)
+
   grouped = grouping.saved(db, meaning_id)
   var by_village = Map<Text, List<Form>>()
-  for entry in grouping.standing_entries(db, meaning_id) {
+  entries = grouping.standing_entries(db, meaning_id)
+  for done, entry in entries {
+    invariant every id, forms in by_village {
+      every form in forms { facts.says(db, id, meaning_id, form) }
+    }
+
+    invariant every earlier in entries[..done] {
+      by_village.get(earlier.asked.village_id) is some(forms)
+        and any form in forms { form.spelling == facts.spelling(earlier) }
+    }
+
     form = form_of(entry, grouped)
+    prove entries.has(entry)
+    prove facts.says(db, entry.asked.village_id, meaning_id, form)
     edit forms = by_village.get_or_insert(entry.asked.village_id, [])
     if not forms.has(form) { forms.push(form) }
   }

@@ -3,6 +3,7 @@ import calls { Edit, Seen }
 import unicode
 import server/backend { Tx, User }
 import ./access
+import ./facts
 import ./rows { Village }
 import ./state { State }
 
@@ -12,6 +13,18 @@ pub data ListedVillage { key id: Text, name: VillageName, is_set_aside: Bool }
 
 // Every village, including those that are set aside.
 pub fn in_order(db: State) -> List<ListedVillage> {
+  claim every it in result {
+    db.villages.row(it.id) is some(village) and it == listed(it.id, village)
+  }
+
+  claim every id: Text {
+    db.villages.row(id) is none or any it in result { it.id == id }
+  }
+
+  claim every lower in 0..result.size {
+    every upper in 0..lower { facts.is_above(db, result[upper].id, result[lower].id) }
+  }
+
   sorted = db.villages.all().to_list().sorted_by(((_, village)) => village.position)
   sorted.map(((id, village)) => listed(id, village))
 }

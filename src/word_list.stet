@@ -3,6 +3,7 @@ import calls
 import server/backend { User }
 import ./answers { Question, ShownAnswer }
 import ./compare { Form }
+import ./facts
 import ./grouping
 import ./meanings { Wording }
 import ./state { State }
@@ -12,14 +13,46 @@ pub data Cell { forms: List<Form>, differs_from_previous: Bool }
 pub data ListedLine { key id: Text, wording: Wording, cells: List<Cell> }
 pub data WordList { places: List<Place>, lines: List<ListedLine> }
 
+// Each cell has what its village says, and a line just where that village differs from the one
+// above.
+spec fn are_true_cells(db: State, places: [Place], meaning_id: Str, cells: [Cell]) -> Bool {
+  cells.size == places.size and every at, cell in cells {
+    facts.are_the_forms(db, places[at].id, meaning_id, cell.forms)
+      and cell.differs_from_previous == has_line_above(db, places, meaning_id, at)
+  }
+}
+
+spec fn has_line_above(db: State, places: [Place], meaning_id: Str, at: Int) -> Bool {
+  at > 0 and facts.verdict(db, places[at - 1].id, places[at].id, meaning_id) is :different
+}
+
 export query whole(_: User, db: State) -> WordList {
+  claim succeeds and facts.is_the_valley(db, result.places)
+  claim succeeds and is_permutation(result.lines.map(line => line.id), facts.asked_ids(db))
+  claim succeeds
+    and every line in result.lines { are_true_cells(db, result.places, line.id, line.cells) }
+
   Survey { places, lines } = Survey(db)
   listed =
     lines.map(line => ListedLine { id: line.id, wording: line.wording, cells: marked(line.cells) })
+  prove listed.map(line => line.id) == lines.map(line => line.id)
+  prove every at in 0..lines.size {
+    are_true_cells(db, places, lines[at].id, listed[at].cells)
+  } by {
+    facts.cells_give_the_verdicts(db, places, lines[at].id, lines[at].cells)
+  }
+
   WordList { places, lines: listed }
 }
 
 fn marked(cells: [List<Form>]) -> List<Cell> {
+  claim result.size == cells.size
+  claim every at, cell in result {
+    cell.forms == cells[at]
+      and cell.differs_from_previous
+        == (at > 0 and compare.verdict(cells[at - 1], cells[at]) is :different)
+  }
+
   List.filled_by(cells.size, at => Cell {
     forms: cells[at],
     differs_from_previous: at > 0 and compare.verdict(cells[at - 1], cells[at]) is :different,
@@ -33,9 +66,20 @@ pub data SourcedForm { form: Form, answer: ShownAnswer }
 // One village's standing answers. `question` has the names as they are now.
 pub data Stop { question: Question, answers: List<SourcedForm>, differs_from_previous: Bool }
 
+spec fn place_of(stop: Stop) -> Place {
+  Place { id: stop.question.village_id, name: stop.question.village }
+}
+
 pub data MeaningInFull { wording: Wording, stops: List<Stop> }
 
 export query one(user: User, db: State, id: Text) -> MeaningInFull {
+  claim if succeeds { facts.is_the_valley(db, result.stops.map(place_of)) }
+  claim if succeeds {
+    every at, stop in result.stops {
+      stop.differs_from_previous == has_line_above(db, result.stops.map(place_of), id, at)
+    }
+  }
+
   meaning = meanings.find(db, id)
   if meaning.is_set_aside {
     fail calls.not_found("An editor has set that meaning aside.")
@@ -45,6 +89,11 @@ export query one(user: User, db: State, id: Text) -> MeaningInFull {
   (cells, sourced) = (marked(survey.cells_for(db, places, id)), sourced_forms(db, user, id))
   var stops = List<Stop>()
   for at, place in places {
+    invariant stops.size == at
+    invariant every done, stop in stops {
+      stop.differs_from_previous == cells[done].differs_from_previous
+    }
+
     stops.push(Stop {
       question: place.question(id, meaning.wording),
       answers: sourced.filter(it => it.answer.asked.village_id == place.id),
@@ -52,6 +101,8 @@ export query one(user: User, db: State, id: Text) -> MeaningInFull {
     })
   }
 
+  proof facts.cells_give_the_verdicts(db, places, id, survey.cells_for(db, places, id))
+  prove stops.map(place_of) == places
   MeaningInFull { wording: meaning.wording, stops }
 }
 
