@@ -47,7 +47,7 @@ fn between(survey: Survey, upper: Int, lower: Int) -> Boundary {
 }
 
 // How many meanings get this verdict between a village and the next one down the valley.
-spec fn count_below(survey: Survey, upper: Int, wanted: Verdict) -> Int {
+pub spec fn count_below(survey: Survey, upper: Int, wanted: Verdict) -> Int {
   survey.lines.count(line => compare.verdict(line.cells[upper], line.cells[upper + 1]) == wanted)
 }
 

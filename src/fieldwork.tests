@@ -16,6 +16,19 @@ test "the second page begins where the first ends, and any later page is the las
   })
 }
 
+test "the pages together have every gap once, with no empty page at the end" {
+  play(() => {
+    names = List.filled_by(each(10, 11), n => "V{n}")
+    glosses = ["ant", "bee", "cow", "dog"]
+    team = Team(names.map(name => name[..]), glosses)
+    page_count = team.fritz.send(Server.fieldwork.agenda(none, 1)).page_count
+    expect page_count == if names.size == 10 { 2 } else { 3 }
+    pages = List.filled_by(page_count, n => team.fritz.send(Server.fieldwork.agenda(none, n + 1)))
+    expect pages.flat_map(page => page.questions.map(it => it.question))
+      == names.flat_map(name => glosses.map(gloss => team.question(name, gloss).value))
+  })
+}
+
 test "a fieldworker sees the best gap first, and fills it" with test_tabs {
   play(() => {
     tab = small_valley().fritz.open_tab("/fieldwork")

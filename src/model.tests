@@ -3,6 +3,8 @@
 import ../share/topics { Topic }
 import ./boundaries { Boundary, Contrast, Evidence, Valley }
 import ./compare { Form, Tally, Verdict }
+import ./fieldwork { OpenQuestion }
+import ./gaps { Worth }
 import ./grouping { Pile, Slip }
 import ./meanings { ListedMeaning }
 import ./rows { Question }
@@ -130,6 +132,56 @@ pub fn Model.sheet(self) -> List<Text> {
   }
 
   rows
+}
+
+// ## The gaps
+
+fn Model.nearest_word(self, from: Int, step: Int, meaning_id: Str) -> Int? {
+  next = from + step
+  if not (0 <= next < @places().size) { return none }
+  if @words_at(next, meaning_id).is_empty() { @nearest_word(next, step, meaning_id) } else { next }
+}
+
+fn Model.open_question(self, column: Int, meaning: ListedMeaning) -> OpenQuestion {
+  (places, id) = (@places(), meaning.id)
+  (above, below) = (@nearest_word(column, -1, id), @nearest_word(column, 1, id))
+  comparisons = [column - 1, column + 1].count(it => not @words_at(it, id).is_empty())
+  worth: Worth = if @verdict(above else column, below else column, id) is :different {
+    if comparisons == 2 { :pins_a_change } else { :narrows_a_change }
+  } else {
+    [Worth.no_comparison, :one_comparison, :two_comparisons][comparisons]
+  }
+
+  OpenQuestion {
+    question: Question {
+      village_id: places[column].id,
+      village: places[column].name,
+      meaning_id: id,
+      gloss: meaning.wording.gloss,
+    },
+    wording: meaning.wording,
+    worth,
+    above: above.map(it => places[it].name),
+    below: below.map(it => places[it].name),
+  }
+}
+
+fn Model.most_differences_beside(self, village_id: Str) -> Int {
+  beside = @valley().boundaries.filter(it => it.upper.id == village_id or it.lower.id == village_id)
+  beside.map(it => it.tally.different).max() else 0
+}
+
+// Sorts are stable, so the last one counts most.
+pub fn Model.open_questions(self) -> List<OpenQuestion> {
+  var open = List<OpenQuestion>()
+  for column, place in @places() {
+    for meaning in @asked() {
+      if @standing(place.id, meaning.id).is_empty() { open.push(@open_question(column, meaning)) }
+    }
+  }
+
+  open.sort_by(it => -@most_differences_beside(it.question.village_id))
+  open.sorted_by(it => Int(it.worth))
 }
 
 // ## The editor's board

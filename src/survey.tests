@@ -5,6 +5,7 @@ import ../share/topics { Topic }
 import ../share/words
 import ./answers { Heard }
 import ./boundaries
+import ./fieldwork
 import ./grouping
 import ./main { play }
 import ./meanings { ListedMeaning }
@@ -187,6 +188,7 @@ fn expect_same_screens(team: Team, model: Model) {
   sheet = eva.get("/word-list.csv").body.replace(`"`, "")
   expect sheet.lines()[1..].map(row => Text(row)) == model.sheet()
   for meaning in model.asked() { expect_same_meaning(team, model, meaning.id) }
+  expect_same_gaps(team, model)
   expect_same_boards(team, model)
 
   notebook = team.fritz.send(Server.answers.mine()).reversed()
@@ -201,6 +203,17 @@ fn expect_same_meaning(team: Team, model: Model, id: Str) {
     expect stop.differs_from_previous == model.cells(id)[column].differs_from_previous
     expect stop.answers.map(it => (it.answer.id, it.form))
       == model.standing(stop.question.village_id, id).map(it => (it.id, model.form(it)))
+  }
+}
+
+fn expect_same_gaps(team: Team, model: Model) {
+  (agenda, open) = (team.fritz.send(Server.fieldwork.agenda(none, 1)), model.open_questions())
+  expect agenda.questions == open and agenda.gap_count == open.size
+  expect agenda.coverage.map(it => it.place) == model.places()
+  for village in agenda.coverage {
+    here = open.filter(it => it.question.village_id == village.place.id)
+    expect team.fritz.send(Server.fieldwork.agenda(village.place.id, 1)).questions == here
+    expect village.answered == model.asked().size - here.size
   }
 }
 
