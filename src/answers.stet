@@ -75,7 +75,7 @@ export mutation set_withdrawn(user: User, edit db: State, id: Text, is_withdrawn
   db.answers.put(id, Answer { ..access.own_answer(db, user, id), is_withdrawn })
 }
 
-fn open_question(db: State, village_id: Str, meaning_id: Str) -> Question {
+pub fn open_question(db: State, village_id: Str, meaning_id: Str) -> Question {
   (village, meaning) = (villages.find(db, village_id), meanings.find(db, meaning_id))
   if village.is_set_aside { fail calls.invalid("An editor has set that village aside.") }
   if meaning.is_set_aside { fail calls.invalid("An editor has set that meaning aside.") }

@@ -7,7 +7,7 @@ import calls
 import server/backend { Tx, User }
 import ../share/topics { Topic }
 import ./access
-import ./answers { Heard, Question }
+import ./answers { Heard }
 import ./rows { Meaning, Village, Wording }
 import ./state { State }
 
@@ -21,21 +21,33 @@ export mutation load(user: User, edit db: State, edit tx: Tx) {
 
   paragraphs = source.split_text("\n\n").list()
   for position, name in paragraphs[0].words().list()[1..] {
+    invariant if (old db).is_sound() { db.is_sound() }
+
     db.villages.insert(tx.new_id(), Village { name, position })
   }
 
-  for paragraph in paragraphs[1..] { add_meaning(edit db, edit tx, paragraph.lines()) }
+  for paragraph in paragraphs[1..] {
+    invariant if (old db).is_sound() { db.is_sound() }
+
+    add_meaning(edit db, edit tx, paragraph.lines())
+  }
 }
 
 fn add_meaning(edit db: State, edit tx: Tx, lines: [Str]) {
+  claim if succeeds and (old db).is_sound() { db.is_sound() }
+
   (meaning_id, wording) = (tx.new_id(), read_wording(lines[0]))
   db.meanings.insert(meaning_id, Meaning { wording })
   for line in lines[1..] {
+    invariant if (old db).is_sound() { db.is_sound() }
+
     columns = line.words().list()
-    for index, (village_id, village) in db.villages.all().to_list() {
+    for index, village_id in db.villages.all().keys() {
+      invariant if (old db).is_sound() { db.is_sound() }
+
       (headword, spelling) = (columns[0], columns[index + 1])
       if spelling == "-" { continue }
-      asked = Question { village_id, village: village.name, meaning_id, gloss: wording.gloss }
+      asked = answers.open_question(db, village_id, meaning_id)
       _ = answers.write_down(edit db, edit tx, asked, Heard { spelling })
       if headword != "?" { db.words.put((meaning_id, spelling), headword) }
     }

@@ -91,6 +91,11 @@ pub State is saved_state.Stored {
 
     kept_notes = tx.keeps_rule("a note is never added to an earlier answer", came_with_answer)
     proved require kept_notes
+
+    // No route relies on `invariants` to stop it.
+    if not tx.skips_proof {
+      proved require if before.is_sound() { after.is_sound() }
+    }
   }
 
   fn invariants(before: State, after: State, edit checks: saved_state.Checks) {
@@ -115,5 +120,22 @@ pub State is saved_state.Stored {
       no_answer_is_stranded,
     )
     proved require kept_questions
+
+    // The guards are enough to refuse stored rows that break these, whoever saved them.
+    proved require if before.is_sound() and checks.have_passed() { after.is_sound() }
   }
 }
+
+// ## What's always true of the rows
+
+pub spec fn State.is_sound(self) -> Bool { @questions_exist() }
+
+spec fn State.questions_exist(self) -> Bool {
+  every id: Text {
+    if @answers.row(id)?.entry.asked is some(asked) {
+      @villages.row(asked.village_id) is not none and @meanings.row(asked.meaning_id) is not none
+    }
+  }
+}
+
+pub proof fn a_new_survey_is_sound() { claim State {}.is_sound() }
