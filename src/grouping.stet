@@ -8,6 +8,7 @@ import ./access
 import ./facts
 import ./meanings { ListedMeaning }
 import ./rows { Entry }
+import ./soundness { is_sound }
 import ./state { State }
 import ./villages
 
@@ -120,16 +121,64 @@ export mutation regroup(
   _ = meanings.find(db, id)
   current = saved(db, id)
   seen.check_unchanged(current, "These spellings have been regrouped meanwhile. Take another look.")
+  save(edit db, id, next)
+}
+
+// Every grouping is saved through here.
+pub fn save(edit db: State, id: Str, next: Grouping) {
+  claim if succeeds and is_sound(old db) { is_sound(db) }
+  claim if succeeds {
+    every key: (Text, Text) {
+      db.words.row(key) == if key.0 == id { next.get(key.1) } else { (old db).words.row(key) }
+    }
+  }
+
   check_grouping(db, id, next)
+  current = saved(db, id)
   for spelling, _ in current {
+    invariant every key: (Text, Text) {
+      db.words.row(key)
+        == if key.0 == id and not next.has(key.1) and not _rest.has(key.1) {
+          none
+        } else {
+          (old db).words.row(key)
+        }
+    }
+
     if not next.has(spelling) { db.words.remove((id, spelling)) }
   }
 
-  for spelling, headword in next { db.words.put((id, spelling), headword) }
+  for spelling, headword in next {
+    invariant every key: (Text, Text) {
+      db.words.row(key)
+        == if key.0 == id and not _rest.has(key.1) {
+          next.get(key.1)
+        } else {
+          (old db).words.row(key)
+        }
+    }
+
+    db.words.put((id, spelling), headword)
+  }
 }
 
 fn check_grouping(db: State, meaning_id: Str, grouping: Grouping) {
+  claim if succeeds {
+    every spelling, _ in grouping { soundness.was_recorded(db, meaning_id, spelling) }
+  }
+
+  claim if succeeds {
+    every _, first in grouping {
+      every _, second in grouping { first == second or soundness.look_different(first, second) }
+    }
+  }
+
   answers = db.answers.all_with_key(it => it.meaning, meaning_id).values()
+  prove every answer in answers { answer.entry.asked.meaning_id == meaning_id }
+  prove every answer in answers {
+    any id: Text { db.answers.row(id) == answer }
+  }
+
   recorded = Set.of(answers.map(answer => spelling_of(answer.entry)))
   if grouping.any((spelling, _) => not recorded.has(spelling)) {
     fail calls.invalid("Only a spelling that a fieldworker has recorded can be grouped.")

@@ -6,9 +6,12 @@
 import calls
 import server/backend { Tx, User }
 import ../share/topics { Topic }
+import ../share/words { Grouping }
 import ./access
 import ./answers { Heard }
+import ./grouping
 import ./rows { Meaning, Village, Wording }
+import ./soundness { is_sound }
 import ./state { State }
 
 const source: Str = embed "sample_valley.txt"
@@ -21,37 +24,40 @@ export mutation load(user: User, edit db: State, edit tx: Tx) {
 
   paragraphs = source.split_text("\n\n").list()
   for position, name in paragraphs[0].words().list()[1..] {
-    invariant if (old db).is_sound() { db.is_sound() }
+    invariant if is_sound(old db) { is_sound(db) }
 
     db.villages.insert(tx.new_id(), Village { name, position })
   }
 
   for paragraph in paragraphs[1..] {
-    invariant if (old db).is_sound() { db.is_sound() }
+    invariant if is_sound(old db) { is_sound(db) }
 
     add_meaning(edit db, edit tx, paragraph.lines())
   }
 }
 
 fn add_meaning(edit db: State, edit tx: Tx, lines: [Str]) {
-  claim if succeeds and (old db).is_sound() { db.is_sound() }
+  claim if succeeds and is_sound(old db) { is_sound(db) }
 
   (meaning_id, wording) = (tx.new_id(), read_wording(lines[0]))
   db.meanings.insert(meaning_id, Meaning { wording })
+  var grouped = Grouping()
   for line in lines[1..] {
-    invariant if (old db).is_sound() { db.is_sound() }
+    invariant if is_sound(old db) { is_sound(db) }
 
     columns = line.words().list()
     for index, village_id in db.villages.all().keys() {
-      invariant if (old db).is_sound() { db.is_sound() }
+      invariant if is_sound(old db) { is_sound(db) }
 
       (headword, spelling) = (columns[0], columns[index + 1])
       if spelling == "-" { continue }
       asked = answers.open_question(db, village_id, meaning_id)
       _ = answers.write_down(edit db, edit tx, asked, Heard { spelling })
-      if headword != "?" { db.words.put((meaning_id, spelling), headword) }
+      if headword != "?" { grouped[spelling] = headword }
     }
   }
+
+  grouping.save(edit db, meaning_id, grouped)
 }
 
 fn read_wording(line: Str) -> Wording {

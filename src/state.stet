@@ -7,6 +7,7 @@ import server/store
 import ../share/words { Headword }
 import ./roles { Role }
 import ./rows { Answer, FieldNote, Meaning, UserName, Village }
+import ./soundness { is_sound }
 
 pub type State {
   // By user id. Others are shown these, and not email addresses.
@@ -94,7 +95,7 @@ pub State is saved_state.Stored {
 
     // No route relies on `invariants` to stop it.
     if not tx.skips_proof {
-      proved require if before.is_sound() { after.is_sound() }
+      proved require if is_sound(before) { is_sound(after) }
     }
   }
 
@@ -121,21 +122,18 @@ pub State is saved_state.Stored {
     )
     proved require kept_questions
 
-    // The guards are enough to refuse stored rows that break these, whoever saved them.
-    proved require if before.is_sound() and checks.have_passed() { after.is_sound() }
-  }
-}
-
-// ## What's always true of the rows
-
-pub spec fn State.is_sound(self) -> Bool { @questions_exist() }
-
-spec fn State.questions_exist(self) -> Bool {
-  every id: Text {
-    if @answers.row(id)?.entry.asked is some(asked) {
-      @villages.row(asked.village_id) is not none and @meanings.row(asked.meaning_id) is not none
+    // Those two guards are enough to refuse an answer with no question, whoever saved it.
+    proved require if soundness.questions_exist(before) and checks.have_passed() {
+      soundness.questions_exist(after)
     }
+
+    checks.guard_rule(
+      "only a recorded spelling is grouped",
+      soundness.groups_only_recorded(before, after),
+    )
+    checks.guard_rule(
+      "no two words of a meaning have the same name",
+      soundness.keeps_words_apart(before, after),
+    )
   }
 }
-
-pub proof fn a_new_survey_is_sound() { claim State {}.is_sound() }

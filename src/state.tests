@@ -90,3 +90,29 @@ test "an answer's village and meaning exist, and go on existing" {
   expect not is_allowed("eva", :editor, db => db.villages.remove("au"))
   expect not is_allowed("eva", :editor, db => db.meanings.remove("butter"))
 }
+
+test "only a spelling that was recorded for a meaning is grouped under it" {
+  key = each(
+    ("butter", "Anken"),
+    ("butter", "anke"),
+    ("butter", "Anke "),
+    ("ant", "Anke"),
+    ("bee", "Anke"),
+  )
+  expect not is_allowed("eva", :editor, db => db.words.put(key, "Anke"))
+  expect is_allowed("eva", :editor, db => {
+    db.answers.put("3", Answer { ..answer_by("eva", " Bo\u{0308}le"), is_withdrawn: true })
+    db.words.put(("butter", "Böle"), "Böle")
+  })
+}
+
+test "no two words of a meaning have the same name, though another meaning's may" {
+  name = each("anke", " Anke")
+  expect not is_allowed("eva", :editor, db => db.words.put(("butter", "Ankä"), name))
+  expect is_allowed("eva", :editor, db => db.words.put(("butter", "Ankä"), "Anke"))
+  expect is_allowed("eva", :editor, db => db.words.put(("butter", "Anke"), name))
+  expect is_allowed("eva", :editor, db => {
+    db.answers.put("3", answer_by("eva", "Ankä", meaning_id: "ant"))
+    db.words.put(("ant", "Ankä"), name)
+  })
+}

@@ -1,0 +1,87 @@
+// What's always true of the saved rows. `State.rules` proves that every route keeps it true, and
+// `State.invariants` checks it too, which covers rows that another release saved.
+import unicode
+import ./grouping
+import ./state { State }
+
+pub spec fn is_sound(db: State) -> Bool {
+  questions_exist(db) and grouped_spellings_exist(db) and word_names_differ(db)
+}
+
+pub proof fn a_new_survey_is_sound() { claim is_sound(State {}) }
+
+pub spec fn questions_exist(db: State) -> Bool {
+  every id: Text {
+    if db.answers.row(id)?.entry.asked is some(asked) {
+      db.villages.row(asked.village_id) is not none
+        and db.meanings.row(asked.meaning_id) is not none
+    }
+  }
+}
+
+spec fn grouped_spellings_exist(db: State) -> Bool {
+  every key: (Text, Text) { db.words.row(key) is none or was_recorded(db, key.0, key.1) }
+}
+
+// A withdrawn answer counts here.
+pub spec fn was_recorded(db: State, meaning_id: Str, spelling: Str) -> Bool {
+  any id: Text {
+    db.answers.row(id) is some(answer)
+      and answer.entry.asked.meaning_id == meaning_id
+      and is_typed_as(spelling, answer.entry.spelling)
+  }
+}
+
+spec fn word_names_differ(db: State) -> Bool {
+  every one: (Text, Text) {
+    every other: (Text, Text) {
+      if one.0 == other.0
+          and db.words.row(one) is some(first)
+          and db.words.row(other) is some(second) {
+        first == second or look_different(first, second)
+      }
+    }
+  }
+}
+
+// These two say `returns` because a proof can't rule out that building a text runs out of memory.
+spec fn is_typed_as(spelling: Str, typed: Str) -> Bool {
+  opaque
+
+  if unicode.trim(typed) returns trimmed and unicode.nfc(trimmed) returns normal {
+    normal == spelling
+  }
+}
+
+pub spec fn look_different(first: Str, second: Str) -> Bool {
+  opaque
+
+  if unicode.name_key(first) returns one and unicode.name_key(second) returns other { one != other }
+}
+
+// ## The guards for `State.invariants`
+
+// Answers are never altered or deleted, so only a change to the words can break this.
+pub fn groups_only_recorded(before: State, after: State) -> Bool {
+  after.words.all_changes(
+    before.words,
+    (key, _, word) => word is none or is_recorded(after, key.0, key.1),
+  )
+}
+
+fn is_recorded(db: State, meaning_id: Str, spelling: Str) -> Bool {
+  answers = db.answers.all_with_key(it => it.meaning, meaning_id).values()
+  answers.any(answer => grouping.spelling_of(answer.entry) == spelling)
+}
+
+pub fn keeps_words_apart(before: State, after: State) -> Bool {
+  after.words.all_changes(
+    before.words,
+    (key, _, word) => word is not some(name) or stands_apart(after, key.0, name),
+  )
+}
+
+fn stands_apart(db: State, meaning_id: Str, name: Str) -> Bool {
+  (names, wanted) = (db.words.all().under(meaning_id).values(), unicode.name_key(name))
+  names.all(other => other == name or unicode.name_key(other) != wanted)
+}
