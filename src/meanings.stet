@@ -4,6 +4,7 @@ import unicode
 import server/backend { Tx, User }
 import ./access
 import ./rows { Meaning }
+import ./soundness { look_different }
 import ./state { State }
 
 pub type Wording = rows.Wording
@@ -31,9 +32,13 @@ export query list(user: User, db: State) -> List<ListedMeaning> {
   in_order(db)
 }
 
-// Returns the new meaning's id.
 export mutation add(user: User, edit db: State, edit tx: Tx, wording: Wording) -> Text {
   access.permit(user, :editing)
+  append(edit db, edit tx, wording)
+}
+
+// Returns the new meaning's id.
+pub fn append(edit db: State, edit tx: Tx, wording: Wording) -> Text {
   id = tx.new_id()
   check_gloss_is_free(db, id, wording.gloss)
   db.meanings.insert(id, Meaning { wording })
@@ -67,6 +72,14 @@ export mutation delete(user: User, edit db: State, seen: Seen<ListedMeaning>) {
 
 // A meaning that was listed twice would count twice at every boundary.
 fn check_gloss_is_free(db: State, id: Str, gloss: Str) {
+  claim if succeeds {
+    every other_id: Text {
+      if other_id != id and db.meanings.row(other_id)?.wording is some(other) {
+        look_different(gloss, other.gloss) and look_different(other.gloss, gloss)
+      }
+    }
+  }
+
   wanted = unicode.name_key(gloss)
   if in_order(db).any(other => other.id != id and unicode.name_key(other.wording.gloss) == wanted) {
     fail calls.invalid("That meaning is already in the questionnaire.", field: "gloss")

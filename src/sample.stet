@@ -10,9 +10,10 @@ import ../share/words { Grouping }
 import ./access
 import ./answers { Heard }
 import ./grouping
-import ./rows { Meaning, Village, Wording }
+import ./meanings { Wording }
 import ./soundness { is_sound }
 import ./state { State }
+import ./villages
 
 const source: Str = embed "sample_valley.txt"
 
@@ -23,10 +24,10 @@ export mutation load(user: User, edit db: State, edit tx: Tx) {
   }
 
   paragraphs = source.split_text("\n\n").list()
-  for position, name in paragraphs[0].words().list()[1..] {
+  for name in paragraphs[0].words().list()[1..] {
     invariant if is_sound(old db) { is_sound(db) }
 
-    db.villages.insert(tx.new_id(), Village { name, position })
+    _ = villages.append(edit db, edit tx, name)
   }
 
   for paragraph in paragraphs[1..] {
@@ -39,8 +40,7 @@ export mutation load(user: User, edit db: State, edit tx: Tx) {
 fn add_meaning(edit db: State, edit tx: Tx, lines: [Str]) {
   claim if succeeds and is_sound(old db) { is_sound(db) }
 
-  (meaning_id, wording) = (tx.new_id(), read_wording(lines[0]))
-  db.meanings.insert(meaning_id, Meaning { wording })
+  meaning_id = meanings.append(edit db, edit tx, read_wording(lines[0]))
   var grouped = Grouping()
   for line in lines[1..] {
     invariant if is_sound(old db) { is_sound(db) }

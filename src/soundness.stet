@@ -5,7 +5,11 @@ import ./grouping
 import ./state { State }
 
 pub spec fn is_sound(db: State) -> Bool {
-  questions_exist(db) and grouped_spellings_exist(db) and word_names_differ(db)
+  questions_exist(db)
+    and grouped_spellings_exist(db)
+    and word_names_differ(db)
+    and village_names_differ(db)
+    and glosses_differ(db)
 }
 
 pub proof fn a_new_survey_is_sound() { claim is_sound(State {}) }
@@ -39,6 +43,30 @@ spec fn word_names_differ(db: State) -> Bool {
           and db.words.row(one) is some(first)
           and db.words.row(other) is some(second) {
         first == second or look_different(first, second)
+      }
+    }
+  }
+}
+
+spec fn village_names_differ(db: State) -> Bool {
+  every one: Text {
+    every other: Text {
+      if one != other
+          and db.villages.row(one) is some(first)
+          and db.villages.row(other) is some(second) {
+        look_different(first.name, second.name)
+      }
+    }
+  }
+}
+
+spec fn glosses_differ(db: State) -> Bool {
+  every one: Text {
+    every other: Text {
+      if one != other
+          and db.meanings.row(one) is some(first)
+          and db.meanings.row(other) is some(second) {
+        look_different(first.wording.gloss, second.wording.gloss)
       }
     }
   }
@@ -85,3 +113,20 @@ fn stands_apart(db: State, meaning_id: Str, name: Str) -> Bool {
   (names, wanted) = (db.words.all().under(meaning_id).values(), unicode.name_key(name))
   names.all(other => other == name or unicode.name_key(other) != wanted)
 }
+
+pub fn keeps_villages_apart(before: State, after: State) -> Bool {
+  has_no_new_name = after.villages.all_new_values(before.villages, it => it.name, _ => false)
+  has_no_new_name
+    or are_distinct(after.villages.all().map(row => row.read(it => unicode.name_key(it.name))))
+}
+
+pub fn keeps_meanings_apart(before: State, after: State) -> Bool {
+  has_no_new_name =
+    after.meanings.all_new_values(before.meanings, it => it.wording.gloss, _ => false)
+  has_no_new_name
+    or are_distinct(
+      after.meanings.all().map(row => row.read(it => unicode.name_key(it.wording.gloss)))
+    )
+}
+
+fn are_distinct(keys: [Text]) -> Bool { Set.of(keys).size == keys.size }

@@ -135,5 +135,13 @@ pub State is saved_state.Stored {
       "no two words of a meaning have the same name",
       soundness.keeps_words_apart(before, after),
     )
+    checks.guard_rule(
+      "no two villages have the same name",
+      soundness.keeps_villages_apart(before, after),
+    )
+    checks.guard_rule(
+      "no two meanings have the same name",
+      soundness.keeps_meanings_apart(before, after),
+    )
   }
 }

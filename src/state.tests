@@ -116,3 +116,17 @@ test "no two words of a meaning have the same name, though another meaning's may
     db.words.put(("ant", "Ankä"), name)
   })
 }
+
+test "no two villages have the same name, even if one is set aside" {
+  village = Village { name: each("Au", "AU", " Au"), position: 3, is_set_aside: each(false, true) }
+  id = each("ried", "matt")
+  expect not is_allowed("eva", :editor, db => db.villages.put(id, village))
+  expect is_allowed("eva", :editor, db => db.villages.put("au", village))
+}
+
+test "no two meanings have the same name, even under different topics" {
+  wording = Wording { gloss: each("butter", "Butter", "butter "), topic: :food }
+  (id, meaning) = (each("ant", "bee"), Meaning { wording, is_set_aside: each(false, true) })
+  expect not is_allowed("eva", :editor, db => db.meanings.put(id, meaning))
+  expect is_allowed("eva", :editor, db => db.meanings.put("butter", meaning))
+}

@@ -5,6 +5,7 @@ import server/backend { Tx, User }
 import ./access
 import ./facts
 import ./rows { Village }
+import ./soundness { look_different }
 import ./state { State }
 
 pub type VillageName = rows.VillageName
@@ -42,9 +43,13 @@ export query list(user: User, db: State) -> List<ListedVillage> {
   in_order(db)
 }
 
-// A new village goes last, at the mouth of the valley. This returns its id.
 export mutation add(user: User, edit db: State, edit tx: Tx, name: VillageName) -> Text {
   access.permit(user, :editing)
+  append(edit db, edit tx, name)
+}
+
+// A new village goes last, at the mouth of the valley. This returns its id.
+pub fn append(edit db: State, edit tx: Tx, name: VillageName) -> Text {
   id = tx.new_id()
   check_name_is_free(db, id, name)
   last = db.villages.all().values().map(village => village.position).max() else 0
@@ -97,6 +102,14 @@ export mutation delete(user: User, edit db: State, seen: Seen<ListedVillage>) {
 }
 
 fn check_name_is_free(db: State, id: Str, name: Str) {
+  claim if succeeds {
+    every other_id: Text {
+      if other_id != id and db.villages.row(other_id) is some(other) {
+        look_different(name, other.name) and look_different(other.name, name)
+      }
+    }
+  }
+
   wanted = unicode.name_key(name)
   if in_order(db).any(other => other.id != id and unicode.name_key(other.name) == wanted) {
     fail calls.invalid("There's already a village with that name.")
