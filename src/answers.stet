@@ -6,6 +6,7 @@ import server/private_rows { Private }
 import ./access
 import ./account
 import ./meanings
+import ./roles { Role }
 import ./rows { Answer, Entry, FieldNote, Spelling }
 import ./state { State }
 import ./villages
@@ -51,6 +52,9 @@ export mutation record(
   seen: Seen<Question>,
   heard: Heard,
 ) -> Text {
+  claim succeeds == (user.role >= Role.fieldworker.rank() and is_open(old db, seen.value))
+  claim if succeeds { is_new_answer(old db, db, result, seen.value, heard) }
+
   access.permit(user, :fieldwork)
   asked = open_question(db, seen.value.village_id, seen.value.meaning_id)
   seen.check_unchanged(
@@ -62,6 +66,14 @@ export mutation record(
 
 // Withdraws an answer, and records another to the same question. This returns the new one's id.
 export mutation correct(user: User, edit db: State, edit tx: Tx, id: Text, heard: Heard) -> Text {
+  spec earlier = (old db).answers.row(id)
+  claim succeeds == (is_own(earlier, user) and earlier?.is_withdrawn == false)
+  claim if succeeds and earlier is some(it) {
+    is_new_answer(old db, db, result, it.entry.asked, heard)
+  }
+
+  claim if succeeds { db.answers.row(id)?.is_withdrawn == true }
+
   answer = access.own_answer(db, user, id)
   if answer.is_withdrawn {
     fail calls.invalid("You've already withdrawn or corrected that answer.")
@@ -72,6 +84,9 @@ export mutation correct(user: User, edit db: State, edit tx: Tx, id: Text, heard
 }
 
 export mutation set_withdrawn(user: User, edit db: State, id: Text, is_withdrawn: Bool) {
+  claim succeeds == is_own((old db).answers.row(id), user)
+  claim if succeeds { db.answers.row(id)?.is_withdrawn == is_withdrawn }
+
   db.answers.put(id, Answer { ..access.own_answer(db, user, id), is_withdrawn })
 }
 
@@ -88,4 +103,29 @@ pub fn write_down(edit db: State, edit tx: Tx, asked: Question, heard: Heard) ->
   db.answers.insert(id, Answer { entry })
   if not heard.note.is_blank() { db.field_notes.insert(id, Private(tx.user_id, heard.note)) }
   id
+}
+
+// ## What the claims above mean
+
+// The village and the meaning have these names now, and neither is set aside.
+spec fn is_open(db: State, asked: Question) -> Bool {
+  db.villages.row(asked.village_id) is some(village)
+    and village.name == asked.village
+    and not village.is_set_aside
+    and db.meanings.row(asked.meaning_id) is some(meaning)
+    and meaning.wording.gloss == asked.gloss
+    and not meaning.is_set_aside
+}
+
+spec fn is_own(answer: Answer?, user: User) -> Bool {
+  user.role >= Role.fieldworker.rank() and answer?.entry.author_id == user.id
+}
+
+// It stands, under that question, and is spelled exactly as it was typed.
+spec fn is_new_answer(before: State, after: State, id: Str, asked: Question, heard: Heard) -> Bool {
+  before.answers.row(id) is none
+    and after.answers.row(id) is some(answer)
+    and not answer.is_withdrawn
+    and answer.entry.asked == asked
+    and answer.entry.spelling == heard.spelling
 }
