@@ -70,50 +70,49 @@ spec fn place_of(stop: Stop) -> Place {
   Place { id: stop.question.village_id, name: stop.question.village }
 }
 
+spec fn are_true_stops(db: State, meaning_id: Str, stops: [Stop]) -> Bool {
+  places = stops.map(place_of)
+  facts.is_the_valley(db, places) and every at, stop in stops {
+    stop.differs_from_previous == has_line_above(db, places, meaning_id, at)
+  }
+}
+
 pub data MeaningInFull { wording: Wording, stops: List<Stop> }
 
 export query one(user: User, db: State, id: Text) -> MeaningInFull {
-  claim if succeeds { facts.is_the_valley(db, result.stops.map(place_of)) }
-  claim if succeeds {
-    every at, stop in result.stops {
-      stop.differs_from_previous == has_line_above(db, result.stops.map(place_of), id, at)
-    }
-  }
+  claim if succeeds { are_true_stops(db, id, result.stops) }
 
   meaning = meanings.find(db, id)
   if meaning.is_set_aside {
     fail calls.not_found("An editor has set that meaning aside.")
   }
 
-  places = survey.compared_places(db)
-  (cells, sourced) = (marked(survey.cells_for(db, places, id)), sourced_forms(db, user, id))
-  var stops = List<Stop>()
-  for at, place in places {
-    invariant stops.size == at
-    invariant every done, stop in stops {
-      stop.differs_from_previous == cells[done].differs_from_previous
-    }
+  stops = stops_for(db, id, meaning.wording, sourced_forms(db, user, id))
+  MeaningInFull { wording: meaning.wording, stops }
+}
 
-    stops.push(Stop {
-      question: place.question(id, meaning.wording),
-      answers: sourced.filter(it => it.answer.asked.village_id == place.id),
-      differs_from_previous: cells[at].differs_from_previous,
-    })
-  }
+fn stops_for(db: State, id: Str, wording: Wording, sourced: [SourcedForm]) -> List<Stop> {
+  claim are_true_stops(db, id, result)
+
+  places = survey.compared_places(db)
+  cells = marked(survey.cells_for(db, places, id))
+  stops = List.filled_by(places.size, at => Stop {
+    question: places[at].question(id, wording),
+    answers: sourced.filter(it => it.answer.asked.village_id == places[at].id),
+    differs_from_previous: cells[at].differs_from_previous,
+  })
 
   proof facts.cells_give_the_verdicts(db, places, id, survey.cells_for(db, places, id))
   prove stops.map(place_of) == places
-  MeaningInFull { wording: meaning.wording, stops }
+  stops
 }
 
 fn sourced_forms(db: State, user: User, meaning_id: Str) -> List<SourcedForm> {
   words = grouping.saved(db, meaning_id)
-  var sourced = List<SourcedForm>()
-  for (id, answer) in db.answers.all_with_key(it => it.meaning, meaning_id).to_list() {
-    if answer.is_withdrawn { continue }
-    form = survey.form_of(answer.entry, words)
-    sourced.push(SourcedForm { form, answer: answers.shown(db, user, id, answer) })
-  }
-
-  sourced
+  recorded = db.answers.all_with_key(it => it.meaning, meaning_id).to_list()
+  standing = recorded.filter(((_, answer)) => not answer.is_withdrawn)
+  standing.map(((id, answer)) => SourcedForm {
+    form: survey.form_of(answer.entry, words),
+    answer: answers.shown(db, user, id, answer),
+  })
 }

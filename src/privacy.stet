@@ -1,0 +1,73 @@
+// Proves that a reader gets the same replies and refusals whatever the field notes are, and whether
+// or not there are any. Nothing calls this code. Add a function for each new query that readers may
+// use.
+import server/backend { User }
+import server/private_rows { Private }
+import server/store
+import ./boundaries
+import ./rows { FieldNote }
+import ./roles { Role }
+import ./state { State }
+import ./word_list
+
+pub type Notes = store.Table<Text, Private<FieldNote>>
+
+type Outcome<T, E> = replied(T) | refused(E)
+
+fn outcome<T: Owned, E>(ask: fn() -> T fails E) -> Outcome<T, E> {
+  :replied(ask() catch refusal { return :refused(refusal) })
+}
+
+fn with_notes(take db: State, take notes: Notes) -> State {
+  db.field_notes = notes
+  db
+}
+
+pub fn the_chart_hides_the_notes(db: State, notes: Notes, user: User) -> ProofOnly<Bool>
+    fails nothing {
+  claim result
+
+  if user.role > Role.reader.rank() { return proof_only(true) }
+  other = with_notes(copy db, copy notes)
+  first = outcome(() => boundaries.valley(user, db))
+  second = outcome(() => boundaries.valley(user, other))
+  proof_only(identical(first, second))
+}
+
+pub fn a_boundary_hides_the_notes(
+  db: State,
+  notes: Notes,
+  user: User,
+  upper: Text,
+  lower: Text,
+) -> ProofOnly<Bool> fails nothing {
+  claim result
+
+  if user.role > Role.reader.rank() { return proof_only(true) }
+  other = with_notes(copy db, copy notes)
+  first = outcome(() => boundaries.evidence(user, db, upper, lower))
+  second = outcome(() => boundaries.evidence(user, other, upper, lower))
+  proof_only(identical(first, second))
+}
+
+pub fn the_word_list_hides_the_notes(db: State, notes: Notes, user: User) -> ProofOnly<Bool>
+    fails nothing {
+  claim result
+
+  if user.role > Role.reader.rank() { return proof_only(true) }
+  other = with_notes(copy db, copy notes)
+  first = outcome(() => word_list.whole(user, db))
+  second = outcome(() => word_list.whole(user, other))
+  proof_only(identical(first, second))
+}
+
+pub fn a_meaning_hides_the_notes(db: State, notes: Notes, user: User, id: Text) -> ProofOnly<Bool>
+    fails nothing {
+  claim result
+
+  if user.role > Role.reader.rank() { return proof_only(true) }
+  other = with_notes(copy db, copy notes)
+  first = outcome(() => word_list.one(user, db, id))
+  second = outcome(() => word_list.one(user, other, id))
+  proof_only(identical(first, second))
+}
