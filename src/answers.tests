@@ -7,6 +7,7 @@ import ./main { play }
 import ./people { invited }
 import ./rows { Wording }
 import ./team { Team }
+import ./word_list
 
 with scenarios
 
@@ -98,6 +99,31 @@ test "a correction keeps the names under which its question was asked" {
     _ = team.fritz.send(Server.answers.correct(id, Heard { spelling: "Anke" }))
     asked = team.question("Au", "butter").value
     expect team.fritz.send(Server.answers.mine()).map(it => it.asked) == [asked, asked]
+  })
+}
+
+test "a correction has its own note, and the first answer keeps the one that it had" {
+  play(() => {
+    team = Team(["Au"], ["butter"])
+    (id, note) = (team.record("Au", "butter", "Ankr", note: "Rosa, 81"), each("", "Rosa, 82"))
+    _ = team.fritz.send(Server.answers.correct(id, Heard { spelling: "Anke", note }))
+    [newer, older] = team.fritz.send(Server.answers.mine()) else panic("not two answers")
+    expect newer.heard.note == note and older.heard.note == "Rosa, 81"
+  })
+}
+
+test "a fieldworker who is made a reader loses even their own notes, and their answers stay" {
+  play(() => {
+    (team, (flo, flo_id)) = (Team(["Au"], ["butter"]), invited("flo", :fieldworker))
+    heard = Heard { spelling: "Anke", note: "Rosa, 81" }
+    id = flo.send(Server.answers.record(team.question("Au", "butter"), heard))
+    signed_in("admin").send(Server.people.set_role(flo_id, :reader))
+    reader = signed_in("flo")
+    expect reader.send(Server.answers.mine()) fails e and e.kind is :forbidden
+    expect reader.send(Server.answers.set_withdrawn(id, true)) fails e and e.kind is :forbidden
+    shown = reader.send(Server.word_list.one(team.id("butter"))).stops[0].answers
+    expect shown.map(it => it.answer.heard) == [Heard { spelling: "Anke" }]
+    expect not flo.post_call(Server.word_list.one(team.id("butter"))).contains("Rosa")
   })
 }
 

@@ -59,6 +59,7 @@ test "a bar of over forty differences is drawn solid" with test_tabs {
 
     tab = team.fritz.open_tab("/")
     expect tab.texts(css(".figure b")) == ["41"] and tab.count(css(".bar i")) == 1
+    expect tab.texts(css("article small")) == ["thing 0", "thing 1", "thing 2", "thing 3"]
   })
 }
 

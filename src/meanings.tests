@@ -50,3 +50,15 @@ test "a rewording doesn't overwrite another editor's" {
     }))) fails e and e.code == "changed_elsewhere"
   })
 }
+
+test "a meaning can be reworded under its own name, and a stale screen then can't delete it" {
+  play(() => {
+    (eva, _) = invited("eva", :editor)
+    (first, second) = (Wording { gloss: "ant" }, Wording { gloss: "Ant", german: "Ameise" })
+    id = eva.send(Server.meanings.add(first))
+    seen = Seen.of(eva.send(Server.meanings.list())[0])
+    _ = eva.send(Server.meanings.reword(id, Edit.of(first, second)))
+    expect eva.send(Server.meanings.delete(seen)) fails e and e.code == "changed_elsewhere"
+    expect eva.send(Server.meanings.list()).map(it => it.wording) == [second]
+  })
+}

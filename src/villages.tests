@@ -1,3 +1,4 @@
+import tasks
 import test_tabs { css }
 import server/scenarios { TestClient }
 import ./main { play }
@@ -67,5 +68,43 @@ test "a move is refused if it would undo another editor's, or lose or repeat a v
     expect eva.send(Server.villages.reorder(Seen.of(ids), [ried, au, matt])) fails e
       and e.message.contains("Someone else")
     expect names_in_order(eva) == ["Matt", "Au", "Ried"]
+  })
+}
+
+test "a village's name can change its case, and is free again once the village is deleted" {
+  play(() => {
+    (eva, _) = invited("eva", :editor)
+    ids = ["au", "Ried", "Matt"].map(name => eva.send(Server.villages.add(name)))
+    _ = eva.send(Server.villages.rename(ids[0], Edit.of("au", "Au")))
+    for village in eva.send(Server.villages.list())[..2] {
+      eva.send(Server.villages.delete(Seen.of(village)))
+    }
+
+    _ = eva.send(Server.villages.add("Au"))
+    expect names_in_order(eva) == ["Matt", "Au"]
+  })
+}
+
+test "of two editors who add the same village at once, the second is told" {
+  play(() => {
+    editors = ["eva", "emil"].map(name => invited(name, :editor).0)
+    simulate(only: [], () => {
+      names = ["Zälg", "za\u{0308}lg"]
+      replies = tasks.map_index(2, i => editors[i].post_call(Server.villages.add(names[i])))
+      expect replies.count(reply => reply.contains("already a village")) == 1
+      winner = replies.find_where(reply => reply.status() == 200) else panic("nobody won")
+      expect names_in_order(editors[0]) == [Text(names[winner])]
+    })
+  })
+}
+
+test "a village isn't deleted if it has been renamed since the editor saw it" {
+  play(() => {
+    (eva, _) = invited("eva", :editor)
+    id = eva.send(Server.villages.add("Au"))
+    seen = Seen.of(eva.send(Server.villages.list())[0])
+    _ = eva.send(Server.villages.rename(id, Edit.of("Au", "Ried")))
+    expect eva.send(Server.villages.delete(seen)) fails e and e.code == "changed_elsewhere"
+    expect names_in_order(eva) == ["Ried"]
   })
 }
