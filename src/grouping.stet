@@ -23,10 +23,6 @@ pub fn standing_entries(db: State, meaning_id: Str) -> List<Entry> {
 
   answers = db.answers.all_with_key(it => it.meaning, meaning_id).values()
   prove every answer in answers { answer.entry.asked.meaning_id == meaning_id }
-  prove every answer in answers {
-    any id: Text { db.answers.row(id) == answer }
-  }
-
   prove every id: Text {
     if db.answers.row(id) is some(answer) and answer.entry.asked.meaning_id == meaning_id {
       answers.has(answer)

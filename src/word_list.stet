@@ -103,7 +103,6 @@ fn stops_for(db: State, id: Str, wording: Wording, sourced: [SourcedForm]) -> Li
   })
 
   proof facts.cells_give_the_verdicts(db, places, id, survey.cells_for(db, places, id))
-  prove stops.map(place_of) == places
   stops
 }
 

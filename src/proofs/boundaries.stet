@@ -10,7 +10,7 @@ proof fn grid_gives_the_counts(db: State, survey: Survey) {
       and count_below(survey, at, :same) == facts.count(db, upper, lower, :same)
   } by {
     counts_agree(db, survey, at, :different)
-    counts_agree(db, survey, at, :same)
+    counts_agree(db, survey, at, :same)  // The same reasoning gives both figures.
   }
 }
 
@@ -28,8 +28,6 @@ proof fn counts_agree(db: State, survey: Survey, at: Int, wanted: Verdict) {
     facts.cells_give_the_verdicts(db, survey.places, line.id, line.cells)
   }
 
-  prove count_below(survey, at, wanted)
-    == survey.lines.count(line => facts.verdict(db, upper, lower, line.id) == wanted)
   prove count_below(survey, at, wanted)
     == survey.lines.map(line => line.id).count(id => facts.verdict(db, upper, lower, id) == wanted)
 }
