@@ -4,7 +4,7 @@
 - **May an editor do fieldwork too?** We assume so, since teams are small. Their answers carry their own name, and follow the same rules as anyone's.
 - **Does a grouping belong to a spelling or to one answer?** We assume the spelling, within one meaning. So once "Anke" is grouped under "butter", the next village's "Anke" counts at once.
 - **What if a village has both grouped and ungrouped answers?** We follow the brief to the letter, and compare the grouped ones. Such a difference counts, and is marked as one that may change.
-- **Which gaps are most worth filling?** We put first those that hide where a word changes, and then those that would allow the most new comparisons. Ties go to the village beside the stronger boundary.
+- **Which gaps are most worth filling?** We put first those that hide where a word changes, and then those that would allow the most new comparisons. Ties go to the village beside the stronger boundary, then down the valley, and then by the questionnaire's order.
 - **Should people read without signing in?** We assume not. Anyone can join, and starts as a reader.
 
 ## Rules that must always hold
@@ -23,18 +23,19 @@ Each role may also do all that the ones above it in this table may.
 3. What a fieldworker wrote down is never altered or deleted, by anyone. That includes their note.
 4. An answer is recorded by a fieldworker, in their own name, and only they can withdraw it.
 5. Only an editor changes the villages, the meanings or the grouping.
-6. A village or a meaning that has answers is never deleted.
+6. An answer's village and meaning exist, so one that has answers is never deleted.
 7. Within a meaning, a spelling belongs to one word at most.
 8. A reader never sees a field note, since it may name the speaker.
+9. Only a spelling that was recorded for a meaning is grouped under it.
+10. No two villages, no two meanings and no two words of one meaning have the same name, whatever its case.
 
 ## Other rules
-- No two villages or meanings have the same name, whatever its case.
 - A village that's set aside keeps its place and its answers, but is left out of the chart, the word list and the gaps. The villages on either side of it become neighbors.
 - A meaning can be set aside in the same way. Neither takes new answers, apart from corrections.
 - A village can have any number of answers for a meaning.
-- A correction withdraws an answer and records a new one. A withdrawn answer stays in its author's notebook, where they can restore it.
+- A correction withdraws an answer and records a new one, under the names that the first was asked with. A withdrawn answer stays in its author's notebook, where they can restore it.
 - An answer keeps the names that its village and its meaning had when it was recorded. Those are shown if an editor has changed them since.
 - Two spellings are the same if they differ only in the spaces around them, or in how an accent was typed. Case counts.
-- Within a meaning, no two words have the same name. A spelling stays in its word when its answers are withdrawn.
+- A spelling stays in its word when its answers are withdrawn.
 - A gap is a village with no standing answer for a meaning. An answer that's waiting to be grouped isn't one.
 - The chart ranks boundaries by their count of differences, and not by their share of what was compared.

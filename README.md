@@ -18,20 +18,38 @@ Open http://127.0.0.1:8081 and sign in. Mail, such as a code to join, is printed
 An empty survey offers its editor a sample valley, whose villages and answers are invented. Answers can't be deleted, so use a new DATA folder for real fieldwork.
 
 ## What's proved, and what's tested
-These are proved for every change that the server can make (src/state.stet):
+The proofs cover calls that return, and not those that panic. They trust Stet's store, and its Unicode functions to say when two names or spellings are the same.
+
+### Proved of every change that the server can make
+This includes loading the sample (src/state.stet, src/soundness.stet).
 - A recorded answer and its note are never altered or deleted, though the answer can be marked as withdrawn.
 - Only a fieldworker, an editor or an admin records an answer, in their own name, and only its author withdraws or restores it.
 - Only an editor or an admin changes the villages, the meanings or the grouping.
-- A village or a meaning that has answers isn't deleted.
+- Every answer's village and meaning exist, so one that has answers isn't deleted.
+- Only a spelling that was recorded for a meaning is grouped under it, and no two of its words have the same name.
+- No two villages have the same name, and nor do two meanings.
 
-These are proved of the functions that decide them:
-- Given two villages' spellings for a meaning, they differ exactly when both have a grouped one and they share no word. So a missing answer is never a difference, and it doesn't matter which village comes first. Counting the differences is proved too (src/compare.stet). Finding each village's standing spellings and their words, and pairing it with its neighbor, are only tested.
-- Only one function can open a saved field note, and it gives none to a reader (src/access.stet). That each query passes it the real caller is only tested.
+Each is also checked at run time, before a change is saved. The last three are proved starting from an empty survey. Rows that another release saved are only checked for them, and the server doesn't start if one is broken.
 
-All else is only tested, including that what's typed is what's saved, who may see which screen, the order of the gaps, and all that the page shows. The tests cover stale screens, people acting at once, lost replies and a restart. They check the chart against a separate count, on generated answers and on a survey of 30 villages and 300 meanings.
+### Proved of what the server sends
+- **The chart** has each village that isn't set aside, once, in the saved order, with a boundary between each and the next. A boundary counts a meaning as different exactly when both villages have a standing, grouped answer and share no word, and as shared exactly when they share one. Meanings that are set aside don't count. So a missing, ungrouped or withdrawn answer is never a difference. This is proved from the saved rows to the reply (src/facts.stet, src/boundaries.stet). The few examples under the chart are only tested.
+- **A boundary that opens** has those same figures, and lists each meaning with just the two villages' standing spellings, their words and that verdict. Which boundaries open, and the links up and down the valley, are only tested.
+- **The word list** has just each village's standing spellings and their words. It and a meaning's screen mark a line exactly where a village differs from the one above (src/word_list.stet). The order of the meanings, listing a spelling once, the answers on a meaning's screen and the CSV are only tested.
+- **The ranking of the gaps** has every unanswered question once and no other, with the worth and in the order that NOTES.md gives (src/gaps.stet). Picking one village's gaps, cutting them into pages and naming them are only tested.
+- **A reader** gets the same chart, boundaries, word list and meaning's screen, and the same refusals there, whatever the field notes are (src/privacy.stet). Only one function can open a saved note, and it gives none to a reader. That the CSV and the other routes give nothing away, and that no write copies a note elsewhere, are only tested.
+
+### Proved of what the server accepts
+- A fieldworker's answer is accepted exactly when its village and meaning have the names that they saw, and aren't set aside. While they're a fieldworker, its author can withdraw or restore it, and correct it if it's standing. A new answer is saved with the spelling that was sent, and a correction keeps the first answer's question (src/answers.stet). Saving the note, and that the run-time checks above let a valid change through, are only tested.
+- The function that saves a grouping saves just what it's given, and changes no other meaning's (src/grouping.stet). That it's given what the editor sent, that an editor's valid changes are accepted, and that a new order of villages is saved as sent, are only tested.
+
+### Only checked at run time
+Only an admin can set someone else's name.
+
+### Only tested
+All else, including accounts, who may see which screen, the editor's board, and all that the page shows. src/survey.tests takes generated steps on the server and in a plain model. They record, correct, withdraw, restore, group, ungroup, merge, reorder, rename, set aside and restart. After each it compares the chart, the boundaries, the word list, the CSV, the gaps, the boards and the notebook. Other tests cover stale screens, people acting at once, lost replies, and a survey of 30 villages and 300 meanings.
 
 ## Reading the code
-src/ is the server. Begin with rows.stet and state.stet, then compare.stet, survey.stet and gaps.stet. site/src/ has a file for each screen, and share/ has what the page and the server may both use. src/team.tests has the small valley that most tests read back.
+src/ is the server. Begin with rows.stet and state.stet, then compare.stet, survey.stet and gaps.stet. facts.stet and soundness.stet say what the claims mean. site/src/ has a file for each screen, and share/ has what the page and the server may both use. src/team.tests has the small valley that most tests read back.
 
 The page uses Stet's look, data table, sortable lists, dialogs, menus, tabs, toasts and tooltips. Stet has no part for charts, so the chart is a styled list of links. The gaps and the people are plain lists and not data tables, since each row is a line or two with one action. There's no combobox, since offering known spellings would sway what a fieldworker writes, and the other choices are short.
 

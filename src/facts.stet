@@ -1,5 +1,5 @@
-// What the saved rows mean, in the words of SPEC.md. None of this runs. It's what the chart, the
-// word list and the gaps are proved against, so it calls none of their code.
+// What the saved rows mean, in the words of SPEC.md. None of this runs. It's what the chart and the
+// word list are proved against, so it calls none of their code.
 import unicode
 import ./compare { Form, Verdict }
 import ./meanings { ListedMeaning }
