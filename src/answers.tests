@@ -165,6 +165,24 @@ test "a fieldworker records an answer once, whatever the network does" with test
   })
 }
 
+test "a tap beside the form doesn't throw away an answer" with test_tabs {
+  set_time_limit(2m)
+  play(() => {
+    team = Team(["Au"], ["butter"])
+    tab = team.fritz.open_tab("/fieldwork")
+    tab.click("Record butter in Au")
+    tab.type(spelling_field, "Anke")
+    tab.type(css("textarea"), "Rosa, 81")
+    tab.point_at(css("dialog"), -40.0, 20.0)
+    tab.pointer_down()
+    tab.pointer_up()
+    expect tab.is_visible("Save")
+    tab.click("Save")
+    expect team.fritz.send(Server.answers.mine()).map(answer => answer.heard)
+      == [Heard { spelling: "Anke", note: "Rosa, 81" }]
+  })
+}
+
 test "a special letter goes in at the caret" with test_tabs {
   set_time_limit(2m)
   play(() => {
