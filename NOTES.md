@@ -39,3 +39,4 @@ Each role may also do all that the ones above it in this table may.
 - A spelling stays in its word when its answers are withdrawn.
 - A gap is a village with no standing answer for a meaning. An answer that's waiting to be grouped isn't one.
 - The chart ranks boundaries by their count of differences, and not by their share of what was compared.
+- A form in a dialog is closed by Save, Cancel or Escape, and not by a click outside it.

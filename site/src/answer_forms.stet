@@ -1,17 +1,16 @@
 // The dialogs in which a fieldworker writes down what they heard.
 import calls
 import editing { Draft }
-import widgets/dialog
 import widgets/toasts
 import ../../src/answers { Heard, Question, ShownAnswer }
 import ../../src/meanings { Wording }
-import ./layout { SaveOrCancel }
+import ./layout { FormDialog, SaveOrCancel }
 
 pub view RecordDialog(question: Question, wording: Wording, on.close) {
   live decision = calls.deciding_on(question)
   var draft = Draft<Heard>.blank()
 
-  <dialog.Dialog aria-label="Record an answer" on.close={on.close()}>
+  <FormDialog label="Record an answer" on.close={on.close()}>
     <form
       edits={edit @draft}
       key={(question.village_id, question.meaning_id)}
@@ -29,14 +28,14 @@ pub view RecordDialog(question: Question, wording: Wording, on.close) {
       <HeardFields heard={edit @draft}/>
       <SaveOrCancel on.cancel={on.close()}/>
     </form>
-  </dialog.Dialog>
+  </FormDialog>
 }
 
 pub view CorrectDialog(answer: ShownAnswer, on.close) {
   // allow(unchecked-edit): a saved answer never changes, and the server refuses a second correction.
   var draft = Draft.of(answer.heard)
 
-  <dialog.Dialog aria-label="Correct an answer" on.close={on.close()}>
+  <FormDialog label="Correct an answer" on.close={on.close()}>
     <form
       edits={edit @draft}
       key={answer.id}
@@ -53,7 +52,7 @@ pub view CorrectDialog(answer: ShownAnswer, on.close) {
       <HeardFields heard={edit @draft}/>
       <SaveOrCancel on.cancel={on.close()}/>
     </form>
-  </dialog.Dialog>
+  </FormDialog>
 }
 
 // Letters from Dieth's spelling and the IPA, which keyboards lack.

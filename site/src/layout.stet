@@ -91,6 +91,13 @@ view AccountMenu(me: Me) {
 // the div.
 pub view Field(label: Str, ...input) {<div><label>{label} <input .../></label></div>}
 
+// Escape closes this, but a click outside doesn't, since that's easily done by mistake.
+pub view FormDialog(label: Str, on.close, children: view()) {
+  <dialog.AlertDialog role="dialog" aria-label={label} on.close={on.close()}>
+    children()
+  </dialog.AlertDialog>
+}
+
 pub view SaveOrCancel(on.cancel) {
   <footer>
     <button type="button" on.click={on.cancel()}>"Cancel"</button>

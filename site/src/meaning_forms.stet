@@ -1,15 +1,14 @@
 // The dialogs that add a meaning and reword one.
 import editing { Draft }
-import widgets/dialog
 import widgets/toasts
 import ../../share/topics { Topic }
 import ../../src/meanings { ListedMeaning, Wording }
-import ./layout { Field, SaveOrCancel }
+import ./layout { Field, FormDialog, SaveOrCancel }
 
 pub view NewMeaningDialog(on.close) {
   var draft = Draft<Wording>.blank()
 
-  <dialog.Dialog aria-label="New meaning" on.close={on.close()}>
+  <FormDialog label="New meaning" on.close={on.close()}>
     <form
       edits={edit @draft}
       key={1}
@@ -24,13 +23,13 @@ pub view NewMeaningDialog(on.close) {
       <WordingFields wording={edit @draft}/>
       <SaveOrCancel on.cancel={on.close()}/>
     </form>
-  </dialog.Dialog>
+  </FormDialog>
 }
 
 pub view RewordDialog(meaning: ListedMeaning, on.close) {
   var draft = Draft.of(meaning.wording)
 
-  <dialog.Dialog aria-label="Reword the meaning" on.close={on.close()}>
+  <FormDialog label="Reword the meaning" on.close={on.close()}>
     <form
       edits={edit @draft}
       key={meaning.id}
@@ -43,7 +42,7 @@ pub view RewordDialog(meaning: ListedMeaning, on.close) {
       <WordingFields wording={edit @draft}/>
       <SaveOrCancel on.cancel={on.close()}/>
     </form>
-  </dialog.Dialog>
+  </FormDialog>
 }
 
 view WordingFields(edit wording: Draft<Wording>) {

@@ -6,7 +6,7 @@ import extra/sortable { Sortable }
 import widgets/dialog
 import widgets/menus
 import ../../src/villages { ListedVillage }
-import ./layout { Field, SaveOrCancel, Shell }
+import ./layout { Field, FormDialog, SaveOrCancel, Shell }
 
 view VillagesScreen() at "/villages" in Shell {
   live listed = await Server.villages.list()
@@ -94,7 +94,7 @@ view VillageRow(village: ListedVillage) {
 view RenameDialog(village: ListedVillage, on.close) {
   var draft = Draft.of(village.name)
 
-  <dialog.Dialog aria-label="Rename the village" on.close={on.close()}>
+  <FormDialog label="Rename the village" on.close={on.close()}>
     <form
       edits={edit @draft}
       key={village.id}
@@ -107,7 +107,7 @@ view RenameDialog(village: ListedVillage, on.close) {
       <Field label="Name" value={edit @draft} required autofocus/>
       <SaveOrCancel on.cancel={on.close()}/>
     </form>
-  </dialog.Dialog>
+  </FormDialog>
 }
 
 view NewVillageForm() {

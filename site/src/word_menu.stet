@@ -1,10 +1,9 @@
 // Renaming a word, and merging it into another.
 import calls
 import icons { Icon }
-import widgets/dialog
 import widgets/menus
 import ../../share/words { Grouping, Headword }
-import ./layout { Field, SaveOrCancel }
+import ./layout { Field, FormDialog, SaveOrCancel }
 
 pub view WordMenu(
   word: Str,
@@ -32,13 +31,13 @@ pub view WordMenu(
     }
   </menus.Menu>
   if @is_renaming {
-    <dialog.Dialog aria-label="Rename the word" on.close={@is_renaming = false}>
+    <FormDialog label="Rename the word" on.close={@is_renaming = false}>
       // allow(unchecked-edit): the board closes this form if someone else renames its word.
       <form data-never-store="" on.submit={rename(form)}>
         <h2>"Rename the word"</h2>
         <Field label="Name" name="name" value={word} required autofocus autocomplete="off"/>
         <SaveOrCancel on.cancel={@is_renaming = false}/>
       </form>
-    </dialog.Dialog>
+    </FormDialog>
   }
 }
