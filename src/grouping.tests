@@ -113,6 +113,22 @@ test "a slip can be dragged to a word, to a new word, and back out" with test_ta
   })
 }
 
+test "a held slip stays with its word when a new answer changes the words' order" with test_tabs {
+  set_time_limit(2m)
+  play(() => {
+    team = three_spellings()
+    team.group("butter", "Anke", ["Ankä"])
+    team.group("butter", "Butter", ["Putter"])
+    tab = team.eva.open_tab("/grouping/{team.id("butter")}")
+    tab.click("Move Anke")
+    tab.press("arrowdown")
+    team.record("Au", "butter", "Putter")
+    wait(15s)
+    tab.press("enter")
+    expect board_of(team).grouping.get("Anke") == "Anke"
+  })
+}
+
 test "Undo doesn't wipe out what another editor has done since" with test_tabs {
   play(() => {
     team = three_spellings()
