@@ -1,0 +1,104 @@
+// An open screen follows the rest of the team. These tests have them make each kind of change while
+// someone is halfway through their own.
+import calls { Seen }
+import test_tabs { css }
+import server/scenarios { wait }
+import ../share/words { Grouping }
+import ./answers
+import ./grouping
+import ./main { play }
+import ./team { Team }
+import ./villages
+
+with scenarios, test_tabs
+
+// The board has the words Anke and Butter in that order, and Schmalz isn't grouped.
+fn two_words() -> Team {
+  team = Team(["Alp", "Berg", "Ried"], ["butter"])
+  for (village, spelling) in [("Berg", "Anke"), ("Ried", "Putter"), ("Ried", "Schmalz")] {
+    team.record(village, "butter", spelling)
+  }
+
+  team.group("butter", "Anke", ["Anke"])
+  team.group("butter", "Butter", ["Putter"])
+  team
+}
+
+fn grouping_of(team: Team) -> Grouping {
+  team.eva.send(Server.grouping.board(team.id("butter"))).grouping
+}
+
+fn village_ids(team: Team) -> List<Text> { team.eva.send(Server.villages.list()).map(it => it.id) }
+
+// Each of these moves a word's box on the board.
+table Change      | changes_grouping: Bool | changes_villages: Bool {
+  answer_upstream | false                  | false
+  withdrawal      | false                  | false
+  reversed_valley | false                  | true
+  new_word        | true                   | false
+}
+
+// Makes the change, and waits for the open screens to hear of it.
+fn make(team: Team, change: Change) {
+  match change {
+    :answer_upstream => team.record("Alp", "butter", "Putter")
+    :withdrawal => {
+      oldest = team.fritz.send(Server.answers.mine()).last() else panic("no answers")
+      team.fritz.send(Server.answers.set_withdrawn(oldest.id, true))
+    }
+    :reversed_valley => {
+      ids = village_ids(team)
+      team.eva.send(Server.villages.reorder(Seen.of(ids), ids.reversed()))
+    }
+    :new_word => {
+      team.record("Alp", "butter", "Aichu")
+      team.group("butter", "Aichu", ["Aichu"])
+    }
+  }
+
+  wait(3s)
+}
+
+// ## Holding a row
+
+test "a slip lands in the word where it was put, unless the spellings have been regrouped" {
+  set_time_limit(5m)
+  play(() => {
+    (team, change) = (two_words(), each(Change.all))
+    (presses, word) = each((1, "Anke"), (2, "Butter"))
+    tab = team.eva.open_tab("/grouping/{team.id("butter")}")
+    tab.click("Move Schmalz")
+    for _ in 0..presses { tab.press("arrowdown") }
+    make(team, change)
+    var expected = grouping_of(team)
+    if not change.changes_grouping { expected["Schmalz"] = word }
+    tab.press("enter")
+    expect grouping_of(team) == expected
+    expect tab.has_text(css("body"), "regrouped meanwhile") == change.changes_grouping
+
+    // The board has caught up, and no longer looks as it did.
+    expect tab.texts(css("h2 .word-chip"))
+      == team.eva.open_tab(tab.address()).texts(css("h2 .word-chip"))
+  })
+}
+
+test "a village lands between the two where it was put, unless the villages have been moved" {
+  set_time_limit(5m)
+  play(() => {
+    (team, change) = (two_words(), each(Change.all))
+    tab = team.eva.open_tab("/villages")
+    tab.click("Move Berg")
+    tab.press("arrowdown")
+    make(team, change)
+    tab.press("enter")
+    expected: List<Text> = if change.changes_villages {
+      ["Ried", "Berg", "Alp"]
+    } else {
+      ["Alp", "Ried", "Berg"]
+    }
+
+    expect village_ids(team) == expected.map(name => team.id(name))
+    expect tab.texts(css(".village-name")) == expected
+    expect tab.has_text(css("body"), "Try that move again") == change.changes_villages
+  })
+}
