@@ -40,3 +40,4 @@ Each role may also do all that the ones above it in this table may.
 - A gap is a village with no standing answer for a meaning. An answer that's waiting to be grouped isn't one.
 - The chart ranks boundaries by their count of differences, and not by their share of what was compared.
 - A form in a dialog is closed by Save, Cancel or Escape, and not by a click outside it.
+- The editor's board and the list of villages stand still while a slip or a village is held. The move is refused if another editor has regrouped that meaning, or changed the villages' order, meanwhile.

@@ -2,7 +2,7 @@
 import calls { Seen }
 import editing { Draft }
 import icons { Icon }
-import extra/sortable { Sortable }
+import extra/sortable
 import widgets/dialog
 import widgets/menus
 import ../../src/villages { ListedVillage }
@@ -32,9 +32,22 @@ view VillagesScreen() at "/villages" in Shell {
 
 view VillageOrder(saved: List<ListedVillage>) {
   // A move shows at once, and goes back if the server refuses it.
-  live shown = match Server.villages.reorder.pending.last() {
+  live latest = match Server.villages.reorder.pending.last() {
     some(call) => saved.sorted_by(village => call.args.order.find(village.id) else saved.size)
     none => saved
+  }
+
+  // A held village keeps its place in the list, so the list stands still until it's put down.
+  var when_lifted: List<ListedVillage>? = none
+  live shown = @when_lifted else @latest
+  live board =
+    sortable.board([@shown], village => village.id, village => village.name, on.move: save(value))
+  live is_holding = @board.holding is not none
+
+  task stand_still {
+    restart on @is_holding
+
+    @when_lifted = if @is_holding { @latest } else { none }
   }
 
   fn save(move: sortable.Move<Text>) {
@@ -46,16 +59,9 @@ view VillageOrder(saved: List<ListedVillage>) {
     Server.villages.reorder(Seen.of(seen), order)
   }
 
-  <Sortable
-    items={@shown}
-    id={village => village.id}
-    name={village => village.name}
-    label="Villages"
-    by_handle_only
-    on.move={save(value)}
-  >
+  <sortable.Column board={@board} index={0} label="Villages" by_handle_only>
     view row(village) { <VillageRow village={village}/> }
-  </Sortable>
+  </sortable.Column>
 }
 
 view VillageRow(village: ListedVillage) {

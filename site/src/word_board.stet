@@ -27,9 +27,17 @@ pub view WordBoard(saved: Board) {
   live id = saved.meaning.id
 
   // A change shows at once, and goes back if the server refuses it.
-  live grouped = Server.grouping.regroup.pending_for(@id)?.next else saved.grouping
-  live headwords = headwords_in_order(saved.slips, @grouped)
-  live boxes = sorted_into_boxes(saved.slips, @grouped, @headwords)
+  live latest = Board {
+    ..saved,
+    grouping: Server.grouping.regroup.pending_for(@id)?.next else saved.grouping,
+  }
+
+  // A held slip keeps its place among the boxes, so those stand still until it's put down.
+  var when_lifted: Board? = none
+  live shown = @when_lifted else @latest
+  live grouped = @shown.grouping
+  live headwords = headwords_in_order(@shown.slips, @grouped)
+  live boxes = sorted_into_boxes(@shown.slips, @grouped, @headwords)
   live board = sortable.board(
     @boxes,
     slip => slip.spelling,
@@ -37,6 +45,14 @@ pub view WordBoard(saved: Board) {
     flow: :across,
     on.move: drop(value),
   )
+
+  live is_holding = @board.holding is not none
+
+  task stand_still {
+    restart on @is_holding
+
+    @when_lifted = if @is_holding { @latest } else { none }
+  }
 
   fn move(spelling: Str, to: Headword?) {
     news = if to is some(word) {
