@@ -1,12 +1,13 @@
 // An open screen follows the rest of the team. These tests have them make each kind of change while
 // someone is halfway through their own.
-import calls { Seen }
+import calls { Edit, Seen }
 import test_tabs { css }
 import server/scenarios { wait }
 import ../share/words { Grouping }
 import ./answers
 import ./grouping
 import ./main { play }
+import ./meanings { Wording }
 import ./team { Team }
 import ./villages
 
@@ -100,5 +101,44 @@ test "a village lands between the two where it was put, unless the villages have
     expect village_ids(team) == expected.map(name => team.id(name))
     expect tab.texts(css(".village-name")) == expected
     expect tab.has_text(css("body"), "Try that move again") == change.changes_villages
+  })
+}
+
+// ## Filling in a form
+
+const spelling_field = "Spelling, as you heard it"
+
+// Where the form was opened, and what has become of that since.
+type Origin = meaning_screen | listed_gap | filled_gap | gap_on_a_later_page
+
+test "an answer is saved under its question's new names, once the fieldworker has been shown them" {
+  set_time_limit(5m)
+  play(() => {
+    (team, origin) = (Team(["Au"], ["ant"]), each(Origin.all))
+    is_gap = origin is not :meaning_screen
+    tab = team.fritz.open_tab(if is_gap { "/fieldwork" } else { "/words/{team.id("ant")}" })
+    tab.click(if is_gap { "Record ant in Au" } else { "Record in Au" })
+    tab.type(spelling_field, "Ameisi")
+    if origin is :filled_gap { team.record("Au", "ant", "Ambeissi") }
+    if origin is :gap_on_a_later_page {
+      for n in 0..20 {
+        _ = team.eva.send(Server.meanings.add(Wording { gloss: "dish {n}", topic: :food }))
+      }
+    }
+
+    (village, gloss) = each(("Oberau", "ant"), ("Au", "wood ant"))
+    _ = team.eva.send(Server.villages.rename(team.id("Au"), Edit.of("Au", village)))
+    rewording = Edit.of(Wording { gloss: "ant" }, Wording { gloss })
+    _ = team.eva.send(Server.meanings.reword(team.id("ant"), rewording))
+    wait(3s)
+    earlier = team.fritz.send(Server.answers.mine())
+    tab.click("Save")
+    expect team.fritz.send(Server.answers.mine()) == earlier
+    expect tab.texts(css("dialog h2")) == ["“{gloss}” in {village}"]
+    tab.click("Save")
+    [saved, ..] = team.fritz.send(Server.answers.mine()) else panic("not saved")
+    expect saved.heard.spelling == "Ameisi"
+      and saved.asked.village == village
+      and saved.asked.gloss == gloss
   })
 }
