@@ -1,6 +1,7 @@
 // The gaps that are most worth filling, in the whole valley or in the village where someone is.
 import extra/data_table/pagination { Pagination }
 import ../../src/fieldwork { Agenda, OpenQuestion }
+import ../../src/word_list
 import ./answer_forms { RecordDialog }
 import ./layout { Shell }
 
@@ -51,10 +52,20 @@ view FieldworkScreen(village: Text? = none, edit page: Int = 1) at "/fieldwork" 
       </div>
     </div>
   </main>
-  if @asking is some(opened) {
-    latest = @agenda.questions.first_where(it => key_of(it) == key_of(opened)) else opened
-    <RecordDialog question={latest.question} wording={latest.wording} on.close={@asking = none}/>
-  }
+  if @asking is some(opened) { <GapDialog opened={opened} on.close={@asking = none}/> }
+}
+
+// The gap may leave the list while this is open, so it looks up the question's names by itself.
+view GapDialog(opened: OpenQuestion, on.close) {
+  live meaning = Server.word_list.one(opened.question.meaning_id)
+  live stop =
+    @meaning?.stops.first_where(it => it.question.village_id == opened.question.village_id)
+
+  <RecordDialog
+    question={@stop?.question else opened.question}
+    wording={@meaning?.wording else opened.wording}
+    on.close={on.close()}
+  />
 }
 
 fn key_of(open: OpenQuestion) -> Text { "{open.question.village_id} {open.question.meaning_id}" }
