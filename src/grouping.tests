@@ -161,6 +161,22 @@ test "an editor renames and merges words, but can't merge them by a slip of the 
   })
 }
 
+test "a word can still be renamed after a new answer changes the words' order" with test_tabs {
+  play(() => {
+    team = three_spellings()
+    for spelling in ["Ankä", "Putter"] { team.group("butter", spelling, [spelling]) }
+    tab = team.eva.open_tab("/grouping/{team.id("butter")}")
+    tab.click("Change the word Putter")
+    tab.click("Rename")
+    tab.type("Name", "Butter")
+    team.record("Au", "butter", "Putter")
+    wait(3s)
+    expect tab.is_visible("Save")
+    tab.click("Save")
+    expect board_of(team).grouping.get("Putter") == "Butter"
+  })
+}
+
 test "a spelling that looks like a word is offered to it, but only the editor groups it"
     with test_tabs {
   play(() => {
