@@ -108,6 +108,52 @@ test "a village lands between the two where it was put, unless the villages have
 
 const spelling_field = "Spelling, as you heard it"
 
+// Each form that's opened from a row, with its screen and the clicks that open it.
+table RowForm  | screen: Str           | opener: Str              | item: Str {
+  answer       | "/words/ID"           | "Record in Alp"          | ""
+  correction   | "/fieldwork/notebook" | "Change Schmalz in Ried" | "Correct"
+  word_name    | "/grouping/ID"        | "Change the word Butter" | "Rename"
+  village_name | "/villages"           | "Change Alp"             | "Rename"
+  wording      | "/questionnaire"      | "Change butter"          | "Reword"
+}
+
+fn saved_texts(team: Team, form: RowForm) -> List<Text> {
+  match form {
+    :answer | :correction =>
+      team.fritz.send(Server.answers.mine()).map(it => Text(it.heard.spelling))
+    :word_name => grouping_of(team).values().map(word => Text(word))
+    :village_name => team.eva.send(Server.villages.list()).map(it => Text(it.name))
+    :wording => team.eva.send(Server.meanings.list()).map(it => Text(it.wording.gloss))
+  }
+}
+
+test "a form stays open and can be saved, wherever its row has moved to" {
+  set_time_limit(5m)
+  play(() => {
+    (team, form, field) = (two_words(), each(RowForm.all), css("dialog input[autofocus]"))
+    person = if form is :answer | :correction { copy team.fritz } else { copy team.eva }
+    tab = person.open_tab(form.screen.replace("ID", team.id("butter")))
+    tab.click(form.opener)
+    if form.item != "" { tab.click(form.item) }
+    tab.type(field, "Typed")
+    for change in Change.all {
+      make(team, change)
+      expect tab.is_visible("Save") and tab.is_focused(field)
+    }
+
+    // These fill the first page of the questionnaire and of the notebook.
+    for n in 0..25 {
+      _ = team.eva.send(Server.meanings.add(Wording { gloss: "dish {n}", topic: :food }))
+      team.record("Berg", "butter", "Anke")
+    }
+
+    wait(3s)
+    expect tab.is_visible("Save") and tab.is_focused(field)
+    tab.click("Save")
+    expect saved_texts(team, form).has("Typed") and not tab.is_visible("Save")
+  })
+}
+
 // Where the form was opened, and what has become of that since.
 type Origin = meaning_screen | listed_gap | filled_gap | gap_on_a_later_page
 
