@@ -154,6 +154,32 @@ test "a form stays open and can be saved, wherever its row has moved to" {
   })
 }
 
+test "a form doesn't undo what another editor has done to its own row" {
+  set_time_limit(2m)
+  play(() => {
+    (team, form) = (two_words(), each(RowForm.word_name, :village_name, :wording))
+    tab = team.eva.open_tab(form.screen.replace("ID", team.id("butter")))
+    tab.click(form.opener)
+    tab.click(form.item)
+    tab.type(css("dialog input[autofocus]"), "Typed")
+    team.group("butter", "Theirs", ["Putter"])
+    _ = team.eva.send(Server.villages.rename(team.id("Alp"), Edit.of("Alp", "Theirs")))
+    rewording = Edit.of(Wording { gloss: "butter" }, Wording { gloss: "Theirs" })
+    _ = team.eva.send(Server.meanings.reword(team.id("butter"), rewording))
+    wait(3s)
+    tab.click("Save")
+    expect saved_texts(team, form).has("Theirs")
+    notice = if form is :word_name {
+      "Someone else has just renamed"
+    } else {
+      "This changed to “Theirs”"
+    }
+
+    expect tab.has_text(css("dialog"), notice)
+    expect tab.value(css("dialog input[autofocus]")) == "Typed"
+  })
+}
+
 // Where the form was opened, and what has become of that since.
 type Origin = meaning_screen | listed_gap | filled_gap | gap_on_a_later_page
 

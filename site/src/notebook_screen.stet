@@ -25,6 +25,9 @@ view NotebookScreen() at "/fieldwork/notebook" in Shell {
   ]
   live table = data_table.table(@rows, row => row.answer.id, @columns)
 
+  // The dialog is kept here, so that it stays open if its row moves to another page.
+  var correcting: ShownAnswer? = none
+
   <title>"Your notebook"</title>
   <main class="flow">
     <header>
@@ -42,12 +45,15 @@ view NotebookScreen() at "/fieldwork/notebook" in Shell {
             {row.answer.asked.gloss}
           </a>
           "answer.recorded_at" => "{locale.moment_date(row.answer.recorded_at)}"
-          "actions" => <AnswerMenu answer={row.answer}/>
+          "actions" => <AnswerMenu answer={row.answer} on.correct={@correcting = row.answer}/>
           else => "{@table.cell_text(row, field)}"
         }
       }
     </DataTable>
   </main>
+  if @correcting is some(answer) {
+    <CorrectDialog answer={answer} on.close={@correcting = none}/>
+  }
 }
 
 view Written(answer: ShownAnswer) {
@@ -60,22 +66,17 @@ view Written(answer: ShownAnswer) {
   }
 }
 
-view AnswerMenu(answer: ShownAnswer) {
-  var is_correcting = false
-
+view AnswerMenu(answer: ShownAnswer, on.correct) {
   <menus.Menu
     class="ghost icon"
     aria-label="Change {answer.heard.spelling} in {answer.asked.village}"
   >
     view label() { <Icon name={icons.ellipsis}/> }
     if not answer.is_withdrawn {
-      <menus.MenuItem on.click={@is_correcting = true}>"Correct"</menus.MenuItem>
+      <menus.MenuItem on.click={on.correct()}>"Correct"</menus.MenuItem>
     }
     <menus.MenuItem on.click={Server.answers.set_withdrawn(answer.id, not answer.is_withdrawn)}>
       if answer.is_withdrawn { "Restore" } else { "Withdraw" }
     </menus.MenuItem>
   </menus.Menu>
-  if @is_correcting {
-    <CorrectDialog answer={answer} on.close={@is_correcting = false}/>
-  }
 }

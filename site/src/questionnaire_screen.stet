@@ -34,6 +34,9 @@ view QuestionnaireScreen() at "/questionnaire" in Shell {
   live table = data_table.table(@rows, row => row.meaning.id, @columns)
   var is_adding = false
 
+  // The dialog is kept here, so that it stays open if its row moves to another page.
+  var rewording_id: Text? = none
+
   <title>"Questionnaire"</title>
   <main class="flow">
     <header>
@@ -47,13 +50,19 @@ view QuestionnaireScreen() at "/questionnaire" in Shell {
       view cell(row, field) {
         match field {
           "meaning.wording.gloss" => <Gloss meaning={row.meaning}/>
-          "actions" => <MeaningMenu meaning={row.meaning}/>
+          "actions" => <MeaningMenu
+            meaning={row.meaning}
+            on.reword={@rewording_id = row.meaning.id}
+          />
           else => "{@table.cell_text(row, field)}"
         }
       }
     </DataTable>
   </main>
   if @is_adding { <NewMeaningDialog on.close={@is_adding = false}/> }
+  if @listed.first_where(it => it.id == @rewording_id) is some(meaning) {
+    <RewordDialog meaning={meaning} on.close={@rewording_id = none}/>
+  }
 }
 
 view Gloss(meaning: ListedMeaning) {
@@ -61,9 +70,8 @@ view Gloss(meaning: ListedMeaning) {
   if meaning.is_set_aside { " " <span class="badge">"Set aside"</span> }
 }
 
-view MeaningMenu(meaning: ListedMeaning) {
+view MeaningMenu(meaning: ListedMeaning, on.reword) {
   live decision = calls.deciding_on(meaning)
-  var is_rewording = false
 
   action delete() {
     skip if running
@@ -76,13 +84,10 @@ view MeaningMenu(meaning: ListedMeaning) {
 
   <menus.Menu class="ghost icon" aria-label="Change {meaning.wording.gloss}">
     view label() { <Icon name={icons.ellipsis}/> }
-    <menus.MenuItem on.click={@is_rewording = true}>"Reword"</menus.MenuItem>
+    <menus.MenuItem on.click={on.reword()}>"Reword"</menus.MenuItem>
     <menus.MenuItem on.click={Server.meanings.set_aside(meaning.id, not meaning.is_set_aside)}>
       if meaning.is_set_aside { "Put back" } else { "Set aside" }
     </menus.MenuItem>
     <menus.MenuItem on.click={delete()}>"Delete"</menus.MenuItem>
   </menus.Menu>
-  if @is_rewording {
-    <RewordDialog meaning={meaning} on.close={@is_rewording = false}/>
-  }
 }

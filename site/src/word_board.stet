@@ -8,7 +8,7 @@ import ../../share/likeness
 import ../../share/words { Grouping, Headword }
 import ../../src/grouping { Board, Slip }
 import ./spellings { WordChip }
-import ./word_menu { WordMenu }
+import ./word_menu { RenameWordDialog, WordMenu }
 
 // `seen` is what the editor was looking at. The server refuses a change, or its undoing, if the
 // grouping is no longer that.
@@ -25,6 +25,9 @@ action regroup(meaning_id: Text, seen: Grouping, next: Grouping, news: Text) {
 
 pub view WordBoard(saved: Board) {
   live id = saved.meaning.id
+
+  // The dialog is kept here, so that it stays open if its word moves to another box.
+  var renaming: Headword? = none
 
   // A change shows at once, and goes back if the server refuses it.
   live latest = Board {
@@ -99,13 +102,20 @@ pub view WordBoard(saved: Board) {
         <WordMenu
           key={word}
           word={word}
-          grouped={@grouped}
           headwords={@headwords}
-          on.rename={rename(word, value, "Renamed {word} to {value}")}
+          on.rename={@renaming = word}
           on.merge={rename(word, value, "Merged {word} into {value}")}
         />
       }
     </div>
+  }
+  if @renaming is some(word) {
+    <RenameWordDialog
+      word={word}
+      grouped={@grouped}
+      on.rename={rename(word, value, "Renamed {word} to {value}")}
+      on.close={@renaming = none}
+    />
   }
 }
 

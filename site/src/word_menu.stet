@@ -5,39 +5,36 @@ import widgets/menus
 import ../../share/words { Grouping, Headword }
 import ./layout { Field, FormDialog, SaveOrCancel }
 
-pub view WordMenu(
-  word: Str,
-  grouped: Grouping,
-  headwords: [Headword],
-  on.rename: Headword,
-  on.merge: Headword,
-) {
-  var is_renaming = false
+pub view WordMenu(word: Str, headwords: [Headword], on.rename, on.merge: Headword) {
+  <menus.Menu class="ghost icon" aria-label="Change the word {word}">
+    view label() { <Icon name={icons.ellipsis}/> }
+    <menus.MenuItem on.click={on.rename()}>"Rename"</menus.MenuItem>
+    for other in headwords if other != word {
+      <menus.MenuItem on.click={on.merge(other)}>"Merge into {other}"</menus.MenuItem>
+    }
+  </menus.Menu>
+}
 
+pub view RenameWordDialog(word: Str, grouped: Grouping, on.rename: Headword, on.close) {
   fn rename(name: Headword) {
+    if not grouped.any((_, headword) => headword == word) {
+      fail calls.invalid("Someone else has just renamed or regrouped that word.")
+    }
+
     if words.word_named(grouped, name) is some(other) and other != word {
       fail calls.invalid("Another word has that name. To make them one, merge them.", field: "name")
     }
 
     if name != word { on.rename(name) }
-    @is_renaming = false
+    on.close()
   }
 
-  <menus.Menu class="ghost icon" aria-label="Change the word {word}">
-    view label() { <Icon name={icons.ellipsis}/> }
-    <menus.MenuItem on.click={@is_renaming = true}>"Rename"</menus.MenuItem>
-    for other in headwords if other != word {
-      <menus.MenuItem on.click={on.merge(other)}>"Merge into {other}"</menus.MenuItem>
-    }
-  </menus.Menu>
-  if @is_renaming {
-    <FormDialog label="Rename the word" on.close={@is_renaming = false}>
-      // allow(unchecked-edit): the board closes this form if someone else renames its word.
-      <form data-never-store="" on.submit={rename(form)}>
-        <h2>"Rename the word"</h2>
-        <Field label="Name" name="name" value={word} required autofocus autocomplete="off"/>
-        <SaveOrCancel on.cancel={@is_renaming = false}/>
-      </form>
-    </FormDialog>
-  }
+  <FormDialog label="Rename the word" on.close={on.close()}>
+    // allow(unchecked-edit): `rename` refuses if someone else has renamed the word.
+    <form data-never-store="" on.submit={rename(form)}>
+      <h2>"Rename the word"</h2>
+      <Field label="Name" name="name" value={word} required autofocus autocomplete="off"/>
+      <SaveOrCancel on.cancel={on.close()}/>
+    </form>
+  </FormDialog>
 }
