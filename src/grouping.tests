@@ -113,6 +113,20 @@ test "a slip can be dragged to a word, to a new word, and back out" with test_ta
   })
 }
 
+test "a spelling that's already a word of its own keeps that word's name" with test_tabs {
+  set_time_limit(2m)
+  play(() => {
+    team = three_spellings()
+    team.group("butter", "Anke", ["Anke"])
+    team.group("butter", "Butter", ["Putter"])
+    tab = team.eva.open_tab("/grouping/{team.id("butter")}")
+    for slip in ["Move Anke", "Move Putter"] { tab.drag(slip, css("ul[aria-label='New word']")) }
+    expect board_of(team).grouping.values() == ["Anke", "Butter"] and not tab.is_visible("Undo")
+    tab.click("Group Anke")
+    expect tab.texts(css("[role=menuitem]")) == ["Same word as Butter", "Ungroup"]
+  })
+}
+
 test "a held slip stays with its word when a new answer changes the words' order" with test_tabs {
   set_time_limit(2m)
   play(() => {
