@@ -43,6 +43,12 @@ pub fn word_named(grouping: Grouping, name: Str) -> Headword? {
 
 // A new word is named after its first spelling, with a number if another word has that name.
 pub fn new_headword(grouping: Grouping, spelling: Str) -> Headword {
+  claim every other, headword in grouping { other == spelling or headword != result }
+  claim if grouping.get(spelling) is some(own)
+      and every other, headword in grouping { other == spelling or headword != own } {
+    result == own
+  }
+
   stem = spelling.first_bytes(80)
   var name = Text(stem), number = 1
   while word_named(grouping, name) is not none {
