@@ -41,12 +41,18 @@ pub fn word_named(grouping: Grouping, name: Str) -> Headword? {
   grouping.values().first_where(headword => unicode.name_key(headword) == wanted)
 }
 
-// A new word is named after its first spelling, with a number if another word has that name.
-pub fn new_headword(grouping: Grouping, spelling: Str) -> Headword {
+// The word to put a spelling in, for it to be alone there. If that takes a new word, it's named
+// after the spelling, with a number if another word has that name.
+pub fn own_headword(grouping: Grouping, spelling: Str) -> Headword {
   claim every other, headword in grouping { other == spelling or headword != result }
   claim if grouping.get(spelling) is some(own)
       and every other, headword in grouping { other == spelling or headword != own } {
     result == own
+  }
+
+  if grouping.get(spelling) is some(current)
+      and grouping.all((other, headword) => other == spelling or headword != current) {
+    return current
   }
 
   stem = spelling.first_bytes(80)

@@ -13,7 +13,7 @@ test "renaming a word takes all of its spellings along, and no others" {
 }
 
 test "a new word never takes the name of another" {
-  expect new_headword(butter(), "Putter") == "Putter"
-  expect new_headword(butter(), "anke") == "anke (2)"
-  expect new_headword(moved(butter(), "Anke", "Anke (2)"), "anke") == "anke (3)"
+  expect own_headword(butter(), "Putter") == "Putter"
+  expect own_headword(butter(), "anke") == "anke (2)"
+  expect own_headword(moved(butter(), "Anke", "Anke (2)"), "anke") == "anke (3)"
 }

@@ -58,6 +58,7 @@ pub view WordBoard(saved: Board) {
   }
 
   fn move(spelling: Str, to: Headword?) {
+    if @grouped.get(spelling) == to { return }
     news = if to is some(word) {
       "Grouped “{spelling}” as {word}"
     } else {
@@ -73,11 +74,10 @@ pub view WordBoard(saved: Board) {
 
   fn drop(dropped: sortable.Move<Text>) {
     box = dropped.to.list
-    if box == dropped.from.list { return }
     is_last_box = box > @headwords.size
     move(
       dropped.id,
-      if is_last_box { words.new_headword(@grouped, dropped.id) } else { @headwords.get(box - 1) },
+      if is_last_box { words.own_headword(@grouped, dropped.id) } else { @headwords.get(box - 1) },
     )
   }
 
@@ -162,9 +162,10 @@ view SlipCard(slip: Slip, grouped: Grouping, headwords: [Headword], on.move: Hea
       for word in headwords if @current != word {
         <menus.MenuItem on.click={on.move(word)}>"Same word as {word}"</menus.MenuItem>
       }
-      <menus.MenuItem on.click={on.move(words.new_headword(grouped, slip.spelling))}>
-        "A word of its own"
-      </menus.MenuItem>
+      own = words.own_headword(grouped, slip.spelling)
+      if @current != own {
+        <menus.MenuItem on.click={on.move(own)}>"A word of its own"</menus.MenuItem>
+      }
       if @current is not none {
         <menus.MenuItem on.click={on.move(none)}>"Ungroup"</menus.MenuItem>
       }
