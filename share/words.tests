@@ -17,3 +17,8 @@ test "a new word never takes the name of another" {
   expect own_headword(butter(), "anke") == "anke (2)"
   expect own_headword(moved(butter(), "Anke", "Anke (2)"), "anke") == "anke (3)"
 }
+
+test "a new word is named after the whole of a long spelling" {
+  spelling = "dr Chämifäger wo s Öpfelbütschgi übers Gärtlimüürli ghéit und drzue gjützet hät"
+  expect own_headword(Grouping(), spelling) == spelling
+}
