@@ -55,7 +55,7 @@ pub fn own_headword(grouping: Grouping, spelling: Str) -> Headword {
     return current
   }
 
-  stem = spelling.first_bytes(80)
+  stem = spelling.first_chars(80)
   var name = Text(stem), number = 1
   while word_named(grouping, name) is not none {
     number += 1
