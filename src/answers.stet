@@ -54,6 +54,7 @@ export mutation record(
 ) -> Text {
   claim succeeds == (user.role >= Role.fieldworker.rank() and is_open(old db, seen.value))
   claim if succeeds { is_new_answer(old db, db, result, seen.value, heard) }
+  claim if succeeds { changes_only(old db, db, result, result) }
 
   access.permit(user, :fieldwork)
   asked = open_question(db, seen.value.village_id, seen.value.meaning_id)
@@ -73,6 +74,7 @@ export mutation correct(user: User, edit db: State, edit tx: Tx, id: Text, heard
   }
 
   claim if succeeds { db.answers.row(id)?.is_withdrawn == true }
+  claim if succeeds { changes_only(old db, db, id, result) }
 
   answer = access.own_answer(db, user, id)
   if answer.is_withdrawn {
@@ -86,6 +88,7 @@ export mutation correct(user: User, edit db: State, edit tx: Tx, id: Text, heard
 export mutation set_withdrawn(user: User, edit db: State, id: Text, is_withdrawn: Bool) {
   claim succeeds == is_own((old db).answers.row(id), user)
   claim if succeeds { db.answers.row(id)?.is_withdrawn == is_withdrawn }
+  claim if succeeds { changes_only(old db, db, id, id) }
 
   db.answers.put(id, Answer { ..access.own_answer(db, user, id), is_withdrawn })
 }
@@ -119,6 +122,13 @@ spec fn is_open(db: State, asked: Question) -> Bool {
 
 spec fn is_own(answer: Answer?, user: User) -> Bool {
   user.role >= Role.fieldworker.rank() and answer?.entry.author_id == user.id
+}
+
+// No other answer is added, withdrawn or restored.
+spec fn changes_only(before: State, after: State, first: Str, second: Str) -> Bool {
+  every id: Text {
+    id == first or id == second or after.answers.row(id) == before.answers.row(id)
+  }
 }
 
 // It stands, under that question, and is spelled exactly as it was typed.

@@ -92,7 +92,20 @@ export query evidence(_: User, db: State, upper_id: Text, lower_id: Text) -> Evi
     result.boundary.upper.id == upper_id and result.boundary.lower.id == lower_id
   }
 
+  claim if succeeds {
+    db.villages.row(upper_id)?.name == result.boundary.upper.name
+      and db.villages.row(lower_id)?.name == result.boundary.lower.name
+  }
+
+  claim if succeeds {
+    every it in result.contrasts { db.meanings.row(it.meaning_id)?.wording.gloss == it.gloss }
+  }
+
   claim if succeeds { has_true_figures(db, result.boundary) }
+  claim if succeeds {
+    result.boundary.tally.unknown == result.contrasts.count(it => it.verdict is :unknown)
+  }
+
   claim if succeeds {
     is_permutation(result.contrasts.map(it => it.meaning_id), facts.asked_ids(db))
   }

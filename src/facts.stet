@@ -3,7 +3,7 @@
 import unicode
 import ./compare { Form, Verdict }
 import ./meanings { ListedMeaning }
-import ./rows { Answer, Entry }
+import ./rows { Answer, Entry, Wording }
 import ./state { State }
 import ./survey { Place }
 
@@ -45,6 +45,10 @@ pub spec fn asked_ids(db: State) -> [Text] {
   })
 
   listed.filter(meaning => not meaning.is_set_aside).map(meaning => meaning.id)
+}
+
+pub spec fn is_worded(db: State, meaning_id: Str, wording: Wording) -> Bool {
+  db.meanings.row(meaning_id)?.wording == wording
 }
 
 // ## What a village says

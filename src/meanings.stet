@@ -14,6 +14,7 @@ pub data ListedMeaning { key id: Text, wording: Wording, is_set_aside: Bool }
 // Every meaning, including those that are set aside. They go by topic, and then oldest first.
 pub fn in_order(db: State) -> List<ListedMeaning> {
   claim is_permutation(result, db.meanings.entries().map(row => listed(row.0, row.1)))
+  claim every it in result { db.meanings.row(it.id)?.wording == it.wording }
 
   oldest_first = db.meanings.all().to_list().map(row => listed(row.0, row.1))
   oldest_first.sorted_by(meaning => Int(meaning.wording.topic))

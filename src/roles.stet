@@ -11,6 +11,10 @@ pub table Role.rank(self) -> Int {
   :admin       => 5
 }
 
+// The claims about who may do what compare ranks, and would say nothing of two roles that shared
+// one.
+claim Role.reader.rank() < Role.fieldworker.rank() < Role.editor.rank() < Role.admin.rank()
+
 pub fn with_rank(rank: Int) -> Role {
   Role.all.filter(role => role.rank() <= rank).max_by(role => role.rank()) else :reader
 }

@@ -25,6 +25,7 @@ pub fn Survey.new(db: State) -> Survey {
   claim facts.is_the_valley(db, result.places)
   claim is_permutation(result.lines.map(line => line.id), facts.asked_ids(db))
   claim every line in result.lines { facts.are_the_cells(db, result.places, line.id, line.cells) }
+  claim every line in result.lines { facts.is_worded(db, line.id, line.wording) }
 
   places = compared_places(db)
   asked = meanings.in_order(db).filter(meaning => not meaning.is_set_aside)

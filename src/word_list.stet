@@ -31,6 +31,7 @@ export query whole(_: User, db: State) -> WordList {
   claim succeeds and is_permutation(result.lines.map(line => line.id), facts.asked_ids(db))
   claim succeeds
     and every line in result.lines { are_true_cells(db, result.places, line.id, line.cells) }
+  claim succeeds and every line in result.lines { facts.is_worded(db, line.id, line.wording) }
 
   Survey { places, lines } = Survey(db)
   listed =
@@ -81,6 +82,7 @@ pub data MeaningInFull { wording: Wording, stops: List<Stop> }
 
 export query one(user: User, db: State, id: Text) -> MeaningInFull {
   claim if succeeds { are_true_stops(db, id, result.stops) }
+  claim if succeeds { facts.is_worded(db, id, result.wording) }
 
   meaning = meanings.find(db, id)
   if meaning.is_set_aside {
