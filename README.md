@@ -33,20 +33,21 @@ Each is also checked at run time, before a change is saved. The last three are p
 
 ### Proved of what the server sends
 - **The chart** has each village that isn't set aside, once, in the saved order, with a boundary between each and the next. A boundary counts a meaning as different exactly when both villages have a standing, grouped answer and share no word, and as shared exactly when they share one. Meanings that are set aside don't count. So a missing, ungrouped or withdrawn answer is never a difference. This is proved from the saved rows to the reply (src/facts.stet, src/boundaries.stet). The few examples under the chart are only tested.
-- **A boundary that opens** has those same figures, and lists each meaning with just the two villages' standing spellings, their words and that verdict. Which boundaries open, and the links up and down the valley, are only tested.
-- **The word list** has just each village's standing spellings and their words. It and a meaning's screen mark a line exactly where a village differs from the one above (src/word_list.stet). The order of the meanings, listing a spelling once, the answers on a meaning's screen and the CSV are only tested.
+- **A boundary that opens** has those same figures and its villages' names, and lists each meaning by name, with just the two villages' standing spellings, their words and that verdict. Which boundaries open, and the links up and down the valley, are only tested.
+- **The word list** has each meaning's wording, with just each village's standing spellings and their words. It and a meaning's screen mark a line exactly where a village differs from the one above (src/word_list.stet). The order of the meanings, listing a spelling once, the answers on a meaning's screen and the CSV are only tested.
 - **The ranking of the gaps** has every unanswered question once and no other, with the worth and in the order that NOTES.md gives (src/gaps.stet). Picking one village's gaps, cutting them into pages and naming them are only tested.
 - **A reader** gets the same chart, boundaries, word list and meaning's screen, and the same refusals there, whatever the field notes are (src/privacy.stet). Only one function can open a saved note, and it gives none to a reader. That the CSV and the other routes give nothing away, and that no write copies a note elsewhere, are only tested.
 
 ### Proved of what the server accepts
-- A fieldworker's answer is accepted exactly when its village and meaning have the names that they saw, and aren't set aside. While they're a fieldworker, its author can withdraw or restore it, and correct it if it's standing. A new answer is saved with the spelling that was sent, and a correction keeps the first answer's question (src/answers.stet). Saving the note, and that the run-time checks above let a valid change through, are only tested.
+- A fieldworker's answer is accepted exactly when its village and meaning have the names that they saw, and aren't set aside. While they're a fieldworker, its author can withdraw or restore it, and correct it if it's standing. A new answer is saved with the spelling that was sent, and a correction keeps the first answer's question. None of these changes any other answer (src/answers.stet). Saving the note, and that the run-time checks above let a valid change through, are only tested.
+- A spelling that's made a word of its own shares that word with no other, and keeps its word if it was alone there (share/words.stet). That the page then sends that word is only tested.
 - The function that saves a grouping saves just what it's given, and changes no other meaning's (src/grouping.stet). That it's given what the editor sent, that an editor's valid changes are accepted, and that a new order of villages is saved as sent, are only tested.
 
 ### Only checked at run time
 Only an admin can set someone else's name.
 
 ### Only tested
-All else, including accounts, who may see which screen, the editor's board, and all that the page shows. src/survey.tests takes generated steps on the server and in a plain model. They record, correct, withdraw, restore, group, ungroup, merge, reorder, rename, set aside and restart. After each it compares the chart, the boundaries, the word list, the CSV, the gaps, the boards and the notebook. Other tests cover stale screens, people acting at once, lost replies, and a survey of 30 villages and 300 meanings.
+All else, including accounts, who may see which screen, the editor's board, and all that the page shows. src/survey.tests takes generated steps on the server and in a plain model. They record, correct, withdraw, restore, group, ungroup, merge, reorder, rename, set aside and restart. After each it compares the chart, the boundaries, the word list, the CSV, the gaps, the boards and the notebook. Other tests cover stale screens, people acting at once, lost replies, and a survey of 30 villages and 300 meanings. src/meanwhile.tests has the team change things while someone holds a row or has a form open.
 
 ## Reading the code
 src/ is the server. Begin with rows.stet and state.stet, then compare.stet, survey.stet and gaps.stet. facts.stet and soundness.stet say what the claims mean. site/src/ has a file for each screen, and share/ has what the page and the server may both use. src/team.tests has the small valley that most tests read back.
