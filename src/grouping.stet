@@ -165,7 +165,7 @@ fn check_grouping(db: State, meaning_id: Str, grouping: Grouping) {
 
   claim if succeeds {
     every _, first in grouping {
-      every _, second in grouping { first == second or soundness.look_different(first, second) }
+      every _, second in grouping { first == second or soundness.differ_beyond_case(first, second) }
     }
   }
 

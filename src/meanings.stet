@@ -4,7 +4,7 @@ import unicode
 import server/backend { Tx, User }
 import ./access
 import ./rows { Meaning }
-import ./soundness { look_different }
+import ./soundness { differ_beyond_case }
 import ./state { State }
 
 pub type Wording = rows.Wording
@@ -76,7 +76,7 @@ fn check_gloss_is_free(db: State, id: Str, gloss: Str) {
   claim if succeeds {
     every other_id: Text {
       if other_id != id and db.meanings.row(other_id)?.wording is some(other) {
-        look_different(gloss, other.gloss) and look_different(other.gloss, gloss)
+        differ_beyond_case(gloss, other.gloss) and differ_beyond_case(other.gloss, gloss)
       }
     }
   }

@@ -1,6 +1,7 @@
 // What's always true of the saved rows. `State.rules` proves that every route keeps it true, and
 // `State.invariants` checks it too, which covers rows that another release saved.
 import unicode
+import ../share/naming
 import ./grouping
 import ./state { State }
 
@@ -42,7 +43,7 @@ spec fn word_names_differ(db: State) -> Bool {
       if one.0 == other.0
           and db.words.row(one) is some(first)
           and db.words.row(other) is some(second) {
-        first == second or look_different(first, second)
+        first == second or differ_beyond_case(first, second)
       }
     }
   }
@@ -54,7 +55,7 @@ spec fn village_names_differ(db: State) -> Bool {
       if one != other
           and db.villages.row(one) is some(first)
           and db.villages.row(other) is some(second) {
-        look_different(first.name, second.name)
+        differ_beyond_case(first.name, second.name)
       }
     }
   }
@@ -66,7 +67,7 @@ spec fn glosses_differ(db: State) -> Bool {
       if one != other
           and db.meanings.row(one) is some(first)
           and db.meanings.row(other) is some(second) {
-        look_different(first.wording.gloss, second.wording.gloss)
+        differ_beyond_case(first.wording.gloss, second.wording.gloss)
       }
     }
   }
@@ -81,10 +82,82 @@ spec fn is_typed_as(spelling: Str, typed: Str) -> Bool {
   }
 }
 
-pub spec fn look_different(first: Str, second: Str) -> Bool {
+pub spec fn differ_beyond_case(first: Str, second: Str) -> Bool {
   opaque
 
   if unicode.name_key(first) returns one and unicode.name_key(second) returns other { one != other }
+}
+
+// ## New names
+// A survey that was saved earlier may have look-alikes and blanks. So these only judge what a change
+// adds, and a name that it leaves as it was can stay.
+
+pub spec fn adds_nothing_misleading(before: State, after: State) -> Bool {
+  new_villages_are_clear(before, after)
+    and new_meanings_are_clear(before, after)
+    and new_words_are_clear(before, after)
+    and new_spellings_are_visible(before, after)
+}
+
+spec fn new_villages_are_clear(before: State, after: State) -> Bool {
+  every id: Text {
+    if after.villages.row(id)?.name is some(name) and before.villages.row(id)?.name != name {
+      is_visible(name) and every other_id: Text {
+        if other_id != id and after.villages.row(other_id) is some(other) {
+          look_different(name, other.name)
+        }
+      }
+    }
+  }
+}
+
+spec fn new_meanings_are_clear(before: State, after: State) -> Bool {
+  every id: Text {
+    if after.meanings.row(id)?.wording.gloss is some(gloss)
+        and before.meanings.row(id)?.wording.gloss != gloss {
+      is_visible(gloss) and every other_id: Text {
+        if other_id != id and after.meanings.row(other_id) is some(other) {
+          look_different(gloss, other.wording.gloss)
+        }
+      }
+    }
+  }
+}
+
+spec fn new_words_are_clear(before: State, after: State) -> Bool {
+  every key: (Text, Text) {
+    if after.words.row(key) is some(name) and not has_word(before, key.0, name) {
+      is_visible(name) and every other_key: (Text, Text) {
+        if other_key.0 == key.0 and after.words.row(other_key) is some(other) {
+          other == name or look_different(name, other)
+        }
+      }
+    }
+  }
+}
+
+pub spec fn has_word(db: State, meaning_id: Str, name: Str) -> Bool {
+  any key: (Text, Text) { key.0 == meaning_id and db.words.row(key) is some(word) and word == name }
+}
+
+spec fn new_spellings_are_visible(before: State, after: State) -> Bool {
+  every id: Text {
+    if after.answers.row(id) is some(answer) and before.answers.row(id) is none {
+      is_visible(answer.entry.spelling)
+    }
+  }
+}
+
+pub spec fn is_visible(text: Str) -> Bool {
+  opaque
+
+  if naming.is_blank(text) returns is_blank { not is_blank }
+}
+
+pub spec fn look_different(first: Str, second: Str) -> Bool {
+  opaque
+
+  if naming.key(first) returns one and naming.key(second) returns other { one != other }
 }
 
 // ## The guards for `State.invariants`

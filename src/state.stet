@@ -93,9 +93,10 @@ pub State is saved_state.Stored {
     kept_notes = tx.keeps_rule("a note is never added to an earlier answer", came_with_answer)
     proved require kept_notes
 
-    // No route relies on `invariants` to stop it.
+    // No route relies on `invariants` to stop it, or adds a look-alike or a blank.
     if not tx.skips_proof {
       proved require if is_sound(before) { is_sound(after) }
+      proved require soundness.adds_nothing_misleading(before, after)
     }
   }
 

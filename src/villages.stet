@@ -5,7 +5,7 @@ import server/backend { Tx, User }
 import ./access
 import ./facts
 import ./rows { Village }
-import ./soundness { look_different }
+import ./soundness { differ_beyond_case }
 import ./state { State }
 
 pub type VillageName = rows.VillageName
@@ -105,7 +105,7 @@ fn check_name_is_free(db: State, id: Str, name: Str) {
   claim if succeeds {
     every other_id: Text {
       if other_id != id and db.villages.row(other_id) is some(other) {
-        look_different(name, other.name) and look_different(other.name, name)
+        differ_beyond_case(name, other.name) and differ_beyond_case(other.name, name)
       }
     }
   }
