@@ -17,8 +17,10 @@ Open http://127.0.0.1:8081 and sign in. Mail, such as a code to join, is printed
 
 An empty survey offers its editor a sample valley, whose villages and answers are invented. Answers can't be deleted, so use a new DATA folder for real fieldwork.
 
+Names are compared without regard to case, runs of whitespace or invisible characters. Letters that merely resemble each other stay different, so "Au" with a Greek or Cyrillic A is another name than "Au".
+
 ## What's proved, and what's tested
-The proofs cover calls that return, and not those that panic. They trust Stet's store, and its Unicode functions to say when two names or spellings are the same.
+The proofs cover calls that return, and not those that panic. They trust Stet's store, and its Unicode functions. Which names look alike, and which texts are blank, is up to share/naming.stet, which is only tested.
 
 ### Proved of every change that the server can make
 This includes loading the sample (src/state.stet, src/soundness.stet).
@@ -29,7 +31,9 @@ This includes loading the sample (src/state.stet, src/soundness.stet).
 - Only a spelling that was recorded for a meaning is grouped under it, and no two of its words have the same name.
 - No two villages have the same name, and nor do two meanings.
 
-Each is also checked at run time, before a change is saved. The last three are proved starting from an empty survey. Rows that another release saved are only checked for them, and the server doesn't start if one is broken.
+Each is also checked at run time, before a change is saved. The last three are proved starting from an empty survey. Rows that another release saved are only checked for them, and the server doesn't start if one is broken. There, names are compared as earlier releases did, so that a survey with look-alikes still opens.
+
+It's also proved, with no second check at run time, that no change gives a village, a meaning or a word a look-alike of another's name, or adds a blank name for one or a blank spelling.
 
 ### Proved of what the server sends
 - **The chart** has each village that isn't set aside, once, in the saved order, with a boundary between each and the next. A boundary counts a meaning as different exactly when both villages have a standing, grouped answer and share no word, and as shared exactly when they share one. Meanings that are set aside don't count. So a missing, ungrouped or withdrawn answer is never a difference. This is proved from the saved rows to the reply (src/facts.stet, src/boundaries.stet). The few examples under the chart are only tested.
@@ -39,7 +43,7 @@ Each is also checked at run time, before a change is saved. The last three are p
 - **A reader** gets the same chart, boundaries, word list and meaning's screen, and the same refusals there, whatever the field notes are (src/privacy.stet). Only one function can open a saved note, and it gives none to a reader. That the CSV and the other routes give nothing away, and that no write copies a note elsewhere, are only tested.
 
 ### Proved of what the server accepts
-- A fieldworker's answer is accepted exactly when its village and meaning have the names that they saw, and aren't set aside. While they're a fieldworker, its author can withdraw or restore it, and correct it if it's standing. A new answer is saved with the spelling that was sent, and a correction keeps the first answer's question. None of these changes any other answer (src/answers.stet). Saving the note, and that the run-time checks above let a valid change through, are only tested.
+- A fieldworker's answer is accepted exactly when it isn't blank, and its village and meaning have the names that they saw and aren't set aside. While they're a fieldworker, its author can withdraw or restore it, and if it's standing, correct it to any spelling that isn't blank. A new answer is saved with the spelling that was sent, and a correction keeps the first answer's question. None of these changes any other answer (src/answers.stet). Saving the note, and that the run-time checks above let a valid change through, are only tested.
 - A spelling that's made a word of its own shares that word with no other, and keeps its word if it was alone there (share/words.stet). That the page then sends that word is only tested.
 - The function that saves a grouping saves just what it's given, and changes no other meaning's (src/grouping.stet). That it's given what the editor sent, that an editor's valid changes are accepted, and that a new order of villages is saved as sent, are only tested.
 
@@ -47,7 +51,7 @@ Each is also checked at run time, before a change is saved. The last three are p
 Only an admin can set someone else's name.
 
 ### Only tested
-All else, including accounts, who may see which screen, the editor's board, and all that the page shows. src/survey.tests takes generated steps on the server and in a plain model. They record, correct, withdraw, restore, group, ungroup, merge, reorder, rename, set aside and restart. After each it compares the chart, the boundaries, the word list, the CSV, the gaps, the boards and the notebook. Other tests cover stale screens, people acting at once, lost replies, and a survey of 30 villages and 300 meanings. src/meanwhile.tests has the team change things while someone holds a row or has a form open.
+All else, including accounts, who may see which screen, the editor's board, and all that the page shows. src/survey.tests takes generated steps on the server and in a plain model. They record, correct, withdraw, restore, group, ungroup, merge, reorder, rename, set aside and restart. After each it compares the chart, the boundaries, the word list, the CSV, the gaps, the boards and the notebook. Other tests cover stale screens, people acting at once, lost replies, and a survey of 30 villages and 300 meanings. src/meanwhile.tests has the team change things while someone holds a row or has a form open, and src/old_survey.tests works on a survey that an earlier release saved.
 
 ## Reading the code
 src/ is the server. Begin with rows.stet and state.stet, then compare.stet, survey.stet and gaps.stet. facts.stet and soundness.stet say what the claims mean. site/src/ has a file for each screen, and share/ has what the page and the server may both use. src/team.tests has the small valley that most tests read back.

@@ -1,6 +1,7 @@
 // How one meaning's spellings are grouped into words. The editor's page makes a change with these
 // functions, and sends the server the grouping that results.
 import unicode
+import ./naming
 
 // The name that an editor gives a word.
 pub type Headword = Text
@@ -35,10 +36,10 @@ pub fn renamed(grouping: Grouping, from: Str, to: Headword) -> Grouping {
   next
 }
 
-// Finds the word that a reader would take this name for.
-pub fn word_named(grouping: Grouping, name: Str) -> Headword? {
-  wanted = unicode.name_key(name)
-  grouping.values().first_where(headword => unicode.name_key(headword) == wanted)
+// Whether a reader would take this name for one of the words, other than `except`.
+pub fn is_taken(grouping: Grouping, name: Str, except: Str? = none) -> Bool {
+  wanted = naming.key(name)
+  grouping.any((_, headword) => except != headword and naming.key(headword) == wanted)
 }
 
 // The word to put a spelling in, for it to be alone there. If that takes a new word, it's named
@@ -55,12 +56,13 @@ pub fn own_headword(grouping: Grouping, spelling: Str) -> Headword {
     return current
   }
 
-  stem = spelling.first_chars(80)
+  // Only a survey that was saved earlier can have a blank spelling.
+  stem = if naming.is_blank(spelling) { "Blank" } else { spelling.first_chars(80) }
   var name = Text(stem), number = 1
-  while word_named(grouping, name) is not none {
+  while is_taken(grouping, name) {
     number += 1
     name = "{stem} ({number})"
   }
 
-  Headword.of(name) else panic("a spelling is never blank")
+  Headword.of(name) else panic("the stem is never blank")
 }

@@ -15,6 +15,7 @@ test "renaming a word takes all of its spellings along, and no others" {
 test "a new word never takes the name of another" {
   expect own_headword(butter(), "Putter") == "Putter"
   expect own_headword(butter(), "anke") == "anke (2)"
+  expect own_headword(butter(), "An\u{ad}ke") == "An\u{ad}ke (2)"
   expect own_headword(moved(butter(), "Anke", "Anke (2)"), "anke") == "anke (3)"
 }
 

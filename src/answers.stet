@@ -3,11 +3,13 @@
 import calls { Seen }
 import server/backend { Tx, User }
 import server/private_rows { Private }
+import ../share/naming
 import ./access
 import ./account
 import ./meanings
 import ./roles { Role }
 import ./rows { Answer, Entry, FieldNote, Spelling }
+import ./soundness { is_visible }
 import ./state { State }
 import ./villages
 
@@ -52,7 +54,10 @@ export mutation record(
   seen: Seen<Question>,
   heard: Heard,
 ) -> Text {
-  claim succeeds == (user.role >= Role.fieldworker.rank() and is_open(old db, seen.value))
+  claim succeeds
+    == (user.role >= Role.fieldworker.rank()
+      and is_open(old db, seen.value)
+      and is_visible(heard.spelling))
   claim if succeeds { is_new_answer(old db, db, result, seen.value, heard) }
   claim if succeeds { changes_only(old db, db, result, result) }
 
@@ -68,7 +73,8 @@ export mutation record(
 // Withdraws an answer, and records another to the same question. This returns the new one's id.
 export mutation correct(user: User, edit db: State, edit tx: Tx, id: Text, heard: Heard) -> Text {
   spec earlier = (old db).answers.row(id)
-  claim succeeds == (is_own(earlier, user) and earlier?.is_withdrawn == false)
+  claim succeeds
+    == (is_own(earlier, user) and earlier?.is_withdrawn == false and is_visible(heard.spelling))
   claim if succeeds and earlier is some(it) {
     is_new_answer(old db, db, result, it.entry.asked, heard)
   }
@@ -101,6 +107,10 @@ pub fn open_question(db: State, village_id: Str, meaning_id: Str) -> Question {
 }
 
 pub fn write_down(edit db: State, edit tx: Tx, asked: Question, heard: Heard) -> Text {
+  if naming.is_blank(heard.spelling) {
+    fail calls.invalid("Write what you heard. That spelling is blank.", field: "spelling")
+  }
+
   id = tx.new_id()
   entry = Entry { asked, spelling: heard.spelling, author_id: tx.user_id, recorded_at: tx.now }
   db.answers.insert(id, Answer { entry })

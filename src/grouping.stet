@@ -3,6 +3,7 @@
 import calls { Seen }
 import unicode
 import server/backend { User }
+import ../share/naming
 import ../share/words { Grouping }
 import ./access
 import ./facts
@@ -123,14 +124,16 @@ export mutation regroup(
 // Every grouping is saved through here.
 pub fn save(edit db: State, id: Str, next: Grouping) {
   claim if succeeds and is_sound(old db) { is_sound(db) }
+  claim if succeeds { soundness.adds_nothing_misleading(old db, db) }
   claim if succeeds {
     every key: (Text, Text) {
       db.words.row(key) == if key.0 == id { next.get(key.1) } else { (old db).words.row(key) }
     }
   }
 
-  check_grouping(db, id, next)
+  check_spellings(db, id, next)
   current = saved(db, id)
+  check_new_words(current, next)
   for spelling, _ in current {
     invariant every key: (Text, Text) {
       db.words.row(key)
@@ -158,15 +161,9 @@ pub fn save(edit db: State, id: Str, next: Grouping) {
   }
 }
 
-fn check_grouping(db: State, meaning_id: Str, grouping: Grouping) {
+fn check_spellings(db: State, meaning_id: Str, grouping: Grouping) {
   claim if succeeds {
     every spelling, _ in grouping { soundness.was_recorded(db, meaning_id, spelling) }
-  }
-
-  claim if succeeds {
-    every _, first in grouping {
-      every _, second in grouping { first == second or soundness.differ_beyond_case(first, second) }
-    }
   }
 
   answers = db.answers.all_with_key(it => it.meaning, meaning_id).values()
@@ -179,9 +176,30 @@ fn check_grouping(db: State, meaning_id: Str, grouping: Grouping) {
   if grouping.any((spelling, _) => not recorded.has(spelling)) {
     fail calls.invalid("Only a spelling that a fieldworker has recorded can be grouped.")
   }
+}
 
-  // Two words that look like one would show a difference that no reader could explain.
-  if grouping.any((_, headword) => words.word_named(grouping, headword) != headword) {
+// Two words that look like one would show a difference that no reader could explain.
+fn check_new_words(current: Grouping, next: Grouping) {
+  claim if succeeds {
+    every _, name in next {
+      (any _, kept in current { kept == name })
+        or (soundness.is_visible(name) and every _, other in next {
+          other == name
+            or (soundness.look_different(name, other)
+              and soundness.differ_beyond_case(name, other)
+              and soundness.differ_beyond_case(other, name))
+        })
+    }
+  }
+
+  keyed = next.values().map(name => (name, naming.key(name)))
+  kept = Set.of(current.values())
+  added = keyed.filter(((name, _)) => not kept.has(name))
+  if added.any(((name, _)) => naming.is_blank(name)) {
+    fail calls.invalid("Name the word. That name is blank.")
+  }
+
+  if added.any(((name, key)) => keyed.any(((other, its_key)) => its_key == key and other != name)) {
     fail calls.invalid("Two words can't have the same name. Merge them, or rename one.")
   }
 }

@@ -1,10 +1,10 @@
 // The questionnaire, which lists the everyday things that each village is asked to name.
 import calls { Edit, Seen }
-import unicode
 import server/backend { Tx, User }
+import ../share/naming
 import ./access
 import ./rows { Meaning }
-import ./soundness { differ_beyond_case }
+import ./soundness { differ_beyond_case, is_visible, look_different }
 import ./state { State }
 
 pub type Wording = rows.Wording
@@ -41,7 +41,7 @@ export mutation add(user: User, edit db: State, edit tx: Tx, wording: Wording) -
 // Returns the new meaning's id.
 pub fn append(edit db: State, edit tx: Tx, wording: Wording) -> Text {
   id = tx.new_id()
-  check_gloss_is_free(db, id, wording.gloss)
+  check_new_gloss(db, id, wording.gloss)
   db.meanings.insert(id, Meaning { wording })
   id
 }
@@ -50,7 +50,7 @@ export mutation reword(user: User, edit db: State, id: Text, change: Edit<Wordin
   access.permit(user, :editing)
   meaning = find(db, id)
   wording = change.over(meaning.wording)
-  check_gloss_is_free(db, id, wording.gloss)
+  if wording.gloss != meaning.wording.gloss { check_new_gloss(db, id, wording.gloss) }
   db.meanings.put(id, Meaning { ..meaning, wording })
   wording
 }
@@ -72,17 +72,24 @@ export mutation delete(user: User, edit db: State, seen: Seen<ListedMeaning>) {
 }
 
 // A meaning that was listed twice would count twice at every boundary.
-fn check_gloss_is_free(db: State, id: Str, gloss: Str) {
+fn check_new_gloss(db: State, id: Str, gloss: Str) {
+  claim if succeeds { is_visible(gloss) }
   claim if succeeds {
     every other_id: Text {
       if other_id != id and db.meanings.row(other_id)?.wording is some(other) {
-        differ_beyond_case(gloss, other.gloss) and differ_beyond_case(other.gloss, gloss)
+        look_different(gloss, other.gloss)
+          and differ_beyond_case(gloss, other.gloss)
+          and differ_beyond_case(other.gloss, gloss)
       }
     }
   }
 
-  wanted = unicode.name_key(gloss)
-  if in_order(db).any(other => other.id != id and unicode.name_key(other.wording.gloss) == wanted) {
+  if naming.is_blank(gloss) {
+    fail calls.invalid("Enter a meaning. That one is blank.", field: "gloss")
+  }
+
+  wanted = naming.key(gloss)
+  if in_order(db).any(other => other.id != id and naming.key(other.wording.gloss) == wanted) {
     fail calls.invalid("That meaning is already in the questionnaire.", field: "gloss")
   }
 }

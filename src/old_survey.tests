@@ -115,3 +115,24 @@ test "an old survey's blank spelling can be made a word of its own" with test_ta
     expect team.eva.send(Server.grouping.board(team.id("apple core"))).grouping.has("\u{200b}")
   })
 }
+
+test "renaming an old survey's word can't merge it with its twin, or blank it" with test_tabs {
+  play_old_survey(team => {
+    tab = team.eva.open_tab("/grouping/{team.id("butter")}")
+    tab.click(css("[aria-label='Change the word Anke']"))
+    tab.click("Rename")
+    (name, refusal) = each(("Anke\u{200b}", "Another word has that name"), ("\u{ad}", "is blank"))
+    tab.type("Name", name)
+    tab.click("Save")
+    expect tab.has_text(css("dialog"), refusal)
+  })
+}
+
+test "an old survey's twin can't be given another name that's just as like the other's" {
+  play_old_survey(team => {
+    rewording = Edit.of(Wording { gloss: "apple  core" }, Wording { gloss: "Apple  core" })
+    expect team.eva.send(Server.meanings.reword(team.id("apple  core"), rewording)) fails e
+      and e.message.contains("already in")
+    expect team.group("butter", "Anke\u{ad}", ["Ankä"]) fails e and e.message.contains("same name")
+  })
+}

@@ -11,7 +11,7 @@ import ./access
 import ./answers { Heard }
 import ./grouping
 import ./meanings { Wording }
-import ./soundness { is_sound }
+import ./soundness { adds_nothing_misleading, is_sound }
 import ./state { State }
 import ./villages
 
@@ -26,28 +26,35 @@ export mutation load(user: User, edit db: State, edit tx: Tx) {
   paragraphs = source.split_text("\n\n").list()
   for name in paragraphs[0].words().list()[1..] {
     invariant if is_sound(old db) { is_sound(db) }
+    invariant adds_nothing_misleading(old db, db)
 
     _ = villages.append(edit db, edit tx, name)
   }
 
   for paragraph in paragraphs[1..] {
     invariant if is_sound(old db) { is_sound(db) }
+    invariant adds_nothing_misleading(old db, db)
 
+    spec earlier = db
     add_meaning(edit db, edit tx, paragraph.lines())
+    proof soundness.two_changes_add_nothing_misleading(old db, earlier, db)
   }
 }
 
 fn add_meaning(edit db: State, edit tx: Tx, lines: [Str]) {
   claim if succeeds and is_sound(old db) { is_sound(db) }
+  claim if succeeds { adds_nothing_misleading(old db, db) }
 
   meaning_id = meanings.append(edit db, edit tx, read_wording(lines[0]))
   var grouped = Grouping()
   for line in lines[1..] {
     invariant if is_sound(old db) { is_sound(db) }
+    invariant adds_nothing_misleading(old db, db)
 
     columns = line.words().list()
     for index, village_id in db.villages.all().keys() {
       invariant if is_sound(old db) { is_sound(db) }
+      invariant adds_nothing_misleading(old db, db)
 
       (headword, spelling) = (columns[0], columns[index + 1])
       if spelling == "-" { continue }

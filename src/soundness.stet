@@ -89,14 +89,27 @@ pub spec fn differ_beyond_case(first: Str, second: Str) -> Bool {
 }
 
 // ## New names
-// A survey that was saved earlier may have look-alikes and blanks. So these only judge what a change
-// adds, and a name that it leaves as it was can stay.
+// A survey that was saved earlier may have look-alikes and blanks. So these only judge what a
+// change adds, and a name that it leaves as it was can stay.
 
 pub spec fn adds_nothing_misleading(before: State, after: State) -> Bool {
   new_villages_are_clear(before, after)
     and new_meanings_are_clear(before, after)
     and new_words_are_clear(before, after)
     and new_spellings_are_visible(before, after)
+}
+
+pub proof fn two_changes_add_nothing_misleading(first: State, second: State, third: State) {
+  require adds_nothing_misleading(first, second) and adds_nothing_misleading(second, third)
+  claim adds_nothing_misleading(first, third)
+
+  prove every one: Text {
+    every other: Text { look_different(one, other) == look_different(other, one) }
+  }
+
+  prove new_villages_are_clear(first, third)
+  prove new_meanings_are_clear(first, third)
+  prove new_words_are_clear(first, third)
 }
 
 spec fn new_villages_are_clear(before: State, after: State) -> Bool {
@@ -137,13 +150,15 @@ spec fn new_words_are_clear(before: State, after: State) -> Bool {
 }
 
 pub spec fn has_word(db: State, meaning_id: Str, name: Str) -> Bool {
-  any key: (Text, Text) { key.0 == meaning_id and db.words.row(key) is some(word) and word == name }
+  any key: (Text, Text) {
+    key.0 == meaning_id and db.words.row(key) is some(word) and word == name
+  }
 }
 
 spec fn new_spellings_are_visible(before: State, after: State) -> Bool {
   every id: Text {
-    if after.answers.row(id) is some(answer) and before.answers.row(id) is none {
-      is_visible(answer.entry.spelling)
+    if after.answers.row(id)?.entry is some(entry) and before.answers.row(id)?.entry != entry {
+      is_visible(entry.spelling)
     }
   }
 }

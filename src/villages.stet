@@ -1,11 +1,11 @@
 // The villages, which an editor keeps in order from the head of the valley to its mouth.
 import calls { Edit, Seen }
-import unicode
 import server/backend { Tx, User }
+import ../share/naming
 import ./access
 import ./facts
 import ./rows { Village }
-import ./soundness { differ_beyond_case }
+import ./soundness { differ_beyond_case, is_visible, look_different }
 import ./state { State }
 
 pub type VillageName = rows.VillageName
@@ -51,7 +51,7 @@ export mutation add(user: User, edit db: State, edit tx: Tx, name: VillageName) 
 // A new village goes last, at the mouth of the valley. This returns its id.
 pub fn append(edit db: State, edit tx: Tx, name: VillageName) -> Text {
   id = tx.new_id()
-  check_name_is_free(db, id, name)
+  check_new_name(db, id, name)
   last = db.villages.all().values().map(village => village.position).max() else 0
   db.villages.insert(id, Village { name, position: last + 1 })
   id
@@ -66,7 +66,7 @@ export mutation rename(
   access.permit(user, :editing)
   village = find(db, id)
   name = change.over(village.name)
-  check_name_is_free(db, id, name)
+  if name != village.name { check_new_name(db, id, name) }
   db.villages.put(id, Village { ..village, name })
   name
 }
@@ -101,17 +101,21 @@ export mutation delete(user: User, edit db: State, seen: Seen<ListedVillage>) {
   db.villages.remove(id)
 }
 
-fn check_name_is_free(db: State, id: Str, name: Str) {
+fn check_new_name(db: State, id: Str, name: Str) {
+  claim if succeeds { is_visible(name) }
   claim if succeeds {
     every other_id: Text {
       if other_id != id and db.villages.row(other_id) is some(other) {
-        differ_beyond_case(name, other.name) and differ_beyond_case(other.name, name)
+        look_different(name, other.name)
+          and differ_beyond_case(name, other.name)
+          and differ_beyond_case(other.name, name)
       }
     }
   }
 
-  wanted = unicode.name_key(name)
-  if in_order(db).any(other => other.id != id and unicode.name_key(other.name) == wanted) {
+  if naming.is_blank(name) { fail calls.invalid("Enter a name. That one is blank.") }
+  wanted = naming.key(name)
+  if in_order(db).any(other => other.id != id and naming.key(other.name) == wanted) {
     fail calls.invalid("There's already a village with that name.")
   }
 }

@@ -2,6 +2,7 @@
 import calls
 import icons { Icon }
 import widgets/menus
+import ../../share/naming
 import ../../share/words { Grouping, Headword }
 import ./layout { Field, FormDialog, SaveOrCancel }
 
@@ -21,11 +22,16 @@ pub view RenameWordDialog(word: Str, grouped: Grouping, on.rename: Headword, on.
       fail calls.invalid("Someone else has just renamed or regrouped that word.")
     }
 
-    if words.word_named(grouped, name) is some(other) and other != word {
+    if name == word { return on.close() }
+    if naming.is_blank(name) {
+      fail calls.invalid("Name the word. That name is blank.", field: "name")
+    }
+
+    if words.is_taken(grouped, name, except: word) {
       fail calls.invalid("Another word has that name. To make them one, merge them.", field: "name")
     }
 
-    if name != word { on.rename(name) }
+    on.rename(name)
     on.close()
   }
 
