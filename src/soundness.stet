@@ -175,6 +175,12 @@ pub spec fn look_different(first: Str, second: Str) -> Bool {
   if naming.key(first) returns one and naming.key(second) returns other { one != other }
 }
 
+// The guard for a person's new name, in `State.rules`.
+pub fn identifies(db: State, member_id: Str, name: Str) -> Bool {
+  (everyone, wanted) = (db.names.all().to_list(), naming.key(name))
+  not naming.is_blank(name) and everyone.all(((id, other)) => id == member_id or naming.key(other) != wanted)
+}
+
 // ## The guards for `State.invariants`
 
 // Answers are never altered or deleted, so only a change to the words can break this.

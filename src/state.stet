@@ -61,6 +61,14 @@ pub State is saved_state.Stored {
       only_own_name or tx.role >= Role.admin.rank(),
     )
 
+    // An earlier survey may have namesakes, so this can't be one of the `invariants`.
+    names_are_clear = names.all_changes(before.names, (member_id, _, name) => {
+      name is not some(given) or soundness.identifies(after, member_id, given)
+    })
+
+    kept_names = tx.keeps_rule("nobody is given a blank name, or someone else's", names_are_clear)
+    proved require kept_names
+
     is_unedited = villages.all_changes(before.villages, (_, _, _) => false)
       and meanings.all_changes(before.meanings, (_, _, _) => false)
       and words.all_changes(before.words, (_, _, _) => false)

@@ -4,6 +4,7 @@ import ./rows { Entry, Question, Wording }
 
 fn sample_state() -> State {
   var sample = State {}
+  for id in ["fritz", "namesake"] { sample.names.insert(id, "Fritz Imhof") }
   sample.villages.insert("au", Village { name: "Au", position: 1 })
   sample.villages.insert("ried", Village { name: "Ried", position: 2 })
   sample.meanings.insert("butter", Meaning { wording: Wording { gloss: "butter" } })
@@ -37,6 +38,15 @@ test "only an admin can set someone else's name" {
   expect is_allowed("ann", :reader, db => db.names.put("ann", "Ann"))
   expect not is_allowed("bo", :editor, db => db.names.put("ann", "Ann"))
   expect is_allowed("bo", :admin, db => db.names.put("ann", "Ann"))
+}
+
+test "nobody is given a blank name or someone else's, though namesakes may keep theirs" {
+  name = each("Fritz Imhof", "fritz  imhof", "Fritz\u{a0}Im\u{ad}hof", "\u{200b}")
+  expect not is_allowed("ann", :admin, db => db.names.put("ann", name))
+  expect is_allowed("fritz", :reader, db => db.names.put("fritz", name)) == (name == "Fritz Imhof")
+  expect not is_allowed("ann", :admin, db => {
+    for id in ["ann", "bo"] { db.names.put(id, "Ann") }
+  })
 }
 
 fn takes_an_editor(make_edit: fn(edit State)) -> Bool {
