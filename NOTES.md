@@ -3,7 +3,6 @@
 ## Open questions
 - **May an editor rename a village or a meaning that has answers?** We assume so, to mend a typo. But rewording "butter" to "cream" then shows "Anke" as cream in the chart, the word list and the CSV, and only the meaning's screen says what was asked. The CSV could carry the first names, or such a renaming could be refused.
 - **Who takes back a wrong answer once its author has left?** Nobody can, so it goes on counting. An editor can only ungroup its spelling, in every village at once. Editors could be allowed to set one answer aside.
-- **May two people go by the same name?** We assume so. A fieldworker who takes a colleague's name then has their answers credited to it. Names could be unique, or set by an admin alone.
 - **Should a real survey offer the sample?** Any editor can load it while the survey is empty, after a warning, and its invented answers can never be deleted. It could need a setting.
 - **May an editor do fieldwork too?** We assume so, since teams are small. Their answers carry their own name, and follow the same rules as anyone's.
 - **Does a grouping belong to a spelling or to one answer?** We assume the spelling, within one meaning. So once "Anke" is grouped under "butter", the next village's "Anke" counts at once.
@@ -33,6 +32,7 @@ Each role may also do all that the ones above it in this table may.
 9. Only a spelling that was recorded for a meaning is grouped under it.
 10. No two villages, no two meanings and no two words of one meaning have the same name, whatever its case. No change makes two of them look-alikes either.
 11. No new name or spelling is blank.
+12. No change gives a person a name that someone else has, or its look-alike, even if that someone is disabled or only invited.
 
 ## Other rules
 - A village that's set aside keeps its place and its answers, but is left out of the chart, the word list and the gaps. The villages on either side of it become neighbors.
@@ -42,6 +42,8 @@ Each role may also do all that the ones above it in this table may.
 - An answer keeps the names that its village and its meaning had when it was recorded. The notebook shows those, and so does the meaning's screen if an editor has changed them since.
 - Two names are look-alikes, and count as one, if they differ only in case, in how an accent was typed, in whitespace (any run is one space, and none at the ends) or in invisible characters (controls, and Unicode's default ignorables). A text that has only whitespace and invisible characters is blank.
 - An earlier survey keeps its look-alikes and blanks, and can be worked on around them. A name is checked whenever its text changes, so a twin that has been renamed or merged can't be put back, even by Undo.
+- Someone who joins under a name that's taken is told once they've entered their code, so a visitor can't look names up. The code still works for another name.
+- An admin who's added at start-up is called "Admin", or else the first of "Admin 2", "Admin 3" and so on that's free.
 - Two spellings are the same if they differ only in the spaces around them, or in how an accent was typed. Case counts.
 - A spelling stays in its word when its answers are withdrawn.
 - A new word is named after its first spelling, with a number if another word has that name. An earlier survey's blank spelling gives the name "Blank".

@@ -27,6 +27,7 @@ This includes loading the sample (src/state.stet, src/soundness.stet).
 - A recorded answer and its note are never altered or deleted, though the answer can be marked as withdrawn.
 - Only a fieldworker, an editor or an admin records an answer, in their own name, and only its author withdraws or restores it.
 - Only an editor or an admin changes the villages, the meanings or the grouping.
+- Nobody is given a blank name, or one that looks like someone else's.
 - Every answer's village and meaning exist, so one that has answers isn't deleted.
 - Only a spelling that was recorded for a meaning is grouped under it, and no two of its words have the same name.
 - No two villages have the same name, and nor do two meanings.

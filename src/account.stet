@@ -1,7 +1,9 @@
 // Joining, signing in, and a user's own account.
 import calls { Edit }
+import error
 import server/backend { Password, Session, User }
 import ../share/joining { anyone_may_join }
+import ../share/naming
 import ./access
 import ./account_mail
 import ./roles { Role }
@@ -11,6 +13,26 @@ import ./state { database, State }
 pub type UserName = rows.UserName
 
 pub fn name_of(db: State, user_id: Str) -> UserName { db.names.get(user_id) else "Someone" }
+
+// Every name is saved through here. Answers are credited by name, so each is one person's alone.
+// This fails with an `error.Error`, since that's all that the changes which add an account may fail
+// with.
+pub fn set_name(edit db: State, user_id: Str, name: UserName) {
+  // An earlier survey's namesakes can stay as they are.
+  if db.names.get(user_id) == name { return }
+  if naming.is_blank(name) { fail error.bad_request("Enter a name. That one is blank.") }
+  if is_taken(db, user_id, name) {
+    fail error.bad_request("Someone else has that name. Choose another.")
+  }
+
+  db.names.put(user_id, name)
+}
+
+// Those who are disabled or only invited keep their names too.
+pub fn is_taken(db: State, user_id: Str, name: Str) -> Bool {
+  (everyone, wanted) = (db.names.all().to_list(), naming.key(name))
+  everyone.any(((id, other)) => id != user_id and naming.key(other) == wanted)
+}
 
 // The page offers just the screens and buttons that these allow.
 pub data Me { name: UserName, role: Role, may_record: Bool, may_edit: Bool }
@@ -26,7 +48,7 @@ export query me(user: User, db: State) -> Me {
 
 export mutation rename(user: User, edit db: State, change: Edit<UserName>) -> UserName {
   name = change.over(name_of(db, user.id))
-  db.names.put(user.id, name)
+  set_name(edit db, user.id, name)
   name
 }
 
@@ -46,7 +68,7 @@ export mutation join(
   if not anyone_may_join { fail calls.forbidden("You need an invitation to join.") }
   account_mail.check_can_send()
   backend.sign_up_with_code(edit session, email, password, code, database, (draft, user) => {
-    draft.state.names.insert(user.id, name)
+    set_name(edit draft.state, user.id, name)
   })
 }
 

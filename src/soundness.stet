@@ -178,7 +178,8 @@ pub spec fn look_different(first: Str, second: Str) -> Bool {
 // The guard for a person's new name, in `State.rules`.
 pub fn identifies(db: State, member_id: Str, name: Str) -> Bool {
   (everyone, wanted) = (db.names.all().to_list(), naming.key(name))
-  not naming.is_blank(name) and everyone.all(((id, other)) => id == member_id or naming.key(other) != wanted)
+  not naming.is_blank(name)
+    and everyone.all(((id, other)) => id == member_id or naming.key(other) != wanted)
 }
 
 // ## The guards for `State.invariants`
