@@ -4,6 +4,7 @@ part proofs/boundaries
 import calls
 import server/backend { User }
 import ./compare { Form, Tally, Verdict }
+import ./earlier_names { EarlierNames }
 import ./facts
 import ./state { State }
 import ./survey { Place, Survey }
@@ -85,7 +86,7 @@ export query valley(_: User, db: State) -> Valley {
 }
 
 // `previous` and `next` are the villages beyond the boundary's own two.
-pub data Evidence { boundary: Boundary, contrasts: List<Contrast>, previous: Place?, next: Place? }
+pub data Evidence { boundary: Boundary, contrasts: List<Contrast>, earlier: EarlierNames, previous: Place?, next: Place? }
 
 export query evidence(_: User, db: State, upper_id: Text, lower_id: Text) -> Evidence {
   claim if succeeds {
@@ -118,6 +119,10 @@ export query evidence(_: User, db: State, upper_id: Text, lower_id: Text) -> Evi
     }
   }
 
+  claim if succeeds {
+    facts.are_the_earlier_names(db, [result.boundary.upper, result.boundary.lower], result.earlier)
+  }
+
   whole = Survey(db)
   upper = along(whole).find_where(it => it.upper.id == upper_id and it.lower.id == lower_id)
     else fail calls.not_found("That boundary isn't on the chart. The villages may have been moved.")
@@ -135,6 +140,7 @@ export query evidence(_: User, db: State, upper_id: Text, lower_id: Text) -> Evi
   Evidence {
     boundary: between(whole, upper, upper + 1),
     contrasts: contrasts(whole, upper, upper + 1),
+    earlier: earlier_names.among(db, [whole.places[upper], whole.places[upper + 1]]),
     previous: whole.places.get(upper - 1),
     next: whole.places.get(upper + 2),
   }

@@ -2,6 +2,7 @@
 // word list are proved against, so it calls none of their code.
 import unicode
 import ./compare { Form, Verdict }
+import ./earlier_names { EarlierNames }
 import ./meanings { ListedMeaning }
 import ./rows { Answer, Entry, Wording }
 import ./state { State }
@@ -84,6 +85,33 @@ pub spec fn are_the_cells(
 ) -> Bool {
   cells.size == places.size
     and every at, forms in cells { are_the_forms(db, places[at].id, meaning_id, forms) }
+}
+
+// ## What has been renamed
+
+// A screen that has these villages shows this answer.
+spec fn is_shown(db: State, places: [Place], entry: Entry) -> Bool {
+  is_standing(db, entry)
+    and db.meanings.row(entry.asked.meaning_id)?.is_set_aside == false
+    and any place in places { place.id == entry.asked.village_id }
+}
+
+// These are all the names that the shown answers were recorded under, apart from today's.
+pub spec fn are_the_earlier_names(db: State, places: [Place], earlier: EarlierNames) -> Bool {
+  every id: Text {
+    every name: Text {
+      was_asked_as = db.meanings.row(id)?.wording.gloss != name and any entry: Entry {
+        is_shown(db, places, entry) and entry.asked.meaning_id == id and entry.asked.gloss == name
+      }
+
+      was_recorded_as = db.villages.row(id)?.name != name and any entry: Entry {
+        is_shown(db, places, entry) and entry.asked.village_id == id and entry.asked.village == name
+      }
+
+      (earlier.asked_as.get(id)?.has(name) == true) == was_asked_as
+        and (earlier.recorded_as.get(id)?.has(name) == true) == was_recorded_as
+    }
+  }
 }
 
 // ## When two villages differ

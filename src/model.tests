@@ -3,6 +3,7 @@
 import ../share/topics { Topic }
 import ./boundaries { Boundary, Contrast, Evidence, Valley }
 import ./compare { Form, Tally, Verdict }
+import ./earlier_names { EarlierNames }
 import ./fieldwork { OpenQuestion }
 import ./gaps { Worth }
 import ./grouping { Pile, Slip }
@@ -72,6 +73,36 @@ fn Model.verdict(self, upper: Int, lower: Int, meaning_id: Str) -> Verdict {
   if above.any(word => below.has(word)) { :same } else { :different }
 }
 
+// ## Earlier names
+
+fn once_each(names: [Text]) -> List<Text> {
+  var listed = List<Text>()
+  for name in names {
+    if not listed.has(name) { listed.push(name) }
+  }
+
+  listed
+}
+
+fn Model.earlier_names(self, places: [Place]) -> EarlierNames {
+  counted = places.flat_map(place => @asked().flat_map(meaning => @standing(place.id, meaning.id)))
+  questions = @answers.filter(it => counted.has(it)).map(it => it.asked)
+  var earlier = EarlierNames {}
+  for meaning in @asked() {
+    names = questions.filter(it => it.meaning_id == meaning.id).map(it => it.gloss)
+    others = once_each(names).filter(name => name != meaning.wording.gloss)
+    if not others.is_empty() { earlier.asked_as[meaning.id] = others }
+  }
+
+  for place in places {
+    names = questions.filter(it => it.village_id == place.id).map(it => it.village)
+    others = once_each(names).filter(name => name != place.name)
+    if not others.is_empty() { earlier.recorded_as[place.id] = others }
+  }
+
+  earlier
+}
+
 // ## The chart
 
 pub fn Model.valley(self) -> Valley {
@@ -101,6 +132,7 @@ pub fn Model.evidence(self, upper: Int) -> Evidence {
   Evidence {
     boundary: Boundary { upper: places[upper], lower: places[upper + 1], tally, examples },
     contrasts,
+    earlier: @earlier_names(places[upper..upper + 2]),
     previous: places.get(upper - 1),
     next: places.get(upper + 2),
   }
@@ -117,7 +149,7 @@ pub fn Model.cells(self, meaning_id: Str) -> List<Cell> {
 
 pub fn Model.word_list(self) -> WordList {
   lines = @asked().map(it => ListedLine { id: it.id, wording: it.wording, cells: @cells(it.id) })
-  WordList { places: @places(), lines }
+  WordList { places: @places(), lines, earlier: @earlier_names(@places()) }
 }
 
 pub fn Model.sheet(self) -> List<Text> {
@@ -126,7 +158,10 @@ pub fn Model.sheet(self) -> List<Text> {
     about = "{meaning.wording.topic.label},{meaning.wording.gloss},{meaning.wording.german}"
     for column, place in @places() {
       for form in @forms(column, meaning.id) {
-        rows.push("{about},{place.name},{form.spelling},{form.word else ""}")
+        behind = @standing(place.id, meaning.id).filter(it => @form(it) == form)
+        glosses = once_each(behind.map(it => it.asked.gloss)).join("; ")
+        names = once_each(behind.map(it => it.asked.village)).join("; ")
+        rows.push("{about},{place.name},{form.spelling},{form.word else ""},{glosses},{names}")
       }
     }
   }

@@ -10,7 +10,7 @@ import ./grouping
 import ./main { play }
 import ./meanings { ListedMeaning }
 import ./model { Model, Said, Typed }
-import ./team { Team }
+import ./team { Team, sheet_rows }
 import ./villages { ListedVillage }
 import ./word_list
 
@@ -185,8 +185,7 @@ fn expect_same_screens(team: Team, model: Model) {
   }
 
   expect eva.send(Server.word_list.whole()) == model.word_list()
-  sheet = eva.get("/word-list.csv").body.replace(`"`, "")
-  expect sheet.lines()[1..].map(row => Text(row)) == model.sheet()
+  expect sheet_rows(eva) == model.sheet()
   for meaning in model.asked() { expect_same_meaning(team, model, meaning.id) }
   expect_same_gaps(team, model)
   expect_same_boards(team, model)
@@ -247,7 +246,9 @@ test "every screen matches the model after each kind of step" {
     :group(0, :anke, :green), :rename_word(1, :green, :blue), :rename_word(0, :green, :red),
     :rename_village(0, :red), :rename_village(1, :red), :reword(1, :red, :food),
     :reword(0, :red, :food), :meaning_aside_or_back(1), :record(0, 1, :putter),
-    :correct(4, :putter), :restart, :meaning_aside_or_back(1),
+    :correct(4, :putter), :restart, :meaning_aside_or_back(1), :record(0, 0, :anke),
+    :record(2, 0, :putter), :rename_village(0, :blue), :reword(1, :green, :other),
+    :reword(0, :blue, :food),
   ])
 }
 

@@ -3,6 +3,7 @@ import calls
 import server/backend { User }
 import ./answers { Question, ShownAnswer }
 import ./compare { Form }
+import ./earlier_names { EarlierNames }
 import ./facts
 import ./grouping
 import ./meanings { Wording }
@@ -11,7 +12,7 @@ import ./survey { Place, Survey }
 
 pub data Cell { forms: List<Form>, differs_from_previous: Bool }
 pub data ListedLine { key id: Text, wording: Wording, cells: List<Cell> }
-pub data WordList { places: List<Place>, lines: List<ListedLine> }
+pub data WordList { places: List<Place>, lines: List<ListedLine>, earlier: EarlierNames }
 
 // Each cell has what its village says, and a line just where that village differs from the one
 // above.
@@ -32,6 +33,7 @@ export query whole(_: User, db: State) -> WordList {
   claim succeeds
     and every line in result.lines { are_true_cells(db, result.places, line.id, line.cells) }
   claim succeeds and every line in result.lines { facts.is_worded(db, line.id, line.wording) }
+  claim succeeds and facts.are_the_earlier_names(db, result.places, result.earlier)
 
   Survey { places, lines } = Survey(db)
   listed =
@@ -43,7 +45,7 @@ export query whole(_: User, db: State) -> WordList {
     facts.cells_give_the_verdicts(db, places, lines[at].id, lines[at].cells)
   }
 
-  WordList { places, lines: listed }
+  WordList { places, lines: listed, earlier: earlier_names.among(db, places) }
 }
 
 fn marked(cells: [List<Form>]) -> List<Cell> {
