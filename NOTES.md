@@ -1,7 +1,6 @@
 # Notes
 
 ## Open questions
-- **May an editor rename a village or a meaning that has answers?** We assume so, to mend a typo. But rewording "butter" to "cream" then shows "Anke" as cream in the chart, the word list and the CSV, and only the meaning's screen says what was asked. The CSV could carry the first names, or such a renaming could be refused.
 - **Who takes back a wrong answer once its author has left?** Nobody can, so it goes on counting. An editor can only ungroup its spelling, in every village at once. Editors could be allowed to set one answer aside.
 - **Should a real survey offer the sample?** Any editor can load it while the survey is empty, after a warning, and its invented answers can never be deleted. It could need a setting.
 - **May an editor do fieldwork too?** We assume so, since teams are small. Their answers carry their own name, and follow the same rules as anyone's.
@@ -33,6 +32,7 @@ Each role may also do all that the ones above it in this table may.
 10. No two villages, no two meanings and no two words of one meaning have the same name, whatever its case. No change makes two of them look-alikes either.
 11. No new name or spelling is blank.
 12. No change gives a person a name that someone else has, or its look-alike, even if that someone is disabled or only invited.
+13. The word list, a boundary's screen and the CSV never show an answer under a changed name without also showing the name that it was recorded under.
 
 ## Other rules
 - A village that's set aside keeps its place and its answers, but is left out of the chart, the word list and the gaps. The villages on either side of it become neighbors.
@@ -40,6 +40,8 @@ Each role may also do all that the ones above it in this table may.
 - A village can have any number of answers for a meaning.
 - A correction withdraws an answer and records a new one, under the names that the first was asked with. A withdrawn answer stays in its author's notebook, where they can restore it. Restoring a corrected answer leaves its correction standing too.
 - An answer keeps the names that its village and its meaning had when it was recorded. The notebook shows those, and so does the meaning's screen if an editor has changed them since.
+- An editor may rename a village or a meaning that has answers. The word list and a boundary's screen then say "Asked as “butter”" by the meaning and "Recorded as “Au”" by the village, for each other name that their answers have, grouped or not. Each is listed once, oldest answer first, and even a change of case counts. A boundary goes by its own two villages' answers, and the chart shows today's names alone.
+- The CSV's last two columns, "Asked as" and "Recorded in", always have the names that the row's answers were recorded under: each once, oldest answer first, joined by "; ".
 - Two names are look-alikes, and count as one, if they differ only in case, in how an accent was typed, in whitespace (any run is one space, and none at the ends) or in invisible characters (controls, and Unicode's default ignorables). A text that has only whitespace and invisible characters is blank.
 - An earlier survey keeps its look-alikes and blanks, and can be worked on around them. A name is checked whenever its text changes, so a twin that has been renamed or merged can't be put back, even by Undo.
 - Someone who joins under a name that's taken is told once they've entered their code, so a visitor can't look names up. The code still works for another name.

@@ -40,6 +40,7 @@ It's also proved, with no second check at run time, that no change gives a villa
 - **The chart** has each village that isn't set aside, once, in the saved order, with a boundary between each and the next. A boundary counts a meaning as different exactly when both villages have a standing, grouped answer and share no word, and as shared exactly when they share one. Meanings that are set aside don't count. So a missing, ungrouped or withdrawn answer is never a difference. This is proved from the saved rows to the reply (src/facts.stet, src/boundaries.stet). The few examples under the chart are only tested.
 - **A boundary that opens** has those same figures and its villages' names, and lists each meaning by name, with just the two villages' standing spellings, their words and that verdict. Which boundaries open, and the links up and down the valley, are only tested.
 - **The word list** has each meaning's wording, with just each village's standing spellings and their words. It and a meaning's screen mark a line exactly where a village differs from the one above (src/word_list.stet). The order of the meanings, listing a spelling once, the answers on a meaning's screen and the CSV are only tested.
+- **The earlier names** that come with the word list or a boundary are just those that its answers were recorded under, apart from today's (src/earlier_names.stet). Their order, listing each once, and the CSV's columns for them are only tested.
 - **The ranking of the gaps** has every unanswered question once and no other, with the worth and in the order that NOTES.md gives (src/gaps.stet). Picking one village's gaps, cutting them into pages and naming them are only tested.
 - **A reader** gets the same chart, boundaries, word list and meaning's screen, and the same refusals there, whatever the field notes are (src/privacy.stet). Only one function can open a saved note, and it gives none to a reader. That the CSV and the other routes give nothing away, and that no write copies a note elsewhere, are only tested.
 
@@ -57,7 +58,7 @@ All else, including accounts, who may see which screen, the editor's board, and 
 ## Reading the code
 src/ is the server. Begin with rows.stet and state.stet, then compare.stet, survey.stet and gaps.stet. facts.stet and soundness.stet say what the claims mean. site/src/ has a file for each screen, and share/ has what the page and the server may both use. src/team.tests has the small valley that most tests read back.
 
-The page uses Stet's look, data table, sortable lists, dialogs, menus, tabs, toasts and tooltips. Stet has no part for charts, so the chart is a styled list of links. The gaps and the people are plain lists and not data tables, since each row is a line or two with one action. There's no combobox, since offering known spellings would sway what a fieldworker writes, and the other choices are short.
+The page uses Stet's look, data table, sortable lists, dialogs, menus, tabs, toasts and tooltips. Stet has no part for charts, so the chart is a styled list of links. In the word list, a renamed village's header is a plain cell, since the table's own takes only a label. The gaps and the people are plain lists and not data tables, since each row is a line or two with one action. There's no combobox, since offering known spellings would sway what a fieldworker writes, and the other choices are short.
 
 ## Putting it online
 Stet's pages are experimental, and `stet doc KNOWN.pages` lists their known bugs.

@@ -86,7 +86,13 @@ export query valley(_: User, db: State) -> Valley {
 }
 
 // `previous` and `next` are the villages beyond the boundary's own two.
-pub data Evidence { boundary: Boundary, contrasts: List<Contrast>, earlier: EarlierNames, previous: Place?, next: Place? }
+pub data Evidence {
+  boundary: Boundary,
+  contrasts: List<Contrast>,
+  earlier: EarlierNames,
+  previous: Place?,
+  next: Place?,
+}
 
 export query evidence(_: User, db: State, upper_id: Text, lower_id: Text) -> Evidence {
   claim if succeeds {

@@ -1,5 +1,7 @@
 // The names that answers were recorded under, where an editor has changed them since. Without
 // them, renaming would put a word in a village's mouth.
+import ./facts
+import ./rows { Question }
 import ./state { State }
 import ./survey { Place }
 
@@ -10,4 +12,48 @@ pub data EarlierNames {
 }
 
 // This goes by the answers that count in these villages.
-pub fn among(_db: State, _places: [Place]) -> EarlierNames { EarlierNames {} }
+pub fn among(db: State, places: [Place]) -> EarlierNames {
+  claim facts.are_the_earlier_names(db, places, result)
+
+  questions = shown_questions(db, places)
+  reworded = questions.filter(it => db.meanings.get(it.meaning_id)?.wording.gloss != it.gloss)
+  renamed = questions.filter(it => db.villages.get(it.village_id)?.name != it.village)
+  EarlierNames {
+    asked_as: by_key(reworded.map(it => (it.meaning_id, it.gloss))),
+    recorded_as: by_key(renamed.map(it => (it.village_id, it.village))),
+  }
+}
+
+// Ids sort by age, so these come oldest first.
+fn shown_questions(db: State, places: [Place]) -> List<Question> {
+  claim every asked: Question { result.has(asked) == facts.is_shown(db, places, asked) }
+
+  (answers, village_ids) = (db.answers.all().values(), Set.of(places.map(place => place.id)))
+  prove every answer in answers { answer.is_withdrawn or facts.is_standing(db, answer.entry) }
+  answers.filter_map(answer => {
+    asked = answer.entry.asked
+    is_shown = not answer.is_withdrawn
+      and village_ids.has(asked.village_id)
+      and db.meanings.get(asked.meaning_id)?.is_set_aside == false
+    if is_shown { some(copy asked) } else { none }
+  })
+}
+
+// Lists each key's names once, in the order in which they first come.
+pub fn by_key<K: Key + Copy + Owned>(pairs: [(K, Text)]) -> Map<K, List<Text>> {
+  claim every key: K {
+    every name: Text { (result.get(key)?.has(name) == true) == pairs.has((key, name)) }
+  }
+
+  var listed = Map<K, List<Text>>()
+  for done, pair in pairs {
+    invariant every key: K {
+      every name: Text { (listed.get(key)?.has(name) == true) == pairs[..done].has((key, name)) }
+    }
+
+    edit names = listed.get_or_insert(pair.0, [])
+    if not names.has(pair.1) { names.push(pair.1) }
+  }
+
+  listed
+}

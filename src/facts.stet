@@ -4,7 +4,7 @@ import unicode
 import ./compare { Form, Verdict }
 import ./earlier_names { EarlierNames }
 import ./meanings { ListedMeaning }
-import ./rows { Answer, Entry, Wording }
+import ./rows { Answer, Entry, Question, Wording }
 import ./state { State }
 import ./survey { Place }
 
@@ -89,23 +89,23 @@ pub spec fn are_the_cells(
 
 // ## What has been renamed
 
-// A screen that has these villages shows this answer.
-spec fn is_shown(db: State, places: [Place], entry: Entry) -> Bool {
-  is_standing(db, entry)
-    and db.meanings.row(entry.asked.meaning_id)?.is_set_aside == false
-    and any place in places { place.id == entry.asked.village_id }
+// A screen that has these villages shows an answer that was recorded under this question.
+pub spec fn is_shown(db: State, places: [Place], asked: Question) -> Bool {
+  (any entry: Entry { is_standing(db, entry) and entry.asked == asked })
+    and db.meanings.row(asked.meaning_id)?.is_set_aside == false
+    and any place in places { place.id == asked.village_id }
 }
 
 // These are all the names that the shown answers were recorded under, apart from today's.
 pub spec fn are_the_earlier_names(db: State, places: [Place], earlier: EarlierNames) -> Bool {
   every id: Text {
     every name: Text {
-      was_asked_as = db.meanings.row(id)?.wording.gloss != name and any entry: Entry {
-        is_shown(db, places, entry) and entry.asked.meaning_id == id and entry.asked.gloss == name
+      was_asked_as = db.meanings.row(id)?.wording.gloss != name and any asked: Question {
+        is_shown(db, places, asked) and asked.meaning_id == id and asked.gloss == name
       }
 
-      was_recorded_as = db.villages.row(id)?.name != name and any entry: Entry {
-        is_shown(db, places, entry) and entry.asked.village_id == id and entry.asked.village == name
+      was_recorded_as = db.villages.row(id)?.name != name and any asked: Question {
+        is_shown(db, places, asked) and asked.village_id == id and asked.village == name
       }
 
       (earlier.asked_as.get(id)?.has(name) == true) == was_asked_as

@@ -6,6 +6,7 @@ import widgets/tabs
 import ../../src/boundaries { Boundary, Contrast, Evidence }
 import ../../src/compare { Form, Tally, Verdict }
 import ./chart
+import ./earlier_notes { AskedAs, RecordedAs }
 import ./layout { Shell }
 import ./spellings { Spellings }
 
@@ -24,6 +25,10 @@ view BoundaryScreen(
       <hgroup><h1>{@title}</h1><p>{summary(@boundary.tally)}</p></hgroup>
       <NeighborLinks evidence={@evidence}/>
     </header>
+    // These aren't in the table's header, since a phone doesn't show that.
+    for place in [@boundary.upper, @boundary.lower] if @evidence.earlier.recorded_as.has(place.id) {
+      <p><b>{place.name}</b><RecordedAs earlier={@evidence.earlier} village_id={place.id}/></p>
+    }
     <tabs.Tabs
       id="verdicts"
       aria-label="Meanings"
@@ -101,6 +106,7 @@ view Contrasts(evidence: Evidence, verdict: Verdict) {
           >
             " {contrast.german}"
           </small>
+          <AskedAs earlier={evidence.earlier} meaning_id={contrast.meaning_id}/>
         </span>
       }
     }

@@ -5,6 +5,7 @@ import extra/data_table { Query }
 import ../../src/meanings { Wording }
 import ../../src/survey { Place }
 import ../../src/word_list { Cell, ListedLine }
+import ./earlier_notes { AskedAs, RecordedAs }
 import ./layout { Shell }
 import ./questionnaire_screen { topic_column }
 import ./spellings { Chips }
@@ -87,11 +88,20 @@ view WordListScreen(
       cards={false}
       class="pin-first"
     >
+      // The table's own header has room for nothing but its label.
+      view header(index, column) {
+        if @list.earlier.recorded_as.has(column.field) {
+          <th scope="col">{column.label}<RecordedAs earlier={@list.earlier} village_id={column.field}/></th>
+        } else {
+          <data_table.Header table={@table} index={index} column={column}/>
+        }
+      }
       view cell(row, field) {
         if @list.places.find_where(place => place.id == field) is some(column) {
           <VillageCell cell={row.cells[column]} words={row.words}/>
         } else {
           <a class="gloss" href="/words/{row.id}">{row.wording.gloss}</a>
+          <AskedAs earlier={@list.earlier} meaning_id={row.id}/>
         }
       }
     </data_table.Table>
