@@ -29,7 +29,7 @@ fn shown_questions(db: State, places: [Place]) -> List<Question> {
   claim every asked: Question { result.has(asked) == facts.is_shown(db, places, asked) }
 
   (answers, village_ids) = (db.answers.all().values(), Set.of(places.map(place => place.id)))
-  prove every answer in answers { answer.is_withdrawn or facts.is_standing(db, answer.entry) }
+  prove every answer in answers { answer.is_withdrawn or facts.counts(db, answer.entry) }
   answers.filter_map(answer => {
     asked = answer.entry.asked
     is_shown = not answer.is_withdrawn

@@ -56,17 +56,17 @@ pub spec fn is_worded(db: State, meaning_id: Str, wording: Wording) -> Bool {
 
 pub spec fn spelling(entry: Entry) -> Str { unicode.nfc(unicode.trim(entry.spelling)) }
 
-pub spec fn is_standing(db: State, entry: Entry) -> Bool {
+pub spec fn counts(db: State, entry: Entry) -> Bool {
   any id: Text {
-    db.answers.row(id) is some(answer) and answer.entry == entry and not answer.is_withdrawn
+    db.answers.row(id) is some(answer) and answer.entry == entry and not answer.is_withdrawn and answer.set_aside_by is none
   }
 }
 
-// The village has a standing answer with this form's spelling, and the form has that spelling's
+// The village has an answer that counts, with this form's spelling, and the form has that spelling's
 // word.
 pub spec fn says(db: State, village_id: Str, meaning_id: Str, form: Form) -> Bool {
   form.word == db.words.row((meaning_id, form.spelling)) and any entry: Entry {
-    is_standing(db, entry)
+    counts(db, entry)
       and entry.asked.village_id == village_id
       and entry.asked.meaning_id == meaning_id
       and spelling(entry) == form.spelling
@@ -91,7 +91,7 @@ pub spec fn are_the_cells(
 
 // A screen that has these villages shows an answer that was recorded under this question.
 pub spec fn is_shown(db: State, places: [Place], asked: Question) -> Bool {
-  (any entry: Entry { is_standing(db, entry) and entry.asked == asked })
+  (any entry: Entry { counts(db, entry) and entry.asked == asked })
     and db.meanings.row(asked.meaning_id)?.is_set_aside == false
     and any place in places { place.id == asked.village_id }
 }
@@ -141,7 +141,7 @@ pub spec fn count(db: State, upper: Place, lower: Place, wanted: Verdict) -> Int
   asked_ids(db).count(id => verdict(db, upper.id, lower.id, id) == wanted)
 }
 
-// If a village's answers for a meaning are all withdrawn or ungrouped, or it has none, then it
+// If a village's answers for a meaning are all withdrawn, set aside or ungrouped, or it has none, then it
 // neither differs from another village nor agrees with one.
 pub proof fn only_a_standing_grouped_answer_counts(
   db: State,
@@ -153,7 +153,7 @@ pub proof fn only_a_standing_grouped_answer_counts(
     if db.answers.row(id) is some(answer)
         and answer.entry.asked.village_id == village_id
         and answer.entry.asked.meaning_id == meaning_id {
-      answer.is_withdrawn or db.words.row((meaning_id, spelling(answer.entry))) is none
+      answer.is_withdrawn or answer.set_aside_by is not none or db.words.row((meaning_id, spelling(answer.entry))) is none
     }
   }
 

@@ -19,7 +19,7 @@ pub fn spelling_of(entry: Entry) -> Text { unicode.nfc(unicode.trim(entry.spelli
 
 pub fn standing_entries(db: State, meaning_id: Str) -> List<Entry> {
   claim every entry: Entry {
-    result.has(entry) == (facts.is_standing(db, entry) and entry.asked.meaning_id == meaning_id)
+    result.has(entry) == (facts.counts(db, entry) and entry.asked.meaning_id == meaning_id)
   }
 
   answers = db.answers.all_with_key(it => it.meaning, meaning_id).values()

@@ -1,5 +1,6 @@
 // The rows that the server saves. A form shows the message that follows each `where`.
 import unicode
+import ../share/naming
 import ../share/topics { Topic }
 
 pub type UserName = Text
@@ -50,5 +51,9 @@ pub data Question { village_id: Text, village: Text, meaning_id: Text, gloss: Te
 // What a fieldworker wrote down, which never changes.
 pub data Entry { asked: Question, spelling: Spelling, author_id: Text, recorded_at: Moment }
 
-// An answer is standing unless it has been withdrawn.
-pub data Answer { entry: Entry, is_withdrawn: Bool = false }
+// An answer is standing unless its author has withdrawn it. A standing answer counts unless an editor
+// has set it aside, and then `set_aside_by` is their id.
+pub data Answer { entry: Entry, is_withdrawn: Bool = false, set_aside_by: Text? = none }
+
+pub type Reason = Text
+  where not naming.is_blank(it) and it.char_count() <= 200, "Give a reason of up to 200 characters."

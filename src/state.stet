@@ -6,7 +6,7 @@ import server/saved_state
 import server/store
 import ../share/words { Headword }
 import ./roles { Role }
-import ./rows { Answer, FieldNote, Meaning, UserName, Village }
+import ./rows { Answer, FieldNote, Meaning, Reason, UserName, Village }
 import ./soundness { is_sound }
 
 pub type State {
@@ -16,6 +16,7 @@ pub type State {
   pub meanings: store.Table<Text, Meaning> = store.Table(),
   pub answers: store.Table<Text, Answer, store.InMemory, AnswerIndexes> = store.Table(),
   pub field_notes: store.Table<Text, Private<FieldNote>> = store.Table(),  // by the answer's id
+  pub reasons: store.Table<Text, Private<Reason>> = store.Table(),  // by the id of what's set aside
   pub words: store.Table<(Text, Text), Headword> = store.Table(),  // by meaning id and spelling
 }
 
@@ -53,7 +54,7 @@ pub State is saved_state.Stored {
 
   // This runs after every change. If a rule is broken, nothing is saved.
   fn rules(before: State, after: State, edit tx: saved_state.Tx) {
-    State { names, villages, meanings, answers, field_notes, words } = after
+    State { names, villages, meanings, answers, field_notes, reasons, words } = after
 
     only_own_name = names.all_changes(before.names, (member_id, _, _) => member_id == tx.user_id)
     tx.guard_rule(
@@ -86,13 +87,37 @@ pub State is saved_state.Stored {
     kept_unaltered = tx.keeps_rule("what a fieldworker wrote down is never altered", is_unaltered)
     proved require kept_unaltered
 
-    is_own_work = answers.all_changes(before.answers, (_, _, answer) => {
-      answer?.entry.author_id == tx.user_id and tx.role >= Role.fieldworker.rank()
+    is_own_work = answers.all_changes(before.answers, (_, old_answer, answer) => {
+      is_as_left =
+        old_answer?.entry == answer?.entry and old_answer?.is_withdrawn == answer?.is_withdrawn
+      is_as_left or (answer?.entry.author_id == tx.user_id and tx.role >= Role.fieldworker.rank())
     })
 
     kept_own_work =
       tx.keeps_rule("a fieldworker records and withdraws only their own answers", is_own_work)
     proved require kept_own_work
+
+    is_editors_call = answers.all_changes(before.answers, (_, old_answer, answer) => {
+      editor_id = answer?.set_aside_by
+      editor_id == old_answer?.set_aside_by
+        or (tx.role >= Role.editor.rank() and (editor_id is none or editor_id == tx.user_id))
+    })
+
+    kept_asides = tx.keeps_rule(
+      "only an editor sets an answer aside, in their own name, or brings it back",
+      is_editors_call,
+    )
+    proved require kept_asides
+
+    came_with_decision = reasons.all_changes(before.reasons, (id, _, _) => {
+      answers.get(id)?.set_aside_by != before.answers.get(id)?.set_aside_by
+    })
+
+    kept_reasons = tx.keeps_rule(
+      "a reason only changes as its answer is set aside or brought back",
+      came_with_decision,
+    )
+    proved require kept_reasons
 
     came_with_answer = field_notes.all_changes(before.field_notes, (id, _, _) => {
       answers.has(id) and not before.answers.has(id)

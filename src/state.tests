@@ -11,6 +11,8 @@ fn sample_state() -> State {
   sample.meanings.insert("ant", Meaning { wording: Wording { gloss: "ant" } })
   sample.answers.insert("1", answer_by("fritz", "Anke"))
   sample.answers.insert("2", answer_by("fritz", "Ankä"))
+  sample.answers.insert("aside", Answer { ..answer_by("fritz", "Putter"), set_aside_by: "eva" })
+  sample.reasons.insert("aside", Private("eva", "Wrong village"))
   sample.field_notes.insert("1", Private("fritz", "Rosa, 81"))
   sample.words.insert(("butter", "Anke"), "Anke")
   sample
@@ -91,6 +93,38 @@ test "a fieldworker records and withdraws only their own answers" {
   expect is_allowed("fritz", :fieldworker, db => db.answers.put(id, answer))
   expect not is_allowed("fritz", :reader, db => db.answers.put(id, answer))
   expect not is_allowed("ada", :admin, db => db.answers.put(id, answer))
+}
+
+test "only an editor sets an answer aside, in their own name, or brings it back" {
+  (anke, putter) = (answer_by("fritz", "Anke"), answer_by("fritz", "Putter"))
+  expect takes_an_editor(db => db.answers.put("aside", putter))
+  expect is_allowed("eva", :editor, db => db.answers.put("1", Answer {
+    ..anke,
+    set_aside_by: "eva",
+  }))
+
+  expect not is_allowed("emil", :admin, db => db.answers.put("1", Answer {
+    ..anke,
+    set_aside_by: "eva",
+  }))
+
+  own = Answer { ..anke, set_aside_by: "fritz" }
+  expect not is_allowed("fritz", :fieldworker, db => db.answers.put("1", own))
+}
+
+test "setting an answer aside or bringing it back doesn't let an editor withdraw it" {
+  withdrawn = Answer { ..answer_by("fritz", "Putter"), is_withdrawn: true }
+  expect not is_allowed("eva", :editor, db => db.answers.put("aside", withdrawn))
+  expect is_allowed("fritz", :fieldworker, db => db.answers.put("aside", Answer {
+    ..withdrawn,
+    set_aside_by: "eva",
+  }))
+}
+
+test "a reason only changes as its answer is set aside or brought back" {
+  id = each("1", "aside")
+  expect not is_allowed("eva", :admin, db => db.reasons.put(id, Private("eva", "Unsure")))
+  expect not is_allowed("eva", :admin, db => db.reasons.remove("aside"))
 }
 
 test "an answer's village and meaning exist, and go on existing" {
