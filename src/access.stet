@@ -4,7 +4,7 @@ import calls
 import server/backend { User }
 import server/private_rows
 import ./roles { Role }
-import ./rows { Answer, FieldNote }
+import ./rows { Answer, FieldNote, Reason }
 import ./state { State }
 
 pub table Job | least_role: Role | refusal: Str {
@@ -28,11 +28,25 @@ pub fn own_answer(db: State, user: User, id: Str) -> Answer {
   answer
 }
 
+// Whether a meaning's screen has this answer. One that's set aside stays within the team.
+pub fn may_see(user: User, answer: Answer) -> Bool {
+  if may_do(user, :fieldwork) { not answer.is_withdrawn } else { answer.counts() }
+}
+
 // A note may name the speaker, so it stays within the team.
 pub fn field_note(db: State, user: User, answer_id: Str) -> FieldNote? {
   claim if user.role <= Role.reader.rank() { result is none }
 
   if not may_do(user, :fieldwork) { return none }
   stored = try db.field_notes.get(answer_id)
+  stored.read(private_rows.read_as(stored.owner))
+}
+
+// So may the reason for setting an answer aside.
+pub fn reason(db: State, user: User, answer_id: Str) -> Reason? {
+  claim if user.role <= Role.reader.rank() { result is none }
+
+  if not may_do(user, :fieldwork) { return none }
+  stored = try db.reasons.get(answer_id)
   stored.read(private_rows.read_as(stored.owner))
 }

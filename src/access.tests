@@ -4,7 +4,8 @@ import server/scenarios { TestClient, anonymous }
 import server/two_worlds
 import ../share/words
 import ./account { joined, signed_in }
-import ./answers { Heard, Question }
+import ./answers { Heard, Question, SetAside }
+import ./asides
 import ./main { play }
 import ./people { invited }
 import ./rows { Wording }
@@ -21,6 +22,7 @@ test "each route keeps users apart" with scenarios {
     :shared("/_calls/account/join"),
     :shared("/_calls/reset/*"),
     :shared("/_calls/answers/record"),
+    :shared("/_calls/asides/*"),
     :shared("/_calls/boundaries/*"),
     :shared("/_calls/fieldwork/*"),
     :shared("/_calls/grouping/*"),
@@ -65,6 +67,27 @@ test "nothing that a reader is sent depends on a field note" with scenarios {
   })
 }
 
+test "nothing that a reader is sent depends on why an answer was set aside" with scenarios {
+  set_time_limit(5m)
+  two_worlds.run(play, worlds => {
+    (team, rita) = (Team(["Au", "Ried"], ["butter"]), joined("rita"))
+    id = team.record("Au", "butter", "Anke")
+    _ = worlds.secretly_either(
+      owner: team.eva,
+      outsiders: [rita, anonymous()],
+      () => team.eva.post_call(Server.asides.set_aside(id, "Wrong village")),
+      () => team.eva.post_call(Server.asides.set_aside(id, "Rosa is from Ried")),
+    )
+
+    guess = Seen.of(SetAside { answer_id: id, by: "eva", reason: "Wrong village" })
+    order = ["Au", "Ried"].map(name => team.id(name))
+    for outsider in [copy rita, anonymous()] {
+      _ = outsider.post_call(Server.asides.bring_back(guess))
+      _ = outsider.post_call(Server.villages.reorder(Seen.of(order), order))
+    }
+  })
+}
+
 // These list what a role may use after `except`, so that a route that's added later is refused too.
 const not_for_readers = """
   /_calls/* except /_calls/account/* /_calls/reset/* /_calls/session /_calls/sign_out
@@ -102,6 +125,13 @@ fn do_some_work(editor: TestClient, name: Str) {
   first = editor.send(Server.answers.record(question, Heard { spelling: "{name}i" }))
   second = editor.send(Server.answers.correct(first, Heard { spelling: "{name}li" }))
   editor.send(Server.answers.set_withdrawn(second, false))
+  editor.send(Server.asides.set_aside(second, "Unsure"))
+  editor.send(Server.asides.bring_back(Seen.of(SetAside {
+    answer_id: second,
+    by: name,
+    reason: "Unsure",
+  })))
+
   grouped = words.moved(words.moved(Map(), "{name}i", name), "{name}li", name)
   editor.send(Server.grouping.regroup(meaning_id, Seen.of(words.Grouping()), grouped))
   neighbor_id = editor.send(Server.villages.add("Lower {name}"))

@@ -17,6 +17,9 @@ pub type Question = rows.Question
 
 pub data Heard { spelling: Spelling, note: FieldNote = "" }
 
+// `by` is the editor's name.
+pub data SetAside { answer_id: Text, by: Text, reason: Text }
+
 // `note` is empty for someone who may not read it.
 pub data ShownAnswer {
   key id: Text,
@@ -25,6 +28,7 @@ pub data ShownAnswer {
   author: Text,
   recorded_at: Moment,
   is_withdrawn: Bool,
+  set_aside: SetAside?,
 }
 
 pub fn shown(db: State, user: User, id: Str, answer: Answer) -> ShownAnswer {
@@ -35,7 +39,13 @@ pub fn shown(db: State, user: User, id: Str, answer: Answer) -> ShownAnswer {
     author: account.name_of(db, answer.entry.author_id),
     recorded_at: answer.entry.recorded_at,
     is_withdrawn: answer.is_withdrawn,
+    set_aside: set_aside_of(db, user, id, answer),
   }
+}
+
+pub fn set_aside_of(db: State, user: User, id: Str, answer: Answer) -> SetAside? {
+  by = account.name_of(db, try answer.set_aside_by)
+  SetAside { answer_id: id, by, reason: try access.reason(db, user, id) }
 }
 
 // The user's own answers, newest first, including those that they've withdrawn.
@@ -134,18 +144,19 @@ spec fn is_own(answer: Answer?, user: User) -> Bool {
   user.role >= Role.fieldworker.rank() and answer?.entry.author_id == user.id
 }
 
-// No other answer is added, withdrawn or restored.
-spec fn changes_only(before: State, after: State, first: Str, second: Str) -> Bool {
+// No other answer is added, withdrawn, restored, set aside or brought back.
+pub spec fn changes_only(before: State, after: State, first: Str, second: Str) -> Bool {
   every id: Text {
     id == first or id == second or after.answers.row(id) == before.answers.row(id)
   }
 }
 
-// It stands, under that question, and is spelled exactly as it was typed.
+// It counts, under that question, and is spelled exactly as it was typed.
 spec fn is_new_answer(before: State, after: State, id: Str, asked: Question, heard: Heard) -> Bool {
   before.answers.row(id) is none
     and after.answers.row(id) is some(answer)
     and not answer.is_withdrawn
+    and answer.set_aside_by is none
     and answer.entry.asked == asked
     and answer.entry.spelling == heard.spelling
 }

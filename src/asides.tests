@@ -1,11 +1,15 @@
 // An editor sets one answer aside, and brings it back.
+import calls { Seen }
+import json
+import tasks
 import test_tabs { css }
-import server/scenarios { kill, start }
+import server/scenarios { TestClient, kill, start }
 import ./account { joined, signed_in }
+import ./answers { Heard }
 import ./boundaries
 import ./fieldwork
 import ./main { play }
-import ./people
+import ./people { invited }
 import ./team { ButterValley, Team, sheet_rows }
 
 with scenarios
@@ -19,6 +23,88 @@ fn figures(team: Team) -> List<(Int, Int)> {
 fn villages_with_gaps(team: Team) -> List<Text> {
   team.eva.send(Server.fieldwork.agenda(none, 1)).questions.map(it => it.question.village)
 }
+
+fn newest_decision(author: TestClient) -> Seen<SetAside> {
+  decisions = author.send(Server.answers.mine()).filter_map(it => it.set_aside)
+  Seen.of(decisions.first() else panic("nothing is set aside"))
+}
+
+test "an answer stays aside when its author restores it, but its correction counts" {
+  play(() => {
+    ButterValley { team, in_ried, .. } = ButterValley()
+    team.eva.send(Server.asides.set_aside(in_ried, "Wrong village"))
+    for is_withdrawn in [true, false] {
+      team.fritz.send(Server.answers.set_withdrawn(in_ried, is_withdrawn))
+      expect villages_with_gaps(team) == ["Ried"]
+    }
+
+    _ = team.fritz.send(Server.answers.correct(in_ried, Heard { spelling: "Anke" }))
+    expect figures(team) == [(0, 0), (1, 0)]
+    expect team.fritz.send(Server.answers.mine())
+        .map(it => (Text(it.heard.spelling), it.set_aside?.by))
+      == [("Anke", none), ("Putter", some("eva")), ("Anke", none)]
+
+    // "Putter" is still withdrawn, or Ried would share it with Berg.
+    team.eva.send(Server.asides.bring_back(newest_decision(team.fritz)))
+    expect figures(team) == [(0, 0), (1, 0)]
+  })
+}
+
+test "a fieldworker or a reader can't set an answer aside or bring one back, even their own" {
+  play(() => {
+    ButterValley { team, flora, in_au, in_ried } = ButterValley()
+    signed_in("admin").send(Server.asides.set_aside(in_ried, "Wrong village"))
+    for person in [copy team.fritz, flora, joined("rita")] {
+      expect person.send(Server.asides.set_aside(in_au, "Unsure")) fails e and e.kind is :forbidden
+      expect person.send(Server.asides.bring_back(newest_decision(team.fritz))) fails e
+        and e.kind is :forbidden
+    }
+  })
+}
+
+test "a reason has 1 to 200 characters, and isn't blank" {
+  play(() => {
+    ButterValley { team, in_ried, .. } = ButterValley()
+    for reason in [Text(""), " ", "\u{200b}", "ä".repeat(201), "ä".repeat(200)] {
+      reply = team.eva.post(
+        "/_calls/asides/set_aside",
+        json.fill(`{"id": ?, "reason": ?}`, in_ried, reason),
+      )
+      expect (reply.status() == 200) == (reason == "ä".repeat(200))
+      expect reply.status() == 200 or reply.contains("Give a reason")
+    }
+  })
+}
+
+test "of two editors who set an answer aside at once, the second is told" {
+  play(() => {
+    team = Team(["Au"], ["butter"])
+    (id, editors) =
+      (team.record("Au", "butter", "Anke"), [copy team.eva, invited("emil", :editor).0])
+    simulate(only: [], () => {
+      replies =
+        tasks.map_index(2, i => editors[i].post_call(Server.asides.set_aside(id, "Doubt {i}")))
+      expect replies.count(reply => reply.contains("already been set aside")) == 1
+      winner = replies.find_where(reply => reply.status() == 200) else panic("nobody won")
+      decision = newest_decision(team.fritz).value
+      expect decision.by == ["eva", "emil"][winner] and decision.reason == "Doubt {winner}"
+    })
+  })
+}
+
+test "an answer isn't brought back if it has been set aside again, for another reason" {
+  play(() => {
+    ButterValley { team, in_ried, .. } = ButterValley()
+    team.eva.send(Server.asides.set_aside(in_ried, "Wrong village"))
+    bringing_back = Server.asides.bring_back(newest_decision(team.fritz))
+    team.eva.send(bringing_back)
+    expect team.eva.send(bringing_back) fails e and e.message.contains("already been brought back")
+    team.eva.send(Server.asides.set_aside(in_ried, "Misheard"))
+    expect team.eva.send(bringing_back) fails e and e.code == "changed_elsewhere"
+  })
+}
+
+// ## Through the page
 
 test "an editor stops an answer from counting after its author has left" with test_tabs {
   set_time_limit(2m)

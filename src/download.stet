@@ -23,7 +23,7 @@ fn sheet_of(db: State) -> csv.Writer {
   ])
   for line in survey.lines {
     wording = line.wording
-    questions = grouping.standing_entries(db, line.id)
+    questions = grouping.counted_entries(db, line.id)
       .map(entry => ((entry.asked.village_id, grouping.spelling_of(entry)), entry.asked))
     asked_as = earlier_names.by_key(questions.map(((row, asked)) => (row, asked.gloss)))
     recorded_in = earlier_names.by_key(questions.map(((row, asked)) => (row, asked.village)))

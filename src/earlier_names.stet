@@ -29,10 +29,10 @@ fn shown_questions(db: State, places: [Place]) -> List<Question> {
   claim every asked: Question { result.has(asked) == facts.is_shown(db, places, asked) }
 
   (answers, village_ids) = (db.answers.all().values(), Set.of(places.map(place => place.id)))
-  prove every answer in answers { answer.is_withdrawn or facts.counts(db, answer.entry) }
+  prove every answer in answers { not answer.counts() or facts.counts(db, answer.entry) }
   answers.filter_map(answer => {
     asked = answer.entry.asked
-    is_shown = not answer.is_withdrawn
+    is_shown = answer.counts()
       and village_ids.has(asked.village_id)
       and db.meanings.get(asked.meaning_id)?.is_set_aside == false
     if is_shown { some(copy asked) } else { none }
@@ -42,13 +42,17 @@ fn shown_questions(db: State, places: [Place]) -> List<Question> {
 // Lists each key's names once, in the order in which they first come.
 pub fn by_key<K: Key + Copy + Owned>(pairs: [(K, Text)]) -> Map<K, List<Text>> {
   claim every key: K {
-    every name: Text { (result.get(key)?.has(name) == true) == pairs.has((key, name)) }
+    every name: Text {
+      (result.get(key)?.has(name) == true) == pairs.has((key, name))
+    }
   }
 
   var listed = Map<K, List<Text>>()
   for done, pair in pairs {
     invariant every key: K {
-      every name: Text { (listed.get(key)?.has(name) == true) == pairs[..done].has((key, name)) }
+      every name: Text {
+        (listed.get(key)?.has(name) == true) == pairs[..done].has((key, name))
+      }
     }
 
     edit names = listed.get_or_insert(pair.0, [])

@@ -58,12 +58,15 @@ pub spec fn spelling(entry: Entry) -> Str { unicode.nfc(unicode.trim(entry.spell
 
 pub spec fn counts(db: State, entry: Entry) -> Bool {
   any id: Text {
-    db.answers.row(id) is some(answer) and answer.entry == entry and not answer.is_withdrawn and answer.set_aside_by is none
+    db.answers.row(id) is some(answer)
+      and answer.entry == entry
+      and not answer.is_withdrawn
+      and answer.set_aside_by is none
   }
 }
 
-// The village has an answer that counts, with this form's spelling, and the form has that spelling's
-// word.
+// The village has an answer that counts, with this form's spelling, and the form has that
+// spelling's word.
 pub spec fn says(db: State, village_id: Str, meaning_id: Str, form: Form) -> Bool {
   form.word == db.words.row((meaning_id, form.spelling)) and any entry: Entry {
     counts(db, entry)
@@ -141,8 +144,8 @@ pub spec fn count(db: State, upper: Place, lower: Place, wanted: Verdict) -> Int
   asked_ids(db).count(id => verdict(db, upper.id, lower.id, id) == wanted)
 }
 
-// If a village's answers for a meaning are all withdrawn, set aside or ungrouped, or it has none, then it
-// neither differs from another village nor agrees with one.
+// If a village's answers for a meaning are all withdrawn, set aside or ungrouped, or it has none,
+// then it neither differs from another village nor agrees with one.
 pub proof fn only_a_standing_grouped_answer_counts(
   db: State,
   village_id: Str,
@@ -153,7 +156,9 @@ pub proof fn only_a_standing_grouped_answer_counts(
     if db.answers.row(id) is some(answer)
         and answer.entry.asked.village_id == village_id
         and answer.entry.asked.meaning_id == meaning_id {
-      answer.is_withdrawn or answer.set_aside_by is not none or db.words.row((meaning_id, spelling(answer.entry))) is none
+      answer.is_withdrawn
+        or answer.set_aside_by is not none
+        or db.words.row((meaning_id, spelling(answer.entry))) is none
     }
   }
 

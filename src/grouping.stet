@@ -17,7 +17,7 @@ import ./villages
 // them, or whether an accent was typed apart from its letter. Case counts, as it may mark a sound.
 pub fn spelling_of(entry: Entry) -> Text { unicode.nfc(unicode.trim(entry.spelling)) }
 
-pub fn standing_entries(db: State, meaning_id: Str) -> List<Entry> {
+pub fn counted_entries(db: State, meaning_id: Str) -> List<Entry> {
   claim every entry: Entry {
     result.has(entry) == (facts.counts(db, entry) and entry.asked.meaning_id == meaning_id)
   }
@@ -30,7 +30,7 @@ pub fn standing_entries(db: State, meaning_id: Str) -> List<Entry> {
     }
   }
 
-  answers.filter_map(answer => if answer.is_withdrawn { none } else { some(copy answer.entry) })
+  answers.filter_map(answer => if answer.counts() { some(copy answer.entry) } else { none })
 }
 
 pub fn saved(db: State, meaning_id: Str) -> Grouping {
@@ -66,7 +66,7 @@ export query piles(user: User, db: State) -> List<Pile> {
 
 fn pile(db: State, meaning: ListedMeaning) -> Pile {
   grouping = saved(db, meaning.id)
-  spellings = standing_entries(db, meaning.id).map(spelling_of)
+  spellings = counted_entries(db, meaning.id).map(spelling_of)
   Pile {
     id: meaning.id,
     gloss: meaning.wording.gloss,
@@ -77,14 +77,14 @@ fn pile(db: State, meaning: ListedMeaning) -> Pile {
 
 // ## One meaning's spellings
 
-// `heard_in` is empty for a grouped spelling whose answers have all been withdrawn.
+// `heard_in` is empty for a grouped spelling whose answers have all been withdrawn or set aside.
 pub data Slip { key spelling: Text, heard_in: List<Text> }
 pub data Board { meaning: ListedMeaning, slips: List<Slip>, grouping: Grouping }
 
 export query board(user: User, db: State, id: Text) -> Board {
   access.permit(user, :editing)
   meaning = meanings.listed(id, meanings.find(db, id))
-  (grouping, entries) = (saved(db, id), standing_entries(db, id))
+  (grouping, entries) = (saved(db, id), counted_entries(db, id))
   var places = Map<Text, List<Text>>()
   for village in villages.in_order(db) {
     for entry in entries {

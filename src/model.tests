@@ -23,7 +23,14 @@ pub table Typed   | text: Str      | spelling: Str {
   putter          | "Putter"       | "Putter"
 }
 
-pub data Said { id: Text, asked: Question, typed: Typed, is_withdrawn: Bool = false }
+// It has a reason while it's set aside.
+pub data Said {
+  id: Text,
+  asked: Question,
+  typed: Typed,
+  is_withdrawn: Bool = false,
+  reason: Text? = none,
+}
 
 pub data Model {
   villages: List<ListedVillage> = [],      // down the valley
@@ -48,6 +55,10 @@ pub fn Model.standing(self, village_id: Str, meaning_id: Str) -> List<Said> {
   })
 }
 
+pub fn Model.counted(self, village_id: Str, meaning_id: Str) -> List<Said> {
+  @standing(village_id, meaning_id).filter(it => it.reason is none)
+}
+
 pub fn Model.form(self, said: Said) -> Form {
   spelling = said.typed.spelling
   Form { spelling, word: @words.get((said.asked.meaning_id, spelling)) }
@@ -56,7 +67,7 @@ pub fn Model.form(self, said: Said) -> Form {
 fn Model.forms(self, column: Int, meaning_id: Str) -> List<Form> {
   var forms = List<Form>()
   place = @places().get(column) else return forms
-  for said in @standing(place.id, meaning_id) {
+  for said in @counted(place.id, meaning_id) {
     if not forms.has(@form(said)) { forms.push(@form(said)) }
   }
 
@@ -85,7 +96,7 @@ fn once_each(names: [Text]) -> List<Text> {
 }
 
 fn Model.earlier_names(self, places: [Place]) -> EarlierNames {
-  counted = places.flat_map(place => @asked().flat_map(meaning => @standing(place.id, meaning.id)))
+  counted = places.flat_map(place => @asked().flat_map(meaning => @counted(place.id, meaning.id)))
   questions = @answers.filter(it => counted.has(it)).map(it => it.asked)
   var earlier = EarlierNames {}
   for meaning in @asked() {
@@ -158,7 +169,7 @@ pub fn Model.sheet(self) -> List<Text> {
     about = "{meaning.wording.topic.label},{meaning.wording.gloss},{meaning.wording.german}"
     for column, place in @places() {
       for form in @forms(column, meaning.id) {
-        behind = @standing(place.id, meaning.id).filter(it => @form(it) == form)
+        behind = @counted(place.id, meaning.id).filter(it => @form(it) == form)
         glosses = once_each(behind.map(it => it.asked.gloss)).join("; ")
         names = once_each(behind.map(it => it.asked.village)).join("; ")
         rows.push("{about},{place.name},{form.spelling},{form.word else ""},{glosses},{names}")
@@ -211,7 +222,7 @@ pub fn Model.open_questions(self) -> List<OpenQuestion> {
   var open = List<OpenQuestion>()
   for column, place in @places() {
     for meaning in @asked() {
-      if @standing(place.id, meaning.id).is_empty() { open.push(@open_question(column, meaning)) }
+      if @counted(place.id, meaning.id).is_empty() { open.push(@open_question(column, meaning)) }
     }
   }
 
@@ -225,7 +236,7 @@ pub fn Model.open_questions(self) -> List<OpenQuestion> {
 pub fn Model.slips(self, meaning_id: Str) -> List<Slip> {
   slips = ["Anke", "Ankä", "Putter", "anke"].map(spelling => {
     heard_in = @villages.filter(
-      it => @standing(it.id, meaning_id).any(said => said.typed.spelling == spelling)
+      it => @counted(it.id, meaning_id).any(said => said.typed.spelling == spelling)
     )
     Slip { spelling, heard_in: heard_in.map(it => Text(it.name)) }
   })

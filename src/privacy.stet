@@ -1,16 +1,19 @@
-// Proves that a reader gets the same replies and refusals whatever the field notes are, and whether
-// or not there are any. Nothing calls this code. Add a function for each new query that readers may
-// use.
+// Proves that a reader gets the same replies and refusals whatever the field notes and the reasons
+// for setting answers aside are, and whether or not there are any. Nothing calls this code. Add a
+// function for each new query that readers may use.
 import server/backend { User }
 import server/private_rows { Private }
 import server/store
 import ./boundaries
-import ./rows { FieldNote }
+import ./rows { FieldNote, Reason }
 import ./roles { Role }
 import ./state { State }
 import ./word_list
 
-pub type Notes = store.Table<Text, Private<FieldNote>>
+pub data Notes {
+  field_notes: store.Table<Text, Private<FieldNote>>,
+  reasons: store.Table<Text, Private<Reason>>,
+}
 
 type Outcome<T, E> = replied(T) | refused(E)
 
@@ -19,7 +22,8 @@ fn outcome<T: Owned, E>(ask: fn() -> T fails E) -> Outcome<T, E> {
 }
 
 fn with_notes(take db: State, take notes: Notes) -> State {
-  db.field_notes = notes
+  db.field_notes = notes.field_notes
+  db.reasons = notes.reasons
   db
 }
 

@@ -4,6 +4,7 @@ import server/http
 import ./account
 import ./account_mail
 import ./answers
+import ./asides
 import ./boundaries
 import ./download
 import ./fieldwork
@@ -26,6 +27,7 @@ pub fn config() -> http.Config {
 pub fn add(edit router: backend.Router) {
   account.add_routes(edit router)
   answers.add_routes(edit router)
+  asides.add_routes(edit router)
   boundaries.add_routes(edit router)
   fieldwork.add_routes(edit router)
   grouping.add_routes(edit router)

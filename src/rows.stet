@@ -51,9 +51,11 @@ pub data Question { village_id: Text, village: Text, meaning_id: Text, gloss: Te
 // What a fieldworker wrote down, which never changes.
 pub data Entry { asked: Question, spelling: Spelling, author_id: Text, recorded_at: Moment }
 
-// An answer is standing unless its author has withdrawn it. A standing answer counts unless an editor
-// has set it aside, and then `set_aside_by` is their id.
+// An answer is standing unless its author has withdrawn it. A standing answer counts unless an
+// editor has set it aside, and then `set_aside_by` is their id.
 pub data Answer { entry: Entry, is_withdrawn: Bool = false, set_aside_by: Text? = none }
+
+pub fn Answer.counts(self) -> Bool { not @is_withdrawn and @set_aside_by is none }
 
 pub type Reason = Text
   where not naming.is_blank(it) and it.char_count() <= 200, "Give a reason of up to 200 characters."

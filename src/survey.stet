@@ -1,4 +1,4 @@
-// The standing answers as a grid, with a line for each meaning and a column for each village. The
+// The answers that count as a grid, with a line for each meaning and a column for each village. The
 // chart, the word list and the gaps are all worked out from it, so they can't disagree.
 import ../share/words { Grouping }
 import ./compare { Form }
@@ -53,7 +53,7 @@ pub fn cells_for(db: State, places: [Place], meaning_id: Str) -> List<List<Form>
 
   grouped = grouping.saved(db, meaning_id)
   var by_village = Map<Text, List<Form>>()
-  entries = grouping.standing_entries(db, meaning_id)
+  entries = grouping.counted_entries(db, meaning_id)
   for done, entry in entries {
     invariant every id, forms in by_village {
       every form in forms { facts.says(db, id, meaning_id, form) }

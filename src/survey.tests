@@ -1,9 +1,11 @@
 // Takes the same steps on the server and in the model of model.tests, and compares their screens.
 import calls { Edit, Seen }
-import server/scenarios { kill, start }
+import server/scenarios { TestClient, kill, start }
 import ../share/topics { Topic }
 import ../share/words
-import ./answers { Heard }
+import ./account { joined }
+import ./answers { Heard, SetAside }
+import ./asides
 import ./boundaries
 import ./fieldwork
 import ./grouping
@@ -25,6 +27,7 @@ type Step =
   | record(village: VillageNumber, meaning: MeaningNumber, typed: Typed)
   | correct(answer: u8, typed: Typed)
   | withdraw_or_restore(answer: u8)
+  | answer_aside_or_back(answer: u8)
   | group(meaning: MeaningNumber, typed: Typed, word: Name?)
   | rename_word(meaning: MeaningNumber, from: Name, to: Name)
   | move_village(from: VillageNumber, to: VillageNumber)
@@ -68,6 +71,8 @@ fn take_step(team: Team, edit model: Model, step: Step) {
       said.is_withdrawn = not said.is_withdrawn
       team.fritz.send(Server.answers.set_withdrawn(said.id, said.is_withdrawn))
     }
+    :answer_aside_or_back(answer) =>
+      aside_or_back(team, edit model, Int(answer) % model.answers.size)
     :group(meaning, typed, word) => group(team, edit model, meaning, typed.spelling, word)
     :rename_word(meaning, from, to) => rename_word(team, edit model, meaning, from.name, to.name)
     :move_village(from, to) => {
@@ -124,6 +129,24 @@ fn correct(team: Team, edit model: Model, number: Int, typed: Typed) {
   }
 }
 
+fn aside_or_back(team: Team, edit model: Model, number: Int) {
+  edit said = model.answers[number]
+  setting_aside = Server.asides.set_aside(said.id, "Doubt {number}")
+  if said.reason.take() is some(reason) {
+    expect team.eva.send(setting_aside) fails e and e.kind is :invalid
+    team.eva.send(Server.asides.bring_back(Seen.of(SetAside {
+      answer_id: said.id,
+      by: "eva",
+      reason,
+    })))
+  } else if said.is_withdrawn {
+    expect team.eva.send(setting_aside) fails e and e.message.contains("withdrawn")
+  } else {
+    team.eva.send(setting_aside)
+    said.reason = "Doubt {number}"
+  }
+}
+
 // This and `rename_word` work out the new grouping as the page does.
 fn group(team: Team, edit model: Model, meaning: Int, spelling: Str, word: Name?) {
   id = model.meanings[meaning].id
@@ -176,7 +199,7 @@ fn reword(team: Team, edit model: Model, number: Int, wording: Wording) {
 
 // ## The screens
 
-fn expect_same_screens(team: Team, model: Model) {
+fn expect_same_screens(team: Team, reader: TestClient, model: Model) {
   (places, eva) = (model.places(), team.eva)
   expect eva.send(Server.boundaries.valley()) == model.valley()
   for lower in 1..places.size {
@@ -186,22 +209,28 @@ fn expect_same_screens(team: Team, model: Model) {
 
   expect eva.send(Server.word_list.whole()) == model.word_list()
   expect sheet_rows(eva) == model.sheet()
-  for meaning in model.asked() { expect_same_meaning(team, model, meaning.id) }
+  for meaning in model.asked() { expect_same_meaning(team, reader, model, meaning.id) }
   expect_same_gaps(team, model)
   expect_same_boards(team, model)
 
   notebook = team.fritz.send(Server.answers.mine()).reversed()
   expect notebook.map(it => (it.asked, Text(it.heard.spelling), it.is_withdrawn))
     == model.answers.map(it => (it.asked, Text(it.typed.text), it.is_withdrawn))
+  expect notebook.map(it => it.set_aside?.reason) == model.answers.map(it => it.reason)
 }
 
-fn expect_same_meaning(team: Team, model: Model, id: Str) {
+fn expect_same_meaning(team: Team, reader: TestClient, model: Model, id: Str) {
   stops = team.eva.send(Server.word_list.one(id)).stops
   expect stops.map(it => it.question.village_id) == model.places().map(it => it.id)
   for column, stop in stops {
     expect stop.differs_from_previous == model.cells(id)[column].differs_from_previous
-    expect stop.answers.map(it => (it.answer.id, it.form))
-      == model.standing(stop.question.village_id, id).map(it => (it.id, model.form(it)))
+    expect stop.answers.map(it => (it.answer.id, it.form, it.answer.set_aside?.reason))
+      == model.standing(stop.question.village_id, id).map(it => (it.id, model.form(it), it.reason))
+  }
+
+  for stop in reader.send(Server.word_list.one(id)).stops {
+    expect stop.answers.map(it => it.answer.id)
+      == model.counted(stop.question.village_id, id).map(it => it.id)
   }
 }
 
@@ -230,9 +259,10 @@ fn expect_same_boards(team: Team, model: Model) {
 fn compare_after_each(steps: [Step]) {
   play(() => {
     var (team, model) = opened_survey()
+    reader = joined("rita")
     for step in steps {
       take_step(team, edit model, step)
-      expect_same_screens(team, model)
+      expect_same_screens(team, reader, model)
     }
   })
 }
@@ -248,7 +278,9 @@ test "every screen matches the model after each kind of step" {
     :reword(0, :red, :food), :meaning_aside_or_back(1), :record(0, 1, :putter),
     :correct(4, :putter), :restart, :meaning_aside_or_back(1), :record(0, 0, :anke),
     :record(2, 0, :putter), :rename_village(0, :blue), :reword(1, :green, :other),
-    :reword(0, :blue, :food),
+    :reword(0, :blue, :food), :answer_aside_or_back(0), :answer_aside_or_back(2),
+    :withdraw_or_restore(0), :withdraw_or_restore(0), :correct(0, :putter),
+    :answer_aside_or_back(0), :answer_aside_or_back(3), :restart, :answer_aside_or_back(3),
   ])
 }
 

@@ -80,14 +80,17 @@ pub fn small_valley() -> Team {
   team
 }
 
-// Fritz's "Anke" in Au differs from his "Putter" in Ried, which Flora also heard in Berg. `in_au` and
-// `in_ried` are the ids of his answers.
+// Fritz's "Anke" in Au differs from his "Putter" in Ried, which Flora also heard in Berg. `in_au`
+// and `in_ried` are the ids of his answers.
 pub data ButterValley { team: Team, flora: TestClient, in_au: Text, in_ried: Text }
 
 pub fn ButterValley.new() -> ButterValley {
   (team, (flora, _)) = (Team(["Au", "Ried", "Berg"], ["butter"]), invited("flora", :fieldworker))
   (in_au, in_ried) = (team.record("Au", "butter", "Anke"), team.record("Ried", "butter", "Putter"))
-  _ = flora.send(Server.answers.record(team.question("Berg", "butter"), Heard { spelling: "Putter" }))
+  _ = flora.send(Server.answers.record(team.question("Berg", "butter"), Heard {
+    spelling: "Putter",
+  }))
+
   team.group("butter", "Anke", ["Anke"])
   team.group("butter", "Butter", ["Putter"])
   ButterValley { team, flora, in_au, in_ried }

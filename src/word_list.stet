@@ -1,12 +1,14 @@
 // The word list, which has what every village says for every meaning.
 import calls
 import server/backend { User }
+import ./access
 import ./answers { Question, ShownAnswer }
 import ./compare { Form }
 import ./earlier_names { EarlierNames }
 import ./facts
 import ./grouping
 import ./meanings { Wording }
+import ./roles { Role }
 import ./state { State }
 import ./survey { Place, Survey }
 
@@ -66,7 +68,8 @@ fn marked(cells: [List<Form>]) -> List<Cell> {
 
 pub data SourcedForm { form: Form, answer: ShownAnswer }
 
-// One village's standing answers. `question` has the names as they are now.
+// One village's standing answers, though a reader isn't sent those that are set aside. `question`
+// has the names as they are now.
 pub data Stop { question: Question, answers: List<SourcedForm>, differs_from_previous: Bool }
 
 spec fn place_of(stop: Stop) -> Place {
@@ -80,11 +83,20 @@ spec fn are_true_stops(db: State, meaning_id: Str, stops: [Stop]) -> Bool {
   }
 }
 
+spec fn is_not_set_aside(db: State, id: Str) -> Bool {
+  db.answers.row(id) is some(answer) and answer.set_aside_by is none
+}
+
 pub data MeaningInFull { wording: Wording, stops: List<Stop> }
 
 export query one(user: User, db: State, id: Text) -> MeaningInFull {
   claim if succeeds { are_true_stops(db, id, result.stops) }
   claim if succeeds { facts.is_worded(db, id, result.wording) }
+  claim if succeeds and user.role <= Role.reader.rank() {
+    every stop in result.stops {
+      every it in stop.answers { is_not_set_aside(db, it.answer.id) }
+    }
+  }
 
   meaning = meanings.find(db, id)
   if meaning.is_set_aside {
@@ -97,6 +109,9 @@ export query one(user: User, db: State, id: Text) -> MeaningInFull {
 
 fn stops_for(db: State, id: Str, wording: Wording, sourced: [SourcedForm]) -> List<Stop> {
   claim are_true_stops(db, id, result)
+  claim every stop in result {
+    every it in stop.answers { sourced.has(it) }
+  }
 
   places = survey.compared_places(db)
   cells = marked(survey.cells_for(db, places, id))
@@ -113,8 +128,8 @@ fn stops_for(db: State, id: Str, wording: Wording, sourced: [SourcedForm]) -> Li
 fn sourced_forms(db: State, user: User, meaning_id: Str) -> List<SourcedForm> {
   words = grouping.saved(db, meaning_id)
   recorded = db.answers.all_with_key(it => it.meaning, meaning_id).to_list()
-  standing = recorded.filter(((_, answer)) => not answer.is_withdrawn)
-  standing.map(((id, answer)) => SourcedForm {
+  visible = recorded.filter(((_, answer)) => access.may_see(user, answer))
+  visible.map(((id, answer)) => SourcedForm {
     form: survey.form_of(answer.entry, words),
     answer: answers.shown(db, user, id, answer),
   })

@@ -91,7 +91,9 @@ view WordListScreen(
       // The table's own header has room for nothing but its label.
       view header(index, column) {
         if @list.earlier.recorded_as.has(column.field) {
-          <th scope="col">{column.label}<RecordedAs earlier={@list.earlier} village_id={column.field}/></th>
+          <th scope="col">
+            {column.label}<RecordedAs earlier={@list.earlier} village_id={column.field}/>
+          </th>
         } else {
           <data_table.Header table={@table} index={index} column={column}/>
         }
