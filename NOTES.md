@@ -1,7 +1,6 @@
 # Notes
 
 ## Open questions
-- **Who takes back a wrong answer once its author has left?** Nobody can, so it goes on counting. An editor can only ungroup its spelling, in every village at once. Editors could be allowed to set one answer aside.
 - **Should a real survey offer the sample?** Any editor can load it while the survey is empty, after a warning, and its invented answers can never be deleted. It could need a setting.
 - **May an editor do fieldwork too?** We assume so, since teams are small. Their answers carry their own name, and follow the same rules as anyone's.
 - **Does a grouping belong to a spelling or to one answer?** We assume the spelling, within one meaning. So once "Anke" is grouped under "butter", the next village's "Anke" counts at once.
@@ -16,8 +15,8 @@ Each role may also do all that the ones above it in this table may.
 |-|-|
 | A visitor | Join and sign in, and see nothing of the word list |
 | A reader | See the chart, the boundaries and the word list, with who recorded each answer |
-| A fieldworker | See the gaps and the field notes, record answers, and withdraw or correct their own |
-| An editor | Keep the villages, their order and the meanings, and group spellings |
+| A fieldworker | See the gaps, the field notes and the answers that are set aside, record answers, and withdraw or correct their own |
+| An editor | Keep the villages, their order and the meanings, group spellings, and set answers aside or bring them back |
 | An admin | Invite people, give roles and disable accounts |
 
 1. Two villages differ on a meaning only when both have grouped answers and share no word.
@@ -27,18 +26,22 @@ Each role may also do all that the ones above it in this table may.
 5. Only an editor changes the villages, the meanings or the grouping.
 6. An answer's village and meaning exist, so one that has answers is never deleted.
 7. Within a meaning, a spelling belongs to one word at most.
-8. A reader never sees a field note, since it may name the speaker.
+8. A reader never sees a field note, an answer that's set aside or the reason for that. A note or a reason may name the speaker.
 9. Only a spelling that was recorded for a meaning is grouped under it.
 10. No two villages, no two meanings and no two words of one meaning have the same name, whatever its case. No change makes two of them look-alikes either.
 11. No new name or spelling is blank.
 12. No change gives a person a name that someone else has, or its look-alike, even if that someone is disabled or only invited.
 13. The word list, a boundary's screen and the CSV never show an answer under a changed name without also showing the name that it was recorded under.
+14. An answer that's set aside never counts, and only an editor or an admin sets one aside or brings it back.
 
 ## Other rules
 - A village that's set aside keeps its place and its answers, but is left out of the chart, the word list and the gaps. The villages on either side of it become neighbors.
 - A meaning can be set aside in the same way. Neither takes new answers, apart from corrections.
 - A village can have any number of answers for a meaning.
 - A correction withdraws an answer and records a new one, under the names that the first was asked with. A withdrawn answer stays in its author's notebook, where they can restore it. Restoring a corrected answer leaves its correction standing too.
+- On a meaning's screen, an editor can set any one standing answer aside, with a reason of 1 to 200 characters that isn't blank. It then counts nowhere, as if it were withdrawn, so its gap may reopen. The team still sees it there unless it's withdrawn, and its author sees it in the notebook. Both say who set it aside, and why.
+- Its author can still withdraw and restore it, which doesn't bring it back, and can correct it. The correction counts. Bringing an answer back doesn't undo a withdrawal, and deletes the reason.
+- An answer that's already aside can't be set aside again, so changing a reason means bringing it back first. Bringing it back is refused if the reason or the editor is no longer the one that was shown.
 - An answer keeps the names that its village and its meaning had when it was recorded. The notebook shows those, and so does the meaning's screen if an editor has changed them since.
 - An editor may rename a village or a meaning that has answers. The word list and a boundary's screen then say "Asked as “butter”" by the meaning and "Recorded as “Au”" by the village, for each other name that their answers have, grouped or not. Each is listed once, oldest answer first, and even a change of case counts. A boundary goes by its own two villages' answers, and the chart shows today's names alone.
 - The CSV's last two columns, "Asked as" and "Recorded in", always have the names that the row's answers were recorded under: each once, oldest answer first, joined by "; ".
@@ -47,10 +50,10 @@ Each role may also do all that the ones above it in this table may.
 - Someone who joins under a name that's taken is told once they've entered their code, so a visitor can't look names up. The code still works for another name.
 - An admin who's added at start-up is called "Admin", or else the first of "Admin 2", "Admin 3" and so on that's free.
 - Two spellings are the same if they differ only in the spaces around them, or in how an accent was typed. Case counts.
-- A spelling stays in its word when its answers are withdrawn.
+- A spelling stays in its word when its answers are withdrawn or set aside.
 - A new word is named after its first spelling, with a number if another word has that name. An earlier survey's blank spelling gives the name "Blank".
 - The CSV puts a ' before a text that a spreadsheet would run or convert, such as the spelling "-li".
-- A gap is a village with no standing answer for a meaning. An answer that's waiting to be grouped isn't one.
+- A gap is a village with no answer for a meaning, apart from any that are withdrawn or set aside. An answer that's waiting to be grouped isn't one.
 - The chart ranks boundaries by their count of differences, and not by their share of what was compared.
 - A form in a dialog is closed by Save, Cancel or Escape, and not by a click outside it. It stays open when other people's work moves its row.
 - The editor's board and the list of villages stand still while a slip or a village is held. The move is refused if another editor has regrouped that meaning, or changed the villages' order, meanwhile.

@@ -23,7 +23,7 @@ h2, h3 { font-family: var(--font-words) }
 .spelling { font: italic 1.15em var(--font-words); overflow-wrap: anywhere }
 .ungrouped, .no-answer { color: var(--muted-foreground) }
 
-.earlier-name { display: block; font-size: .8rem; font-weight: 400; white-space: normal }
+.earlier-name, .aside-note { display: block; font-size: .8rem; font-weight: 400; white-space: normal }
 
 .word-chips { display: inline-flex; flex-wrap: wrap; align-items: baseline; gap: .2rem }
 .word-chip { padding: .1rem .4rem; border-radius: .3rem; background: light-dark(oklch(92% .05 var(--hue)), oklch(37% .06 var(--hue))) }

@@ -3,7 +3,7 @@ import calls { Seen }
 import json
 import tasks
 import test_tabs { css }
-import server/scenarios { TestClient, kill, start }
+import server/scenarios { TestClient, kill, start, wait }
 import ./account { joined, signed_in }
 import ./answers { Heard }
 import ./boundaries
@@ -140,5 +140,39 @@ test "an editor stops an answer from counting after its author has left" with te
     tab.reload()
     tab.click("Bring back Putter in Ried")
     expect figures(team) == [(1, 0), (0, 0)] and not tab.has_text(css("main"), "Wrong village")
+  })
+}
+
+test "its author's notebook says why an answer is aside, even once it's withdrawn" with test_tabs {
+  play(() => {
+    ButterValley { team, in_ried, .. } = ButterValley()
+    team.eva.send(Server.asides.set_aside(in_ried, "Wrong village"))
+    tab = team.fritz.open_tab("/fieldwork/notebook")
+    expect tab.texts(css(".aside-note")) == ["Set aside by eva: Wrong village"]
+      and tab.count(css("del")) == 0
+    tab.click("Change Putter in Ried")
+    tab.click("Withdraw")
+    expect tab.texts(css(".aside-note")) == ["Set aside by eva: Wrong village"]
+      and tab.texts(css("del")) == ["Putter"]
+    expect team.eva.open_tab("/words/{team.id("butter")}").texts(css(".spelling"))
+      == ["Anke", "Putter"]
+  })
+}
+
+test "the form asks for a reason, and keeps it if the answer is withdrawn meanwhile"
+    with test_tabs {
+  play(() => {
+    ButterValley { team, in_ried, .. } = ButterValley()
+    tab = team.eva.open_tab("/words/{team.id("butter")}")
+    tab.click("Set aside Putter in Ried")
+    tab.type("Reason", "\u{200b}")
+    tab.click("Save")
+    expect tab.is_visible("Give a reason of up to 200 characters.")
+    tab.type("Reason", "Wrong village")
+    team.fritz.send(Server.answers.set_withdrawn(in_ried, true))
+    wait(3s)
+    tab.click("Save")
+    expect tab.is_visible("Its author has withdrawn that answer.")
+      and tab.value("Reason") == "Wrong village"
   })
 }

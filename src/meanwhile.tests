@@ -109,18 +109,20 @@ test "a village lands between the two where it was put, unless the villages have
 const spelling_field = "Spelling, as you heard it"
 
 // Each form that's opened from a row, with its screen and the clicks that open it.
-table RowForm  | screen: Str           | opener: Str              | item: Str {
-  answer       | "/words/ID"           | "Record in Alp"          | ""
-  correction   | "/fieldwork/notebook" | "Change Schmalz in Ried" | "Correct"
-  word_name    | "/grouping/ID"        | "Change the word Butter" | "Rename"
-  village_name | "/villages"           | "Change Alp"             | "Rename"
-  wording      | "/questionnaire"      | "Change butter"          | "Reword"
+table RowForm  | screen: Str           | opener: Str                | item: Str {
+  answer       | "/words/ID"           | "Record in Alp"            | ""
+  correction   | "/fieldwork/notebook" | "Change Schmalz in Ried"   | "Correct"
+  reason       | "/words/ID"           | "Set aside Putter in Ried" | ""
+  word_name    | "/grouping/ID"        | "Change the word Butter"   | "Rename"
+  village_name | "/villages"           | "Change Alp"               | "Rename"
+  wording      | "/questionnaire"      | "Change butter"            | "Reword"
 }
 
 fn saved_texts(team: Team, form: RowForm) -> List<Text> {
   match form {
     :answer | :correction =>
       team.fritz.send(Server.answers.mine()).map(it => Text(it.heard.spelling))
+    :reason => team.fritz.send(Server.answers.mine()).filter_map(it => it.set_aside?.reason)
     :word_name => grouping_of(team).values().map(word => Text(word))
     :village_name => team.eva.send(Server.villages.list()).map(it => Text(it.name))
     :wording => team.eva.send(Server.meanings.list()).map(it => Text(it.wording.gloss))

@@ -18,6 +18,7 @@ import ./people
 import ./team { Team }
 import ./villages
 import ./word_list
+import ./fieldwork
 
 with scenarios
 
@@ -134,5 +135,18 @@ test "an old survey's twin can't be given another name that's just as like the o
     expect team.eva.send(Server.meanings.reword(team.id("apple  core"), rewording)) fails e
       and e.message.contains("already in")
     expect team.group("butter", "Anke\u{ad}", ["Ankä"]) fails e and e.message.contains("same name")
+  })
+}
+
+test "an editor sets an old survey's blank answer aside, which opens its gap" with test_tabs {
+  play_old_survey(team => {
+    tab = team.eva.open_tab("/words/{team.id("apple core")}")
+    expect tab.count(css(".no-answer")) == 3
+    tab.click(css(".answer button"))
+    tab.type("Reason", "Nothing was written")
+    tab.click("Save")
+    expect tab.count(css(".no-answer")) == 4
+    gaps = team.fritz.send(Server.fieldwork.agenda(team.id("Au"), 1)).questions
+    expect gaps.any(it => it.question.gloss == "apple core")
   })
 }

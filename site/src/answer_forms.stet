@@ -1,10 +1,11 @@
-// The dialogs in which a fieldworker writes down what they heard.
+// The dialogs in which a fieldworker writes down what they heard, and an editor sets that aside.
 import calls
 import editing { Draft }
 import widgets/toasts
 import ../../src/answers { Heard, Question, ShownAnswer }
+import ../../src/asides { Reason }
 import ../../src/meanings { Wording }
-import ./layout { FormDialog, SaveOrCancel }
+import ./layout { Field, FormDialog, SaveOrCancel }
 
 pub view RecordDialog(question: Question, wording: Wording, on.close) {
   live decision = calls.deciding_on(question)
@@ -50,6 +51,31 @@ pub view CorrectDialog(answer: ShownAnswer, on.close) {
         <p>"What you first wrote stays in your notebook, marked as withdrawn."</p>
       </hgroup>
       <HeardFields heard={edit @draft}/>
+      <SaveOrCancel on.cancel={on.close()}/>
+    </form>
+  </FormDialog>
+}
+
+pub view SetAsideDialog(answer: ShownAnswer, on.close) {
+  var draft = Draft<Reason>.blank()
+
+  <FormDialog label="Set an answer aside" on.close={on.close()}>
+    <form
+      edits={edit @draft}
+      key={answer.id}
+      on.submit={
+        await Server.asides.set_aside(answer.id, form)
+        form.reset()
+        on.close()
+      }
+    >
+      <hgroup>
+        <h2>"Set aside “{answer.heard.spelling}” in {answer.asked.village}"</h2>
+        <p>
+          "It counts nowhere until it's brought back. Its author and the team see your name and your reason, and readers don't."
+        </p>
+      </hgroup>
+      <Field label="Reason" value={edit @draft} required autofocus autocomplete="off"/>
       <SaveOrCancel on.cancel={on.close()}/>
     </form>
   </FormDialog>

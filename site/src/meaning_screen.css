@@ -9,10 +9,10 @@ h1 small { font-size: .6em; font-weight: 400; letter-spacing: 0 }
 }
 h2 { font-size: 1.1rem; overflow-wrap: anywhere }
 
-.answers { display: grid; gap: .4rem }
+.answers { display: grid; gap: .75rem }
 .answer { display: grid; grid-template-columns: 11rem 1fr; gap: .2rem 1rem; align-items: baseline }
-.answer p { font-size: .875rem; overflow-wrap: anywhere }
-.source { color: var(--muted-foreground) }
+.answer :is(p, button) { margin-block: 0 .15rem; font-size: .875rem; overflow-wrap: anywhere }
+.source, .set-aside { color: var(--muted-foreground) }
 
 .change { display: flex; max-width: none; align-items: center; gap: .75rem; margin-inline-start: -1rem; color: var(--line); font-size: .8rem; font-weight: 600 }
 .change::before { content: ""; flex: 1; border-top: 3px solid }

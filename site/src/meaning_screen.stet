@@ -1,18 +1,24 @@
 // One meaning, followed down the valley, with who recorded each answer.
+import calls
 import icons { Icon }
 import locale
-import ../../src/account
-import ../../src/answers { Question }
+import ../../src/account { Me }
+import ../../src/answers { Question, SetAside, ShownAnswer }
+import ../../src/asides
+import ../../src/compare { Form }
 import ../../src/meanings { Wording }
 import ../../src/word_list { SourcedForm, Stop }
-import ./answer_forms { RecordDialog }
+import ./answer_forms { RecordDialog, SetAsideDialog }
 import ./layout { Shell }
-import ./spellings { Chips }
+import ./spellings { Chips, SetAsideNote }
 
 view MeaningScreen(id: Text) at "/words/{id}" in Shell {
   live me = await Server.account.me()
   live meaning = await Server.word_list.one(id)
-  live words = spellings.words_of(@meaning.stops.flat_map(stop => stop.answers.map(it => it.form)))
+  live words = spellings.words_of(@meaning.stops.flat_map(counted_forms))
+
+  // The dialog is kept here, so that it stays open if its answer is withdrawn.
+  var setting_aside: ShownAnswer? = none
 
   <title>{@meaning.wording.gloss}</title>
   <main class="flow">
@@ -31,13 +37,26 @@ view MeaningScreen(id: Text) at "/words/{id}" in Shell {
     </header>
     <ol class="river card">
       for stop in @meaning.stops key stop.question.village_id {
-        <StopRow stop={stop} wording={@meaning.wording} words={@words} may_record={@me.may_record}/>
+        <StopRow
+          stop={stop}
+          wording={@meaning.wording}
+          words={@words}
+          me={@me}
+          on.set_aside={@setting_aside = value}
+        />
       }
     </ol>
   </main>
+  if @setting_aside is some(answer) {
+    <SetAsideDialog answer={answer} on.close={@setting_aside = none}/>
+  }
 }
 
-view StopRow(stop: Stop, wording: Wording, words: [Text], may_record: Bool) {
+fn counted_forms(stop: Stop) -> List<Form> {
+  stop.answers.filter(it => it.answer.set_aside is none).map(it => it.form)
+}
+
+view StopRow(stop: Stop, wording: Wording, words: [Text], me: Me, on.set_aside: ShownAnswer) {
   var is_recording = false
 
   <li>
@@ -45,12 +64,18 @@ view StopRow(stop: Stop, wording: Wording, words: [Text], may_record: Bool) {
     <div class="stop">
       <h2>{stop.question.village}</h2>
       <div class="answers">
-        if stop.answers.is_empty() { <p class="no-answer">"No answer yet"</p> }
+        if counted_forms(stop).is_empty() { <p class="no-answer">"No answer yet"</p> }
         for sourced in stop.answers key sourced.answer.id {
-          <AnswerLine sourced={sourced} question={stop.question} words={words}/>
+          <AnswerLine
+            sourced={sourced}
+            question={stop.question}
+            words={words}
+            may_edit={me.may_edit}
+            on.set_aside={on.set_aside(sourced.answer)}
+          />
         }
       </div>
-      if may_record {
+      if me.may_record {
         <button
           class="ghost small"
           aria-label="Record in {stop.question.village}"
@@ -66,11 +91,21 @@ view StopRow(stop: Stop, wording: Wording, words: [Text], may_record: Bool) {
   </li>
 }
 
-view AnswerLine(sourced: SourcedForm, question: Question, words: [Text]) {
+view AnswerLine(
+  sourced: SourcedForm,
+  question: Question,
+  words: [Text],
+  may_edit: Bool,
+  on.set_aside,
+) {
   live answer = sourced.answer
+  live label = "{@answer.heard.spelling} in {question.village}"
 
-  <div class="answer">
-    <div><Chips forms={[sourced.form]} words={words}/></div>
+  <div class="answer" class.set-aside={@answer.set_aside is not none}>
+    // An answer that's set aside doesn't get its word's color.
+    <div>
+      <Chips forms={[sourced.form]} words={if @answer.set_aside is none { words } else { [] }}/>
+    </div>
     <div>
       <p class="source">
         if sourced.form.word is some(word) { "Grouped as {word}" } else { "Not grouped yet" }
@@ -80,6 +115,26 @@ view AnswerLine(sourced: SourcedForm, question: Question, words: [Text]) {
         <p class="warning">"Asked as “{@answer.asked.gloss}” in {@answer.asked.village}"</p>
       }
       if not @answer.heard.note.is_empty() { <p class="note">{@answer.heard.note}</p> }
+      if @answer.set_aside is some(decision) {
+        <p><SetAsideNote decision={decision}/></p>
+        if may_edit { <BringBackButton decision={decision} label={@label}/> }
+      } else if may_edit {
+        <button class="link" aria-label="Set aside {@label}" on.click={on.set_aside()}>
+          "Set aside"
+        </button>
+      }
     </div>
   </div>
+}
+
+view BringBackButton(decision: SetAside, label: Str) {
+  live deciding = calls.deciding_on(decision)
+
+  <button
+    class="link"
+    aria-label="Bring back {label}"
+    on.click={await Server.asides.bring_back(@deciding.seen)}
+  >
+    "Bring back"
+  </button>
 }

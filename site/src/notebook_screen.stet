@@ -7,6 +7,7 @@ import widgets/menus
 import ../../src/answers { ShownAnswer }
 import ./answer_forms { CorrectDialog }
 import ./layout { Shell }
+import ./spellings { SetAsideNote }
 
 data Row { answer: ShownAnswer }
 
@@ -64,6 +65,7 @@ view Written(answer: ShownAnswer) {
   } else {
     <span class="spelling" lang="gsw">{answer.heard.spelling}</span>
   }
+  if answer.set_aside is some(decision) { <SetAsideNote decision={decision}/> }
 }
 
 view AnswerMenu(answer: ShownAnswer, on.correct) {

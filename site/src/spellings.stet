@@ -1,3 +1,4 @@
+import ../../src/answers { SetAside }
 import ../../src/compare { Form }
 
 // The words that these forms belong to, each once, in the order in which they first come.
@@ -49,4 +50,8 @@ view Spelling(form: Form) {
       "({form.spelling})"
     </span>
   }
+}
+
+pub view SetAsideNote(decision: SetAside) {
+  <span class="aside-note warning">"Set aside by {decision.by}: {decision.reason}"</span>
 }

@@ -144,7 +144,7 @@ view SlipCard(slip: Slip, grouped: Grouping, headwords: [Headword], on.move: Hea
     <div>
       <span class="spelling" lang="gsw">{slip.spelling}</span>
       <small>
-        if slip.heard_in.is_empty() { "Withdrawn" } else { {slip.heard_in.join(", ")} }
+        if slip.heard_in.is_empty() { "Withdrawn or set aside" } else { {slip.heard_in.join(", ")} }
       </small>
     </div>
     if @current is none and likeness.suggestion(grouped, slip.spelling) is some(likely) {
