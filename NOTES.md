@@ -1,12 +1,7 @@
 # Notes
 
 ## Open questions
-- **Should a real survey offer the sample?** Any editor can load it while the survey is empty, after a warning, and its invented answers can never be deleted. It could need a setting.
-- **May an editor do fieldwork too?** We assume so, since teams are small. Their answers carry their own name, and follow the same rules as anyone's.
-- **Does a grouping belong to a spelling or to one answer?** We assume the spelling, within one meaning. So once "Anke" is grouped under "butter", the next village's "Anke" counts at once.
-- **What if a village has both grouped and ungrouped answers?** We follow the brief to the letter, and compare the grouped ones. Such a difference counts, and the boundary's screen marks it as one that may change.
-- **Which gaps are most worth filling?** We put first those that hide where a word changes, and then those that would allow the most new comparisons. Ties go to the village beside the stronger boundary, then down the valley, and then by the questionnaire's order.
-- **Should people read without signing in?** We assume not. Anyone can join, and starts as a reader.
+There are none.
 
 ## Rules that must always hold
 Each role may also do all that the ones above it in this table may.
@@ -35,6 +30,12 @@ Each role may also do all that the ones above it in this table may.
 14. An answer that's set aside never counts, and only an editor or an admin sets one aside or brings it back.
 
 ## Other rules
+- Nobody reads without signing in. Anyone can join, and starts as a reader.
+- An editor may do fieldwork too. Their answers carry their own name, and follow the same rules as anyone's.
+- A grouping belongs to a spelling, within one meaning. So once "Anke" is grouped under "butter", the next village's "Anke" counts at once.
+- If a village has both grouped and ungrouped answers, the grouped ones are compared. Such a difference counts, and the boundary's screen marks it as one that may change.
+- The gaps that hide where a word changes come first, and then those that would allow the most new comparisons. Ties go to the village beside the stronger boundary, then down the valley, and then by the questionnaire's order.
+- Any editor can load the sample while the survey is empty, after a warning that its invented answers can never be deleted.
 - A village that's set aside keeps its place and its answers, but is left out of the chart, the word list and the gaps. The villages on either side of it become neighbors.
 - A meaning can be set aside in the same way. Neither takes new answers, apart from corrections.
 - A village can have any number of answers for a meaning.

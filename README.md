@@ -7,7 +7,7 @@ A Swiss dialect word list. It compares each village along a valley with the next
 - **Editors** put the villages in order, keep the questionnaire, sort spellings into words, and set wrong answers aside.
 - **Admins** give out those roles, and can demote or disable each other. Anyone can join as a reader.
 
-NOTES.md has the rules, and the questions that the brief left open.
+NOTES.md has the rules.
 
 ## Starting it
 
