@@ -1,5 +1,6 @@
 #!/usr/bin/env python3
 """Fills the built server with a large survey, and checks the chart against a count of its own."""
+import csv
 import http.client
 import json
 import os
@@ -14,13 +15,18 @@ WORD_OF = {"Anke": "Anke", "Ankä": "Anke", "Schmalz": "Schmalz", "Putter": "But
 headers = {"content-type": "application/json", "origin": os.environ["URL"].rstrip("/")}
 
 
-def call(export, **arguments):
+def request(method, path, sent=None):
     connection = http.client.HTTPConnection("127.0.0.1", int(os.environ["PORT"]), timeout=60)
-    connection.request("POST", f"/_calls/{export}", json.dumps(arguments), headers)
+    connection.request(method, path, sent, headers)
     reply = connection.getresponse()
     body = reply.read()
     connection.close()
-    assert reply.status == 200, (export, reply.status, body)
+    assert reply.status == 200, (path, reply.status, body)
+    return reply, body
+
+
+def call(export, **arguments):
+    reply, body = request("POST", f"/_calls/{export}", json.dumps(arguments))
     if export == "account/sign_in":
         headers["cookie"] = reply.getheader("set-cookie").split(";")[0]
     return json.loads(body)
@@ -51,6 +57,9 @@ def survey_meaning(gloss, villages):
         asked = {"village_id": village_id, "village": name, "meaning_id": meaning_id, "gloss": gloss}
         for spelling in spellings:
             call("answers/record", seen=asked, heard={"spelling": spelling})
+        if rng.randrange(10) == 0:
+            wrong = call("answers/record", seen=asked, heard={"spelling": "Anke"})
+            call("asides/set_aside", id=wrong, reason="ä" * 200)
     grouping = {spelling: WORD_OF[spelling] for cell in said for spelling in cell if WORD_OF[spelling]}
     call("grouping/regroup", id=meaning_id, seen={}, next=grouping)
     return said
@@ -71,7 +80,15 @@ def check_survey():
     cells = [cell for line in lines for cell in line]
     assert timed("fieldwork/agenda", village_id=None, page=1)["gap_count"] == cells.count([])
     assert len(timed("word_list/whole")["lines"]) == MEANINGS
-    assert len(timed("answers/mine")) == sum(map(len, cells))
+    assert sum("set_aside" not in it for it in timed("answers/mine")) == sum(map(len, cells))
+
+    for name, village_id in villages.items():
+        call("villages/rename", id=village_id, change={"was": name, "now": f"Upper {name}"})
+    earlier = timed("word_list/whole")["earlier"]["recorded_as"]
+    assert earlier == {village_id: [name] for name, village_id in villages.items()}
+    sheet = list(csv.DictReader(request("GET", "/word-list.csv")[1].decode("utf-8-sig").splitlines()))
+    assert len(sheet) == sum(map(len, cells))
+    assert all(it["Village"] == f"Upper {it['Recorded in']}" and it["Asked as"] == it["Meaning"] for it in sheet)
 
 
 settings = {"ADMIN_EMAIL": ADMIN["email"], "ADMIN_PASSWORD": ADMIN["password"]}
