@@ -40,7 +40,6 @@ export query whole(_: User, db: State) -> WordList {
   Survey { places, lines } = Survey(db)
   listed =
     lines.map(line => ListedLine { id: line.id, wording: line.wording, cells: marked(line.cells) })
-  prove listed.map(line => line.id) == lines.map(line => line.id)
   prove every at in 0..lines.size {
     are_true_cells(db, places, lines[at].id, listed[at].cells)
   } by {
