@@ -44,7 +44,11 @@ test "nobody can take Fritz's name, even once he's disabled" with test_tabs {
 test "someone who joins under a name that's taken can choose another, with the same code"
     with test_tabs {
   play(() => {
-    (_, tab, since) = (invited("fritz"), open_tab("/"), checkpoint())
+    ((_, fritz_id), tab, since) = (invited("fritz"), open_tab("/"), checkpoint())
+    if each(false, true) {
+      signed_in("admin").send(Server.people.set_disabled(fritz_id, true))
+    }
+
     tab.click("Create an account")
     tab.type("Email", "other@example.com")
     tab.type("Name", "Fritz")
