@@ -17,7 +17,7 @@ Open http://127.0.0.1:8081 and sign in. Mail, such as a code to join, is printed
 
 An empty survey offers its editor a sample valley, whose villages and answers are invented. Answers can't be deleted, so use a new DATA folder for real fieldwork.
 
-Names are compared without regard to case, runs of whitespace or invisible characters. Letters that merely resemble each other stay different, so "Au" with a Greek or Cyrillic A is another name than "Au".
+In comparing names, case and invisible characters are ignored, and any run of whitespace is one space. Letters that merely resemble each other stay different, so "Au" with a Greek or Cyrillic A is another name than "Au".
 
 ## What's proved, and what's tested
 The proofs cover calls that return, and not those that panic. They trust Stet's store, and its Unicode functions. Which names look alike, and which texts are blank, is up to share/naming.stet, which is only tested.
