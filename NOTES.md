@@ -1,7 +1,8 @@
 # Notes
 
 ## Open questions
-There are none.
+- Should a spelling such as "??", "--" or "—" be skipped too? The ticket names "-", "–" and "?", so a sheet skips just those, and the others are new answers.
+- Should "Withdraw sheet" withdraw an answer that an editor has set aside? It does, since that answer still stands, and "Restore sheet" leaves it set aside.
 
 ## Rules that must always hold
 Each role may also do all that the ones above it in this table may.
@@ -10,7 +11,7 @@ Each role may also do all that the ones above it in this table may.
 |-|-|
 | A visitor | Join and sign in, and see nothing of the word list |
 | A reader | See the chart, the boundaries and the word list, with who recorded each answer |
-| A fieldworker | See the gaps, the field notes and the answers that are set aside, record answers, and withdraw or correct their own |
+| A fieldworker | See the gaps, the field notes and the answers that are set aside, record answers by hand or from a sheet, and withdraw or correct their own |
 | An editor | Keep the villages, their order and the meanings, group spellings, and set answers aside or bring them back |
 | An admin | Invite people, give roles and disable accounts |
 
@@ -28,6 +29,9 @@ Each role may also do all that the ones above it in this table may.
 12. No change gives a person a name that someone else has, or its look-alike, even if that someone is disabled or only invited.
 13. The word list, a boundary's screen and the CSV never show an answer under a changed name without also showing the name that it was recorded under.
 14. An answer that's set aside never counts, and only an editor or an admin sets one aside or brings it back.
+15. A sheet is recorded whole and exactly as its preview showed, or not at all.
+16. A sheet never adds an answer that its sender already has, however often it's sent.
+17. Only its sender sees a sheet's file name, which may be the speaker's, and only they withdraw or restore the sheet.
 
 ## Other rules
 - Nobody reads without signing in. Anyone can join, and starts as a reader.
@@ -42,6 +46,7 @@ Each role may also do all that the ones above it in this table may.
 - A correction withdraws an answer and records a new one, under the names that the first was asked with. A withdrawn answer stays in its author's notebook, where they can restore it. Restoring a corrected answer leaves its correction standing too.
 - On a meaning's screen, an editor can set any one standing answer aside, with a reason of 1 to 200 characters that isn't blank. It then counts nowhere, as if it were withdrawn, so its gap may reopen. The team still sees it there unless it's withdrawn, and its author sees it in the notebook. Both say who set it aside, and why.
 - Its author can still withdraw and restore it, which doesn't bring it back, and can correct it. The correction counts. Bringing an answer back doesn't undo a withdrawal, and deletes the reason.
+- Where none of a village's answers counts, a meaning's screen says "No answer counts" to those who see one that's set aside, and "No answer yet" to anyone else.
 - An answer that's already aside can't be set aside again, so changing a reason means bringing it back first. Bringing it back is refused if the reason or the editor is no longer the one that was shown.
 - An answer keeps the names that its village and its meaning had when it was recorded. The notebook shows those, and so does the meaning's screen if an editor has changed them since.
 - An editor may rename a village or a meaning that has answers. The word list and a boundary's screen then say "Asked as “butter”" by the meaning and "Recorded as “Au”" by the village, for each other name that their answers have, grouped or not. Each is listed once, oldest answer first, and even a change of case counts. A boundary goes by its own two villages' answers, and the chart shows today's names alone.
@@ -58,3 +63,15 @@ Each role may also do all that the ones above it in this table may.
 - The chart ranks boundaries by their count of differences, and not by their share of what was compared.
 - A form in a dialog is closed by Save, Cancel or Escape, and not by a click outside it. It stays open when other people's work moves its row.
 - The editor's board and the list of villages stand still while a slip or a village is held. The move is refused if another editor has regrouped that meaning, or changed the villages' order, meanwhile.
+
+### Field sheets
+README.md explains the sheet, its limits and its preview.
+- A village that's set aside has no sheet to download.
+- An empty line has a row number, as in a spreadsheet, and counts toward the 5,000 unless it's at the end. An empty cell past the last heading still makes a row too wide.
+- A file with a stray quote is refused whole, since its cells may have run together. So is one with a zero byte, which is taken for UTF-16.
+- A name is first read as the download wrote it. So if there are both "-li" and "'-li", the cell `'-li` is the first, and `''-li` the second.
+- Only its exact name fits an earlier survey's twin, even if the other twin is set aside. The same goes for a blank name, so an empty cell fits nothing.
+- The preview gives a problem row all of its reasons. It shows today's names where they fit, so even a change of their case makes it a different preview.
+- Whitespace and invisible characters around "-", "–" or "?" don't make it a spelling. A note that has only whitespace and zero-width characters is no note, as when it's typed by hand.
+- "Withdraw sheet" withdraws those of its answers that still stand, but not their corrections. "Restore sheet" restores just those, apart from any that their author has since restored or withdrawn by hand. Neither brings back what an editor set aside.
+- A sheet stays in the notebook for good, with the number of answers that it added.
