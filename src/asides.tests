@@ -131,6 +131,7 @@ test "an editor stops an answer from counting after its author has left" with te
     colleague = flora.open_tab(address)
     expect colleague.texts(css(".set-aside .spelling")) == ["Putter"]
     expect colleague.is_visible("Set aside by eva: Wrong village")
+    expect colleague.texts(css(".no-answer")) == ["No answer counts"]
     expect colleague.texts(css("main button")) == ["Record", "Record", "Record"]
     reader = rita.open_tab(address)
     expect reader.texts(css(".answers .spelling, .no-answer"))
@@ -154,8 +155,8 @@ test "its author's notebook says why an answer is aside, even once it's withdraw
     tab.click("Withdraw")
     expect tab.texts(css(".aside-note")) == ["Set aside by eva: Wrong village"]
       and tab.texts(css("del")) == ["Putter"]
-    expect team.eva.open_tab("/words/{team.id("butter")}").texts(css(".spelling"))
-      == ["Anke", "Putter"]
+    expect team.eva.open_tab("/words/{team.id("butter")}").texts(css(".spelling, .no-answer"))
+      == ["Anke", "No answer yet", "Putter"]
   })
 }
 

@@ -64,7 +64,11 @@ view StopRow(stop: Stop, wording: Wording, words: [Text], me: Me, on.set_aside: 
     <div class="stop">
       <h2>{stop.question.village}</h2>
       <div class="answers">
-        if counted_forms(stop).is_empty() { <p class="no-answer">"No answer yet"</p> }
+        if stop.answers.is_empty() {
+          <p class="no-answer">"No answer yet"</p>
+        } else if counted_forms(stop).is_empty() {
+          <p class="no-answer">"No answer counts"</p>
+        }
         for sourced in stop.answers key sourced.answer.id {
           <AnswerLine
             sourced={sourced}
