@@ -1,7 +1,9 @@
 // Who may see and do what. Anyone who is signed in may read the word list. For all else, queries
 // and mutations ask here, and don't test the user themselves.
 import calls
+import error
 import server/backend { User }
+import server/http { SignedIn }
 import server/private_rows
 import ./roles { Role }
 import ./rows { Answer, FieldNote, Reason }
@@ -16,6 +18,11 @@ pub fn may_do(user: User, job: Job) -> Bool { user.role >= job.least_role.rank()
 
 pub fn permit(user: User, job: Job) {
   if not may_do(user, job) { fail calls.forbidden(job.refusal) }
+}
+
+// The same for a plain route, which has another kind of caller and of refusal.
+pub fn permit_download(caller: SignedIn<Text>, job: Job) {
+  if caller.role < job.least_role.rank() { fail error.forbidden("Your role can't download that.") }
 }
 
 pub fn own_answer(db: State, user: User, id: Str) -> Answer {

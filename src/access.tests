@@ -30,6 +30,7 @@ test "each route keeps users apart" with scenarios {
     :shared("/_calls/villages/*"),
     :shared("/_calls/word_list/*"),
     :shared("/word-list.csv"),
+    :shared("/field-sheet/*"),
     // This only works on an empty survey, so sample.tests tries it with each role.
     :untested("/_calls/sample/load"),
   ])
@@ -90,11 +91,12 @@ test "nothing that a reader is sent depends on why an answer was set aside" with
 
 // These list what a role may use after `except`, so that a route that's added later is refused too.
 const not_for_readers = """
-  /_calls/* except /_calls/account/* /_calls/reset/* /_calls/session /_calls/sign_out
+  /_calls/* /field-sheet/* except /_calls/account/* /_calls/reset/* /_calls/session /_calls/sign_out
   /_calls/boundaries/* /_calls/word_list/* /word-list.csv
   """
 
-const not_for_fieldworkers: Text = "{not_for_readers} /_calls/answers/* /_calls/fieldwork/*"
+const not_for_fieldworkers: Text =
+  "{not_for_readers} /_calls/answers/* /_calls/fieldwork/* /field-sheet/*"
 
 // This is called for each of two users, on one server.
 fn set_up_users(name: Str) -> Customer {

@@ -1,20 +1,49 @@
-// The word list as a spreadsheet, with a row for each spelling in each village.
+// The spreadsheets that people download, which are the word list and each village's field sheet.
 import csv
+import error
 import server/backend
 import server/http { Request, SignedIn }
 import server/sheets
 import server/verbs { Verbs }
+import ./access
 import ./earlier_names
 import ./grouping
+import ./meanings
 import ./state { database, State }
 import ./survey { Survey }
 
-pub fn add_route(edit router: backend.Router) {
+pub fn add_downloads(edit router: backend.Router) {
   router.read("GET /word-list.csv", (_: SignedIn<Text>, request: Request) => {
     database.read(request, db => sheets.download("word-list.csv", sheet_of(db)))
   })
+
+  router.read("GET /field-sheet/:id", (caller: SignedIn<Text>, request: Request, id: Str) => {
+    database.read(request, db => {
+      access.permit_download(caller, :fieldwork)
+      village = error.found(db.villages.get(id))
+      if village.is_set_aside {
+        fail error.not_found("An editor has set that village aside.")
+      }
+
+      sheets.download("{village.name}.csv", field_sheet(db, village.name))
+    })
+  })
 }
 
+// Spelling and Note are left empty, since known answers would sway the speaker.
+fn field_sheet(db: State, village: Str) -> csv.Writer {
+  var sheet = csv.Writer.for_people(',', List.filled(6, csv.ColumnFormat.words))
+  sheet.write_row(["Village", "Meaning", "Standard German", "How to ask", "Spelling", "Note"])
+  for meaning in meanings.in_order(db) {
+    if meaning.is_set_aside { continue }
+    wording = meaning.wording
+    sheet.write_row([village, wording.gloss, wording.german, wording.prompt, "", ""])
+  }
+
+  sheet
+}
+
+// The word list has a row for each spelling in each village.
 fn sheet_of(db: State) -> csv.Writer {
   survey = Survey(db)
   var sheet = csv.Writer.for_people(',', List.filled(8, csv.ColumnFormat.words))

@@ -37,7 +37,7 @@ pub fn add(edit router: backend.Router) {
   sample.add_routes(edit router)
   villages.add_routes(edit router)
   word_list.add_routes(edit router)
-  download.add_route(edit router)
+  download.add_downloads(edit router)
   backend.add_sign_out(edit router, database)
   router.background(() => account_mail.send_codes(database))
   router.background(() => account_mail.send_links(database))

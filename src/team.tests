@@ -96,6 +96,34 @@ pub fn ButterValley.new() -> ButterValley {
   ButterValley { team, flora, in_au, in_ried }
 }
 
+// Nothing is recorded in Ried, or for "child". For "butter", Flora has recorded "Anke" in Au and
+// "Putter" in Berg, which are different words.
+pub data SheetValley { team: Team, flora: TestClient }
+
+pub fn SheetValley.new() -> SheetValley {
+  var team = Team(["Au", "Ried", "Berg"], [])
+  prompt = "What do you churn from cream?"
+  for wording in [
+    Wording { gloss: "child", topic: :people },
+    Wording { gloss: "butter", german: "Butter", topic: :food, prompt },
+  ] {
+    team.ids[wording.gloss] = team.eva.send(Server.meanings.add(wording))
+  }
+
+  (flora, _) = invited("flora", :fieldworker)
+  for (village, spelling, word) in [("Au", "Anke", "Anke"), ("Berg", "Putter", "Butter")] {
+    _ = flora.send(Server.answers.record(team.question(village, "butter"), Heard { spelling }))
+    team.group("butter", word, [spelling])
+  }
+
+  SheetValley { team, flora }
+}
+
+// A village's field sheet, as Fritz downloads it.
+pub fn Team.field_sheet(self, village: Str) -> Text {
+  @fritz.get("/field-sheet/{@id(village)}").body
+}
+
 // The CSV's rows, after its headings.
 pub fn sheet_rows(client: TestClient) -> List<Text> {
   client.get("/word-list.csv").body.replace(`"`, "").lines()[1..].map(row => Text(row))

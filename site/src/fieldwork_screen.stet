@@ -1,4 +1,5 @@
 // The gaps that are most worth filling, in the whole valley or in the village where someone is.
+import icons { Icon }
 import extra/data_table/pagination { Pagination }
 import ../../src/fieldwork { Agenda, OpenQuestion }
 import ../../src/word_list
@@ -27,7 +28,14 @@ view FieldworkScreen(village: Text? = none, edit page: Int = 1) at "/fieldwork" 
           "{@agenda.gap_count.with_noun("question has", "questions have")} no answer. Those that would add most to the chart come first."
         </p>
       </hgroup>
-      <a class="button" href="/fieldwork/notebook">"Your notebook"</a>
+      <div class="row">
+        if @place is some(place) {
+          <a class="button" href="/field-sheet/{place.id}" download="{place.name}.csv">
+            <Icon name={icons.download}/>"Download sheet"
+          </a>
+        }
+        <a class="button" href="/fieldwork/notebook">"Your notebook"</a>
+      </div>
     </header>
     <div class="fieldwork">
       <VillagePicker agenda={@agenda} chosen={village}/>
