@@ -10,6 +10,7 @@ import ./main { play }
 import ./people { invited }
 import ./rows { Wording }
 import ./team { Team }
+import ./field_sheets
 import ./villages
 import ./meanings
 import ./grouping
@@ -96,7 +97,7 @@ const not_for_readers = """
   """
 
 const not_for_fieldworkers: Text =
-  "{not_for_readers} /_calls/answers/* /_calls/fieldwork/* /field-sheet/*"
+  "{not_for_readers} /_calls/answers/* /_calls/fieldwork/* /_calls/field_sheets/* /field-sheet/*"
 
 // This is called for each of two users, on one server.
 fn set_up_users(name: Str) -> Customer {
@@ -136,6 +137,8 @@ fn do_some_work(editor: TestClient, name: Str) {
 
   grouped = words.moved(words.moved(Map(), "{name}i", name), "{name}li", name)
   editor.send(Server.grouping.regroup(meaning_id, Seen.of(words.Grouping()), grouped))
+  sheet = "Village,Meaning,Spelling\n{name},{name},{name}ji"
+  _ = editor.send(Server.field_sheets.preview(sheet.bytes))
   neighbor_id = editor.send(Server.villages.add("Lower {name}"))
   _ = editor.send(Server.boundaries.evidence(village_id, neighbor_id))
 }

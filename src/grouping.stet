@@ -15,7 +15,9 @@ import ./villages
 
 // Two answers have the same spelling if they differ only in what nobody can see: the spaces around
 // them, or whether an accent was typed apart from its letter. Case counts, as it may mark a sound.
-pub fn spelling_of(entry: Entry) -> Text { unicode.nfc(unicode.trim(entry.spelling)) }
+pub fn as_compared(written: Str) -> Text { unicode.nfc(unicode.trim(written)) }
+
+pub fn spelling_of(entry: Entry) -> Text { as_compared(entry.spelling) }
 
 pub fn counted_entries(db: State, meaning_id: Str) -> List<Entry> {
   claim every entry: Entry {

@@ -7,6 +7,7 @@ import ./answers
 import ./asides
 import ./boundaries
 import ./download
+import ./field_sheets
 import ./fieldwork
 import ./grouping
 import ./meanings
@@ -37,6 +38,9 @@ pub fn add(edit router: backend.Router) {
   sample.add_routes(edit router)
   villages.add_routes(edit router)
   word_list.add_routes(edit router)
+
+  // A sheet's file grows by a third in JSON.
+  router.with(http.Options { max_body: 3_000_000 }, group => field_sheets.add_routes(edit group))
   download.add_downloads(edit router)
   backend.add_sign_out(edit router, database)
   router.background(() => account_mail.send_codes(database))

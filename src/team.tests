@@ -3,9 +3,11 @@
 import calls { Seen }
 import server/scenarios { TestClient }
 import ./answers { Heard, Question }
+import ./field_sheets
 import ./grouping
 import ./meanings { Wording }
 import ./people { invited }
+import ./sheet_preview { Finding }
 import ./villages
 
 pub data Team { eva: TestClient, fritz: TestClient, ids: Map<Text, Text> = Map() }
@@ -117,6 +119,20 @@ pub fn SheetValley.new() -> SheetValley {
   }
 
   SheetValley { team, flora }
+}
+
+pub const rosa_csv = """
+  \u{feff}Village;Meaning;Spelling;Note
+  ried;BUTTER;Anke;Rosa, 81
+  Ried;butter;Ankä
+  Ried;child;'s Chind;
+  Berg;child;-;Didn't know
+  Au;child;;
+  """
+
+// Each listed row's number, and what the preview makes of it.
+pub fn findings(sender: TestClient, file: [u8]) -> List<(Int, Finding)> {
+  sender.send(Server.field_sheets.preview(file)).map(it => (it.number, it.finding))
 }
 
 // A village's field sheet, as Fritz downloads it.

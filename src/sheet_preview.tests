@@ -1,0 +1,110 @@
+import server/scenarios { TestClient }
+import ./account { joined, signed_in }
+import ./answers { Heard }
+import ./asides
+import ./field_sheets
+import ./main { play }
+import ./team { SheetValley, Team, findings, rosa_csv }
+
+with scenarios
+
+test "each row is listed under today's names, unless its spelling and note are blank" {
+  play(() => {
+    team = SheetValley().team
+    rows = team.fritz.send(Server.field_sheets.preview(rosa_csv))
+    expect rows.map(it => "{it.number}|{it.village.name}|{it.meaning.name}|{it.spelling}|{it.note}")
+      == [
+        "2|Ried|butter|Anke|Rosa, 81",
+        "3|Ried|butter|Ankä|",
+        "4|Ried|child|'s Chind|",
+        "5|Berg|child|-|Didn't know",
+      ]
+    expect rows.map(it => it.finding) == [:new, :new, :new, :no_spelling]
+    expect team.fritz.send(Server.answers.mine()).is_empty()
+    expect findings(team.fritz, team.field_sheet("Au")).is_empty()
+  })
+}
+
+test "only the team previews a sheet" {
+  play(() => {
+    team = SheetValley().team
+    expect findings(each(copy team.eva, signed_in("admin")), rosa_csv).size == 4
+    expect findings(joined("rita"), rosa_csv) fails e and e.kind is :forbidden
+  })
+}
+
+test "a problem has its reasons, and comes before any other finding" {
+  play(() => {
+    team = SheetValley().team
+    team.eva.send(Server.meanings.set_aside(team.id("child"), true))
+    team.eva.send(Server.villages.set_aside(team.id("Au"), true))
+    sheet = """
+      spelling,MEANING,Village,Note
+      Anke,butter,Ried,
+      Anke,butter,Reid,
+      Chind,child,Ried,
+      {"ä".repeat(81)},butter,Ried,
+      Anke,butter,Ried,{"ä".repeat(501)}
+      Anke,butter,Berg,Rosa, 81
+      ,butter,Reid,
+      -,cheese,Au,
+      Anke,butter,Ried,,
+      {"ä".repeat(80)},butter,Ried,{"ä".repeat(500)}
+      """
+    expect findings(team.fritz, sheet) == [
+      (2, :new),
+      (3, :problem([:unknown_village])),
+      (4, :problem([:meaning_aside])),
+      (5, :problem([:long_spelling])),
+      (6, :problem([:long_note])),
+      (7, :problem([:extra_cells])),
+      (9, :problem([:village_aside, :unknown_meaning])),
+      (10, :problem([:extra_cells])),
+      (11, :new),
+    ]
+  })
+}
+
+fn finding_of(sender: TestClient, spelling: Str, note: Str) -> Finding? {
+  sheet = "Village;Meaning;Spelling;Note\nRied;butter;{spelling};{note}"
+  findings(sender, sheet).first().map(it => it.1)
+}
+
+test "a blank, a dash or a question mark is no spelling" {
+  play(() => {
+    fritz = SheetValley().team.fritz
+    for spelling in ["", " ", "\u{ad}", "-", "–", "?", " ? ", "-\u{200b}"] {
+      expect finding_of(fritz, spelling, "Unsure") == :no_spelling
+    }
+
+    for spelling in ["-li", "Anke?", "??", "'-"] { expect finding_of(fritz, spelling, "") == :new }
+    expect finding_of(fritz, "\u{200b}", "\u{ad} ") is none
+  })
+}
+
+test "a row repeats an answer of the sender's own, if its spelling and its note are the same" {
+  play(() => {
+    SheetValley { team, flora } = SheetValley()
+    team.record("Ried", "butter", "Anka\u{308} ", note: " Ro\u{308}si")
+    team.record("Ried", "butter", "Schmalz", note: "\u{200b}")
+    team.record("Au", "butter", "Aichu")
+    team.record("Ried", "child", "Aichu")
+    for (spelling, note) in [(" Ankä", "Rösi "), ("Schmalz", ""), ("Schmalz", "\u{200b}")] {
+      expect finding_of(team.fritz, spelling, note) == :repeat
+      expect finding_of(flora, spelling, note) == :new
+    }
+
+    for (spelling, note) in [("ankä", "Rösi"), ("Ankä", "rösi"), ("Ankä", ""), ("Aichu", "")] {
+      expect finding_of(team.fritz, spelling, note) == :new
+    }
+  })
+}
+
+test "a row repeats an earlier one, however each names its village" {
+  play(() => {
+    sheet =
+      "Village,Meaning,Spelling\nAu,butter,Ankä\nAU,butter,Anka\u{308}\nAu,child,-\nAu,child,-"
+    expect findings(SheetValley().team.fritz, sheet)
+      == [(2, :new), (3, :repeat), (4, :no_spelling), (5, :no_spelling)]
+  })
+}
