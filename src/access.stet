@@ -57,3 +57,13 @@ pub fn reason(db: State, user: User, answer_id: Str) -> Reason? {
   stored = try db.reasons.get(answer_id)
   stored.read(private_rows.read_as(stored.owner))
 }
+
+// A sheet's file may be named after the speaker, so only its sender sees that name.
+pub fn file_name(db: State, user: User, sheet_id: Str) -> Text? {
+  claim if result is not none { db.file_names.row(sheet_id)?.owner == user.id }
+  claim if user.role <= Role.reader.rank() { result is none }
+
+  if not may_do(user, :fieldwork) { return none }
+  stored = try db.file_names.get(sheet_id)
+  stored.read(private_rows.read_as(user.id))
+}

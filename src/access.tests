@@ -9,7 +9,7 @@ import ./asides
 import ./main { play }
 import ./people { invited }
 import ./rows { Wording }
-import ./team { Team }
+import ./team { Team, confirmation, send_sheet }
 import ./field_sheets
 import ./villages
 import ./meanings
@@ -66,6 +66,9 @@ test "nothing that a reader is sent depends on a field note" with scenarios {
         note: "Rosa, 81",
       })),
     )
+
+    guess = confirmation(team.eva, "Village;Meaning;Spelling;Note\nAu;butter;Anke;Rosa, 81")
+    for outsider in [copy rita, anonymous()] { _ = outsider.post_call(guess) }
   })
 }
 
@@ -83,10 +86,27 @@ test "nothing that a reader is sent depends on why an answer was set aside" with
 
     guess = Seen.of(SetAside { answer_id: id, by: "eva", reason: "Wrong village" })
     order = ["Au", "Ried"].map(name => team.id(name))
+    confirming = confirmation(team.eva, "Village,Meaning,Spelling\nAu,butter,Anke")
     for outsider in [copy rita, anonymous()] {
+      _ = outsider.post_call(confirming)
       _ = outsider.post_call(Server.asides.bring_back(guess))
       _ = outsider.post_call(Server.villages.reorder(Seen.of(order), order))
     }
+  })
+}
+
+test "nothing that anyone else is sent depends on a sheet's file name" with scenarios {
+  set_time_limit(5m)
+  two_worlds.run(play, worlds => {
+    (team, rita) = (Team(["Au", "Ried"], ["butter"]), joined("rita"))
+    (flora, _) = invited("flora", :fieldworker)
+    sheet = "Village,Meaning,Spelling\nAu,butter,Anke"
+    _ = worlds.secretly_either(
+      owner: team.fritz,
+      outsiders: [rita, flora, signed_in("admin")],
+      () => team.fritz.post_call(confirmation(team.fritz, sheet, "rosa.csv")),
+      () => team.fritz.post_call(confirmation(team.fritz, sheet, "hans.csv")),
+    )
   })
 }
 
@@ -138,7 +158,7 @@ fn do_some_work(editor: TestClient, name: Str) {
   grouped = words.moved(words.moved(Map(), "{name}i", name), "{name}li", name)
   editor.send(Server.grouping.regroup(meaning_id, Seen.of(words.Grouping()), grouped))
   sheet = "Village,Meaning,Spelling\n{name},{name},{name}ji"
-  _ = editor.send(Server.field_sheets.preview(sheet.bytes))
+  send_sheet(editor, sheet, "{name}.csv")
   neighbor_id = editor.send(Server.villages.add("Lower {name}"))
   _ = editor.send(Server.boundaries.evidence(village_id, neighbor_id))
 }

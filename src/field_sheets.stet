@@ -1,6 +1,10 @@
 // A fieldworker brings back a whole interview as a spreadsheet. download.stet has the empty sheet.
-import server/backend { User }
+import calls { Seen }
+import server/backend { Tx, User }
+import server/private_rows { Private }
 import ./access
+import ./answers { Heard }
+import ./rows { Sheet }
 import ./sheet_file
 import ./sheet_preview { PreviewRow }
 import ./state { State }
@@ -10,4 +14,60 @@ import ./state { State }
 export query preview(user: User, db: State, file: List<u8>) -> List<PreviewRow> {
   access.permit(user, :fieldwork)
   sheet_preview.rows_for(db, user, sheet_file.read_rows(file))
+}
+
+// `seen` is the preview that the sender confirmed. This returns the sheet's id.
+export mutation record(
+  user: User,
+  edit db: State,
+  edit tx: Tx,
+  file_name: Text,
+  file: List<u8>,
+  seen: Seen<List<PreviewRow>>,
+) -> Text {
+  access.permit(user, :fieldwork)
+  previewed = sheet_preview.rows_for(db, user, sheet_file.read_rows(file))
+  seen.check_unchanged(previewed, "The preview has changed, so nothing was saved this time.")
+  if previewed.any(row => row.finding is :problem(_)) {
+    fail calls.invalid("Mend that sheet's problems first.")
+  }
+
+  new_rows = previewed.filter(row => row.finding is :new)
+  if new_rows.is_empty() { fail calls.invalid("That sheet has nothing to record.") }
+  answer_ids = write_down_all(edit db, edit tx, new_rows)
+  id = tx.new_id()
+  db.sheets.insert((user.id, id), Sheet { recorded_at: tx.now, answer_ids })
+  db.file_names.insert(id, Private(user.id, file_name))
+  id
+}
+
+fn write_down_all(edit db: State, edit tx: Tx, new_rows: [PreviewRow]) -> List<Text> {
+  var ids = List<Text>()
+  for row in new_rows {
+    asked = row.question() else panic("a new row has a village and a meaning")
+    heard = Heard { spelling: row.spelling, note: row.note }
+    ids.push(answers.write_down(edit db, edit tx, asked, heard))
+  }
+
+  ids
+}
+
+// ## In the notebook
+
+pub data ListedSheet { key id: Text, file_name: Text, recorded_at: Moment, answer_count: Int }
+
+// The user's own sheets, newest first.
+export query mine(user: User, db: State) -> List<ListedSheet> {
+  access.permit(user, :fieldwork)
+  newest_first = db.sheets.all().under(user.id).reversed()
+  newest_first.map(row => listed(db, user, row.key().1, row.value()))
+}
+
+fn listed(db: State, user: User, id: Str, sheet: Sheet) -> ListedSheet {
+  ListedSheet {
+    id,
+    file_name: access.file_name(db, user, id) else panic("a sheet is saved with its name"),
+    recorded_at: sheet.recorded_at,
+    answer_count: sheet.answer_ids.size,
+  }
 }

@@ -18,8 +18,9 @@ import ./privacy  // so that its claims are proved
 import ./routes
 import ./state { database }
 
-// Nothing else can look inside a saved field note, or the reason for setting an answer aside.
-claim never uses private_rows.read_as except [access.field_note, access.reason]
+// Nothing else can look inside a saved field note, the reason for setting an answer aside, or the
+// name of a sheet's file.
+claim never uses private_rows.read_as except [access.field_note, access.reason, access.file_name]
 
 fn main() {
   system.private_file_modes()  // so that this machine's other users can't read what it saves

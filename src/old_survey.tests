@@ -15,7 +15,8 @@ import ./grouping
 import ./main { play_on }
 import ./meanings { Wording }
 import ./people
-import ./team { Team }
+import ./sheet_preview
+import ./team { Team, findings, send_sheet }
 import ./villages
 import ./word_list
 import ./fieldwork
@@ -148,5 +149,20 @@ test "an editor sets an old survey's blank answer aside, which opens its gap" wi
     expect tab.count(css(".no-answer")) == 4
     gaps = team.fritz.send(Server.fieldwork.agenda(team.id("Au"), 1)).questions
     expect gaps.any(it => it.question.gloss == "apple core")
+  })
+}
+
+test "a sheet's row goes to an old survey's twin only by its exact name" {
+  play_old_survey(team => {
+    sheet = "Village,Meaning,Spelling\nRied,apple core,Bätzi\nRied,apple  core,Gröibschi"
+    expect findings(team.fritz, "{sheet}\nRied,Apple core,Bätzi\nau,butter,Anke\n,butter,Anke")[2..]
+      == [
+        (4, :problem([:twin_meanings])),
+        (5, :problem([:twin_villages])),
+        (6, :problem([:unknown_village])),
+      ]
+    send_sheet(team.fritz, sheet)
+    expect team.fritz.send(Server.answers.mine())[..2].map(it => it.asked.meaning_id)
+      == [team.id("apple  core"), team.id("apple core")]
   })
 }

@@ -1,6 +1,6 @@
-// Proves that a reader gets the same replies and refusals whatever the field notes and the reasons
-// for setting answers aside are, and whether or not there are any. Nothing calls this code. Add a
-// function for each new query that readers may use.
+// Proves that a reader gets the same replies and refusals whatever the field notes, the reasons
+// for setting answers aside and the sheets' file names are, and whether or not there are any.
+// Nothing calls this code. Add a function for each new query that readers may use.
 import server/backend { User }
 import server/private_rows { Private }
 import server/store
@@ -13,6 +13,7 @@ import ./word_list
 pub data Notes {
   field_notes: store.Table<Text, Private<FieldNote>>,
   reasons: store.Table<Text, Private<Reason>>,
+  file_names: store.Table<Text, Private<Text>>,
 }
 
 type Outcome<T, E> = replied(T) | refused(E)
@@ -24,6 +25,7 @@ fn outcome<T: Owned, E>(ask: fn() -> T fails E) -> Outcome<T, E> {
 fn with_notes(take db: State, take notes: Notes) -> State {
   db.field_notes = notes.field_notes
   db.reasons = notes.reasons
+  db.file_names = notes.file_names
   db
 }
 

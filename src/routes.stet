@@ -39,8 +39,8 @@ pub fn add(edit router: backend.Router) {
   villages.add_routes(edit router)
   word_list.add_routes(edit router)
 
-  // A sheet's file grows by a third in JSON.
-  router.with(http.Options { max_body: 3_000_000 }, group => field_sheets.add_routes(edit group))
+  // Recording a sheet sends its file and its preview. At worst, those take 21 MB as JSON.
+  router.with(http.Options { max_body: 24_000_000 }, group => field_sheets.add_routes(edit group))
   download.add_downloads(edit router)
   backend.add_sign_out(edit router, database)
   router.background(() => account_mail.send_codes(database))

@@ -59,3 +59,8 @@ pub fn Answer.counts(self) -> Bool { not @is_withdrawn and @set_aside_by is none
 
 pub type Reason = Text
   where not naming.is_blank(it) and it.char_count() <= 200, "Give a reason of up to 200 characters."
+
+// ## Field sheets
+
+// `answer_ids` are the answers that it added, in its order. Their corrections aren't among them.
+pub data Sheet { recorded_at: Moment, answer_ids: List<Text> }

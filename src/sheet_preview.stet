@@ -4,7 +4,7 @@ import ../share/naming
 import ./access
 import ./grouping
 import ./meanings
-import ./rows { FieldNote, Spelling }
+import ./rows { FieldNote, Question }
 import ./sheet_file { WrittenRow }
 import ./sheet_names { Directory, Match }
 import ./state { State }
@@ -34,6 +34,11 @@ pub data PreviewRow {
   spelling: Text,
   note: Text,
   finding: Finding,
+}
+
+pub fn PreviewRow.question(self) -> Question? {
+  (village_id, meaning_id) = (try @village.id, try @meaning.id)
+  Question { village_id, village: @village.name, meaning_id, gloss: @meaning.name }
 }
 
 // These keep the sheet's order.

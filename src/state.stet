@@ -6,7 +6,7 @@ import server/saved_state
 import server/store
 import ../share/words { Headword }
 import ./roles { Role }
-import ./rows { Answer, FieldNote, Meaning, Reason, UserName, Village }
+import ./rows { Answer, FieldNote, Meaning, Reason, Sheet, UserName, Village }
 import ./soundness { is_sound }
 
 pub type State {
@@ -18,6 +18,8 @@ pub type State {
   pub field_notes: store.Table<Text, Private<FieldNote>> = store.Table(),  // by the answer's id
   pub reasons: store.Table<Text, Private<Reason>> = store.Table(),  // by the id of what's set aside
   pub words: store.Table<(Text, Text), Headword> = store.Table(),  // by meaning id and spelling
+  pub sheets: store.Table<(Text, Text), Sheet> = store.Table(),  // by its sender's id and its own
+  pub file_names: store.Table<Text, Private<Text>> = store.Table(),  // by the sheet's id
 }
 
 pub State is store.Tables
@@ -54,7 +56,8 @@ pub State is saved_state.Stored {
 
   // This runs after every change. If a rule is broken, nothing is saved.
   fn rules(before: State, after: State, edit tx: saved_state.Tx) {
-    State { names, villages, meanings, answers, field_notes, reasons, words } = after
+    State { names, villages, meanings, answers, field_notes, reasons, words, sheets, file_names } =
+      after
 
     only_own_name = names.all_changes(before.names, (member_id, _, _) => member_id == tx.user_id)
     tx.guard_rule(
@@ -125,6 +128,19 @@ pub State is saved_state.Stored {
 
     kept_notes = tx.keeps_rule("a note is never added to an earlier answer", came_with_answer)
     proved require kept_notes
+
+    is_own_new_sheet = sheets.all_changes(before.sheets, (key, old_sheet, _) => {
+      old_sheet is none and key.0 == tx.user_id and tx.role >= Role.fieldworker.rank()
+    })
+      and file_names.all_changes(before.file_names, (_, old_name, name) => {
+        old_name is none and name?.owner == tx.user_id
+      })
+
+    kept_sheets = tx.keeps_rule(
+      "a fieldworker records a sheet in their own name, and it's never altered",
+      is_own_new_sheet,
+    )
+    proved require kept_sheets
 
     // No route relies on `invariants` to stop it, or adds a look-alike or a blank.
     if not tx.skips_proof {

@@ -15,8 +15,12 @@ fn sample_state() -> State {
   sample.reasons.insert("aside", Private("eva", "Wrong village"))
   sample.field_notes.insert("1", Private("fritz", "Rosa, 81"))
   sample.words.insert(("butter", "Anke"), "Anke")
+  sample.sheets.insert(("fritz", "rosa"), sheet_of(["1"]))
+  sample.file_names.insert("rosa", Private("fritz", "rosa.csv"))
   sample
 }
+
+fn sheet_of(answer_ids: [Text]) -> Sheet { Sheet { recorded_at: Moment.epoch(), answer_ids } }
 
 fn answer_by(
   author_id: Str,
@@ -125,6 +129,18 @@ test "a reason only changes as its answer is set aside or brought back" {
   id = each("1", "aside")
   expect not is_allowed("eva", :admin, db => db.reasons.put(id, Private("eva", "Unsure")))
   expect not is_allowed("eva", :admin, db => db.reasons.remove("aside"))
+}
+
+test "a fieldworker records a sheet in their own name, and it's never altered" {
+  (sheet, name) = (sheet_of(["2"]), Private("fritz", Text("hans.csv")))
+  expect is_allowed("fritz", :fieldworker, db => db.sheets.put(("fritz", "hans"), sheet))
+  expect is_allowed("fritz", :fieldworker, db => db.file_names.put("hans", name))
+  expect not is_allowed("fritz", :reader, db => db.sheets.put(("fritz", "hans"), sheet))
+  expect not is_allowed("ada", :admin, db => db.sheets.put(("fritz", "hans"), sheet))
+  expect not is_allowed("ada", :admin, db => db.file_names.put("hans", name))
+  expect not is_allowed("fritz", :admin, db => db.sheets.put(("fritz", "rosa"), sheet))
+  expect not is_allowed("fritz", :admin, db => db.sheets.remove(("fritz", "rosa")))
+  expect not is_allowed("fritz", :admin, db => db.file_names.put("rosa", name))
 }
 
 test "an answer's village and meaning exist, and go on existing" {

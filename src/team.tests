@@ -1,6 +1,6 @@
 // A survey with an editor and a fieldworker, which scenes begin from. Its methods go by the names
 // of villages and meanings, and make the calls that the page would.
-import calls { Seen }
+import calls { ExportCall, Seen }
 import server/scenarios { TestClient }
 import ./answers { Heard, Question }
 import ./field_sheets
@@ -133,6 +133,16 @@ pub const rosa_csv = """
 // Each listed row's number, and what the preview makes of it.
 pub fn findings(sender: TestClient, file: [u8]) -> List<(Int, Finding)> {
   sender.send(Server.field_sheets.preview(file)).map(it => (it.number, it.finding))
+}
+
+// Previews a sheet, and returns the call that would confirm it.
+pub fn confirmation(sender: TestClient, file: [u8], name: Str = "rosa.csv") -> ExportCall<Text> {
+  Server.field_sheets.record(name, file, Seen.of(sender.send(Server.field_sheets.preview(file))))
+}
+
+// Previews a sheet and records it, and returns its id.
+pub fn send_sheet(sender: TestClient, file: [u8], name: Str = "rosa.csv") -> ignorable Text {
+  sender.send(confirmation(sender, file, name))
 }
 
 // A village's field sheet, as Fritz downloads it.

@@ -1,0 +1,145 @@
+import calls { Edit }
+import tasks
+import server/scenarios { TestClient }
+import ./account { joined, signed_in }
+import ./asides
+import ./boundaries
+import ./fieldwork
+import ./main { play }
+import ./meanings { Wording }
+import ./team { SheetValley, Team, confirmation, findings, rosa_csv, send_sheet }
+import ./villages
+import ./word_list
+
+with scenarios
+
+// Their answers, oldest first. Those that are withdrawn are in brackets.
+fn notebook(author: TestClient) -> List<Text> {
+  oldest_first = author.send(Server.answers.mine()).reversed()
+  oldest_first.map(it => if it.is_withdrawn { "({it.heard.spelling})" } else { it.heard.spelling })
+}
+
+fn id_of(author: TestClient, spelling: Str) -> Text {
+  author.send(Server.answers.mine()).first_where(it => it.heard.spelling == spelling)?.id
+    else panic("not in the notebook")
+}
+
+fn sheets_of(sender: TestClient) -> List<(Text, Int)> {
+  sender.send(Server.field_sheets.mine()).map(it => (it.file_name, it.answer_count))
+}
+
+fn differences(team: Team) -> List<Int> {
+  team.eva.send(Server.boundaries.valley()).boundaries.map(it => it.tally.different)
+}
+
+test "each new row becomes an ordinary answer, in the sheet's order" {
+  play(() => {
+    SheetValley { team, flora } = SheetValley()
+    send_sheet(team.fritz, rosa_csv)
+    recorded = team.fritz.send(Server.answers.mine()).reversed()
+    expect recorded.map(it => (it.asked, it.heard)) == [
+      (team.question("Ried", "butter").value, Heard { spelling: "Anke", note: "Rosa, 81" }),
+      (team.question("Ried", "butter").value, Heard { spelling: "Ankä" }),
+      (team.question("Ried", "child").value, Heard { spelling: "'s Chind" }),
+    ]
+    expect recorded.all(it => it.author == "fritz") and differences(team) == [0, 1]
+    gaps = flora.send(Server.fieldwork.agenda(none, 1)).questions.map(it => it.question)
+    expect gaps.map(it => "{it.gloss} in {it.village}").sorted() == ["child in Au", "child in Berg"]
+
+    rita = joined("rita")
+    earlier = rita.send(Server.word_list.whole()).earlier
+    expect earlier.asked_as.is_empty() and earlier.recorded_as.is_empty()
+    expect not rita.post_call(Server.word_list.one(team.id("butter"))).contains("Rosa")
+    expect sheets_of(team.fritz) == [("rosa.csv", 3)] and sheets_of(flora).is_empty()
+  })
+}
+
+test "a sheet doesn't add an answer again, though it's withdrawn, corrected or set aside" {
+  play(() => {
+    SheetValley { team, flora } = SheetValley()
+    fritz = team.fritz
+    send_sheet(fritz, rosa_csv)
+    fritz.send(Server.answers.set_withdrawn(id_of(fritz, "Ankä"), true))
+    _ = fritz.send(Server.answers.correct(id_of(fritz, "'s Chind"), Heard { spelling: "Chind" }))
+    team.eva.send(Server.asides.set_aside(id_of(fritz, "Anke"), "Unsure"))
+    expect findings(fritz, rosa_csv).map(it => it.1) == [:repeat, :repeat, :repeat, :no_spelling]
+    expect send_sheet(fritz, rosa_csv) fails e and e.message.contains("nothing to record")
+    expect findings(flora, rosa_csv).map(it => it.1) == [:new, :new, :new, :no_spelling]
+
+    longer = "{rosa_csv}\nRied;butter;Anke;Hans\nRied;butter;Anke;Hans"
+    expect findings(fritz, longer)[4..] == [(7, :new), (8, :repeat)]
+    send_sheet(fritz, longer, "hans.csv")
+    expect notebook(fritz) == ["Anke", "(Ankä)", "('s Chind)", "Chind", "Anke"]
+    expect sheets_of(fritz) == [("hans.csv", 1), ("rosa.csv", 3)]
+
+    // By hand, an answer may still be repeated.
+    team.record("Ried", "butter", "Anke", note: "Hans")
+    expect notebook(fritz).size == 6
+  })
+}
+
+test "a call that skips the page records nothing from a reader, or from a sheet with a problem" {
+  play(() => {
+    team = SheetValley().team
+    expect joined("rita").send(confirmation(team.fritz, rosa_csv)) fails e and e.kind is :forbidden
+    faulty = "{rosa_csv}\nReid;butter;Anke"
+    expect send_sheet(team.fritz, faulty) fails e and e.message.contains("problems")
+    without_it = Seen.of(team.fritz.send(Server.field_sheets.preview(rosa_csv)))
+    expect team.fritz.send(Server.field_sheets.record("rosa.csv", faulty.bytes, without_it)) fails e
+      and e.code == "changed_elsewhere"
+    expect notebook(team.fritz).is_empty() and sheets_of(team.fritz).is_empty()
+  })
+}
+
+fn rename(team: Team, village: Str, from: Str, to: Str) {
+  _ = team.eva.send(Server.villages.rename(team.id(village), Edit.of(from, to)))
+}
+
+type Meanwhile = new_case | swapped_names | meaning_aside | recorded_by_hand
+
+test "nothing is saved if the preview would be different by then" {
+  play(() => {
+    team = SheetValley().team
+    confirming = confirmation(team.fritz, rosa_csv)
+    match each(Meanwhile.all) {
+      :new_case => rename(team, "Ried", "Ried", "RIED")
+      :swapped_names => {
+        rename(team, "Ried", "Ried", "Matt")
+        rename(team, "Au", "Au", "Ried")
+      }
+      :meaning_aside => team.eva.send(Server.meanings.set_aside(team.id("child"), true))
+      :recorded_by_hand => team.record("Ried", "butter", "Ankä")
+    }
+
+    before = notebook(team.fritz)
+    expect team.fritz.send(confirming) fails e and e.code == "changed_elsewhere"
+    expect notebook(team.fritz) == before and sheets_of(team.fritz).is_empty()
+  })
+}
+
+test "a sheet that's confirmed twice at once is recorded once, and a colleague's is no obstacle" {
+  play(() => {
+    SheetValley { team, flora } = SheetValley()
+    senders = [copy team.fritz, copy team.fritz, copy flora]
+    confirming = confirmation(team.fritz, rosa_csv)
+    simulate(only: [], () => {
+      replies = tasks.map_index(3, i => senders[i].post_call(confirming))
+      expect replies[..2].count(reply => reply.contains("The preview has changed")) == 1
+      expect notebook(team.fritz) == ["Anke", "Ankä", "'s Chind"]
+      expect notebook(flora) == ["Anke", "Putter", "Anke", "Ankä", "'s Chind"]
+      expect sheets_of(team.fritz) == [("rosa.csv", 3)] and sheets_of(flora) == [("rosa.csv", 3)]
+    })
+  })
+}
+
+test "a downloaded name fits though it was given a ', and a spelling keeps its own" {
+  play(() => {
+    team = Team(["Ried"], ["-li"])
+    sheet = team.field_sheet("Ried").replace(`"`, "")
+    expect sheet.lines()[1] == "Ried,'-li,,,,"
+    spelling = each("-li", "'-li")
+    send_sheet(team.fritz, sheet.replace("'-li,,,,", "'-li,,,{spelling},"))
+    expect team.fritz.send(Server.answers.mine()).map(it => (it.asked.gloss, it.heard))
+      == [("-li", Heard { spelling })]
+  })
+}
