@@ -10,7 +10,6 @@ import ./main { play }
 import ./people { invited }
 import ./rows { Wording }
 import ./team { Team, confirmation, send_sheet }
-import ./field_sheets
 import ./villages
 import ./meanings
 import ./grouping

@@ -15,7 +15,6 @@ import ./grouping
 import ./main { play_on }
 import ./meanings { Wording }
 import ./people
-import ./sheet_preview
 import ./team { Team, findings, send_sheet }
 import ./villages
 import ./word_list

@@ -1,7 +1,6 @@
 import server/scenarios { TestClient }
 import ./account { joined, signed_in }
 import ./answers { Heard }
-import ./asides
 import ./field_sheets
 import ./main { play }
 import ./team { SheetValley, Team, findings, rosa_csv }

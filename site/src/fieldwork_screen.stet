@@ -5,6 +5,7 @@ import ../../src/fieldwork { Agenda, OpenQuestion }
 import ../../src/word_list
 import ./answer_forms { RecordDialog }
 import ./layout { Shell }
+import ./sheet_intake { SheetIntake }
 
 view FieldworkScreen(village: Text? = none, edit page: Int = 1) at "/fieldwork" in Shell {
   live agenda = await Server.fieldwork.agenda(village, @page)
@@ -37,6 +38,7 @@ view FieldworkScreen(village: Text? = none, edit page: Int = 1) at "/fieldwork" 
         <a class="button" href="/fieldwork/notebook">"Your notebook"</a>
       </div>
     </header>
+    <SheetIntake/>
     <div class="fieldwork">
       <VillagePicker agenda={@agenda} chosen={village}/>
       <div class="stack">

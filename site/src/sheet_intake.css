@@ -1,0 +1,1 @@
+@media (width >= 64rem) { .outcome { display: block; min-width: 16rem } }
