@@ -6,7 +6,7 @@ import server/backend { User }
 import server/http { SignedIn }
 import server/private_rows
 import ./roles { Role }
-import ./rows { Answer, FieldNote, Reason }
+import ./rows { Answer, FieldNote, Reason, Sheet }
 import ./state { State }
 
 pub table Job | least_role: Role | refusal: Str {
@@ -33,6 +33,11 @@ pub fn own_answer(db: State, user: User, id: Str) -> Answer {
   }
 
   answer
+}
+
+pub fn own_sheet(db: State, user: User, id: Str) -> Sheet {
+  permit(user, :fieldwork)
+  db.sheets.get((user.id, id)) else fail calls.not_found("That sheet isn't in your notebook.")
 }
 
 // Whether a meaning's screen has this answer. One that's set aside stays within the team.

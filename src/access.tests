@@ -10,6 +10,7 @@ import ./main { play }
 import ./people { invited }
 import ./rows { Wording }
 import ./team { Team, confirmation, send_sheet }
+import ./field_sheets
 import ./villages
 import ./meanings
 import ./grouping
@@ -157,7 +158,9 @@ fn do_some_work(editor: TestClient, name: Str) {
   grouped = words.moved(words.moved(Map(), "{name}i", name), "{name}li", name)
   editor.send(Server.grouping.regroup(meaning_id, Seen.of(words.Grouping()), grouped))
   sheet = "Village,Meaning,Spelling\n{name},{name},{name}ji"
-  send_sheet(editor, sheet, "{name}.csv")
+  sheet_id = send_sheet(editor, sheet, "{name}.csv")
+  editor.send(Server.field_sheets.withdraw(sheet_id))
+  editor.send(Server.field_sheets.restore(sheet_id))
   neighbor_id = editor.send(Server.villages.add("Lower {name}"))
   _ = editor.send(Server.boundaries.evidence(village_id, neighbor_id))
 }

@@ -106,7 +106,11 @@ export mutation set_withdrawn(user: User, edit db: State, id: Text, is_withdrawn
   claim if succeeds { db.answers.row(id)?.is_withdrawn == is_withdrawn }
   claim if succeeds { changes_only(old db, db, id, id) }
 
-  db.answers.put(id, Answer { ..access.own_answer(db, user, id), is_withdrawn })
+  db.answers.put(id, Answer {
+    ..access.own_answer(db, user, id),
+    is_withdrawn,
+    went_with_sheet: false,
+  })
 }
 
 pub fn open_question(db: State, village_id: Str, meaning_id: Str) -> Question {

@@ -4,7 +4,7 @@ import server/backend { Tx, User }
 import server/private_rows { Private }
 import ./access
 import ./answers { Heard }
-import ./rows { Sheet }
+import ./rows { Answer, Sheet }
 import ./sheet_file
 import ./sheet_preview { PreviewRow }
 import ./state { State }
@@ -54,7 +54,14 @@ fn write_down_all(edit db: State, edit tx: Tx, new_rows: [PreviewRow]) -> List<T
 
 // ## In the notebook
 
-pub data ListedSheet { key id: Text, file_name: Text, recorded_at: Moment, answer_count: Int }
+pub data ListedSheet {
+  key id: Text,
+  file_name: Text,
+  recorded_at: Moment,
+  answer_count: Int,
+  can_withdraw: Bool,
+  can_restore: Bool,
+}
 
 // The user's own sheets, newest first.
 export query mine(user: User, db: State) -> List<ListedSheet> {
@@ -64,10 +71,29 @@ export query mine(user: User, db: State) -> List<ListedSheet> {
 }
 
 fn listed(db: State, user: User, id: Str, sheet: Sheet) -> ListedSheet {
+  added = sheet.answer_ids.map(it => db.answers.get(it) else panic("no answer is ever deleted"))
   ListedSheet {
     id,
     file_name: access.file_name(db, user, id) else panic("a sheet is saved with its name"),
     recorded_at: sheet.recorded_at,
-    answer_count: sheet.answer_ids.size,
+    answer_count: added.size,
+    can_withdraw: added.any(answer => not answer.is_withdrawn),
+    can_restore: added.any(answer => answer.went_with_sheet),
+  }
+}
+
+export mutation withdraw(user: User, edit db: State, id: Text) {
+  for answer_id in access.own_sheet(db, user, id).answer_ids {
+    answer = access.own_answer(db, user, answer_id)
+    if answer.is_withdrawn { continue }
+    db.answers.put(answer_id, Answer { ..answer, is_withdrawn: true, went_with_sheet: true })
+  }
+}
+
+export mutation restore(user: User, edit db: State, id: Text) {
+  for answer_id in access.own_sheet(db, user, id).answer_ids {
+    answer = access.own_answer(db, user, answer_id)
+    if not answer.went_with_sheet { continue }
+    db.answers.put(answer_id, Answer { ..answer, is_withdrawn: false, went_with_sheet: false })
   }
 }

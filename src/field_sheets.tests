@@ -1,6 +1,7 @@
 import calls { Edit }
 import tasks
-import server/scenarios { TestClient }
+import test_tabs { css, in_row }
+import server/scenarios { TestClient, kill, start, wait }
 import ./account { joined, signed_in }
 import ./asides
 import ./boundaries
@@ -54,7 +55,8 @@ test "each new row becomes an ordinary answer, in the sheet's order" {
   })
 }
 
-test "a sheet doesn't add an answer again, though it's withdrawn, corrected or set aside" {
+test "a sheet doesn't add an answer again, though it's withdrawn, corrected or set aside"
+    with test_tabs {
   play(() => {
     SheetValley { team, flora } = SheetValley()
     fritz = team.fritz
@@ -62,6 +64,10 @@ test "a sheet doesn't add an answer again, though it's withdrawn, corrected or s
     fritz.send(Server.answers.set_withdrawn(id_of(fritz, "Ankä"), true))
     _ = fritz.send(Server.answers.correct(id_of(fritz, "'s Chind"), Heard { spelling: "Chind" }))
     team.eva.send(Server.asides.set_aside(id_of(fritz, "Anke"), "Unsure"))
+    for (person, words) in [(copy flora, "No answer counts"), (joined("rita"), "No answer yet")] {
+      expect person.open_tab("/words/{team.id("butter")}").texts(css(".no-answer")) == [words]
+    }
+
     expect findings(fritz, rosa_csv).map(it => it.1) == [:repeat, :repeat, :repeat, :no_spelling]
     expect send_sheet(fritz, rosa_csv) fails e and e.message.contains("nothing to record")
     expect findings(flora, rosa_csv).map(it => it.1) == [:new, :new, :new, :no_spelling]
@@ -141,5 +147,79 @@ test "a downloaded name fits though it was given a ', and a spelling keeps its o
     send_sheet(team.fritz, sheet.replace("'-li,,,,", "'-li,,,{spelling},"))
     expect team.fritz.send(Server.answers.mine()).map(it => (it.asked.gloss, it.heard))
       == [("-li", Heard { spelling })]
+  })
+}
+
+// ## Taking a mistake back
+
+test "a sheet is withdrawn and restored, but for its corrections and what they replaced" {
+  play(() => {
+    team = SheetValley().team
+    (fritz, id) = (team.fritz, send_sheet(team.fritz, rosa_csv))
+    _ = fritz.send(Server.answers.correct(id_of(fritz, "'s Chind"), Heard { spelling: "Chind" }))
+    for _ in 0..each(1, 2) { fritz.send(Server.field_sheets.withdraw(id)) }
+    expect notebook(fritz) == ["(Anke)", "(Ankä)", "('s Chind)", "Chind"]
+    expect differences(team) == [0, 0]
+
+    kill()
+    start([])
+    fritz.send(Server.field_sheets.restore(id))
+    expect notebook(fritz) == ["Anke", "Ankä", "('s Chind)", "Chind"]
+    expect differences(team) == [0, 1] and sheets_of(fritz) == [("rosa.csv", 3)]
+  })
+}
+
+test "restoring a sheet leaves what its author has changed since, and what's set aside" {
+  play(() => {
+    team = SheetValley().team
+    (fritz, id) = (team.fritz, send_sheet(team.fritz, rosa_csv))
+    team.eva.send(Server.asides.set_aside(id_of(fritz, "Anke"), "Unsure"))
+    fritz.send(Server.field_sheets.withdraw(id))
+    for spelling in ["Ankä", "'s Chind"] {
+      fritz.send(Server.answers.set_withdrawn(id_of(fritz, spelling), false))
+    }
+
+    fritz.send(Server.answers.set_withdrawn(id_of(fritz, "Ankä"), true))
+    _ = fritz.send(Server.answers.correct(id_of(fritz, "'s Chind"), Heard { spelling: "Chind" }))
+    expect notebook(fritz) == ["(Anke)", "(Ankä)", "('s Chind)", "Chind"]
+    fritz.send(Server.field_sheets.restore(id))
+    expect notebook(fritz) == ["Anke", "(Ankä)", "('s Chind)", "Chind"]
+    expect differences(team) == [0, 0]
+  })
+}
+
+test "nobody else withdraws or restores a sheet" {
+  play(() => {
+    SheetValley { team, flora } = SheetValley()
+    (id, other) = (send_sheet(team.fritz, rosa_csv), each(flora, signed_in("admin")))
+    expect other.send(Server.field_sheets.withdraw(id)) fails e and e.kind is :not_found
+    team.fritz.send(Server.field_sheets.withdraw(id))
+    expect other.send(Server.field_sheets.restore(id)) fails e and e.kind is :not_found
+    expect notebook(team.fritz) == ["(Anke)", "(Ankä)", "('s Chind)"]
+  })
+}
+
+test "the notebook lists its owner's sheets, and asks before withdrawing one" with test_tabs {
+  play(() => {
+    SheetValley { team, flora } = SheetValley()
+    send_sheet(team.fritz, rosa_csv)
+    wait(24h)
+    send_sheet(team.fritz, "Village,Meaning,Spelling\nAu,child,Goof", "hans.csv")
+    tab = team.fritz.open_tab("/fieldwork/notebook")
+    expect tab.texts(css(".sheets tbody tr > *")) == [
+      "hans.csv", "Mar 2, 2027", "1", "Withdraw sheet",
+      "rosa.csv", "Mar 1, 2027", "3", "Withdraw sheet",
+    ]
+
+    tab.click(in_row("rosa.csv", "Withdraw sheet"))
+    tab.click("Cancel")
+    expect tab.count(css("del")) == 0
+    tab.click(in_row("rosa.csv", "Withdraw sheet"))
+    tab.click("Withdraw")
+    expect tab.texts(css("del")) == ["'s Chind", "Ankä", "Anke"]
+    expect tab.texts(css(".sheets tbody button")) == ["Withdraw sheet", "Restore sheet"]
+    tab.click("Restore sheet")
+    expect tab.count(css("del")) == 0 and not tab.is_visible("Restore sheet")
+    expect not flora.open_tab("/fieldwork/notebook").received_text().contains("rosa.csv")
   })
 }

@@ -52,8 +52,14 @@ pub data Question { village_id: Text, village: Text, meaning_id: Text, gloss: Te
 pub data Entry { asked: Question, spelling: Spelling, author_id: Text, recorded_at: Moment }
 
 // An answer is standing unless its author has withdrawn it. A standing answer counts unless an
-// editor has set it aside, and then `set_aside_by` is their id.
-pub data Answer { entry: Entry, is_withdrawn: Bool = false, set_aside_by: Text? = none }
+// editor has set it aside, and then `set_aside_by` is their id. `went_with_sheet` is true if it was
+// withdrawn with its sheet, and its author hasn't changed it since.
+pub data Answer {
+  entry: Entry,
+  is_withdrawn: Bool = false,
+  set_aside_by: Text? = none,
+  went_with_sheet: Bool = false,
+}
 
 pub fn Answer.counts(self) -> Bool { not @is_withdrawn and @set_aside_by is none }
 

@@ -91,8 +91,9 @@ pub State is saved_state.Stored {
     proved require kept_unaltered
 
     is_own_work = answers.all_changes(before.answers, (_, old_answer, answer) => {
-      is_as_left =
-        old_answer?.entry == answer?.entry and old_answer?.is_withdrawn == answer?.is_withdrawn
+      is_as_left = old_answer?.entry == answer?.entry
+        and old_answer?.is_withdrawn == answer?.is_withdrawn
+        and old_answer?.went_with_sheet == answer?.went_with_sheet
       is_as_left or (answer?.entry.author_id == tx.user_id and tx.role >= Role.fieldworker.rank())
     })
 

@@ -93,6 +93,7 @@ test "a fieldworker records and withdraws only their own answers" {
   (id, answer) = each(
     ("3", answer_by("fritz", "Schmalz")),
     ("1", Answer { ..answer_by("fritz", "Anke"), is_withdrawn: true }),
+    ("1", Answer { ..answer_by("fritz", "Anke"), went_with_sheet: true }),
   )
   expect is_allowed("fritz", :fieldworker, db => db.answers.put(id, answer))
   expect not is_allowed("fritz", :reader, db => db.answers.put(id, answer))
