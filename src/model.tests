@@ -9,6 +9,7 @@ import ./gaps { Worth }
 import ./grouping { Pile, Slip }
 import ./meanings { ListedMeaning }
 import ./rows { Question }
+import ./sheet_preview { Finding, Problem }
 import ./survey { Place }
 import ./villages { ListedVillage }
 import ./word_list { Cell, ListedLine, WordList }
@@ -23,19 +24,32 @@ pub table Typed   | text: Str      | spelling: Str {
   putter          | "Putter"       | "Putter"
 }
 
+// The same for a note.
+pub table Noted | text: Str        | note: Str {
+  nothing       | ""               | ""
+  unseen        | "\u{200b}"       | ""
+  roesi         | "Rösi"           | "Rösi"
+  roesi_apart   | " Ro\u{0308}si"  | "Rösi"
+}
+
 // It has a reason while it's set aside.
 pub data Said {
   id: Text,
   asked: Question,
   typed: Typed,
+  noted: Noted = :nothing,
   is_withdrawn: Bool = false,
   reason: Text? = none,
 }
+
+// `added` and `withdrawn` are places in `Model.answers`. The second has those that a restore takes.
+pub data SentSheet { id: Text, added: List<Int>, withdrawn: List<Int> = [] }
 
 pub data Model {
   villages: List<ListedVillage> = [],      // down the valley
   meanings: List<ListedMeaning> = [],      // oldest first
   answers: List<Said> = [],                // oldest first
+  sheets: List<SentSheet> = [],            // oldest first
   words: Map<(Text, Text), Text> = Map(),  // by meaning id and spelling
 }
 
@@ -178,6 +192,48 @@ pub fn Model.sheet(self) -> List<Text> {
   }
 
   rows
+}
+
+// ## Field sheets
+
+// `village` and `meaning` are places in the model's lists. With no spelling, the row has a dash.
+pub data Filled { village: Int, meaning: Int, typed: Typed?, noted: Noted }
+
+pub fn Model.question(self, village: Int, meaning: Int) -> Question {
+  Question {
+    village_id: @villages[village].id,
+    village: @villages[village].name,
+    meaning_id: @meanings[meaning].id,
+    gloss: @meanings[meaning].wording.gloss,
+  }
+}
+
+pub fn Model.finding(self, sheet: [Filled], at: Int) -> Finding {
+  row = sheet[at]
+  var problems = List<Problem>()
+  if @villages[row.village].is_set_aside { problems.push(:village_aside) }
+  if @meanings[row.meaning].is_set_aside { problems.push(:meaning_aside) }
+  if not problems.is_empty() { return :problem(problems) }
+  typed = row.typed else return :no_spelling
+
+  asked = @question(row.village, row.meaning)
+  is_in_notebook = @answers.any(it => {
+    (it.asked.village_id, it.asked.meaning_id) == (asked.village_id, asked.meaning_id)
+      and (it.typed.spelling, it.noted.note) == (typed.spelling, row.noted.note)
+  })
+
+  is_above = sheet[..at].any(it => {
+    (it.village, it.meaning) == (row.village, row.meaning)
+      and it.typed?.spelling == typed.spelling
+      and it.noted.note == row.noted.note
+  })
+
+  if is_in_notebook or is_above { :repeat } else { :new }
+}
+
+// Its author has withdrawn or restored this answer by hand.
+pub fn Model.leave_out_of_restores(edit self, answer: Int) {
+  for edit sheet in @sheets { sheet.withdrawn.retain(it => it != answer) }
 }
 
 // ## The gaps

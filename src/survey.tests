@@ -7,12 +7,13 @@ import ./account { joined }
 import ./answers { Heard, SetAside }
 import ./asides
 import ./boundaries
+import ./field_sheets
 import ./fieldwork
 import ./grouping
 import ./main { play }
 import ./meanings { ListedMeaning }
-import ./model { Model, Said, Typed }
-import ./team { Team, sheet_rows }
+import ./model { Filled, Model, Noted, Said, SentSheet, Typed }
+import ./team { Team, confirmation, findings, sheet_rows }
 import ./villages { ListedVillage }
 import ./word_list
 
@@ -22,6 +23,7 @@ with scenarios
 type VillageNumber = Int where 0 <= it < 4
 type MeaningNumber = Int where 0 <= it < 2
 type Name = red | green | blue
+type SheetRows = List<(VillageNumber, MeaningNumber, Typed?, Noted)> where it.size <= 6
 
 type Step =
   | record(village: VillageNumber, meaning: MeaningNumber, typed: Typed)
@@ -35,6 +37,9 @@ type Step =
   | reword(meaning: MeaningNumber, name: Name, topic: Topic)
   | village_aside_or_back(village: VillageNumber)
   | meaning_aside_or_back(meaning: MeaningNumber)
+  | send_sheet(SheetRows)
+  | withdraw_sheet(sheet: u8)
+  | restore_sheet(sheet: u8)
   | restart
 
 // Every test begins from these, so that its first step already has something to change.
@@ -70,6 +75,7 @@ fn take_step(team: Team, edit model: Model, step: Step) {
       edit said = model.answers[Int(answer) % model.answers.size]
       said.is_withdrawn = not said.is_withdrawn
       team.fritz.send(Server.answers.set_withdrawn(said.id, said.is_withdrawn))
+      model.leave_out_of_restores(Int(answer) % model.answers.size)
     }
     :answer_aside_or_back(answer) =>
       aside_or_back(team, edit model, Int(answer) % model.answers.size)
@@ -94,6 +100,14 @@ fn take_step(team: Team, edit model: Model, step: Step) {
       meaning.is_set_aside = not meaning.is_set_aside
       team.eva.send(Server.meanings.set_aside(meaning.id, meaning.is_set_aside))
     }
+    :send_sheet(rows) => {
+      sheet =
+        rows.map(((village, meaning, typed, noted)) => Filled { village, meaning, typed, noted })
+      send_sheet(team, edit model, sheet)
+    }
+    :withdraw_sheet(_) | :restore_sheet(_) if model.sheets.is_empty() => {}
+    :withdraw_sheet(sheet) => withdraw_sheet(team, edit model, Int(sheet) % model.sheets.size)
+    :restore_sheet(sheet) => restore_sheet(team, edit model, Int(sheet) % model.sheets.size)
     :restart => {
       kill()
       start([])
@@ -103,13 +117,7 @@ fn take_step(team: Team, edit model: Model, step: Step) {
 
 fn record(team: Team, edit model: Model, village_number: Int, meaning_number: Int, typed: Typed) {
   (village, meaning) = (model.villages[village_number], model.meanings[meaning_number])
-  asked = Question {
-    village_id: village.id,
-    village: village.name,
-    meaning_id: meaning.id,
-    gloss: meaning.wording.gloss,
-  }
-
+  asked = model.question(village_number, meaning_number)
   call = Server.answers.record(Seen.of(asked), Heard { spelling: typed.text })
   if village.is_set_aside or meaning.is_set_aside {
     expect team.fritz.send(call) fails e and e.message.contains("aside")
@@ -127,6 +135,47 @@ fn correct(team: Team, edit model: Model, number: Int, typed: Typed) {
     model.answers[number].is_withdrawn = true
     model.answers.push(Said { id: team.fritz.send(call), asked: said.asked, typed })
   }
+}
+
+fn send_sheet(team: Team, edit model: Model, sheet: [Filled]) {
+  var file = "Village,Meaning,Spelling,Note\n"
+  for row in sheet {
+    asked = model.question(row.village, row.meaning)
+    file.add("{asked.village},{asked.gloss},{row.typed?.text else "-"},{row.noted.text}\n")
+  }
+
+  expected = List.filled_by(sheet.size, at => model.finding(sheet, at))
+  expect findings(team.fritz, file).map(it => it.1) == expected
+  confirming = confirmation(team.fritz, file)
+  if expected.any(it => it is :problem(_)) or not expected.has(:new) {
+    expect team.fritz.send(confirming) fails e and e.kind is :invalid
+    return
+  }
+
+  var sent = SentSheet { id: team.fritz.send(confirming), added: [] }
+  notebook = team.fritz.send(Server.answers.mine()).reversed()
+  for at, row in sheet {
+    if expected[at] is :new and row.typed is some(typed) {
+      (id, asked) = (notebook[model.answers.size].id, model.question(row.village, row.meaning))
+      sent.added.push(model.answers.size)
+      model.answers.push(Said { id, asked, typed, noted: row.noted })
+    }
+  }
+
+  model.sheets.push(sent)
+}
+
+fn withdraw_sheet(team: Team, edit model: Model, number: Int) {
+  team.fritz.send(Server.field_sheets.withdraw(model.sheets[number].id))
+  standing = model.sheets[number].added.filter(it => not model.answers[it].is_withdrawn)
+  for answer in standing { model.answers[answer].is_withdrawn = true }
+  model.sheets[number].withdrawn += standing
+}
+
+fn restore_sheet(team: Team, edit model: Model, number: Int) {
+  team.fritz.send(Server.field_sheets.restore(model.sheets[number].id))
+  for answer in model.sheets[number].withdrawn { model.answers[answer].is_withdrawn = false }
+  model.sheets[number].withdrawn = []
 }
 
 fn aside_or_back(team: Team, edit model: Model, number: Int) {
@@ -217,6 +266,19 @@ fn expect_same_screens(team: Team, reader: TestClient, model: Model) {
   expect notebook.map(it => (it.asked, Text(it.heard.spelling), it.is_withdrawn))
     == model.answers.map(it => (it.asked, Text(it.typed.text), it.is_withdrawn))
   expect notebook.map(it => it.set_aside?.reason) == model.answers.map(it => it.reason)
+  expect notebook.map(it => Text(it.heard.note))
+    == model.answers.map(it => Text(if it.noted.note == "" { "" } else { it.noted.text }))
+  expect_same_sheets(team, model)
+}
+
+fn expect_same_sheets(team: Team, model: Model) {
+  listed = team.fritz.send(Server.field_sheets.mine()).reversed()
+  expect listed.map(it => it.id) == model.sheets.map(it => it.id)
+  for at, sheet in model.sheets {
+    expect listed[at].answer_count == sheet.added.size
+    expect listed[at].can_withdraw == sheet.added.any(it => not model.answers[it].is_withdrawn)
+    expect listed[at].can_restore == (sheet.withdrawn.size > 0)
+  }
 }
 
 fn expect_same_meaning(team: Team, reader: TestClient, model: Model, id: Str) {
@@ -289,4 +351,25 @@ type Steps = List<Step> where it.size <= 24
 test "every screen matches the model, whatever the team does" (steps: Steps) {
   set_time_limit(5m)
   compare_after_each(steps)
+}
+
+// This adds the answers 7, 8 and 9.
+const first_sheet: Step = :send_sheet([
+  (0, 0, :with_space, :unseen), (0, 0, :anke, :roesi), (0, 0, :anke, :roesi_apart),
+  (1, 1, :with_umlaut, :nothing), (1, 1, none, :roesi), (3, 1, :anke, :unseen),
+])
+
+test "every screen matches the model as sheets are sent, withdrawn and restored" {
+  set_time_limit(2m)
+  compare_after_each([
+    first_sheet, :withdraw_or_restore(7), :answer_aside_or_back(8), :withdraw_sheet(0),
+    :withdraw_or_restore(9), :rename_village(0, :red), first_sheet, :restart, :restore_sheet(0),
+    :correct(9, :putter), :withdraw_sheet(0), :move_village(3, 1), :village_aside_or_back(1),
+    first_sheet, :restore_sheet(0), :village_aside_or_back(1), first_sheet, :withdraw_sheet(1),
+  ])
+}
+
+test "every screen matches the model, whatever the team does after a sheet" (steps: Steps) {
+  set_time_limit(5m)
+  compare_after_each([first_sheet, :withdraw_sheet(0)] + steps)
 }
