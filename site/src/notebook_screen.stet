@@ -97,7 +97,7 @@ view Sheets(sheets: [ListedSheet]) {
     data_table.column("sheet.file_name", "File", cell_class: "wrap"),
     data_table.column("sheet.recorded_at", "Recorded"),
     data_table.column("sheet.answer_count", "Answers", numeric: true),
-    data_table.actions_column("Change"),
+    data_table.actions_column("Change", width: 290),
   ]
   live table = data_table.table(@rows, row => row.sheet.id, @columns)
 
