@@ -25,11 +25,11 @@ pub table Typed   | text: Str      | spelling: Str {
 }
 
 // The same for a note.
-pub table Noted | text: Str        | note: Str {
-  nothing       | ""               | ""
-  unseen        | "\u{200b}"       | ""
-  roesi         | "Rösi"           | "Rösi"
-  roesi_apart   | " Ro\u{0308}si"  | "Rösi"
+pub table Noted | text: Str       | note: Str {
+  nothing       | ""              | ""
+  unseen        | "\u{200b}"      | ""
+  roesi         | "Rösi"          | "Rösi"
+  roesi_apart   | " Ro\u{0308}si" | "Rösi"
 }
 
 // It has a reason while it's set aside.

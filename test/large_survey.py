@@ -1,5 +1,7 @@
 #!/usr/bin/env python3
-"""Fills the built server with a large survey, and checks the chart against a count of its own."""
+"""Fills the built server with a large survey, and checks the chart against a count of its own.
+Then it sends the largest field sheets."""
+import base64
 import csv
 import http.client
 import json
@@ -35,7 +37,9 @@ def call(export, **arguments):
 def timed(export, **arguments):
     start = time.monotonic()
     result = call(export, **arguments)
-    print(f"{export}: {(time.monotonic() - start) * 1000:.0f} ms")
+    seconds = time.monotonic() - start
+    print(f"{export}: {seconds * 1000:.0f} ms")
+    assert seconds < 10
     return result
 
 
@@ -91,12 +95,46 @@ def check_survey():
     assert all(it["Village"] == f"Upper {it['Recorded in']}" and it["Asked as"] == it["Meaning"] for it in sheet)
 
 
+def send_sheet(lines):
+    """Previews and records a sheet that's padded to the most bytes, and returns its id."""
+    body = "".join(f"{line}\n" for line in lines).encode()
+    file = base64.b64encode(b"Village;Meaning;Spelling;Note".ljust(2_000_000 - len(body) - 1) + b"\n" + body).decode()
+    seen = timed("field_sheets/preview", file=file)
+    assert [row["finding"] for row in seen] == ["new"] * len(lines)
+    sheet_id = timed("field_sheets/record", file_name="large.csv", file=file, seen=seen)
+    assert [row["finding"] for row in timed("field_sheets/preview", file=file)] == ["repeat"] * len(lines)
+    return sheet_id
+
+
+def check_sheets():
+    sheet_id = send_sheet([f"upper v{n % VILLAGES};thing {n % MEANINGS};Wort {n};{'ä' * 180}" for n in range(5000)])
+    newest = timed("answers/mine")[:5000]
+    assert [it["heard"]["spelling"] for it in reversed(newest)] == [f"Wort {n}" for n in range(5000)]
+    for export, withdrawn in [("withdraw", 5000), ("restore", 0)]:
+        timed(f"field_sheets/{export}", id=sheet_id)
+        assert sum(it["is_withdrawn"] for it in call("answers/mine")) == withdrawn
+
+    # This makes the largest call, since a control character takes six bytes in JSON.
+    control = "\x01"
+    village_id = call("villages/add", name="V" + control * 59)
+    call("meanings/add", wording={"gloss": "m" + control * 79})
+    send_sheet([f"V;m;{n};{control * 389}" for n in range(5000)])
+    assert [it["answer_count"] for it in timed("field_sheets/mine")] == [5000, 5000]
+    assert request("GET", f"/field-sheet/{village_id}")[1].count(b"\r\n") == 1 + MEANINGS + 1
+
+    # These have the most cells.
+    for header, row in [(b";" * 1_999_000, b""), (b"", b";" * 1_999_000)]:
+        file = base64.b64encode(b"Village;Meaning;Spelling" + header + b"\nV;m;a" + row).decode()
+        assert len(timed("field_sheets/preview", file=file)) == 1
+
+
 settings = {"ADMIN_EMAIL": ADMIN["email"], "ADMIN_PASSWORD": ADMIN["password"]}
 with open("server.log", "w") as log:
     server = subprocess.Popen(os.environ["PROGRAM"], env=os.environ | settings, stdout=log, stderr=log)
     try:
         sign_in_once_started()
         check_survey()
+        check_sheets()
     finally:
         server.terminate()
         server.wait()
