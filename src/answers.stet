@@ -104,6 +104,7 @@ export mutation correct(user: User, edit db: State, edit tx: Tx, id: Text, heard
 export mutation set_withdrawn(user: User, edit db: State, id: Text, is_withdrawn: Bool) {
   claim succeeds == is_own((old db).answers.row(id), user)
   claim if succeeds { db.answers.row(id)?.is_withdrawn == is_withdrawn }
+  claim if succeeds { db.answers.row(id)?.went_with_sheet == false }
   claim if succeeds { changes_only(old db, db, id, id) }
 
   db.answers.put(id, Answer {
@@ -135,7 +136,7 @@ pub fn write_down(edit db: State, edit tx: Tx, asked: Question, heard: Heard) ->
 // ## What the claims above mean
 
 // The village and the meaning have these names now, and neither is set aside.
-spec fn is_open(db: State, asked: Question) -> Bool {
+pub spec fn is_open(db: State, asked: Question) -> Bool {
   db.villages.row(asked.village_id) is some(village)
     and village.name == asked.village
     and not village.is_set_aside

@@ -5,8 +5,10 @@ import server/private_rows { Private }
 import ./access
 import ./answers { Heard }
 import ./rows { Answer, Sheet }
+import ./sheet_facts { adds_just, adds_no_repeat, can_be_recorded, is_from }
 import ./sheet_file
 import ./sheet_preview { PreviewRow }
+import ./soundness { notes_have_answers }
 import ./state { State }
 
 // The file comes as plain bytes, since only a mutation can take an upload, and a mutation's reply
@@ -25,6 +27,19 @@ export mutation record(
   file: List<u8>,
   seen: Seen<List<PreviewRow>>,
 ) -> Text {
+  require tx.user_id == user.id
+  spec shown_as_new = seen.value.filter(row => row.finding is :new)
+  claim if succeeds {
+    shown_as_new.size > 0 and every row in seen.value { row.finding is not :problem(_) }
+  }
+
+  claim if succeeds and notes_have_answers(old db) {
+    db.sheets.row((user.id, result)) is some(sheet)
+      and adds_just(old db, db, user.id, shown_as_new, sheet.answer_ids)
+  }
+
+  claim if succeeds and notes_have_answers(old db) { adds_no_repeat(old db, db) }
+
   access.permit(user, :fieldwork)
   previewed = sheet_preview.rows_for(db, user, sheet_file.read_rows(file))
   seen.check_unchanged(previewed, "The preview has changed, so nothing was saved this time.")
@@ -42,11 +57,28 @@ export mutation record(
 }
 
 fn write_down_all(edit db: State, edit tx: Tx, new_rows: [PreviewRow]) -> List<Text> {
+  proved require every row in new_rows { can_be_recorded(db, row) }
+  proved require sheet_facts.are_all_new(db, tx.user_id, new_rows)
+  claim if succeeds and notes_have_answers(old db) { adds_no_repeat(old db, db) }
+  claim if succeeds and notes_have_answers(old db) {
+    adds_just(old db, db, (old tx).user_id, new_rows, result)
+  }
+
   var ids = List<Text>()
-  for row in new_rows {
+  for done, row in new_rows {
+    invariant tx.user_id == (old tx).user_id
+    invariant if notes_have_answers(old db) { notes_have_answers(db) }
+    invariant if notes_have_answers(old db) {
+      adds_just(old db, db, tx.user_id, new_rows[..done], ids)
+    }
+
     asked = row.question() else panic("a new row has a village and a meaning")
     heard = Heard { spelling: row.spelling, note: row.note }
     ids.push(answers.write_down(edit db, edit tx, asked, heard))
+  }
+
+  proof if notes_have_answers(old db) {
+    sheet_facts.new_rows_add_no_repeat(old db, db, tx.user_id, new_rows, ids)
   }
 
   ids
@@ -83,6 +115,14 @@ fn listed(db: State, user: User, id: Str, sheet: Sheet) -> ListedSheet {
 }
 
 export mutation withdraw(user: User, edit db: State, id: Text) {
+  claim if succeeds {
+    every it: Text {
+      was = (old db).answers.row(it)
+      db.answers.row(it)
+        == if is_from(old db, user.id, id, it) { sheet_facts.once_withdrawn(was) } else { was }
+    }
+  }
+
   for answer_id in access.own_sheet(db, user, id).answer_ids {
     answer = access.own_answer(db, user, answer_id)
     if answer.is_withdrawn { continue }
@@ -91,6 +131,14 @@ export mutation withdraw(user: User, edit db: State, id: Text) {
 }
 
 export mutation restore(user: User, edit db: State, id: Text) {
+  claim if succeeds {
+    every it: Text {
+      was = (old db).answers.row(it)
+      db.answers.row(it)
+        == if is_from(old db, user.id, id, it) { sheet_facts.once_restored(was) } else { was }
+    }
+  }
+
   for answer_id in access.own_sheet(db, user, id).answer_ids {
     answer = access.own_answer(db, user, answer_id)
     if not answer.went_with_sheet { continue }

@@ -11,7 +11,7 @@ import ./access
 import ./answers { Heard }
 import ./grouping
 import ./meanings { Wording }
-import ./soundness { adds_nothing_misleading, is_sound }
+import ./soundness { adds_nothing_misleading, is_sound, notes_have_answers }
 import ./state { State }
 import ./villages
 
@@ -26,6 +26,7 @@ export mutation load(user: User, edit db: State, edit tx: Tx) {
   paragraphs = source.split_text("\n\n").list()
   for name in paragraphs[0].words().list()[1..] {
     invariant if is_sound(old db) { is_sound(db) }
+    invariant if notes_have_answers(old db) { notes_have_answers(db) }
     invariant adds_nothing_misleading(old db, db)
 
     _ = villages.append(edit db, edit tx, name)
@@ -33,6 +34,7 @@ export mutation load(user: User, edit db: State, edit tx: Tx) {
 
   for paragraph in paragraphs[1..] {
     invariant if is_sound(old db) { is_sound(db) }
+    invariant if notes_have_answers(old db) { notes_have_answers(db) }
     invariant adds_nothing_misleading(old db, db)
 
     spec earlier = db
@@ -43,17 +45,20 @@ export mutation load(user: User, edit db: State, edit tx: Tx) {
 
 fn add_meaning(edit db: State, edit tx: Tx, lines: [Str]) {
   claim if succeeds and is_sound(old db) { is_sound(db) }
+  claim if succeeds and notes_have_answers(old db) { notes_have_answers(db) }
   claim if succeeds { adds_nothing_misleading(old db, db) }
 
   meaning_id = meanings.append(edit db, edit tx, read_wording(lines[0]))
   var grouped = Grouping()
   for line in lines[1..] {
     invariant if is_sound(old db) { is_sound(db) }
+    invariant if notes_have_answers(old db) { notes_have_answers(db) }
     invariant adds_nothing_misleading(old db, db)
 
     columns = line.words().list()
     for index, village_id in db.villages.all().keys() {
       invariant if is_sound(old db) { is_sound(db) }
+      invariant if notes_have_answers(old db) { notes_have_answers(db) }
       invariant adds_nothing_misleading(old db, db)
 
       (headword, spelling) = (columns[0], columns[index + 1])

@@ -4,7 +4,8 @@ import ../share/naming
 import ./access
 import ./grouping
 import ./meanings
-import ./rows { FieldNote, Question }
+import ./rows { Entry, FieldNote, Question }
+import ./sheet_facts { can_be_recorded, is_as_written, is_in_notebook, is_repeat }
 import ./sheet_file { WrittenRow }
 import ./sheet_names { Directory, Match }
 import ./state { State }
@@ -43,20 +44,36 @@ pub fn PreviewRow.question(self) -> Question? {
 
 // These keep the sheet's order.
 pub fn rows_for(db: State, user: User, sheet: [WrittenRow]) -> List<PreviewRow> {
-  village_names = Directory(villages.in_order(db).map(it => (it.id, it.name)))
-  meaning_names = Directory(meanings.in_order(db).map(it => (it.id, it.wording.gloss)))
-  var known = own_contents(db, user), previewed = List<PreviewRow>()
-  for written in sheet {
-    if naming.is_blank(written.spelling) and naming.is_blank(written.note) { continue }
-    (village, meaning) = (village_names.find(written.village), meaning_names.find(written.meaning))
-    var row = judged_alone(db, written, village, meaning)
-    content = Content(row.village.id, row.meaning.id, row.spelling, row.note)
-    if row.finding is :new and known.has(content) { row.finding = :repeat }
-    known.add(content)
-    previewed.push(row)
+  require access.may_do(user, :fieldwork)
+  spec listed = sheet.filter(it => not (naming.is_blank(it.spelling) and naming.is_blank(it.note)))
+  claim result.size == listed.size and every at, row in result { is_as_written(row, listed[at]) }
+  claim every row in result {
+    if row.finding is :new { can_be_recorded(db, row) }
   }
 
-  previewed
+  claim every at, row in result {
+    if row.finding is :new | :repeat {
+      (row.finding is :repeat) == is_repeat(db, user.id, result, at)
+    }
+  }
+
+  village_names = Directory(villages.in_order(db).map(it => (it.id, it.name)))
+  meaning_names = Directory(meanings.in_order(db).map(it => (it.id, it.wording.gloss)))
+  filled = sheet.filter(it => not naming.is_blank(it.spelling) or not naming.is_blank(it.note))
+  judged = filled.map(it => {
+    judged_alone(db, it, village_names.find(it.village), meaning_names.find(it.meaning))
+  })
+
+  contents = judged.map(row => row.content())
+  is_known = were_known(own_contents(db, user), contents)
+  marked = List.filled_by(judged.size, at => {
+    row = judged[at]
+    if row.finding is :new and is_known[at] { PreviewRow { ..row, finding: :repeat } } else { row }
+  })
+
+  prove every at in 0..marked.size { sheet_facts.content_of_row(marked[at]) == contents[at] }
+  prove every at in 0..marked.size { is_known[at] == is_repeat(db, user.id, marked, at) }
+  marked
 }
 
 // ## One row
@@ -67,6 +84,9 @@ fn judged_alone(
   in_village: Match,
   for_meaning: Match,
 ) -> PreviewRow {
+  claim result.finding is not :repeat and is_as_written(result, written)
+  claim if result.finding is :new { can_be_recorded(db, result) }
+
   (village, village_problem) = named_village(db, written.village, in_village)
   (meaning, meaning_problem) = named_meaning(db, written.meaning, for_meaning)
   var problems = List<Problem>()
@@ -116,22 +136,71 @@ fn named_meaning(db: State, cell: Str, found: Match) -> (Named, Problem?) {
 // ## Repeats
 
 // One answer repeats another if this is the same.
-data Content { village_id: Text?, meaning_id: Text?, spelling: Text, note: Text }
+pub data Content { village_id: Text?, meaning_id: Text?, spelling: Text, note: Text }
 
-fn Content.new(village_id: Text?, meaning_id: Text?, spelling: Str, note: Str) -> Content {
+fn PreviewRow.content(self) -> Content {
+  claim result == sheet_facts.content_of_row(self)
+
   Content {
-    village_id,
-    meaning_id,
-    spelling: grouping.as_compared(spelling),
-    note: grouping.as_compared(note),
+    village_id: @village.id,
+    meaning_id: @meaning.id,
+    spelling: grouping.as_compared(@spelling),
+    note: grouping.as_compared(@note),
   }
+}
+
+fn saved_content(db: State, user: User, id: Str, entry: Entry) -> Content {
+  require access.may_do(user, :fieldwork)
+  claim result == sheet_facts.content_of_entry(entry, sheet_facts.note_of(db, id))
+
+  Content {
+    village_id: entry.asked.village_id,
+    meaning_id: entry.asked.meaning_id,
+    spelling: grouping.spelling_of(entry),
+    note: grouping.as_compared(access.field_note(db, user, id) else ""),
+  }
+}
+
+// Whether each was known at the start, or has come before.
+fn were_known(take known: Set<Content>, contents: [Content]) -> List<Bool> {
+  claim result.size == contents.size
+  claim every at, it in contents {
+    result[at] == ((old known).has(it) or contents[..at].has(it))
+  }
+
+  var found = List<Bool>()
+  for done, content in contents {
+    invariant found.size == done
+    invariant every it: Content {
+      known.has(it) == ((old known).has(it) or contents[..done].has(it))
+    }
+
+    invariant every at in 0..done {
+      found[at] == ((old known).has(contents[at]) or contents[..at].has(contents[at]))
+    }
+
+    found.push(known.has(content))
+    known.add(content)
+  }
+
+  found
 }
 
 // This includes the answers that are withdrawn or set aside, or an old sheet would revive them.
 fn own_contents(db: State, user: User) -> Set<Content> {
+  require access.may_do(user, :fieldwork)
+  claim every it: Content { result.has(it) == is_in_notebook(db, user.id, it) }
+
   own = db.answers.all_with_key(it => it.author, user.id).to_list()
-  Set.of(own.map(((id, answer)) => {
-    (asked, note) = (answer.entry.asked, access.field_note(db, user, id) else "")
-    Content(asked.village_id, asked.meaning_id, answer.entry.spelling, note)
-  }))
+  prove every row in own {
+    db.answers.row(row.0) == row.1 and row.1.entry.author_id == user.id
+  }
+
+  prove every id: Text {
+    if db.answers.row(id) is some(answer) and answer.entry.author_id == user.id {
+      any row in own { row.0 == id }
+    }
+  }
+
+  Set.of(own.map(((id, answer)) => saved_content(db, user, id, answer.entry)))
 }

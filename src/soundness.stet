@@ -13,7 +13,7 @@ pub spec fn is_sound(db: State) -> Bool {
     and glosses_differ(db)
 }
 
-pub proof fn a_new_survey_is_sound() { claim is_sound(State {}) }
+pub proof fn a_new_survey_is_sound() { claim is_sound(State {}) and notes_have_answers(State {}) }
 
 pub spec fn questions_exist(db: State) -> Bool {
   every id: Text {
@@ -21,6 +21,13 @@ pub spec fn questions_exist(db: State) -> Bool {
       db.villages.row(asked.village_id) is not none
         and db.meanings.row(asked.meaning_id) is not none
     }
+  }
+}
+
+// Otherwise a new answer could find a note waiting for it.
+pub spec fn notes_have_answers(db: State) -> Bool {
+  every id: Text {
+    db.field_notes.row(id) is none or db.answers.row(id) is not none
   }
 }
 

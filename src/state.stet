@@ -146,6 +146,7 @@ pub State is saved_state.Stored {
     // No route relies on `invariants` to stop it, or adds a look-alike or a blank.
     if not tx.skips_proof {
       proved require if is_sound(before) { is_sound(after) }
+      proved require if soundness.notes_have_answers(before) { soundness.notes_have_answers(after) }
       proved require soundness.adds_nothing_misleading(before, after)
     }
   }
