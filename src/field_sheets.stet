@@ -66,7 +66,6 @@ fn write_down_all(edit db: State, edit tx: Tx, new_rows: [PreviewRow]) -> List<T
 
   var ids = List<Text>()
   for done, row in new_rows {
-    invariant tx.user_id == (old tx).user_id
     invariant if notes_have_answers(old db) { notes_have_answers(db) }
     invariant if notes_have_answers(old db) {
       adds_just(old db, db, tx.user_id, new_rows[..done], ids)

@@ -175,10 +175,6 @@ fn were_known(take known: Set<Content>, contents: [Content]) -> List<Bool> {
       known.has(it) == ((old known).has(it) or contents[..done].has(it))
     }
 
-    invariant every at in 0..done {
-      found[at] == ((old known).has(contents[at]) or contents[..at].has(contents[at]))
-    }
-
     found.push(known.has(content))
     known.add(content)
   }
