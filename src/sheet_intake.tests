@@ -133,3 +133,15 @@ test "a sheet is recorded once, though its reply is lost or the line is down at 
     expect saved(fritz) == (3, 1) and not offers_recording(tab)
   })
 }
+
+test "a sheet of 5,000 rows is previewed a page at a time, and recorded whole" {
+  set_time_limit(2m)
+  play(() => {
+    fritz = SheetValley().team.fritz
+    lines = List.filled_by(5000, n => "Ried,butter,Wort {n},{"a".repeat(370)}")
+    tab = previewing(fritz, "Village,Meaning,Spelling,Note\n{lines.join("\n")}")
+    expect counts(tab) == ["0", "0", "0", "5,000"] and column(tab, 1).size == 25
+    tab.click("Record 5,000 answers")
+    expect saved(fritz) == (5000, 1)
+  })
+}

@@ -47,12 +47,13 @@ pub fn compared_places(db: State) -> List<Place> {
   compared.map(village => Place { id: village.id, name: village.name })
 }
 
-// A spelling that was recorded several times in a village is listed once.
+// A spelling that was recorded several times in a village is listed once. One sheet can give a
+// village thousands, so they're gathered in a Set.
 pub fn cells_for(db: State, places: [Place], meaning_id: Str) -> List<List<Form>> {
   claim facts.are_the_cells(db, places, meaning_id, result)
 
   grouped = grouping.saved(db, meaning_id)
-  var by_village = Map<Text, List<Form>>()
+  var by_village = Map<Text, Set<Form>>()
   entries = grouping.counted_entries(db, meaning_id)
   for done, entry in entries {
     invariant every id, forms in by_village {
@@ -66,11 +67,10 @@ pub fn cells_for(db: State, places: [Place], meaning_id: Str) -> List<List<Form>
 
     form = form_of(entry, grouped)
     prove entries.has(entry)
-    edit forms = by_village.get_or_insert(entry.asked.village_id, [])
-    if not forms.has(form) { forms.push(form) }
+    by_village.get_or_insert(entry.asked.village_id, Set()).add(form)
   }
 
-  places.map(place => by_village.get(place.id) else [])
+  places.map(place => by_village.get(place.id)?.keys() else [])
 }
 
 pub fn form_of(entry: Entry, grouped: Grouping) -> Form {
