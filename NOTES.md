@@ -1,8 +1,7 @@
 # Notes
 
 ## Open questions
-- Should a spelling such as "??", "--" or "—" be skipped too? The ticket names "-", "–" and "?", so a sheet skips just those, and the others are new answers.
-- Should "Withdraw sheet" withdraw an answer that an editor has set aside? It does, since that answer still stands, and "Restore sheet" leaves it set aside.
+- Should a reader's search look in the field notes? The ticket doesn't say whose search does, so rule 8 decides, and it doesn't. Even with the note hidden, the rows that were listed would show who spoke.
 
 ## Rules that must always hold
 Each role may also do all that the ones above it in this table may.
@@ -22,7 +21,7 @@ Each role may also do all that the ones above it in this table may.
 5. Only an editor changes the villages, the meanings or the grouping.
 6. An answer's village and meaning exist, so one that has answers is never deleted.
 7. Within a meaning, a spelling belongs to one word at most.
-8. A reader never sees a field note, an answer that's set aside or the reason for that. A note or a reason may name the speaker.
+8. A reader never sees a field note, an answer that's set aside or the reason for that. A note or a reason may name the speaker. So what a reader's search finds never depends on one either.
 9. Only a spelling that was recorded for a meaning is grouped under it.
 10. No two villages, no two meanings and no two words of one meaning have the same name, whatever its case. No change makes two of them look-alikes either.
 11. No new name or spelling is blank.
@@ -32,6 +31,8 @@ Each role may also do all that the ones above it in this table may.
 15. A sheet is recorded whole and exactly as its preview showed, or not at all.
 16. A sheet never adds an answer that its sender already has, however often it's sent.
 17. Only its sender sees a sheet's file name, which may be the speaker's, and only they withdraw or restore the sheet.
+18. The word list's search finds every meaning that it would find if there were no notes.
+19. A note that the search shows is as it was written, and is with the answer that it was written for.
 
 ## Other rules
 - Nobody reads without signing in. Anyone can join, and starts as a reader.
@@ -64,6 +65,12 @@ Each role may also do all that the ones above it in this table may.
 - A form in a dialog is closed by Save, Cancel or Escape, and not by a click outside it. It stays open when other people's work moves its row.
 - The editor's board and the list of villages stand still while a slip or a village is held. The move is refused if another editor has regrouped that meaning, or changed the villages' order, meanwhile.
 
+### Searching the word list
+- For a fieldworker, an editor or an admin, the search also looks in the notes of the answers that the list shows, whoever recorded them, grouped or not. It doesn't look in the reasons for setting answers aside.
+- It ignores case and accents, and finds parts of words. Each typed word has to be somewhere in a meaning's row, but they may be in different notes or spellings.
+- During a search, a village's cell shows, below its spellings, each of its notes that has any of the typed words. Each is whole, with its answer's spelling, oldest answer first. Two answers that say the same are both shown.
+- The search box says what it searches, so a reader's doesn't mention notes.
+
 ### Field sheets
 README.md explains the sheet, its limits and its preview.
 - A village that's set aside has no sheet to download.
@@ -72,6 +79,7 @@ README.md explains the sheet, its limits and its preview.
 - A name is first read as the download wrote it. So if there are both "-li" and "'-li", the cell `'-li` is the first, and `''-li` the second.
 - Only its exact name fits an earlier survey's twin, even if the other twin is set aside. The same goes for a blank name, so an empty cell fits nothing.
 - The preview gives a problem row all of its reasons. It shows today's names where they fit, so even a change of their case makes it a different preview.
-- Whitespace and invisible characters around "-", "–" or "?" don't make it a spelling. A note that has only whitespace and zero-width characters is no note, as when it's typed by hand.
-- "Withdraw sheet" withdraws those of its answers that still stand, but not their corrections. "Restore sheet" restores just those, apart from any that their author has since restored or withdrawn by hand. Neither brings back what an editor set aside.
+- A cell that has nothing but "-", "–", "—", "?", whitespace and invisible characters is no spelling, however many it has. So more than 80 of them aren't a problem. Such a spelling can still be recorded by hand, unless it's blank, and one that's already recorded stays.
+- A note that has only whitespace and zero-width characters is no note, as when it's typed by hand.
+- "Withdraw sheet" withdraws those of its answers that still stand, even one that an editor has set aside, but not their corrections. "Restore sheet" restores just those, apart from any that their author has since restored or withdrawn by hand. Neither brings back what an editor set aside.
 - A sheet stays in the notebook for good, with the number of answers that it added.
