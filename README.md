@@ -34,8 +34,8 @@ The preview leaves out a row whose Spelling and Note are both blank. Any other i
 
 | A row is | If | Then |
 |-|-|-|
-| A problem | Its village or meaning is unknown or set aside, its spelling has over 80 characters or its note over 500, or it has more cells than there are headings | Nothing can be recorded |
-| No spelling | Its spelling is blank, or only "-", "–" or "?" | It's skipped, and its note isn't kept |
+| A problem | Its village or meaning is unknown or set aside, it has a spelling of over 80 characters or a note of over 500, or it has more cells than there are headings | Nothing can be recorded |
+| No spelling | Its Spelling has nothing but "-", "–", "—", "?", whitespace and invisible characters, however many | It's skipped, and its note isn't kept |
 | A repeat | An earlier row or an answer of yours has the same village, meaning, spelling and note, even if that answer is withdrawn, corrected or set aside. Notes are compared as spellings are | It's skipped |
 | New | None of those fits | It's recorded |
 

@@ -92,13 +92,14 @@ fn judged_alone(
   var problems = List<Problem>()
   if village_problem is some(problem) { problems.push(problem) }
   if meaning_problem is some(problem) { problems.push(problem) }
-  if written.spelling.char_count() > 80 { problems.push(:long_spelling) }
+  has_spelling = not is_no_spelling(written.spelling)
+  if has_spelling and written.spelling.char_count() > 80 { problems.push(:long_spelling) }
   if FieldNote.of(written.note) is none { problems.push(:long_note) }
   if written.has_extra_cells { problems.push(:extra_cells) }
 
   finding: Finding = if not problems.is_empty() {
     :problem(problems)
-  } else if is_no_spelling(written.spelling) {
+  } else if not has_spelling {
     :no_spelling
   } else {
     :new
@@ -110,7 +111,7 @@ fn judged_alone(
 }
 
 fn is_no_spelling(cell: Str) -> Bool {
-  naming.is_blank(cell) or naming.key(cell) is "-" | "–" | "?"
+  naming.is_blank(cell.replace("-", "").replace("–", "").replace("—", "").replace("?", ""))
 }
 
 fn named_village(db: State, cell: Str, found: Match) -> (Named, Problem?) {

@@ -3,7 +3,7 @@ import ./account { joined, signed_in }
 import ./answers { Heard }
 import ./field_sheets
 import ./main { play }
-import ./team { SheetValley, Team, findings, rosa_csv }
+import ./team { SheetValley, Team, findings, rosa_csv, sheet_rows }
 
 with scenarios
 
@@ -76,8 +76,55 @@ test "a blank, a dash or a question mark is no spelling" {
       expect finding_of(fritz, spelling, "Unsure") == :no_spelling
     }
 
-    for spelling in ["-li", "Anke?", "??", "'-"] { expect finding_of(fritz, spelling, "") == :new }
+    for spelling in ["-li", "Anke?", "'-"] { expect finding_of(fritz, spelling, "") == :new }
     expect finding_of(fritz, "\u{200b}", "\u{ad} ") is none
+  })
+}
+
+test "several dashes and question marks are no spelling either" {
+  play(() => {
+    rows = ["??", "--", "—", "- ?", "-li", "Anke?"].map(spelling => "Ried;butter;{spelling}")
+    sheet = "Village;Meaning;Spelling\n{rows.join("\n")}"
+    expect findings(SheetValley().team.fritz, sheet).map(it => it.1)
+      == [:no_spelling, :no_spelling, :no_spelling, :no_spelling, :new, :new]
+  })
+}
+
+table Filler  | text: Str {
+  hyphen      | "-"
+  en_dash     | "–"
+  em_dash     | "—"
+  question    | "?"
+  space       | " "
+  no_break    | "\u{a0}"
+  zero_width  | "\u{200b}"
+  soft_hyphen | "\u{ad}"
+}
+
+test "any mix of those is no spelling, until it has something else" (
+  before: List<Filler>,
+  after: List<Filler>,
+) {
+  (start, end) = (before.map(it => it.text).join(""), after.map(it => it.text).join(""))
+  expect is_no_spelling("{start}{end}")
+  for other in ["ə", "'", "_", "−", "\u{308}"] { expect not is_no_spelling("{start}{other}{end}") }
+}
+
+test "a line of dashes is never too long, though its row may have another problem" {
+  play(() => {
+    fritz = SheetValley().team.fritz
+    expect finding_of(fritz, "-".repeat(81), "") == :no_spelling
+    expect finding_of(fritz, "{"-".repeat(80)}a", "") == :problem([:long_spelling])
+    expect finding_of(fritz, "-".repeat(81), "a".repeat(501)) == :problem([:long_note])
+  })
+}
+
+test "what a sheet skips can still be recorded by hand, and stays" {
+  play(() => {
+    team = SheetValley().team
+    team.record("Ried", "butter", "??")
+    expect finding_of(team.fritz, "??", "") == :no_spelling
+    expect sheet_rows(team.fritz).any(row => row.contains("Ried,??"))
   })
 }
 
