@@ -15,6 +15,7 @@ import ./villages
 import ./meanings
 import ./grouping
 import ./boundaries
+import ./word_list
 
 // This finds each export by itself, and fails if a role can use one that isn't listed for it below.
 test "each route keeps users apart" with scenarios {
@@ -68,7 +69,10 @@ test "nothing that a reader is sent depends on a field note" with scenarios {
     )
 
     guess = confirmation(team.eva, "Village;Meaning;Spelling;Note\nAu;butter;Anke;Rosa, 81")
-    for outsider in [copy rita, anonymous()] { _ = outsider.post_call(guess) }
+    for outsider in [copy rita, anonymous()] {
+      _ = outsider.post_call(guess)
+      _ = outsider.post_call(Server.word_list.notes(true))
+    }
   })
 }
 

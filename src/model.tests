@@ -12,7 +12,7 @@ import ./rows { Question }
 import ./sheet_preview { Finding, Problem }
 import ./survey { Place }
 import ./villages { ListedVillage }
-import ./word_list { Cell, ListedLine, WordList }
+import ./word_list { Cell, ListedLine, ListedNote, WordList }
 
 // What a fieldworker may type, and the spelling that it counts as.
 pub table Typed   | text: Str      | spelling: Str {
@@ -175,6 +175,18 @@ pub fn Model.cells(self, meaning_id: Str) -> List<Cell> {
 pub fn Model.word_list(self) -> WordList {
   lines = @asked().map(it => ListedLine { id: it.id, wording: it.wording, cells: @cells(it.id) })
   WordList { places: @places(), lines, earlier: @earlier_names(@places()) }
+}
+
+// What the team's search looks in.
+pub fn Model.listed_notes(self) -> List<ListedNote> {
+  shown = @places().flat_map(place => @asked().flat_map(meaning => @counted(place.id, meaning.id)))
+  @answers.filter(it => shown.has(it) and it.noted.note != "").map(it => ListedNote {
+    answer_id: it.id,
+    village_id: it.asked.village_id,
+    meaning_id: it.asked.meaning_id,
+    spelling: it.typed.text,
+    note: it.noted.text,
+  })
 }
 
 pub fn Model.sheet(self) -> List<Text> {

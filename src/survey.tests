@@ -257,6 +257,8 @@ fn expect_same_screens(team: Team, reader: TestClient, model: Model) {
   }
 
   expect eva.send(Server.word_list.whole()) == model.word_list()
+  expect eva.send(Server.word_list.notes(true)) == model.listed_notes()
+  expect reader.send(Server.word_list.notes(true)).is_empty()
   expect sheet_rows(eva) == model.sheet()
   for meaning in model.asked() { expect_same_meaning(team, reader, model, meaning.id) }
   expect_same_gaps(team, model)
@@ -369,7 +371,28 @@ test "every screen matches the model as sheets are sent, withdrawn and restored"
   ])
 }
 
+// This adds the answers 7 to 10, whose order by age isn't the valley's or the questionnaire's.
+const noted_sheet: Step = :send_sheet([
+  (2, 1, :putter, :roesi), (0, 0, :with_space, :roesi_apart), (2, 1, :with_dots_apart, :roesi),
+  (1, 0, :putter, :roesi),
+])
+
+test "the notes to search match the model as their answers come and go" {
+  set_time_limit(2m)
+  compare_after_each([
+    noted_sheet, :move_village(2, 0), :rename_village(0, :red), :village_aside_or_back(0),
+    :village_aside_or_back(0), :meaning_aside_or_back(0), :meaning_aside_or_back(0),
+    :answer_aside_or_back(7), :withdraw_or_restore(8), :correct(9, :anke), :restart,
+    :answer_aside_or_back(7), :withdraw_sheet(0), :restore_sheet(0),
+  ])
+}
+
 test "every screen matches the model, whatever the team does after a sheet" (steps: Steps) {
   set_time_limit(5m)
   compare_after_each([first_sheet, :withdraw_sheet(0)] + steps)
+}
+
+test "every screen matches the model, whatever the team does to answers with notes" (steps: Steps) {
+  set_time_limit(5m)
+  compare_after_each([noted_sheet] + steps)
 }

@@ -9,6 +9,7 @@ import ./facts
 import ./grouping
 import ./meanings { Wording }
 import ./roles { Role }
+import ./rows { Answer }
 import ./state { State }
 import ./survey { Place, Survey }
 
@@ -61,6 +62,33 @@ fn marked(cells: [List<Form>]) -> List<Cell> {
     forms: cells[at],
     differs_from_previous: at > 0 and compare.verdict(cells[at - 1], cells[at]) is :different,
   })
+}
+
+// ## The notes that the search looks in
+
+pub data ListedNote {
+  key answer_id: Text,
+  village_id: Text,
+  meaning_id: Text,
+  spelling: Text,
+  note: Text,
+}
+
+// These come oldest answer first, since ids sort by age. They may outweigh the list itself, so the
+// page only gets them during a search.
+export query notes(user: User, db: State, is_searching: Bool) -> List<ListedNote> {
+  if not is_searching { return [] }
+  db.answers.all().to_list().filter_map(((id, answer)) => listed_note(db, user, id, answer))
+}
+
+fn listed_note(db: State, user: User, answer_id: Str, answer: Answer) -> ListedNote? {
+  Question { village_id, meaning_id, .. } = answer.entry.asked
+  is_listed = answer.counts()
+    and db.villages.get(village_id)?.is_set_aside == false
+    and db.meanings.get(meaning_id)?.is_set_aside == false
+  if not is_listed { return none }
+  note = try access.field_note(db, user, answer_id)
+  ListedNote { answer_id, village_id, meaning_id, spelling: answer.entry.spelling, note }
 }
 
 // ## One meaning
