@@ -40,6 +40,12 @@ h2, h3 { font-family: var(--font-words) }
 @media (width >= 48rem) { main.word-list { max-width: 96rem; margin-inline: auto; padding-inline: 1.25rem } }
 .word-list .spelling { white-space: nowrap; font-size: 1rem }
 .word-list :is(td, th):not(:first-child) { padding-inline: .45rem .15rem }
+.word-list input[type=search] { width: 23rem; max-width: 100% }
+
+tr:has(.found-note) > * { padding-block: .4rem; vertical-align: baseline }
+.found-note { width: max-content; max-width: min(16rem, 45vw); margin-top: .4rem }
+.found-note .spelling { white-space: normal }
+.found-note p { margin: 0; font-size: .8rem; white-space: pre-wrap; overflow-wrap: anywhere }
 
 /* A red line runs down the side of a cell whose village differs from the one before it. */
 td:has(.changes) { padding-inline-start: .75rem; box-shadow: inset 3px 0 var(--line) }

@@ -1,21 +1,30 @@
 // The whole word list as one table, in which the red lines stack up where the words change.
 import fields
 import icons { Icon }
+import text_search
 import extra/data_table { Query }
+import ../../src/account
 import ../../src/meanings { Wording }
 import ../../src/survey { Place }
-import ../../src/word_list { Cell, ListedLine }
+import ../../src/word_list { Cell, ListedLine, ListedNote }
 import ./earlier_notes { AskedAs, RecordedAs }
 import ./layout { Shell }
 import ./questionnaire_screen { topic_column }
 import ./spellings { Chips }
 
-// `spellings` is only there to be searched.
-data Row { id: Text, wording: Wording, cells: List<Cell>, words: List<Text>, spellings: Text }
+// `spellings` and `notes` are only there to be searched.
+data Row {
+  id: Text,
+  wording: Wording,
+  cells: List<Cell>,
+  words: List<Text>,
+  spellings: Text,
+  notes: Text,
+}
 
 Row is fields.Fields
 
-fn Row.new(line: ListedLine) -> Row {
+fn Row.new(line: ListedLine, notes: [ListedNote]) -> Row {
   forms = line.cells.flat_map(cell => cell.forms)
   Row {
     id: line.id,
@@ -23,12 +32,27 @@ fn Row.new(line: ListedLine) -> Row {
     cells: line.cells,
     words: spellings.words_of(forms),
     spellings: forms.map(form => "{form.spelling} {form.word else ""}").join(" "),
+    notes: notes.map(it => it.note).join(" "),
   }
+}
+
+fn by_meaning(notes: [ListedNote]) -> Map<Text, List<ListedNote>> {
+  var grouped = Map<Text, List<ListedNote>>()
+  for note in notes { grouped.get_or_insert(note.meaning_id, []).push(note) }
+  grouped
+}
+
+fn found_in(notes: [ListedNote], village_id: Str, typed: [Text]) -> List<ListedNote> {
+  notes.filter(it => {
+    it.village_id == village_id and typed.any(word => text_search.contains(it.note, word))
+  })
 }
 
 fn columns_for(places: [Place]) -> List<data_table.Column> {
   var columns: List<data_table.Column> = [
-    data_table.column("wording.gloss", "Meaning", also_shows: ["wording.german", "spellings"]),
+    data_table.column("wording.gloss", "Meaning", also_shows: [
+      "wording.german", "spellings", "notes",
+    ]),
     topic_column("wording.topic", hidden: true),
   ]
   for place in places {
@@ -38,6 +62,11 @@ fn columns_for(places: [Place]) -> List<data_table.Column> {
   columns
 }
 
+table search_label(sees_notes: Bool) -> Str {
+  true  => "Search meanings, spellings and field notes"
+  false => "Search meanings and spellings"
+}
+
 view WordListScreen(
   edit search: Text = "",
   edit filter: Text = "",
@@ -45,8 +74,8 @@ view WordListScreen(
   edit page: Int = 1,
   edit page_size: Int = 50,
 ) at "/words" in Shell {
+  live me = await Server.account.me()
   live list = await Server.word_list.whole()
-  live rows = @list.lines.map(line => Row(line))
   live columns = columns_for(@list.places)
   live query = Query {
     search: @search,
@@ -56,6 +85,12 @@ view WordListScreen(
     page_size: @page_size,
   }
 
+  // The notes aren't awaited, so that all else is still found at once, even with no connection.
+  live typed = @query.search_words()
+  live searches_notes = @me.may_record and not @typed.is_empty()
+  live notes = Server.word_list.notes(@searches_notes)
+  live notes_of = by_meaning(@notes else [])
+  live rows = @list.lines.map(line => Row(line, @notes_of.get(line.id) else []))
   live table = data_table.table(
     @rows,
     row => row.id,
@@ -79,7 +114,11 @@ view WordListScreen(
     </header>
     // There's no column chooser, since hiding a village would put its lines beside the wrong one.
     <div class="row">
-      <data_table.Search table={@table}/><data_table.Filter table={@table} field="wording.topic"/>
+      <data_table.Search table={@table} label={search_label(@me.may_record)}/>
+      <data_table.Filter table={@table} field="wording.topic"/>
+      <span class="muted" role="status">
+        if @searches_notes and @notes is none { "Waiting for the field notes…" }
+      </span>
     </div>
     <data_table.Table
       table={@table}
@@ -101,6 +140,7 @@ view WordListScreen(
       view cell(row, field) {
         if @list.places.find_where(place => place.id == field) is some(column) {
           <VillageCell cell={row.cells[column]} words={row.words}/>
+          <FoundNotes notes={found_in(@notes_of.get(row.id) else [], field, @typed)}/>
         } else {
           <a class="gloss" href="/words/{row.id}">{row.wording.gloss}</a>
           <AskedAs earlier={@list.earlier} meaning_id={row.id}/>
@@ -120,4 +160,13 @@ view VillageCell(cell: Cell, words: [Text]) {
       <Chips forms={cell.forms} words={words}/>
     }
   </span>
+}
+
+view FoundNotes(notes: [ListedNote]) {
+  for found in notes {
+    <div class="found-note">
+      <div class="spelling" lang="gsw">{found.spelling}</div>
+      <p>{found.note}</p>
+    </div>
+  }
 }

@@ -1,0 +1,219 @@
+// The word list's search looks in the field notes.
+import calls { Seen }
+import test_tabs { BrowserTab, css }
+import server/scenarios { TestClient }
+import ./account { joined, signed_in }
+import ./answers { Heard, SetAside }
+import ./asides
+import ./field_sheets
+import ./main { play }
+import ./meanings { Wording }
+import ./people { invited }
+import ./team { Team, send_sheet }
+import ./villages
+
+with scenarios, test_tabs
+
+// `anke` and `aiche` are the ids of those answers.
+data NotedValley { team: Team, flora: TestClient, anke: Text, aiche: Text }
+
+fn NotedValley.new() -> NotedValley {
+  var team = Team(["Au", "Ried", "Berg"], [])
+  for wording in [
+    Wording { gloss: "butter", topic: :food },
+    Wording { gloss: "child", topic: :people },
+  ] {
+    team.ids[wording.gloss] = team.eva.send(Server.meanings.add(wording))
+  }
+
+  (flora, _) = invited("flora", :fieldworker)
+  anke = team.record("Au", "butter", "Anke", note: "Rosa Müller, 81")
+  team.record("Au", "child", "Goof", note: "Hans, an old word")
+  floras = [
+    ("Au", "butter", "Aiche", "Rosa's mother said this"),
+    ("Berg", "butter", "Putter", "Hans"),
+    ("Ried", "child", "Chind", ""),
+  ].map(((village, gloss, spelling, note)) => {
+    flora.send(Server.answers.record(team.question(village, gloss), Heard { spelling, note }))
+  })
+
+  team.group("butter", "Anke", ["Anke"])
+  team.group("butter", "Butter", ["Putter"])
+  NotedValley { team, flora, anke, aiche: floras[0] }
+}
+
+const search_box = "input[type=search]"
+
+// Returns the meanings that are listed.
+fn search(tab: BrowserTab, typed: Str) -> List<Text> {
+  tab.type(css(search_box), typed)
+  tab.texts(css(".gloss"))
+}
+
+// The notes in these cells, each after its spelling.
+fn notes(tab: BrowserTab, cells: Str = "td") -> List<Text> {
+  spellings = tab.texts(css("{cells} .found-note .spelling"))
+  written = tab.texts(css("{cells} .found-note p"))
+  expect spellings.size == written.size
+  List.filled_by(written.size, at => "{spellings[at]}: {written[at]}")
+}
+
+const au = "td:nth-child(2)"
+const ried = "td:nth-child(3)"
+const berg = "td:nth-child(4)"
+
+const anke_note: Text = "Anke: Rosa Müller, 81"
+const aiche_note: Text = "Aiche: Rosa's mother said this"
+
+test "the team finds a meaning by anyone's note, whatever its case and accents" {
+  play(() => {
+    NotedValley { team, flora, .. } = NotedValley()
+    tab = each(flora, copy team.eva, signed_in("admin")).open_tab("/words")
+    expect tab.name_of(css(search_box)) == "Search meanings, spellings and field notes"
+    expect search(tab, "rosa") == ["butter"] and notes(tab, au) == [anke_note, aiche_note]
+    expect tab.texts(css(berg)) == ["Putter"] and notes(tab).size == 2
+    expect search(tab, "MULLER") == ["butter"] and notes(tab) == [anke_note]
+    tab.reload()
+    expect tab.texts(css(".gloss")) == ["butter"] and notes(tab) == [anke_note]
+    expect search(tab, "üll") == ["butter"] and notes(tab) == [anke_note]
+  })
+}
+
+test "each typed word has to be somewhere in the row, and a note needs only one" {
+  play(() => {
+    tab = NotedValley().team.fritz.open_tab("/words")
+    expect search(tab, "hans").sorted() == ["butter", "child"]
+    expect search(tab, "hans old") == ["child"] and notes(tab) == ["Goof: Hans, an old word"]
+    expect search(tab, "rosa hans") == ["butter"]
+    expect notes(tab, au) == [anke_note, aiche_note] and notes(tab, berg) == ["Putter: Hans"]
+    expect search(tab, "rosa putter") == ["butter"] and notes(tab) == [anke_note, aiche_note]
+    expect search(tab, "rosa goof").is_empty()
+
+    // A word doesn't run on from one note into the next.
+    expect search(tab, "81rosa").is_empty()
+  })
+}
+
+test "the topic filter narrows a search of the notes" {
+  play(() => {
+    tab = NotedValley().team.fritz.open_tab("/words?filter=wording.topic:people")
+    expect search(tab, "hans") == ["child"] and notes(tab) == ["Goof: Hans, an old word"]
+  })
+}
+
+test "no note is shown unless it has a typed word, and the CSV ignores the search" {
+  play(() => {
+    fritz = NotedValley().team.fritz
+    (tab, csv) = (fritz.open_tab("/words"), fritz.get("/word-list.csv").body)
+    unsearched = tab.texts(css("tbody tr"))
+    expect unsearched.size == 2 and not tab.received_text().contains("Rosa")
+    expect search(tab, "chind") == ["child"] and notes(tab).is_empty()
+    expect search(tab, "rosa") == ["butter"]
+    expect tab.attribute("Download CSV", "href") == "/word-list.csv"
+    expect fritz.get("/word-list.csv").body == csv and csv.contains("Goof")
+    expect search(tab, each("", " ")).size == 2 and notes(tab).is_empty()
+    expect tab.texts(css("tbody tr")) == unsearched
+  })
+}
+
+test "a note is only found while the list shows its answer" {
+  play(() => {
+    NotedValley { team, flora, anke, aiche } = NotedValley()
+    _ = team.fritz.send(Server.answers.correct(anke, Heard { spelling: "Ankä", note: "Vreni, 79" }))
+    team.eva.send(Server.asides.set_aside(aiche, "Wrong village"))
+    tab = flora.open_tab("/words")
+    expect search(tab, "wrong").is_empty()
+    expect search(tab, "vreni") == ["butter"] and notes(tab) == ["Ankä: Vreni, 79"]
+    expect search(tab, "rosa").is_empty()
+
+    decision = SetAside { answer_id: aiche, by: "eva", reason: "Wrong village" }
+    team.eva.send(Server.asides.bring_back(Seen.of(decision)))
+    expect test_tabs.becomes_true(5s, () => notes(tab) == [aiche_note])
+    expect tab.texts(css(".gloss")) == ["butter"]
+
+    team.eva.send(Server.villages.set_aside(team.id("Berg"), true))
+    tab.reload()
+    expect search(tab, "hans") == ["child"]
+    team.eva.send(Server.meanings.set_aside(team.id("child"), true))
+    expect test_tabs.becomes_true(5s, () => tab.count(css(".gloss")) == 0)
+  })
+}
+
+test "a sheet's note is shown as it was written, until the sheet is withdrawn" {
+  play(() => {
+    NotedValley { team, flora, .. } = NotedValley()
+    id = send_sheet(
+      team.fritz,
+      "Village;Meaning;Spelling;Note\nRied;butter;Schmalz;<b>Her sister</b>",
+    )
+    tab = flora.open_tab("/words")
+    expect search(tab, "sister") == ["butter"]
+    expect notes(tab, ried) == ["Schmalz: <b>Her sister</b>"]
+    team.fritz.send(Server.field_sheets.withdraw(id))
+    expect test_tabs.becomes_true(5s, () => tab.count(css(".gloss")) == 0)
+  })
+}
+
+test "notes stay with their answers, though those share a spelling and their village moves" {
+  play(() => {
+    NotedValley { team, flora, .. } = NotedValley()
+    team.record("Au", "butter", "Anke", note: "Rosa Müller, 81")
+    team.record("Berg", "butter", "Anke", note: "Rosa's aunt")
+    tab = flora.open_tab("/words?search=rosa")
+    expect notes(tab, au) == [anke_note, aiche_note, anke_note]
+    order = ["Au", "Ried", "Berg"].map(name => team.id(name))
+    team.eva.send(Server.villages.reorder(Seen.of(order), order.reversed()))
+    expect test_tabs.becomes_true(5s, () => tab.texts(css("thead th"))[1] == "Berg")
+    expect notes(tab, "td:nth-child(2)") == ["Anke: Rosa's aunt"]
+    expect notes(tab, "td:nth-child(4)") == [anke_note, aiche_note, anke_note]
+  })
+}
+
+test "a reader's search doesn't look in the notes, and doesn't say that it does" {
+  play(() => {
+    _ = NotedValley()
+    tab = joined("rita").open_tab("/words")
+    expect tab.name_of(css(search_box)) == "Search meanings and spellings"
+    expect search(tab, "rosa").is_empty() and search(tab, "putter hans").is_empty()
+    expect search(tab, "a").size == 1 and notes(tab).is_empty()
+    expect not tab.received_text().contains("Müller")
+  })
+}
+
+test "the notes go from the screen of someone who is made a reader" {
+  play(() => {
+    _ = NotedValley()
+    (franz, id) = invited("franz", :fieldworker)
+    tab = franz.open_tab("/words?search=rosa")
+    expect notes(tab).size == 2
+    signed_in("admin").send(Server.people.set_role(id, :reader))
+    expect test_tabs.becomes_true(5s, () => notes(tab).is_empty())
+  })
+}
+
+test "with no connection, the search finds all else, and says that it lacks the notes" {
+  play(() => {
+    tab = NotedValley().team.fritz.open_tab("/words")
+    tab.set_network(:offline)
+    expect search(tab, "putter") == ["butter"] and search(tab, "rosa").is_empty()
+    test_tabs.wait(each(1s, 1m))
+    expect tab.is_visible("Waiting for the field notes…")
+    tab.set_network(:ok)
+    expect test_tabs.becomes_true(15s, () => notes(tab) == [anke_note, aiche_note])
+    expect not tab.is_visible("Waiting for the field notes…")
+  })
+}
+
+test "a long note is shown whole, and wraps to fit a phone" {
+  play(() => {
+    NotedValley { team, flora, .. } = NotedValley()
+    note = each("Vreni {"said ".repeat(98)}this", "Vreni{"m".repeat(495)}")
+    team.record("Au", "butter", "Schmalz", note: note)
+    tab = flora.open_tab("/words?search=vreni")
+    tab.resize(390, 800)
+    expect notes(tab) == ["Schmalz: {note}"]
+    shown = tab.bounding_box(css(".found-note p"))
+    expect shown.x + shown.width <= 390.0 and shown.y > tab.bounding_box(css("{au} .cell")).y
+    expect not tab.overflows_horizontally(css(".found-note p"))
+  })
+}
