@@ -217,3 +217,68 @@ test "a long note is shown whole, and wraps to fit a phone" {
     expect not tab.overflows_horizontally(css(".found-note p"))
   })
 }
+
+// ## Any notes, and any search
+
+// A piece of a note or of a search, and how it's compared.
+table Piece | text: Str | plain: Str {
+  rosa      | "Rosa"    | "rosa"
+  roesi     | "RÖSI"    | "rosi"
+  part      | "os"      | "os"
+  spelling  | "Ankä"    | "anka"
+  headword  | "Fett"    | "fett"
+  gloss     | "chi"     | "chi"
+  age       | "81,"     | "81,"
+}
+
+type Pieces = List<Piece> where 1 <= it.size <= 3
+type Noted = List<(Bool, Bool, Pieces)> where it.size <= 6
+type Searches = List<Pieces> where it.size <= 6
+
+fn written(pieces: [Piece]) -> Text { pieces.map(it => it.text).join(" ") }
+
+fn has_piece(pieces: [Piece], word: Piece) -> Bool {
+  pieces.any(it => it.plain.contains(word.plain))
+}
+
+test "the notes only add to what a search finds, and each is shown with its own answer" (
+  noted: Noted,
+  searches: Searches,
+) {
+  set_time_limit(5m)
+  play(() => {
+    team = Team(["Au", "Ried"], ["butter", "child"])
+    glosses: List<Text> = ["butter", "child"]
+    team.record("Au", "butter", "Ankä")
+    team.group("butter", "Fett", ["Ankä"])
+    var said = List<(Text, Text, Text, List<Piece>)>()
+    for number, (is_in_au, is_butter, note) in noted {
+      village = if is_in_au { "Au" } else { "Ried" }
+      gloss = if is_butter { "butter" } else { "child" }
+      team.record(village, gloss, "W{number}", note: written(note))
+      said.push((village, gloss, "W{number}", note))
+    }
+
+    (ours, readers) = (team.eva.open_tab("/words"), joined("rita").open_tab("/words"))
+    for typed in searches {
+      without_notes = glosses.filter(gloss => typed.all(word => is_in_list(gloss, word)))
+      with_notes = glosses.filter(gloss => typed.all(word => {
+        is_in_list(gloss, word) or said.any(it => it.1 == gloss and has_piece(it.3, word))
+      }))
+
+      found = search(ours, written(typed))
+      expect found == with_notes and without_notes.all(gloss => found.has(gloss))
+      expect search(readers, written(typed)) == without_notes and notes(readers).is_empty()
+      for (village, cells) in [("Au", au), ("Ried", ried)] {
+        shown = found
+          .flat_map(gloss => said.filter(it => it.0 == village and it.1 == gloss))
+          .filter(it => typed.any(word => has_piece(it.3, word)))
+        expect notes(ours, cells) == shown.map(it => "{it.2}: {written(it.3)}")
+      }
+    }
+  })
+}
+
+fn is_in_list(gloss: Str, word: Piece) -> Bool {
+  if gloss == "butter" { word is :spelling | :headword } else { word is :gloss }
+}

@@ -1,6 +1,6 @@
 #!/usr/bin/env python3
 """Fills the built server with a large survey, and checks the chart against a count of its own.
-Then it sends the largest field sheets."""
+Then it sends the largest field sheets, and reads their notes back."""
 import base64
 import csv
 import http.client
@@ -110,9 +110,12 @@ def check_sheets():
     sheet_id = send_sheet([f"upper v{n % VILLAGES};thing {n % MEANINGS};Wort {n};{'ä' * 180}" for n in range(5000)])
     newest = timed("answers/mine")[:5000]
     assert [it["heard"]["spelling"] for it in reversed(newest)] == [f"Wort {n}" for n in range(5000)]
+    noted = [(it["spelling"], it["note"]) for it in timed("word_list/notes", is_searching=True)]
+    assert noted == [(f"Wort {n}", "ä" * 180) for n in range(5000)]
     for export, withdrawn in [("withdraw", 5000), ("restore", 0)]:
         timed(f"field_sheets/{export}", id=sheet_id)
         assert sum(it["is_withdrawn"] for it in call("answers/mine")) == withdrawn
+        assert len(call("word_list/notes", is_searching=True)) == 5000 - withdrawn
 
     # This makes the largest call, since a control character takes six bytes in JSON.
     control = "\x01"
@@ -120,7 +123,14 @@ def check_sheets():
     call("meanings/add", wording={"gloss": "m" + control * 79})
     send_sheet([f"V;m;{n};{control * 389}" for n in range(5000)])
     assert [it["answer_count"] for it in timed("field_sheets/mine")] == [5000, 5000]
+    assert len(timed("word_list/notes", is_searching=True)) == 10_000
     assert request("GET", f"/field-sheet/{village_id}")[1].count(b"\r\n") == 1 + MEANINGS + 1
+
+    # A cell with no spelling may be of any length, and is sent back with the preview.
+    file = base64.b64encode(f"Village;Meaning;Spelling\nV;m;b\nV;m;-{control * 1_999_000}".encode()).decode()
+    seen = timed("field_sheets/preview", file=file)
+    assert [row["finding"] for row in seen] == ["new", "no_spelling"]
+    timed("field_sheets/record", file_name="dashes.csv", file=file, seen=seen)
 
     # These have the most cells.
     for header, row in [(b";" * 1_999_000, b""), (b"", b";" * 1_999_000)]:
