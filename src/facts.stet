@@ -1,12 +1,14 @@
 // What the saved rows mean, in the words of SPEC.md. None of this runs. It's what the chart and the
 // word list are proved against, so it calls none of their code.
 import unicode
+import server/private_rows
 import ./compare { Form, Verdict }
 import ./earlier_names { EarlierNames }
 import ./meanings { ListedMeaning }
 import ./rows { Answer, Entry, Question, Wording }
 import ./state { State }
 import ./survey { Place }
+import ./word_list { ListedNote }
 
 // ## What's compared
 
@@ -115,6 +117,32 @@ pub spec fn are_the_earlier_names(db: State, places: [Place], earlier: EarlierNa
         and (earlier.recorded_as.get(id)?.has(name) == true) == was_recorded_as
     }
   }
+}
+
+// ## The notes that are searched
+
+spec fn written_note(db: State, answer_id: Str) -> Str? {
+  stored = try db.field_notes.row(answer_id)
+  stored.read(private_rows.read_as(stored.owner))
+}
+
+// The word list shows this answer, and it has a note.
+pub spec fn is_searched(db: State, answer_id: Str) -> Bool {
+  db.answers.row(answer_id) is some(answer)
+    and not answer.is_withdrawn
+    and answer.set_aside_by is none
+    and db.villages.row(answer.entry.asked.village_id)?.is_set_aside == false
+    and db.meanings.row(answer.entry.asked.meaning_id)?.is_set_aside == false
+    and db.field_notes.row(answer_id) is not none
+}
+
+// The note is as it was written, and has its own answer's village, meaning and spelling.
+pub spec fn is_true_note(db: State, listed: ListedNote) -> Bool {
+  written_note(db, listed.answer_id) == listed.note
+    and db.answers.row(listed.answer_id)?.entry is some(entry)
+    and entry.asked.village_id == listed.village_id
+    and entry.asked.meaning_id == listed.meaning_id
+    and entry.spelling == listed.spelling
 }
 
 // ## When two villages differ

@@ -67,6 +67,21 @@ pub fn the_word_list_hides_the_notes(db: State, notes: Notes, user: User) -> Pro
   proof_only(identical(first, second))
 }
 
+pub fn the_search_hides_the_notes(
+  db: State,
+  notes: Notes,
+  user: User,
+  is_searching: Bool,
+) -> ProofOnly<Bool> fails nothing {
+  claim result
+
+  if user.role > Role.reader.rank() { return proof_only(true) }
+  other = with_notes(copy db, copy notes)
+  first = outcome(() => word_list.notes(user, db, is_searching))
+  second = outcome(() => word_list.notes(user, other, is_searching))
+  proof_only(identical(first, second))
+}
+
 pub fn a_meaning_hides_the_notes(db: State, notes: Notes, user: User, id: Text) -> ProofOnly<Bool>
     fails nothing {
   claim result

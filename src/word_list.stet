@@ -77,6 +77,12 @@ pub data ListedNote {
 // These come oldest answer first, since ids sort by age. They may outweigh the list itself, so the
 // page only gets them during a search.
 export query notes(user: User, db: State, is_searching: Bool) -> List<ListedNote> {
+  claim succeeds and every it in result { facts.is_true_note(db, it) }
+  claim succeeds and every id: Text {
+    (any it in result { it.answer_id == id })
+      == (is_searching and user.role >= Role.fieldworker.rank() and facts.is_searched(db, id))
+  }
+
   if not is_searching { return [] }
   db.answers.all().to_list().filter_map(((id, answer)) => listed_note(db, user, id, answer))
 }
