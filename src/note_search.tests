@@ -101,6 +101,17 @@ test "the topic filter narrows a search of the notes" {
   })
 }
 
+test "a search's page is kept while the notes come, as after a reload or Back" {
+  play(() => {
+    tab = NotedValley().team.fritz
+      .open_tab("/words?search=hans&sort=wording.gloss&page_size=1&page=2")
+    expect tab.texts(css(".gloss")) == ["child"]
+    tab.click("child")
+    tab.back()
+    expect tab.texts(css(".gloss")) == ["child"] and notes(tab) == ["Goof: Hans, an old word"]
+  })
+}
+
 test "no note is shown unless it has a typed word, and the CSV ignores the search" {
   play(() => {
     fritz = NotedValley().team.fritz

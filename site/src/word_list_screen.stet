@@ -89,6 +89,7 @@ view WordListScreen(
   live typed = @query.search_words()
   live searches_notes = @me.may_record and not @typed.is_empty()
   live notes = Server.word_list.notes(@searches_notes)
+  live lacks_notes = @searches_notes and @notes is none
   live notes_of = by_meaning(@notes else [])
   live rows = @list.lines.map(line => Row(line, @notes_of.get(line.id) else []))
   live table = data_table.table(
@@ -96,6 +97,7 @@ view WordListScreen(
     row => row.id,
     @columns,
     @query,
+    is_loading: @lacks_notes,  // so that it keeps a page that only the notes will fill
     on.query: (@search, @filter, @sort, @page, @page_size) = value.parts(),
   )
 
@@ -117,7 +119,7 @@ view WordListScreen(
       <data_table.Search table={@table} label={search_label(@me.may_record)}/>
       <data_table.Filter table={@table} field="wording.topic"/>
       <span class="muted" role="status">
-        if @searches_notes and @notes is none { "Waiting for the field notes…" }
+        if @lacks_notes { "Waiting for the field notes…" }
       </span>
     </div>
     <data_table.Table
