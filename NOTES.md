@@ -69,6 +69,8 @@ Each role may also do all that the ones above it in this table may.
 - For a fieldworker, an editor or an admin, the search also looks in the notes of the answers that the list shows, whoever recorded them, grouped or not. It doesn't look in the reasons for setting answers aside.
 - It ignores case and accents, and finds parts of words. Each typed word has to be somewhere in a meaning's row, but they may be in different notes or spellings.
 - During a search, a village's cell shows, below its spellings, each of its notes that has any of the typed words. Each is whole, with its answer's spelling, oldest answer first. Two answers that say the same are both shown.
+- A number that's typed as "1,200" or "1.200" also lists a row that has "1200", though a note is only shown if it has the number as typed.
+- The notes are fetched as a search begins. Until they come, as with no connection, the page says so, and the search finds all else.
 - The search box says what it searches, so a reader's doesn't mention notes.
 
 ### Field sheets
