@@ -40,10 +40,10 @@ The preview leaves out a row whose Spelling and Note are both blank. Any other i
 | New | None of those fits | It's recorded |
 
 ## What's proved, and what's tested
-The proofs cover calls that return, and not those that panic. They trust Stet's store, and its Unicode functions. Which names look alike, and which texts are blank, is up to share/naming.stet, which is only tested.
+Nearly all of the proofs are about what the server saves and sends, and how the page draws that is only tested. The proofs don't cover a call that crashes, and they trust Stet's store and its Unicode functions. Which names look alike, and which texts are blank, is up to share/naming.stet, which is only tested.
 
 ### Proved of every change that the server can make
-This includes loading the sample (src/state.stet, src/soundness.stet).
+This includes loading the sample (src/state.stet, src/soundness.stet). Each of these is also checked at run time, before a change is saved.
 - A recorded answer and its note are never altered or deleted, though the answer can be marked as withdrawn or set aside.
 - Only a fieldworker, an editor or an admin records an answer, in their own name, and only its author withdraws or restores it.
 - Only an editor or an admin changes the villages, the meanings or the grouping.
@@ -54,28 +54,35 @@ This includes loading the sample (src/state.stet, src/soundness.stet).
 - Only a spelling that was recorded for a meaning is grouped under it, and no two of its words have the same name.
 - No two villages have the same name, and nor do two meanings.
 
-Each is also checked at run time, before a change is saved. The last three are proved starting from an empty survey. Rows that another release saved are only checked for them, and the server doesn't start if one is broken. There, names are compared as earlier releases did, so that a survey with look-alikes still opens.
+The last three are proved of a survey that began empty. One that an earlier release saved is checked for them at start-up, and the server doesn't start if it breaks one. That check lets look-alike names through, so that such a survey still opens.
 
-It's also proved, with no second check at run time, that no change gives a village, a meaning or a word a look-alike of another's name, or adds a blank name for one or a blank spelling. The same goes for leaving a note that has no answer.
+These are proved too, and have no second check.
+- No change gives a village, a meaning or a word a blank name, or a look-alike of another's.
+- No new answer has a blank spelling.
+- No change leaves a note without its answer.
 
 ### Proved of what the server sends
-An answer *counts* if it's neither withdrawn nor set aside.
-- **The chart** has each village that isn't set aside, once, in the saved order, with a boundary between each and the next. A boundary counts a meaning as different exactly when both villages have a grouped answer that counts and share no word, and as shared exactly when they share one. Meanings that are set aside don't count. So an answer that's missing, ungrouped, withdrawn or set aside is never a difference. This is proved from the saved rows to the reply (src/facts.stet, src/boundaries.stet). The few examples under the chart are only tested.
-- **A boundary that opens** has those same figures and its villages' names, and lists each meaning by name, with just the two villages' spellings that count, their words and that verdict. Which boundaries open, and the links up and down the valley, are only tested.
+An answer *counts* if it's neither withdrawn nor set aside. Villages and meanings that are set aside are left out of the chart, the word list and the gaps.
+- **The chart** has each village once, in the saved order, with a boundary between each and the next. A boundary counts a meaning as different exactly when both villages have a grouped answer that counts and share no word, and as shared exactly when they share one. So an answer that's missing, ungrouped, withdrawn or set aside is never a difference (src/facts.stet, src/boundaries.stet). The few examples under the chart are only tested.
+- **A boundary that opens** has those same figures and its villages' names. It lists each meaning by name, with just the two villages' spellings that count, their words, and whether they differ. Which boundaries open, and the links up and down the valley, are only tested.
 - **The word list** has each meaning's wording, with just each village's spellings that count, and their words. It and a meaning's screen mark a line exactly where a village differs from the one above (src/word_list.stet). The order of the meanings, listing a spelling once, the answers on a meaning's screen and the CSV are only tested.
-- **The notes for a search** go to a fieldworker, an editor or an admin, and to nobody else. They're those of just the answers that count, in villages and meanings that aren't set aside. Each is as it was written, with its own answer's village, meaning and spelling (src/word_list.stet). Their order is only tested. So is the search itself, which is the page's: what it matches, that notes never make it find less, and which cell shows a note.
+- **The notes for a search** go to a fieldworker, an editor or an admin, and to nobody else. They're the notes of just the answers that the word list shows. Each is as it was saved, with its own answer's village, meaning and spelling (src/word_list.stet). Their order, and sending each once, are only tested. So is the search itself: what it matches, that notes never make it find less, and which cell shows a note.
 - **The earlier names** that come with the word list or a boundary are just those that its answers were recorded under, apart from today's (src/earlier_names.stet). Their order, listing each once, and the CSV's columns for them are only tested.
-- **The ranking of the gaps** has every unanswered question once and no other, with the worth and in the order that NOTES.md gives (src/gaps.stet). Picking one village's gaps, cutting them into pages and naming them are only tested.
-- **A sheet's preview** lists each row that was read, in order, unless its spelling and note are both blank, and has its spelling and note as written. A row that's new has today's names, and nothing of it is set aside. A row that's otherwise fit to record is a repeat exactly when an earlier row or one of the sender's answers says the same (src/sheet_preview.stet, src/sheet_facts.stet). Reading the file, finding which village and meaning a cell names, and which rows are problems or have no spelling, are only tested.
-- **A reader** gets the same chart, boundaries, word list and meaning's screen, the same reply to a search, and the same refusals there, whatever the field notes, the reasons for setting answers aside and the sheets' file names are (src/privacy.stet). Only three functions can open a saved note, reason or file name. They give none to a reader, and a file name only to its sender. A meaning's screen sends a reader no answer that's set aside. That the CSV and the other routes give nothing away, and that no write copies one of those elsewhere, are only tested.
+- **The ranking of the gaps** has every unanswered question once and no other, in the order that NOTES.md gives (src/gaps.stet). The list that a fieldworker gets is made from that ranking, and that step is only tested: picking one village's gaps, cutting them into pages and naming them.
+- **A sheet's preview** lists each row that was read, in order and with its spelling and note as written, unless both are blank. A new row has today's names, and neither its village nor its meaning is set aside. A row that's otherwise fit to record is a repeat exactly when an earlier row or one of the sender's answers says the same (src/sheet_preview.stet, src/sheet_facts.stet). Reading the file, finding which village and meaning a cell names, and which rows are problems or have no spelling, are only tested.
+- **A reader learns nothing of the notes** from the chart, a boundary, the word list, its search or a meaning's screen. Their replies and refusals there are the same whatever the field notes, the reasons for setting answers aside and the sheets' file names are (src/privacy.stet). The three functions that open those give none to a reader, and a file name only to its sender (src/access.stet). That the CSV and the other routes give nothing away, and that no change copies one of those elsewhere, are only tested.
+- **A reader's screen for a meaning** has no answer that's set aside. A word may still be named after its spelling.
 
 ### Proved of what the server accepts
-- A fieldworker's answer is accepted exactly when it isn't blank, and its village and meaning have the names that they saw and aren't set aside. While they're a fieldworker, its author can withdraw or restore it, and if it's standing, correct it to any spelling that isn't blank. A new answer counts and is saved with the spelling that was sent, and a correction keeps the first answer's question. None of these changes any other answer (src/answers.stet). Saving the note, and that the run-time checks above let a valid change through, are only tested.
-- A sheet that's recorded had no problem in the preview that was confirmed. It adds one answer for each row that was new there, in its sender's name, with the names, spelling and note that were shown, and changes no other answer. None of those repeats another of the sender's answers, old or new (src/field_sheets.stet). Both rest on every saved note having an answer, as above. That a refused sheet saves nothing is up to the store. That a valid one is accepted, the order of its answers, and that the page confirms the preview that it drew, are only tested.
-- Withdrawing a sheet withdraws just those of its own answers that stand, even if they're set aside, and marks them. Restoring it restores just those that are marked, and withdrawing or restoring one by hand takes its mark off. Neither brings back an answer that's set aside. That its sender's request is accepted is only tested.
-- An editor can set an answer aside exactly when it's standing and isn't aside already. Neither that nor bringing it back withdraws or restores it, or changes another answer (src/asides.stet). Saving the reason, and that bringing back is accepted, are only tested.
-- A spelling that's made a word of its own shares that word with no other, and keeps its word if it was alone there (share/words.stet). That the page then sends that word is only tested.
-- The function that saves a grouping saves just what it's given, and changes no other meaning's (src/grouping.stet). That it's given what the editor sent, that an editor's valid changes are accepted, and that a new order of villages is saved as sent, are only tested.
+Where this says that a change is accepted, its texts have to be within their limits: 80 characters for a spelling, 500 for a note and 200 for a reason. It also has to pass the run-time checks above, and that a valid one does is only tested.
+- **An answer** from a fieldworker is accepted exactly when it isn't blank, and its village and meaning have the names that they saw and aren't set aside. It counts, and is saved with the spelling that was sent. Saving its note is only tested.
+- **Its author,** while they're a fieldworker, can withdraw or restore it. If it isn't withdrawn, they can correct it to any spelling that isn't blank, which withdraws it and records a new answer to the same question. None of this changes any other answer (src/answers.stet).
+- **A sheet that's recorded** had no problem in the preview that was confirmed. It adds one answer for each row that was new there, in its sender's name, with the names, spelling and note that were shown, and changes no other answer (src/field_sheets.stet). That a valid sheet is accepted, the order of its answers, and that the page confirms the preview that it drew, are only tested. That a refused one saves nothing is up to the store.
+- **A sheet never repeats one of its sender's answers.** That takes the same village, meaning, spelling and note, ignoring only the spaces around a text and how an accent was typed. So a note whose line breaks were saved another way is a new one, and so is an answer that someone else has recorded. This rule and the one above rely on every saved note having an answer.
+- **Withdrawing a sheet** withdraws just those of its own answers that aren't withdrawn yet, even if they're set aside, and marks them as gone with it. Restoring it restores just those that have the mark, and withdrawing or restoring one by hand takes its mark off. Neither brings back an answer that's set aside. That its sender's request is accepted is only tested.
+- **An editor can set an answer aside** exactly when it's neither withdrawn nor aside already. Neither that nor bringing it back withdraws or restores it, or changes another answer (src/asides.stet). Saving the reason, and that bringing back is accepted, are only tested.
+- **"A word of its own"** picks a word that has no other spelling, and keeps the spelling's word if it was alone there (share/words.stet). That the page then sends that word is only tested.
+- **The function that saves a grouping** saves just what it's given, and changes no other meaning's (src/grouping.stet). That it's given what the editor sent, that an editor's valid changes are accepted, and that a new order of villages is saved as sent, are only tested.
 
 ### Only checked at run time
 Only an admin can set someone else's name.
