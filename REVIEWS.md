@@ -29,3 +29,30 @@ I saw each of these. README.md or NOTES.md allows them, or is silent, but each c
 8. **A reader can see the spelling of an answer that's set aside,** if a word was named after it and has another spelling that counts. It's in the CSV's Word column, for one.
 9. **Some look-alike names get through.** A reader can call themselves "frіtz", with a Cyrillic і, beside the fieldworker "fritz". A name that's written backward after a right-to-left override (U+202E) is accepted too, and so is a village whose whole name is a Braille blank (U+2800).
 10. **A speaker's name that's searched for is in the address,** and so in the browser's history and in any link that's copied.
+
+## 2027-01-08, of e5b26ff
+The code is the same as above, so I looked where that review didn't, again by the built server's calls and in Chromium. I found one more bug, and no lost answer, wrong count, leaked note or panic. I didn't try that review's findings again.
+
+### What I tried
+- **Narrow screens:** the chart, a boundary, a meaning and each of the team's screens at 390 and 768 pixels, with long names and spellings. Also the answer's form on a phone that's held sideways.
+- **Accounts:** inviting a member's address or a taken name, disabling and withdrawing invitations, two admins demoting each other at once (60 times), a reset link after a change of password, and a session that ends while an answer is being typed.
+- **Forms:** the special letters beside an emoji and over a selection, and a reload, Back or a meaning set aside while typing. Also typing during a save, two editors rewording one meaning, and rows that move while a deletion is being confirmed.
+- **The board:** spellings such as `__proto__`, `a"b\c` and "Chind" beside "chind", renaming words in turn, and Undo after going on to another meaning.
+- **Sheets:** tabs, `sep=;`, lone CRs, ditto marks and cells of two lines. Also leaving the screen while one is being recorded, and sending 5,000 rows at 50 KB a second, which took about a minute.
+- **The store:** a second server on the same folder, and a journal that was cut short. Both were refused, with the reason.
+- **At size:** with 40 villages, 600 meanings and 22,000 answers, a restart, the notebook, the gaps, the CSV and a board of 160 slips each took about a second or less.
+
+### Bugs
+1. **On a phone, the editor's Grouping screen is blank.**
+   - *Input:* load the sample, sign in as an editor on a screen that's 390 pixels wide, and press Grouping.
+   - *The right answer:* the list of meanings, with how many spellings each has waiting, as at 1280 pixels. That has 28 meanings and 10 waiting spellings. It's how an editor finds what's left to group, and an ungrouped spelling doesn't count on the chart.
+   - *What it did:* it showed nothing between the header and the bottom bar, not even a message. It was the same at 320 and 768 pixels, and on opening /grouping directly. From 769 to 1024 pixels, as on a tablet, there was the count of waiting spellings and a button to begin with "apple core", but still no list. The list appeared at 1025. A board can still be reached by Words, a meaning and "Group the spellings".
+
+### For the owner to decide
+I saw each of these too.
+
+1. **With no signal, one answer holds up the interview.** After Save, neither Cancel nor Escape closes the form until the connection is back, so the next answer can't be typed. That one is saved in the end. NOTES.md says that both close a form.
+2. **Two ditto marks in a hand-typed sheet swallow a row.** If the rows `Au;child;Goof;"` and `Ried;child;Chind;"` follow each other, the second becomes part of the first one's note. The preview lists no problem, and Ried gets no answer. NOTES.md says that a stray quote is refused, but two of them make valid CSV.
+3. **A comma that isn't quoted can move text, with no problem listed.** In a sheet with commas, `Au,butter,Anke, Ankä` is the spelling "Anke" with the note " Ankä". If the header ends in empty headings, the note `Rosa, 81` is cut to "Rosa".
+4. **Two spellings on two lines of a sheet's cell become one answer.** A meaning's screen shows it as "Anke Schmalz", and the form to correct it as "AnkeSchmalz". A note's lines are run together too, on a meaning's screen and in the notebook.
+5. **Disabling someone who's invited ends their link for good.** Once they're enabled again, they're still listed as invited, but the link is refused as used or expired.
