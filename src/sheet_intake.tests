@@ -2,11 +2,13 @@
 import calls { Edit }
 import test_tabs { BrowserTab, css }
 import server/scenarios { TestClient, wait }
-import ./answers
+import ./answers { Heard }
+import ./asides
 import ./field_sheets
 import ./main { play }
 import ./meanings { Wording }
-import ./team { SheetValley, rosa_csv }
+import ./people { invited }
+import ./team { SheetValley, Team, rosa_csv, send_sheet }
 
 with scenarios, test_tabs
 
@@ -143,5 +145,103 @@ test "a sheet of 5,000 rows is previewed a page at a time, and recorded whole" {
     expect counts(tab) == ["0", "0", "0", "5,000"] and column(tab, 1).size == 25
     tab.click("Record 5,000 answers")
     expect saved(fritz) == (5000, 1)
+  })
+}
+
+// ## Repeats that don't count
+
+const sheet_a = "Village;Meaning;Spelling\nAu;butter;Anke\nAu;child;Goof\nRied;child;Chimd"
+
+const ordinary = "Repeat Skipped, as it's in your notebook or in an earlier row."
+const withdrawn = "Repeat Skipped, as it's in your notebook, where it's withdrawn."
+const set_aside = "Repeat Skipped, as it's in your notebook, where it's set aside."
+
+const one_row =
+  "1 row repeats an answer of yours that doesn't count, and recording won't make it count."
+
+const two_rows =
+  "2 rows repeat answers of yours that don't count, and recording won't make them count."
+
+const restoring = "You can restore a withdrawn answer, or its sheet, in your notebook."
+
+fn two_villages() -> Team { Team(["Au", "Ried"], ["butter", "child"]) }
+
+fn warnings(tab: BrowserTab) -> List<Text> { tab.texts(css(".sheet-preview .alert")) }
+
+// Fritz's newest answer with this spelling.
+fn id_of(team: Team, spelling: Str) -> Text {
+  team.fritz.send(Server.answers.mine()).first_where(it => it.heard.spelling == spelling)?.id
+    else panic("not in the notebook")
+}
+
+fn withdraw(team: Team, spelling: Str) {
+  team.fritz.send(Server.answers.set_withdrawn(id_of(team, spelling), true))
+}
+
+fn counted(team: Team) -> List<Text> { team.eva.open_tab("/words").texts(css(".spelling")) }
+
+test "a mended sheet's preview says that the rest of it is still withdrawn" {
+  play(() => {
+    (team, mended) = (two_villages(), sheet_a.replace("Chimd", "Chind"))
+    first = send_sheet(team.fritz, sheet_a)
+    team.fritz.send(Server.field_sheets.withdraw(first))
+    tab = previewing(team.fritz, mended)
+    expect column(tab, 6) == [withdrawn, withdrawn, "New"] and counts(tab) == ["0", "0", "2", "1"]
+    expect warnings(tab) == ["{two_rows} {restoring}"]
+    expect tab.attribute(css(".sheet-preview .alert a"), "href") == "/fieldwork/notebook"
+    tab.click("Record 1 answer")
+    expect counted(team) == ["(Chind)"]
+
+    team.fritz.send(Server.field_sheets.restore(first))
+    withdraw(team, "Chimd")
+    choose(tab, mended)
+    expect column(tab, 6) == [ordinary, ordinary, ordinary] and warnings(tab).is_empty()
+  })
+}
+
+test "a repeat says why none of its answers counts, and only to their author" {
+  play(() => {
+    team = two_villages()
+    send_sheet(team.fritz, sheet_a)
+    _ = team.fritz.send(Server.answers.correct(id_of(team, "Chimd"), Heard { spelling: "Chind" }))
+    withdraw(team, "Anke")
+    team.record("Au", "butter", "Anke")
+    team.eva.send(Server.asides.set_aside(id_of(team, "Goof"), "Unsure"))
+    tab = previewing(team.fritz, sheet_a)
+    expect column(tab, 6) == [ordinary, set_aside, withdrawn]
+    expect warnings(tab) == ["{two_rows} {restoring}"]
+
+    withdraw(team, "Goof")
+    choose(tab, sheet_a)
+    expect column(tab, 6) == [ordinary, withdrawn, withdrawn]
+    floras = previewing(invited("flora", :fieldworker).0, sheet_a)
+    expect column(floras, 6) == ["New", "New", "New"] and warnings(floras).is_empty()
+  })
+}
+
+test "the warning counts rows, and only points to the notebook if one is withdrawn" {
+  play(() => {
+    team = two_villages()
+    team.record("Au", "child", "Goof")
+    withdraw(team, "Goof")
+    team.eva.send(Server.asides.set_aside(team.record("Au", "child", "Goof"), "Unsure"))
+    tab = previewing(team.fritz, sheet_a)
+    expect column(tab, 6) == ["New", set_aside, "New"] and warnings(tab) == [one_row]
+    choose(tab, "{sheet_a}\nAu;child;Goof\nAu;butter;Anke")
+    expect column(tab, 6) == ["New", set_aside, "New", set_aside, ordinary]
+    expect warnings(tab) == [two_rows]
+  })
+}
+
+test "a sheet isn't recorded if a repeat has stopped counting since its preview" {
+  play(() => {
+    team = two_villages()
+    team.record("Au", "child", "Goof")
+    tab = previewing(team.fritz, sheet_a)
+    withdraw(team, "Goof")
+    tab.click("Record 2 answers")
+    expect saved(team.fritz) == (1, 0) and warnings(tab) == ["{one_row} {restoring}"]
+    tab.click("Record 2 answers")
+    expect saved(team.fritz) == (3, 1)
   })
 }
