@@ -229,7 +229,7 @@ pub fn Model.finding(self, sheet: [Filled], at: Int) -> Finding {
   typed = row.typed else return :no_spelling
 
   asked = @question(row.village, row.meaning)
-  is_in_notebook = @answers.any(it => {
+  repeated = @answers.filter(it => {
     (it.asked.village_id, it.asked.meaning_id) == (asked.village_id, asked.meaning_id)
       and (it.typed.spelling, it.noted.note) == (typed.spelling, row.noted.note)
   })
@@ -240,7 +240,12 @@ pub fn Model.finding(self, sheet: [Filled], at: Int) -> Finding {
       and it.noted.note == row.noted.note
   })
 
-  if is_in_notebook or is_above { :repeat } else { :new }
+  if repeated.is_empty() {
+    return if is_above { :repeat } else { :new }
+  }
+
+  if repeated.any(it => not it.is_withdrawn and it.reason is none) { return :repeat }
+  :lapsed_repeat(if repeated.all(it => it.is_withdrawn) { :withdrawn } else { :set_aside })
 }
 
 // Its author has withdrawn or restored this answer by hand.

@@ -23,7 +23,10 @@ pub table Problem | reason: Str {
   extra_cells     | "There are more cells than headings. A comma or a semicolon may need quotes."
 }
 
-pub type Finding = problem(List<Problem>) | no_spelling | repeat | new
+// Why none of the answers that a row repeats counts. It's `withdrawn` only if they all are.
+pub type Lapse = withdrawn | set_aside
+
+pub type Finding = problem(List<Problem>) | no_spelling | repeat | lapsed_repeat(Lapse) | new
 
 // A village or a meaning, under today's name. If the cell fits none, this has what was written.
 pub data Named { id: Text?, name: Text }
@@ -52,8 +55,15 @@ pub fn rows_for(db: State, user: User, sheet: [WrittenRow]) -> List<PreviewRow> 
   }
 
   claim every at, row in result {
-    if row.finding is :new | :repeat {
-      (row.finding is :repeat) == is_repeat(db, user.id, result, at)
+    if row.finding is :new | :repeat | :lapsed_repeat(_) {
+      (row.finding is not :new) == is_repeat(db, user.id, result, at)
+    }
+  }
+
+  // No row is skipped for the sake of answers that don't count, unless the sender is told why.
+  claim every row in result {
+    if row.finding is :new | :repeat | :lapsed_repeat(_) {
+      sheet_facts.tells_of_lapse(db, user.id, sheet_facts.content_of_row(row), row.finding)
     }
   }
 

@@ -389,7 +389,9 @@ test "the notes to search match the model as their answers come and go" {
 
 test "every screen matches the model, whatever the team does after a sheet" (steps: Steps) {
   set_time_limit(5m)
-  compare_after_each([first_sheet, :withdraw_sheet(0)] + steps)
+
+  // Sending it again asks what has become of each of its answers.
+  compare_after_each([first_sheet, :withdraw_sheet(0)] + steps + [first_sheet])
 }
 
 test "every screen matches the model, whatever the team does to answers with notes" (steps: Steps) {

@@ -101,10 +101,11 @@ table Kind    | label: Str    | heading: Str  | tone: Literal {
 }
 
 table kind_of(finding: Finding) -> Kind {
-  :problem(_)  => :problem
-  :no_spelling => :no_spelling
-  :repeat      => :repeat
-  :new         => :new
+  :problem(_)       => :problem
+  :no_spelling      => :no_spelling
+  :repeat           => :repeat
+  :lapsed_repeat(_) => :repeat
+  :new              => :new
 }
 
 data Row { shown: PreviewRow, kind: Kind }
@@ -185,6 +186,8 @@ view Outcome(row: Row) {
       :problem(problems) => " {problems.map(it => it.reason).join(" ")}"
       :no_spelling => " Skipped, and its note isn't kept."
       :repeat => " Skipped, as it's in your notebook or in an earlier row."
+      :lapsed_repeat(:withdrawn) => " Skipped, as it's in your notebook, where it's withdrawn."
+      :lapsed_repeat(:set_aside) => " Skipped, as it's in your notebook, where it's set aside."
       :new => ""
     }
   </span>
