@@ -39,6 +39,8 @@ The preview leaves out a row whose Spelling and Note are both blank. Any other i
 | A repeat | An earlier row or an answer of yours has the same village, meaning, spelling and note, even if that answer is withdrawn, corrected or set aside. Notes are compared as spellings are | It's skipped |
 | New | None of those fits | It's recorded |
 
+If a row repeats answers of yours and none of them counts, it says that it's withdrawn if they all are, as a corrected answer is, and otherwise that it's set aside. A warning above the rows gives the number of such rows. Recording won't make them count, but you can restore a withdrawn answer, or its sheet, in your notebook.
+
 ## What's proved, and what's tested
 Nearly all of the proofs are about what the server saves and sends, and how the page draws that is only tested. The proofs don't cover a call that crashes, and they trust Stet's store and its Unicode functions. Which names look alike, and which texts are blank, is up to share/naming.stet, which is only tested.
 
@@ -69,7 +71,7 @@ An answer *counts* if it's neither withdrawn nor set aside. Villages and meaning
 - **The notes for a search** go to a fieldworker, an editor or an admin, and to nobody else. They're the notes of just the answers that the word list shows. Each is as it was saved, with its own answer's village, meaning and spelling (src/word_list.stet). Their order, and sending each once, are only tested. So is the search itself: what it matches, that notes never make it find less, and which cell shows a note.
 - **The earlier names** that come with the word list or a boundary are just those that its answers were recorded under, apart from today's (src/earlier_names.stet). Their order, listing each once, and the CSV's columns for them are only tested.
 - **The ranking of the gaps** has every unanswered question once and no other, in the order that NOTES.md gives (src/gaps.stet). The list that a fieldworker gets is made from that ranking, and that step is only tested: picking one village's gaps, cutting them into pages and naming them.
-- **A sheet's preview** lists each row that was read, in order and with its spelling and note as written, unless both are blank. A new row has today's names, and neither its village nor its meaning is set aside. A row that's otherwise fit to record is a repeat exactly when an earlier row or one of the sender's answers says the same (src/sheet_preview.stet, src/sheet_facts.stet). Reading the file, finding which village and meaning a cell names, and which rows are problems or have no spelling, are only tested.
+- **A sheet's preview** lists each row that was read, in order and with its spelling and note as written, unless both are blank. A new row has today's names, and neither its village nor its meaning is set aside. A row that's otherwise fit to record is a repeat exactly when an earlier row or one of the sender's answers says the same. Such a row is marked as withdrawn or set aside exactly when the sender has answers that say the same and none of them counts, and as withdrawn exactly when they all are (src/sheet_preview.stet, src/sheet_facts.stet). Reading the file, finding which village and meaning a cell names, which rows are problems or have no spelling, and the warnings above the rows, are only tested.
 - **A reader learns nothing of the notes** from the chart, a boundary, the word list, its search or a meaning's screen. Their replies and refusals there are the same whatever the field notes, the reasons for setting answers aside and the sheets' file names are (src/privacy.stet). The three functions that open those give none to a reader, and a file name only to its sender (src/access.stet). That the CSV and the other routes give nothing away, and that no change copies one of those elsewhere, are only tested.
 - **A reader's screen for a meaning** has no answer that's set aside. A word may still be named after its spelling.
 

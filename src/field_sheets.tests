@@ -68,7 +68,10 @@ test "a sheet doesn't add an answer again, though it's withdrawn, corrected or s
       expect person.open_tab("/words/{team.id("butter")}").texts(css(".no-answer")) == [words]
     }
 
-    expect findings(fritz, rosa_csv).map(it => it.1) == [:repeat, :repeat, :repeat, :no_spelling]
+    expect findings(fritz, rosa_csv).map(it => it.1) == [
+      :lapsed_repeat(:set_aside), :lapsed_repeat(:withdrawn), :lapsed_repeat(:withdrawn),
+      :no_spelling,
+    ]
     expect send_sheet(fritz, rosa_csv) fails e and e.message.contains("nothing to record")
     expect findings(flora, rosa_csv).map(it => it.1) == [:new, :new, :new, :no_spelling]
 

@@ -37,7 +37,7 @@ pub spec fn content_of_entry(entry: Entry, note: Str) -> Content {
   }
 }
 
-spec fn is_own_answer(db: State, author_id: Str, content: Content, id: Str) -> Bool {
+pub spec fn is_own_answer(db: State, author_id: Str, content: Content, id: Str) -> Bool {
   db.answers.row(id)?.entry is some(entry)
     and entry.author_id == author_id
     and content_of_entry(entry, note_of(db, id)) == content
@@ -48,22 +48,26 @@ pub spec fn is_in_notebook(db: State, author_id: Str, content: Content) -> Bool 
   any id: Text { is_own_answer(db, author_id, content, id) }
 }
 
-// The finding has a lapse just if the author has answers that say this, and none of them counts.
-pub spec fn tells_of_lapse(db: State, author_id: Str, content: Content, finding: Finding) -> Bool {
-  one_stands = any id: Text {
+pub spec fn stands(db: State, author_id: Str, content: Content) -> Bool {
+  any id: Text {
     is_own_answer(db, author_id, content, id) and db.answers.row(id)?.is_withdrawn == false
   }
+}
 
-  one_counts = any id: Text {
+pub spec fn counts(db: State, author_id: Str, content: Content) -> Bool {
+  any id: Text {
     is_own_answer(db, author_id, content, id)
       and db.answers.row(id) is some(answer)
       and not answer.is_withdrawn
       and answer.set_aside_by is none
   }
+}
 
-  if one_counts or not is_in_notebook(db, author_id, content) {
+// The finding has a lapse just if the author has answers that say this, and none of them counts.
+pub spec fn tells_of_lapse(db: State, author_id: Str, content: Content, finding: Finding) -> Bool {
+  if counts(db, author_id, content) or not is_in_notebook(db, author_id, content) {
     finding is not :lapsed_repeat(_)
-  } else if one_stands {
+  } else if stands(db, author_id, content) {
     finding is :lapsed_repeat(:set_aside)
   } else {
     finding is :lapsed_repeat(:withdrawn)

@@ -75,10 +75,12 @@ pub fn rows_for(db: State, user: User, sheet: [WrittenRow]) -> List<PreviewRow> 
   })
 
   contents = judged.map(row => row.content())
-  is_known = were_known(own_contents(db, user), contents)
+  own = own_contents(db, user)
+  is_known = were_known(copy own.all, contents)
   marked = List.filled_by(judged.size, at => {
     row = judged[at]
-    if row.finding is :new and is_known[at] { PreviewRow { ..row, finding: :repeat } } else { row }
+    is_repeated = row.finding is :new and is_known[at]
+    if is_repeated { PreviewRow { ..row, finding: own.repeat_of(contents[at]) } } else { row }
   })
 
   prove every at in 0..marked.size { sheet_facts.content_of_row(marked[at]) == contents[at] }
@@ -94,7 +96,7 @@ fn judged_alone(
   in_village: Match,
   for_meaning: Match,
 ) -> PreviewRow {
-  claim result.finding is not :repeat and is_as_written(result, written)
+  claim result.finding is :problem(_) | :no_spelling | :new and is_as_written(result, written)
   claim if result.finding is :new { can_be_recorded(db, result) }
 
   (village, village_problem) = named_village(db, written.village, in_village)
@@ -193,10 +195,29 @@ fn were_known(take known: Set<Content>, contents: [Content]) -> List<Bool> {
   found
 }
 
-// This includes the answers that are withdrawn or set aside, or an old sheet would revive them.
-fn own_contents(db: State, user: User) -> Set<Content> {
+// What one author's answers say. `all` includes those that are withdrawn or set aside, or an old
+// sheet would revive them.
+data OwnContents {
+  all: Set<Content> = Set(),
+  standing: Set<Content> = Set(),
+  counted: Set<Content> = Set(),
+}
+
+fn OwnContents.repeat_of(self, content: Content) -> Finding {
+  if @counted.has(content) or not @all.has(content) { return :repeat }
+  :lapsed_repeat(if @standing.has(content) { :set_aside } else { :withdrawn })
+}
+
+fn own_contents(db: State, user: User) -> OwnContents {
   require access.may_do(user, :fieldwork)
-  claim every it: Content { result.has(it) == is_in_notebook(db, user.id, it) }
+  claim every it: Content { result.all.has(it) == is_in_notebook(db, user.id, it) }
+  claim every it: Content {
+    result.standing.has(it) == sheet_facts.stands(db, user.id, it)
+  }
+
+  claim every it: Content {
+    result.counted.has(it) == sheet_facts.counts(db, user.id, it)
+  }
 
   own = db.answers.all_with_key(it => it.author, user.id).to_list()
   prove every row in own {
@@ -209,5 +230,30 @@ fn own_contents(db: State, user: User) -> Set<Content> {
     }
   }
 
-  Set.of(own.map(((id, answer)) => saved_content(db, user, id, answer.entry)))
+  var found = OwnContents {}
+  for done, (id, answer) in own {
+    invariant every it: Content {
+      found.all.has(it)
+        == any row in own[..done] { sheet_facts.is_own_answer(db, user.id, it, row.0) }
+    }
+
+    invariant every it: Content {
+      found.standing.has(it) == any row in own[..done] {
+        sheet_facts.is_own_answer(db, user.id, it, row.0) and not row.1.is_withdrawn
+      }
+    }
+
+    invariant every it: Content {
+      found.counted.has(it) == any row in own[..done] {
+        sheet_facts.is_own_answer(db, user.id, it, row.0) and row.1.counts()
+      }
+    }
+
+    content = saved_content(db, user, id, answer.entry)
+    if answer.counts() { found.counted.add(content) }
+    if not answer.is_withdrawn { found.standing.add(content) }
+    found.all.add(content)
+  }
+
+  found
 }

@@ -152,6 +152,7 @@ view Preview(file_name: Str, rows: [PreviewRow], is_recording: Bool, on.record, 
         }
       </div>
     </header>
+    <LapseWarning rows={rows}/>
     <dl class="stats">
       for kind in Kind.all {
         <div>
@@ -172,6 +173,27 @@ view Preview(file_name: Str, rows: [PreviewRow], is_recording: Bool, on.record, 
       }
     </DataTable>
   </section>
+}
+
+view LapseWarning(rows: [PreviewRow]) {
+  live count = rows.count(row => row.finding is :lapsed_repeat(_))
+
+  if @count > 0 {
+    <div class="alert warning" role="status">
+      <p>
+        if @count == 1 {
+          "1 row repeats an answer of yours that doesn't count, and recording won't make it count."
+        } else {
+          "{@count.with_commas()} rows repeat answers of yours that don't count, and recording won't make them count."
+        }
+        if rows.any(row => row.finding is :lapsed_repeat(:withdrawn)) {
+          " You can restore a withdrawn answer, or its sheet, in "
+          <a href="/fieldwork/notebook">"your notebook"</a>
+          "."
+        }
+      </p>
+    </div>
+  }
 }
 
 // A problem's cell may hold most of the file. Whatever can be recorded is shown whole.
