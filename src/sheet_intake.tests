@@ -245,3 +245,51 @@ test "a sheet isn't recorded if a repeat has stopped counting since its preview"
     expect saved(team.fritz) == (3, 1)
   })
 }
+
+// ## Columns that aren't kept
+
+fn unkept(names: [Text]) -> Text {
+  these = if names.size == 1 { "This column" } else { "These columns" }
+  "{these} won't be kept: {names.join(", ")}. Notes belong under “Note”."
+}
+
+test "the preview warns of each column that has text and won't be kept" {
+  play(() => {
+    team = two_villages()
+    sheet = "Village;Meaning;Spelling;Notes;Speaker;Date\nAu;butter;Anke;an old word;Rosa;"
+    tab = previewing(team.fritz, sheet.replace("Notes", "note"))
+    expect warnings(tab) == [unkept(["“Speaker”"])] and column(tab, 5) == ["an old word"]
+    choose(tab, sheet)
+    expect warnings(tab) == [unkept(["“Notes”", "“Speaker”"])] and column(tab, 5) == [""]
+    tab.click("Record 1 answer")
+    expect team.fritz.send(Server.answers.mine()).map(it => it.heard)
+      == [Heard { spelling: "Anke" }]
+  })
+}
+
+test "a column with no heading is named by its position" {
+  play(() => {
+    tab = previewing(
+      two_villages().fritz,
+      "Village,Meaning,Spelling,Note,,\nAu,butter,Anke,Rosa, 81",
+    )
+    expect warnings(tab) == [unkept(["column 5"])]
+    expect column(tab, 5) == ["Rosa"] and column(tab, 6) == ["New"]
+
+    // The second row isn't listed, so its extra cell is no problem.
+    choose(tab, "Village;Meaning;Spelling\nAu;butter;Anke\nAu;child;;Rosa didn't know")
+    expect warnings(tab) == [unkept(["column 4"])] and column(tab, 6) == ["New"]
+  })
+}
+
+test "the download's own columns get no warning" {
+  play(() => {
+    team = two_villages()
+    wording = Wording { gloss: "butter", german: "Butter", prompt: "What do you churn?" }
+    rewording = Edit.of(Wording { gloss: "butter" }, wording)
+    _ = team.eva.send(Server.meanings.reword(team.id("butter"), rewording))
+    sheet = team.field_sheet("Au").replace(`"`, "").replace("churn?,,", "churn?,Anke,Rosa")
+    tab = previewing(team.fritz, sheet)
+    expect column(tab, 5) == ["Rosa"] and warnings(tab).is_empty()
+  })
+}
