@@ -293,3 +293,76 @@ test "the download's own columns get no warning" {
     expect column(tab, 5) == ["Rosa"] and warnings(tab).is_empty()
   })
 }
+
+// A heading, and whether its column may be passed over in silence.
+table Heading     | text: Str          | is_quiet: Bool {
+  notes           | "Notes"            | false
+  field_note      | "Field note"       | false
+  german          | "German"           | false
+  empty           | ""                 | false
+  unseen          | " \u{200b}"        | false
+  standard_german | " standard GERMAN" | true
+  how_to_ask      | "How to ask"       | true
+}
+
+table Filling | text: Str      | is_blank: Bool {
+  empty       | ""             | true
+  unseen      | "\u{a0}\u{ad}" | true
+  dash        | "-"            | false
+  name        | "Rosa"         | false
+}
+
+type Headings = List<Heading> where it.size <= 4
+type Fillings = List<Filling> where it.size <= 6
+
+// `others` are the cells that aren't a village, a meaning, a spelling or a note. They may stop
+// short of the headings, or go past them.
+data DrawnRow { spelling: Filling, note: Filling, others: Fillings }
+type DrawnRows = List<DrawnRow> where 1 <= it.size <= 4
+
+// `before` and `after` are the headings on either side of the four that are kept.
+data DrawnSheet { before: Headings, after: Headings, rows: DrawnRows }
+
+// A scene gets few runs, so each has many sheets.
+type DrawnSheets = List<DrawnSheet> where it.size == 12
+
+fn DrawnSheet.header(self) -> List<Text> {
+  kept: List<Text> = ["Village", "Meaning", "Spelling", "Note"]
+  @before.map(it => Text(it.text)) + kept + @after.map(it => Text(it.text))
+}
+
+fn DrawnSheet.cells(self, row: DrawnRow) -> List<Text> {
+  var others = row.others.map(it => Text(it.text))
+  while others.size < @before.size { others.push("") }
+  kept: List<Text> = ["Au", "butter", row.spelling.text, row.note.text]
+  others[..@before.size] + kept + others[@before.size..]
+}
+
+fn DrawnSheet.lost_columns(self) -> List<Text> {
+  var names = List<Text>()
+  for at in 0..6 {
+    heading = (@before + @after).get(at) else Heading.empty
+    has_text = @rows.any(row => row.others.get(at)?.is_blank == false)
+    if heading.is_quiet or not has_text { continue }
+    position = if at < @before.size { at + 1 } else { at + 5 }
+    names.push(if heading is :empty | :unseen { "column {position}" } else { "“{heading.text}”" })
+  }
+
+  names
+}
+
+test "wherever a sheet has text that won't be kept, the preview names just those columns" (
+  sheets: DrawnSheets,
+) {
+  set_time_limit(5m)
+  play(() => {
+    tab = two_villages().fritz.open_tab("/fieldwork")
+    for sheet in sheets {
+      lines = [sheet.header().join(";")] + sheet.rows.map(row => sheet.cells(row).join(";"))
+      choose(tab, lines.join("\n"))
+      lost = sheet.lost_columns()
+      expect tab.is_visible("Preview of rosa.csv")
+      expect warnings(tab) == if lost.is_empty() { [] } else { [unkept(lost)] }
+    }
+  })
+}
