@@ -33,7 +33,7 @@ Each role may also do all that the ones above it in this table may.
 17. Only its sender sees a sheet's file name, which may be the speaker's, and only they withdraw or restore the sheet.
 18. The word list's search finds every meaning that it would find if there were no notes.
 19. A note that the search shows is as it was written, and is with the answer that it was written for.
-20. Before a sheet is recorded, its preview tells of every repeat whose answers don't count.
+20. Before a sheet is recorded, its preview tells of every repeat whose answers don't count, and of every column whose text won't be kept, apart from the download's own.
 
 ## Other rules
 - Nobody reads without signing in. Anyone can join, and starts as a reader.
@@ -82,6 +82,7 @@ README.md explains the sheet, its limits and its preview.
 - A name is first read as the download wrote it. So if there are both "-li" and "'-li", the cell `'-li` is the first, and `''-li` the second.
 - Only its exact name fits an earlier survey's twin, even if the other twin is set aside. The same goes for a blank name, so an empty cell fits nothing.
 - The preview gives a problem row all of its reasons. It shows today's names where they fit, so even a change of their case makes it a different preview.
+- The warning about columns looks in every row, even one that the preview leaves out, and past the last heading. "Standard German" and "How to ask" go by their headings, in any case, so what's typed under them is dropped with no warning.
 - The warning about repeats counts rows, so two rows that repeat one withdrawn answer are two. It only points to the notebook if one of those rows says that it's withdrawn. If a repeat's answers start or stop counting before the sheet is recorded, that makes it a different preview too.
 - A cell that has nothing but "-", "–", "—", "?", whitespace and invisible characters is no spelling, however many it has. So more than 80 of them aren't a problem. Such a spelling can still be recorded by hand, unless it's blank, and one that's already recorded stays.
 - A note that has only whitespace and zero-width characters is no note, as when it's typed by hand.

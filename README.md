@@ -28,7 +28,7 @@ A fieldworker, an editor or an admin can do a whole interview in a spreadsheet, 
 4. **Record it,** which is offered if there's a new row and no problem. Each new row becomes an answer of yours. If the preview would be different by then, nothing is saved, and you're shown the new one.
 5. **To take it back,** press "Withdraw sheet" in your notebook, and to undo that, "Restore sheet". Nobody else sees the file's name.
 
-A file has to be UTF-8, with commas or semicolons, and may have up to **5,000 rows** below its header and **2,000,000 bytes**. It needs the headings Village, Meaning and Spelling, and may have Note, each once, in any order and case. Other columns are ignored, and missing last cells are empty. Villages and meanings go by today's names, compared as above, with or without the ' that the download gave them. Spellings and notes are taken as written, even with a leading '.
+A file has to be UTF-8, with commas or semicolons, and may have up to **5,000 rows** below its header and **2,000,000 bytes**. It needs the headings Village, Meaning and Spelling, and may have Note, each once, in any order and case. Missing last cells are empty. Other columns aren't kept, and the preview warns of each that has a cell that isn't blank, apart from the download's own "Standard German" and "How to ask". You can still record the sheet, but if you mend a heading afterward, each row that gains a note is recorded again. Villages and meanings go by today's names, compared as above, with or without the ' that the download gave them. Spellings and notes are taken as written, even with a leading '.
 
 The preview leaves out a row whose Spelling and Note are both blank. Any other is the first of these that fits.
 

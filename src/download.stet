@@ -9,6 +9,7 @@ import ./access
 import ./earlier_names
 import ./grouping
 import ./meanings
+import ./sheet_file
 import ./state { database, State }
 import ./survey { Survey }
 
@@ -33,7 +34,7 @@ pub fn add_downloads(edit router: backend.Router) {
 // Spelling and Note are left empty, since known answers would sway the speaker.
 fn field_sheet(db: State, village: Str) -> csv.Writer {
   var sheet = csv.Writer.for_people(',', List.filled(6, csv.ColumnFormat.words))
-  sheet.write_row(["Village", "Meaning", "Standard German", "How to ask", "Spelling", "Note"])
+  sheet.write_row(sheet_file.download_headings)
   for meaning in meanings.in_order(db) {
     if meaning.is_set_aside { continue }
     wording = meaning.wording

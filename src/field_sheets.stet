@@ -6,19 +6,26 @@ import ./access
 import ./answers { Heard }
 import ./rows { Answer, Sheet }
 import ./sheet_facts { adds_just, adds_no_repeat, can_be_recorded, is_from }
-import ./sheet_file
+import ./sheet_file { UnkeptColumn }
 import ./sheet_preview { PreviewRow }
 import ./soundness { notes_have_answers }
 import ./state { State }
 
+pub data SheetPreview { rows: List<PreviewRow>, unkept_columns: List<UnkeptColumn> }
+
 // The file comes as plain bytes, since only a mutation can take an upload, and a mutation's reply
 // is saved.
-export query preview(user: User, db: State, file: List<u8>) -> List<PreviewRow> {
+export query preview(user: User, db: State, file: List<u8>) -> SheetPreview {
   access.permit(user, :fieldwork)
-  sheet_preview.rows_for(db, user, sheet_file.read_rows(file))
+  sheet = sheet_file.read_sheet(file)
+  SheetPreview {
+    rows: sheet_preview.rows_for(db, user, sheet.rows),
+    unkept_columns: sheet.unkept_columns,
+  }
 }
 
-// `seen` is the preview that the sender confirmed. This returns the sheet's id.
+// `seen` is the rows of the preview that the sender confirmed. Its columns depend on nothing but
+// the file, so they can't have changed. This returns the sheet's id.
 export mutation record(
   user: User,
   edit db: State,
@@ -41,7 +48,7 @@ export mutation record(
   claim if succeeds and notes_have_answers(old db) { adds_no_repeat(old db, db) }
 
   access.permit(user, :fieldwork)
-  previewed = sheet_preview.rows_for(db, user, sheet_file.read_rows(file))
+  previewed = sheet_preview.rows_for(db, user, sheet_file.read_sheet(file).rows)
   seen.check_unchanged(previewed, "The preview has changed, so nothing was saved this time.")
   if previewed.any(row => row.finding is :problem(_)) {
     fail calls.invalid("Mend that sheet's problems first.")

@@ -93,7 +93,7 @@ test "a call that skips the page records nothing from a reader, or from a sheet 
     expect joined("rita").send(confirmation(team.fritz, rosa_csv)) fails e and e.kind is :forbidden
     faulty = "{rosa_csv}\nReid;butter;Anke"
     expect send_sheet(team.fritz, faulty) fails e and e.message.contains("problems")
-    without_it = Seen.of(team.fritz.send(Server.field_sheets.preview(rosa_csv)))
+    without_it = Seen.of(team.fritz.send(Server.field_sheets.preview(rosa_csv)).rows)
     expect team.fritz.send(Server.field_sheets.record("rosa.csv", faulty.bytes, without_it)) fails e
       and e.code == "changed_elsewhere"
     expect notebook(team.fritz).is_empty() and sheets_of(team.fritz).is_empty()

@@ -5,6 +5,11 @@ import csv
 import ../share/naming
 import ../share/sheet_size { max_rows }
 
+// Four of these columns are kept, and the other two only have what the download wrote.
+pub const download_headings: List<Text> = [
+  "Village", "Meaning", "Standard German", "How to ask", "Spelling", "Note",
+]
+
 // Its cells are as they were written. `number` is the one that a spreadsheet shows beside it.
 pub data WrittenRow {
   number: Int,
@@ -15,7 +20,13 @@ pub data WrittenRow {
   has_extra_cells: Bool,
 }
 
-pub fn read_rows(bytes: [u8]) -> List<WrittenRow> {
+// A column that has text, which no row keeps. The first column's position is 1. It has no heading
+// if that's blank, or if it's past the last one.
+pub data UnkeptColumn { position: Int, heading: Text? }
+
+pub data WrittenSheet { rows: List<WrittenRow>, unkept_columns: List<UnkeptColumn> }
+
+pub fn read_sheet(bytes: [u8]) -> WrittenSheet {
   sheet_size.check_bytes(bytes.size)
 
   // UTF-16 can pass for UTF-8, but for its zeros.
@@ -27,7 +38,7 @@ pub fn read_rows(bytes: [u8]) -> List<WrittenRow> {
     ','
   }
 
-  rows_of(csv.repair(text, separator), separator)
+  sheet_of(csv.repair(text, separator), separator)
 }
 
 fn not_utf8() -> calls.CallError {
@@ -43,16 +54,16 @@ fn known_headings(text: Str, separator: csv.Separator) -> Int {
   ["Village", "Meaning", "Spelling", "Note"].count(it => not columns(reader.row, it).is_empty())
 }
 
-fn rows_of(text: Str, separator: csv.Separator) -> List<WrittenRow> {
+fn sheet_of(text: Str, separator: csv.Separator) -> WrittenSheet {
   var reader = csv.reader(text, separator)
   if not next_row(edit reader) { fail calls.invalid("That file is empty.") }
   village = required_column(reader.row, "Village")
   meaning = required_column(reader.row, "Meaning")
   spelling = required_column(reader.row, "Spelling")
   note = optional_column(reader.row, "Note")
-  (header_number, width) = (reader.row_number, reader.row.size)
+  (header_number, header) = (reader.row_number, copy reader.row)
 
-  var rows = List<WrittenRow>()
+  var rows = List<WrittenRow>(), with_text = Set<Int>()
   while next_row(edit reader) {
     if reader.row_number - header_number > max_rows {
       fail calls.invalid(
@@ -66,11 +77,27 @@ fn rows_of(text: Str, separator: csv.Separator) -> List<WrittenRow> {
       meaning: cell(reader.row, meaning),
       spelling: cell(reader.row, spelling),
       note: cell(reader.row, note),
-      has_extra_cells: reader.row.size > width,
+      has_extra_cells: reader.row.size > header.size,
     })
+
+    for at, written in reader.row {
+      if not with_text.has(at) and not naming.is_blank(written) { with_text.add(at) }
+    }
   }
 
-  rows
+  WrittenSheet { rows, unkept_columns: unkept_among(with_text.keys().sorted(), header) }
+}
+
+fn unkept_among(filled: [Int], header: [Text]) -> List<UnkeptColumn> {
+  known = download_headings.map(it => naming.key(it))
+  filled.filter_map(at => {
+    heading = cell(header, at)
+    if known.has(naming.key(heading)) { return none }
+    UnkeptColumn {
+      position: at + 1,
+      heading: if naming.is_blank(heading) { none } else { heading },
+    }
+  })
 }
 
 fn next_row(edit reader: csv.Reader) -> Bool {

@@ -1,9 +1,9 @@
 fn cells(text: Str) -> List<Text> {
-  read_rows(text).map(it => "{it.number}|{it.village}|{it.meaning}|{it.spelling}|{it.note}")
+  read_sheet(text).rows.map(it => "{it.number}|{it.village}|{it.meaning}|{it.spelling}|{it.note}")
 }
 
 fn refusal(bytes: [u8]) -> Text {
-  _ = read_rows(bytes) catch e { return e.message }
+  _ = read_sheet(bytes) catch e { return e.message }
   "It was accepted."
 }
 
@@ -27,7 +27,7 @@ test "rows are numbered as in a spreadsheet" {
 }
 
 test "a row has extra cells if it goes past the last heading" {
-  rows = read_rows("Village,Meaning,Spelling,x\na,b,c\na,b,c,d\na,b,c,d,\na,b,c,d,e")
+  rows = read_sheet("Village,Meaning,Spelling,x\na,b,c\na,b,c,d\na,b,c,d,\na,b,c,d,e").rows
   expect rows.map(it => it.has_extra_cells) == [false, false, true, true]
 }
 
@@ -57,9 +57,9 @@ test "any other file is refused, with the reason" {
 
 test "a sheet has up to 5,000 rows below its header, and 2,000,000 bytes" {
   full = "Village,Meaning,Spelling\n{"Au,butter,Anke\n".repeat(5000)}"
-  expect read_rows("{full}\n\n").size == 5000
+  expect read_sheet("{full}\n\n").rows.size == 5000
   expect refusal("{full}Au,butter,").contains("more than 5,000 rows")
-  expect read_rows("Village,Meaning,Spelling\n".pad_end(2_000_000)).size == 1
+  expect read_sheet("Village,Meaning,Spelling\n".pad_end(2_000_000)).rows.size == 1
   expect refusal("Village,Meaning,Spelling\n".pad_end(2_000_001)).contains("2,000,000 bytes")
 }
 
@@ -74,6 +74,6 @@ test "whatever a spreadsheet saves is read back as it was written" (
   if text.has('\0') {
     expect refusal(text).contains("UTF-8")
   } else {
-    expect read_rows(text).map(it => (it.spelling, it.note)) == written
+    expect read_sheet(text).rows.map(it => (it.spelling, it.note)) == written
   }
 }

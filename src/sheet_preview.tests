@@ -10,7 +10,7 @@ with scenarios
 test "each row is listed under today's names, unless its spelling and note are blank" {
   play(() => {
     team = SheetValley().team
-    rows = team.fritz.send(Server.field_sheets.preview(rosa_csv))
+    rows = team.fritz.send(Server.field_sheets.preview(rosa_csv)).rows
     expect rows.map(it => "{it.number}|{it.village.name}|{it.meaning.name}|{it.spelling}|{it.note}")
       == [
         "2|Ried|butter|Anke|Rosa, 81",

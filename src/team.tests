@@ -132,12 +132,12 @@ pub const rosa_csv = """
 
 // Each listed row's number, and what the preview makes of it.
 pub fn findings(sender: TestClient, file: [u8]) -> List<(Int, Finding)> {
-  sender.send(Server.field_sheets.preview(file)).map(it => (it.number, it.finding))
+  sender.send(Server.field_sheets.preview(file)).rows.map(it => (it.number, it.finding))
 }
 
 // Previews a sheet, and returns the call that would confirm it.
 pub fn confirmation(sender: TestClient, file: [u8], name: Str = "rosa.csv") -> ExportCall<Text> {
-  Server.field_sheets.record(name, file, Seen.of(sender.send(Server.field_sheets.preview(file))))
+  Server.field_sheets.record(name, file, Seen.of(sender.send(Server.field_sheets.preview(file)).rows))
 }
 
 // Previews a sheet and records it, and returns its id.

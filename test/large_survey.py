@@ -96,18 +96,18 @@ def check_survey():
 
 
 def send_sheet(lines):
-    """Previews and records a sheet that's padded to the most bytes, and returns its id."""
+    """Previews and records a sheet that's padded to the most bytes, and returns its id and its file."""
     body = "".join(f"{line}\n" for line in lines).encode()
     file = base64.b64encode(b"Village;Meaning;Spelling;Note".ljust(2_000_000 - len(body) - 1) + b"\n" + body).decode()
-    seen = timed("field_sheets/preview", file=file)
+    seen = timed("field_sheets/preview", file=file)["rows"]
     assert [row["finding"] for row in seen] == ["new"] * len(lines)
     sheet_id = timed("field_sheets/record", file_name="large.csv", file=file, seen=seen)
-    assert [row["finding"] for row in timed("field_sheets/preview", file=file)] == ["repeat"] * len(lines)
-    return sheet_id
+    assert [row["finding"] for row in timed("field_sheets/preview", file=file)["rows"]] == ["repeat"] * len(lines)
+    return sheet_id, file
 
 
 def check_sheets():
-    sheet_id = send_sheet([f"upper v{n % VILLAGES};thing {n % MEANINGS};Wort {n};{'ä' * 180}" for n in range(5000)])
+    sheet_id, file = send_sheet([f"upper v{n % VILLAGES};thing {n % MEANINGS};Wort {n};{'ä' * 180}" for n in range(5000)])
     newest = timed("answers/mine")[:5000]
     assert [it["heard"]["spelling"] for it in reversed(newest)] == [f"Wort {n}" for n in range(5000)]
     noted = [(it["spelling"], it["note"]) for it in timed("word_list/notes", is_searching=True)]
@@ -116,6 +116,8 @@ def check_sheets():
         timed(f"field_sheets/{export}", id=sheet_id)
         assert sum(it["is_withdrawn"] for it in call("answers/mine")) == withdrawn
         assert len(call("word_list/notes", is_searching=True)) == 5000 - withdrawn
+        again = timed("field_sheets/preview", file=file)["rows"]
+        assert sum(row["finding"] != "repeat" for row in again) == withdrawn
 
     # This makes the largest call, since a control character takes six bytes in JSON.
     control = "\x01"
@@ -128,14 +130,20 @@ def check_sheets():
 
     # A cell with no spelling may be of any length, and is sent back with the preview.
     file = base64.b64encode(f"Village;Meaning;Spelling\nV;m;b\nV;m;-{control * 1_999_000}".encode()).decode()
-    seen = timed("field_sheets/preview", file=file)
+    seen = timed("field_sheets/preview", file=file)["rows"]
     assert [row["finding"] for row in seen] == ["new", "no_spelling"]
     timed("field_sheets/record", file_name="dashes.csv", file=file, seen=seen)
 
     # These have the most cells.
     for header, row in [(b";" * 1_999_000, b""), (b"", b";" * 1_999_000)]:
         file = base64.b64encode(b"Village;Meaning;Spelling" + header + b"\nV;m;a" + row).decode()
-        assert len(timed("field_sheets/preview", file=file)) == 1
+        assert len(timed("field_sheets/preview", file=file)["rows"]) == 1
+
+    # These have the most columns that aren't kept, with headings and without.
+    for header, count in [(b";x" * 499_000, 499_000), (b"", 999_000)]:
+        file = base64.b64encode(b"Village;Meaning;Spelling" + header + b"\nV;m;a" + b";x" * count).decode()
+        unkept = timed("field_sheets/preview", file=file)["unkept_columns"]
+        assert [it["position"] for it in unkept] == list(range(4, 4 + count))
 
 
 settings = {"ADMIN_EMAIL": ADMIN["email"], "ADMIN_PASSWORD": ADMIN["password"]}

@@ -6,11 +6,12 @@ import uploads
 import extra/data_table { DataTable }
 import widgets/toasts
 import ../../share/sheet_size
-import ../../src/field_sheets
+import ../../src/field_sheets { SheetPreview }
+import ../../src/sheet_file { UnkeptColumn }
 import ../../src/sheet_preview { Finding, PreviewRow }
 
 // The file is read once, so what's recorded is what was previewed, even if it's edited meanwhile.
-data Previewed { file_name: Text, bytes: List<u8>, rows: List<PreviewRow> }
+data Previewed { file_name: Text, bytes: List<u8>, rows: List<PreviewRow>, unkept_columns: List<UnkeptColumn> }
 
 pub view SheetIntake() {
   var previewed: Previewed? = none
@@ -18,8 +19,8 @@ pub view SheetIntake() {
 
   // A preview doesn't follow the team's changes, since it's what the sender is deciding on.
   fn show_preview(file_name: Str, bytes: List<u8>) {
-    rows = await Server.field_sheets.preview(bytes)
-    @previewed = Previewed { file_name, bytes, rows }
+    SheetPreview { rows, unkept_columns } = await Server.field_sheets.preview(bytes)
+    @previewed = Previewed { file_name, bytes, rows, unkept_columns }
   }
 
   fn read_file(file: File) {
@@ -85,6 +86,7 @@ pub view SheetIntake() {
       <Preview
         file_name={sheet.file_name}
         rows={sheet.rows}
+        unkept_columns={sheet.unkept_columns}
         is_recording={record.running}
         on.record={record(sheet)}
         on.cancel={close()}
@@ -112,7 +114,7 @@ data Row { shown: PreviewRow, kind: Kind }
 
 Row is fields.Fields
 
-view Preview(file_name: Str, rows: [PreviewRow], is_recording: Bool, on.record, on.cancel) {
+view Preview(file_name: Str, rows: [PreviewRow], unkept_columns: [UnkeptColumn], is_recording: Bool, on.record, on.cancel) {
   live listed = rows
     .map(shown => Row { shown, kind: kind_of(shown.finding) })
     .sorted_by(row => row.kind != :problem)
@@ -152,6 +154,7 @@ view Preview(file_name: Str, rows: [PreviewRow], is_recording: Bool, on.record, 
         }
       </div>
     </header>
+    <ColumnWarning columns={unkept_columns}/>
     <LapseWarning rows={rows}/>
     <dl class="stats">
       for kind in Kind.all {
@@ -175,6 +178,21 @@ view Preview(file_name: Str, rows: [PreviewRow], is_recording: Bool, on.record, 
   </section>
 }
 
+view ColumnWarning(columns: [UnkeptColumn]) {
+  if not columns.is_empty() {
+    <div class="alert warning" role="status">
+      <p>
+        if columns.size == 1 { "This column" } else { "These columns" }
+        " won't be kept: {columns.map(name_of).join(", ")}. Notes belong under “Note”."
+      </p>
+    </div>
+  }
+}
+
+fn name_of(column: UnkeptColumn) -> Text {
+  if column.heading is some(heading) { "“{shortened(heading)}”" } else { "column {column.position}" }
+}
+
 view LapseWarning(rows: [PreviewRow]) {
   live count = rows.count(row => row.finding is :lapsed_repeat(_))
 
@@ -196,7 +214,7 @@ view LapseWarning(rows: [PreviewRow]) {
   }
 }
 
-// A problem's cell may hold most of the file. Whatever can be recorded is shown whole.
+// A heading or a problem's cell may hold most of the file. Whatever can be recorded is shown whole.
 fn shortened(cell: Str) -> Text {
   if cell.char_count() > 500 { "{cell.first_chars(500)}…" } else { cell }
 }
