@@ -1,11 +1,52 @@
 // The screens in a narrow window.
 import test_tabs { BrowserTab, css }
 import server/scenarios
+import ./account { signed_in }
 import ./main { play }
 import ./people { invited }
 import ./sample
+import ./word_list
 
 with scenarios, test_tabs
+
+// These are on either side of each width at which the layout changes.
+const widths = [320, 390, 767, 768, 769, 900, 1024, 1025]
+
+// A board's own screen has the list of meanings beside it only if there's room.
+fn headings_and_links(tab: BrowserTab) -> List<Text> {
+  within = if tab.address().contains("/grouping/") { "article" } else { "main" }
+  tab.texts(css("{within} h1, {within} h2, {within} a"))
+}
+
+test "no screen loses a heading or a link in a narrow window" {
+  set_time_limit(3m)
+  play(() => {
+    admin = signed_in("admin")
+    var addresses: List<Text> = [
+      "/", "/words", "/fieldwork", "/fieldwork/notebook", "/grouping", "/villages",
+      "/questionnaire", "/people", "/account",
+    ]
+
+    if each(true, false) {
+      admin.send(Server.sample.load())
+      list = admin.send(Server.word_list.whole())
+      addresses.push("/boundaries/{list.places[0].id}/{list.places[1].id}")
+      for screen in ["words", "grouping"] { addresses.push("/{screen}/{list.lines[0].id}") }
+    }
+
+    tab = admin.open_tab("/")
+    for address in addresses {
+      tab.resize(1280, 800)
+      tab.visit(address)
+      wide = headings_and_links(tab)
+      expect not wide.is_empty()
+      for width in widths {
+        tab.resize(width, 800)
+        expect (address, width, headings_and_links(tab)) == (address, width, wide)
+      }
+    }
+  })
+}
 
 // ## Grouping
 
