@@ -64,6 +64,7 @@ Each role may also do all that the ones above it in this table may.
 - A gap is a village with no answer for a meaning, apart from any that are withdrawn or set aside. An answer that's waiting to be grouped isn't one.
 - The chart ranks boundaries by their count of differences, and not by their share of what was compared.
 - A form in a dialog is closed by Save, Cancel or Escape, and not by a click outside it. It stays open when other people's work moves its row.
+- In a window of up to 1024 pixels, Grouping has the count of waiting spellings above its list, and a board takes the list's place. Pressing Grouping goes back to it.
 - The editor's board and the list of villages stand still while a slip or a village is held. The move is refused if another editor has regrouped that meaning, or changed the villages' order, meanwhile.
 
 ### Searching the word list

@@ -5,6 +5,7 @@ import ./account { signed_in }
 import ./main { play }
 import ./people { invited }
 import ./sample
+import ./team { Team }
 import ./word_list
 
 with scenarios, test_tabs
@@ -73,6 +74,22 @@ test "at any width, Grouping lists the meanings, and a board leads back to them"
       expect queue(tab) == wide
       tab.visit("/grouping")
       expect queue(tab) == wide
+    }
+  })
+}
+
+const beestings = "the first milk that a cow gives in the days after she has calved"
+
+test "the list and a board fit a phone, however long a meaning is" {
+  play(() => {
+    gloss = each(Text(beestings), "m".repeat(80))
+    team = Team(["Au"], ["butter", gloss])
+    team.record("Au", gloss, "Biest")
+    tab = team.eva.open_tab("/grouping")
+    tab.resize(320, 640)
+    for link in ["Grouping", "Group butter", "Next: {gloss}"] {
+      tab.click(link)
+      expect not tab.overflows_horizontally(css("html, main, main > *"))
     }
   })
 }

@@ -40,9 +40,7 @@ view QueueScreen() at "/grouping" in QueueLayout {
   live waiting = @piles.sum(pile => pile.ungrouped_count)
 
   <title>"Grouping"</title>
-
-  // A phone shows just the list, which an article would take the place of.
-  <div class="wide-only">
+  <div class="queue-summary">
     <div class="empty">
       <h1>
         if @waiting == 0 {
