@@ -1,8 +1,10 @@
 // The screens in a narrow window.
+import calls { Edit }
 import test_tabs { BrowserTab, css }
 import server/scenarios
 import ./account { signed_in }
 import ./main { play }
+import ./meanings { Wording }
 import ./people { invited }
 import ./sample
 import ./team { Team }
@@ -90,6 +92,63 @@ test "the list and a board fit a phone, however long a meaning is" {
     for link in ["Grouping", "Group butter", "Next: {gloss}"] {
       tab.click(link)
       expect not tab.overflows_horizontally(css("html, main, main > *"))
+    }
+  })
+}
+
+// ## The word list
+
+fn right_of(box: test_tabs.BoundingBox) -> F64 { box.x + box.width }
+
+// The Meaning column stays over the others as they scroll, so they're read in the strip beside it.
+fn expect_readable_list(tab: BrowserTab) {
+  (scroller, contents) = (css(".pin-first"), css("td .spelling, .found-note p"))
+  tab.scroll_by(scroller, -100000.0, 0.0)
+  (frame, pinned) = (tab.bounding_box(scroller), tab.bounding_box(css("thead th:first-child")))
+  expect pinned.width <= frame.width / 2.0
+  expect not tab.overflows_horizontally(css("html, tbody tr > *"))
+  expect tab.bounding_boxes(css(".gloss, tbody .earlier-name"))
+    .all(it => right_of(it) <= right_of(pinned))
+  expect tab.bounding_boxes(contents).all(it => it.x >= right_of(pinned))
+  if tab.count(css(".found-note")) > 0 {
+    expect tab.bounding_boxes(css(".found-note")).all(it => it.width <= frame.width - pinned.width)
+  }
+
+  tab.scroll_by(scroller, 100000.0, 0.0)
+  expect tab.bounding_boxes(contents).all(it => right_of(it) <= right_of(frame))
+}
+
+fn reword(team: Team, from: Str, to: Str) {
+  rewording = Edit.of(Wording { gloss: from }, Wording { gloss: to })
+  _ = team.eva.send(Server.meanings.reword(team.id(from), rewording))
+}
+
+test "on a phone, a long meaning leaves room for the spellings and the notes" {
+  set_time_limit(2m)
+  play(() => {
+    var glosses: List<Text> = ["butter", beestings, "m".repeat(80)]
+    team = Team(["Au", "Ried"], ["butter", beestings, "m".repeat(80)])
+    for gloss in glosses {
+      for village in ["Au", "Ried"] { team.record(village, gloss, "Biestmilch", note: "Rosa") }
+    }
+
+    var asked_as = List<Text>()
+    if each(false, true) {
+      reword(team, beestings, "beestings")
+      glosses[1] = "beestings"
+      asked_as.push("Asked as “{beestings}”")
+    }
+
+    tab = team.fritz.open_tab("/words")
+    for (search, note_count) in [("", 0), ("rosa", 6)] {
+      tab.type(css("input[type=search]"), search)
+      for width in [320, 390] {
+        tab.resize(width, 800)
+        expect tab.texts(css(".gloss")) == glosses and tab.texts(css(".earlier-name")) == asked_as
+        expect tab.count(css(".cell .spelling")) == 6
+          and tab.count(css(".found-note")) == note_count
+        expect_readable_list(tab)
+      }
     }
   })
 }
