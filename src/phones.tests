@@ -8,6 +8,7 @@ import ./meanings { Wording }
 import ./people { invited }
 import ./sample
 import ./team { Team }
+import ./villages
 import ./word_list
 
 with scenarios, test_tabs
@@ -150,5 +151,75 @@ test "on a phone, a long meaning leaves room for the spellings and the notes" {
         expect_readable_list(tab)
       }
     }
+  })
+}
+
+// A text fills this share of its limit, in words of this many letters.
+type Percent = Int where 1 <= it <= 100
+type WordSize = Int where 1 <= it <= 80
+data Shape { share: Percent, word_size: WordSize }
+
+fn Shape.text(self, start: Str, limit: Int) -> Text {
+  words = "{"m".repeat(@word_size)} ".repeat(limit)
+  "{start}{words.first_chars((limit - start.size) * @share / 100).trim()}"
+}
+
+type VillageCount = Int where 1 <= it <= 4
+type Width = Int where 320 <= it <= 1920
+
+data DrawnList {
+  village_count: VillageCount,
+  village: Shape,
+  asked_as: Shape,
+  gloss: Shape,
+  spelling: Shape,
+  note: Shape,
+}
+
+fn expect_readable_at(sizes: [Int], drawn: DrawnList) {
+  play(() => {
+    var team = Team([], [])
+    gloss = drawn.asked_as.text("a", 80)
+    team.ids[gloss] = team.eva.send(Server.meanings.add(Wording { gloss }))
+    for number in 0..drawn.village_count {
+      village = drawn.village.text("{number}", 60)
+      team.ids[village] = team.eva.send(Server.villages.add(village))
+      team.record(village, gloss, drawn.spelling.text("s", 80), note: drawn.note.text("Rosa", 500))
+    }
+
+    tab = team.fritz.open_tab("/words")
+    for is_reworded in [false, true] {
+      if is_reworded {
+        reword(team, gloss, drawn.gloss.text("b", 80))
+        tab.visit("/words?search=rosa")
+      }
+
+      for width in sizes {
+        tab.resize(width, 800)
+        expect_readable_list(tab)
+      }
+    }
+  })
+}
+
+test "whatever its texts and its width, the Meaning column takes half of the list at most" (
+  drawn: DrawnList,
+  width: Width,
+) {
+  set_time_limit(5m)
+  expect_readable_at([320, width], drawn)
+}
+
+test "the same goes for one village, with each text at its shortest or its longest" {
+  set_time_limit(3m)
+  (short, long) = (Shape { share: 1, word_size: 1 }, Shape { share: 100, word_size: 80 })
+  (meaning, other) = (each(short, long), each(short, long))
+  expect_readable_at([320, 768, 1280], DrawnList {
+    village_count: 1,
+    village: other,
+    asked_as: meaning,
+    gloss: meaning,
+    spelling: other,
+    note: other,
   })
 }
