@@ -42,6 +42,12 @@ h2, h3 { font-family: var(--font-words) }
 .word-list :is(td, th):not(:first-child) { padding-inline: .45rem .15rem }
 .word-list input[type=search] { width: 23rem; max-width: 100% }
 
+/* The Meaning column stays over the others as they scroll. So it takes no spare width, and with its
+   padding, half of what's visible at most. */
+.word-list .pin-first { container-type: inline-size }
+.word-list thead th:first-child { width: 0 }
+.word-list .meaning { width: max-content; max-width: calc(50cqi - 1.75rem); white-space: normal; overflow-wrap: anywhere }
+
 tr:has(.found-note) > * { padding-block: .4rem; vertical-align: baseline }
 .found-note { width: max-content; max-width: min(16rem, 45vw); margin-top: .4rem }
 .found-note .spelling { white-space: normal }

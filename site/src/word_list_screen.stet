@@ -144,8 +144,10 @@ view WordListScreen(
           <VillageCell cell={row.cells[column]} words={row.words}/>
           <FoundNotes notes={found_in(@notes_of.get(row.id) else [], field, @typed)}/>
         } else {
-          <a class="gloss" href="/words/{row.id}">{row.wording.gloss}</a>
-          <AskedAs earlier={@list.earlier} meaning_id={row.id}/>
+          <div class="meaning">
+            <a class="gloss" href="/words/{row.id}">{row.wording.gloss}</a>
+            <AskedAs earlier={@list.earlier} meaning_id={row.id}/>
+          </div>
         }
       }
     </data_table.Table>
