@@ -3,7 +3,7 @@ import test_tabs { BrowserTab, css }
 import server/scenarios
 import ./account { joined }
 import ./main { play }
-import ./team { Team, sheet_rows }
+import ./team { Team, send_sheet, sheet_rows }
 
 with scenarios, test_tabs
 
@@ -70,4 +70,55 @@ test "of 20 words in 20 villages, no two look alike" {
     tab.click("apple core")
     expect_alike_by_word(tab, word_of)
   })
+}
+
+type WordCount = Int where 1 <= it <= 40
+type VillageNumber = Int where 0 <= it < 3
+
+// Each is a further spelling of a word, in some village.
+type Variants = List<(VillageNumber, u8)> where it.size <= 12
+
+fn expect_words_told_apart(word_count: Int, variants: [(VillageNumber, u8)]) {
+  play(() => {
+    team = Team(["V0", "V1", "V2"], ["apple core", "butter"])
+    var word_of = Map<Text, Text>(), sheet = "Village;Meaning;Spelling\n"
+    said = List.filled_by(word_count, n => (n % 3, n))
+      + variants.map(((village, word)) => (Int(village), Int(word) % word_count))
+    for at, (village, word) in said {
+      word_of["S{at}"] = "S{word}"
+      sheet.add("V{village};apple core;S{at}\n")
+    }
+
+    send_sheet(team.fritz, sheet)
+    for word in Set.of(word_of.values()) {
+      team.group(
+        "apple core",
+        word,
+        word_of.keys().filter(it => word_of[it] == word).map(it => it[..]),
+      )
+    }
+
+    tab = team.eva.open_tab("/words")
+    expect tab.has_text(css("hgroup"), "number") == (word_count > 8)
+    expect_alike_by_word(tab, word_of)
+    in_list = Set.of(looks(tab))
+    expect word_count > 8 or looks(tab).all(it => it.1.mark == "")
+    tab.click("apple core")
+    expect Set.of(looks(tab)) == in_list
+    tab.click("Group the spellings")
+    expect_alike_by_word(tab, Map.of(word_of.values(), word => (word, word)))
+  })
+}
+
+test "on every screen, two spellings look alike just if they're one word" (
+  word_count: WordCount,
+  variants: Variants,
+) {
+  set_time_limit(5m)
+  expect_words_told_apart(word_count, variants)
+}
+
+test "eight words have just their colors, and more have marks, which the word list explains" {
+  set_time_limit(2m)
+  expect_words_told_apart(each(8, 9, 17), [(2, 0), (0, 8), (0, 7)])
 }
