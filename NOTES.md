@@ -34,6 +34,7 @@ Each role may also do all that the ones above it in this table may.
 18. The word list's search finds every meaning that it would find if there were no notes.
 19. A note that the search shows is as it was written, and is with the answer that it was written for.
 20. Before a sheet is recorded, its preview tells of every repeat whose answers don't count, and of every column whose text won't be kept, apart from the download's own.
+21. Wherever spellings are colored by word, those of one word look alike, and two words of one meaning never do.
 
 ## Other rules
 - Nobody reads without signing in. Anyone can join, and starts as a reader.
@@ -53,6 +54,7 @@ Each role may also do all that the ones above it in this table may.
 - An answer keeps the names that its village and its meaning had when it was recorded. The notebook shows those, and so does the meaning's screen if an editor has changed them since.
 - An editor may rename a village or a meaning that has answers. The word list and a boundary's screen then say "Asked as “butter”" by the meaning and "Recorded as “Au”" by the village, for each other name that their answers have, grouped or not. Each is listed once, oldest answer first, and even a change of case counts. A boundary goes by its own two villages' answers, and the chart shows today's names alone.
 - In the word list, the Meaning column stays in place as the villages scroll. It's as wide as its longest line, up to half of the table's visible width, and then its meanings and "Asked as" lines wrap.
+- There are eight colors. If a meaning shows more words than that, each of them also has a circled number, counted down the valley, and the word list explains it. The editor's board numbers its own boxes, which may include words that the list doesn't show. An answer that's set aside has neither a color nor a number.
 - The CSV's last two columns, "Asked as" and "Recorded in", always have the names that the row's answers were recorded under: each once, oldest answer first, joined by "; ".
 - Two names are look-alikes, and count as one, if they differ only in case, in how an accent was typed, in whitespace (any run is one space, and none at the ends) or in invisible characters (controls, and Unicode's default ignorables). A text that has only whitespace and invisible characters is blank.
 - An earlier survey keeps its look-alikes and blanks, and can be worked on around them. A name is checked whenever its text changes, so a twin that has been renamed or merged can't be put back, even by Undo.

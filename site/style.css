@@ -36,6 +36,12 @@ h2, h3 { font-family: var(--font-words) }
 .word-6 { --hue: 355 }
 .word-7 { --hue: 120 }
 
+/* It's upright and ringed, so that it isn't read as a letter or a tone mark, even on paper. */
+.word-number {
+  display: inline-block; min-width: 1.15rem; padding-inline: .15rem; border: 1px solid; border-radius: 1rem; background: var(--card);
+  font: 600 .7rem / calc(1.15rem - 2px) var(--font-sans); text-align: center; vertical-align: .1em; user-select: none;
+}
+
 @media screen { .word-list .pin-first { max-height: 85dvh } }
 @media (width >= 48rem) { main.word-list { max-width: 96rem; margin-inline: auto; padding-inline: 1.25rem } }
 .word-list .spelling { white-space: nowrap; font-size: 1rem }

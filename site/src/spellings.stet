@@ -28,7 +28,7 @@ pub view Chips(forms: [Form], words: [Text]) {
     for index, form in forms key form.spelling {
       if index > 0 { " " }
       match words.find(form.word else "") {
-        some(number) => <WordChip number={number}><Spelling form={form}/></WordChip>
+        some(number) => <WordChip number={number} word_count={words.size}><Spelling form={form}/></WordChip>
         none => <Spelling form={form}/>
       }
     }
@@ -37,9 +37,18 @@ pub view Chips(forms: [Form], words: [Text]) {
 
 const color_count = 8
 
-// `number` is the word's place among its meaning's words.
-pub view WordChip(number: Int, children: view()) {
-  <span class="word-chip word-{number % color_count}">children()</span>
+// If a meaning has this many words, their colors repeat, so each of them shows its number too.
+pub fn needs_numbers(word_count: Int) -> Bool { word_count > color_count }
+
+// `number` is the word's place among its meaning's words, from 0.
+pub view WordChip(number: Int, word_count: Int, children: view()) {
+  <span class="word-chip word-{number % color_count}">
+    children()
+    if needs_numbers(word_count) {
+      " "
+      <span class="word-number" role="img" aria-label="word {number + 1}">"{number + 1}"</span>
+    }
+  </span>
 }
 
 view Spelling(form: Form) {

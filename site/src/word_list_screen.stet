@@ -108,6 +108,9 @@ view WordListScreen(
         <h1>"Word list"</h1>
         <p>
           "In each row, spellings of one word share a color, and a red line parts neighbors that share no word. A spelling in brackets isn't grouped yet."
+          if @rows.any(row => spellings.needs_numbers(row.words.size)) {
+            " Where a row has more words than there are colors, spellings of one word also share a circled number, which isn't part of the spelling."
+          }
         </p>
       </hgroup>
       <a class="button" href="/word-list.csv" download="word-list.csv">
