@@ -97,6 +97,19 @@ test "the list and a board fit a phone, however long a meaning is" {
   })
 }
 
+test "a board's buttons aren't squeezed in beside a short heading" {
+  play(() => {
+    team = Team(["Au"], ["to cry", "apple core"])
+    team.record("Au", "apple core", "Bätzi")
+    tab = team.eva.open_tab("/grouping/{team.id("to cry")}")
+    heights = tab.bounding_boxes(css("article .button")).map(it => it.height)
+    for width in [320, 390] {
+      tab.resize(width, 640)
+      expect tab.bounding_boxes(css("article .button")).map(it => it.height) == heights
+    }
+  })
+}
+
 // ## The word list
 
 fn right_of(box: test_tabs.BoundingBox) -> F64 { box.x + box.width }

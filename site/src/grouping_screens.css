@@ -7,5 +7,6 @@
   .queue-summary .empty { padding: 0 }
 }
 
-/* These have a meaning's name, which may be long. */
+/* These have a meaning's name, which may be long. A button takes a line of its own before it wraps. */
 h1, .button { white-space: normal; overflow-wrap: anywhere }
+.button { flex-basis: auto }
