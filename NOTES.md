@@ -1,7 +1,7 @@
 # Notes
 
 ## Open questions
-- Should a reader's search look in the field notes? The ticket doesn't say whose search does, so rule 8 decides, and it doesn't. Even with the note hidden, the rows that were listed would show who spoke.
+None.
 
 ## Rules that must always hold
 Each role may also do all that the ones above it in this table may.
@@ -66,12 +66,12 @@ Each role may also do all that the ones above it in this table may.
 - The CSV puts a ' before a text that a spreadsheet would run or convert, such as the spelling "-li".
 - A gap is a village with no answer for a meaning, apart from any that are withdrawn or set aside. An answer that's waiting to be grouped isn't one.
 - The chart ranks boundaries by their count of differences, and not by their share of what was compared.
-- A form in a dialog is closed by Save, Cancel or Escape, and not by a click outside it. It stays open when other people's work moves its row.
+- A form in a dialog is closed by Save, Cancel or Escape, and not by a click outside it. After Save, it waits for the reply. It stays open when other people's work moves its row.
 - In a window of up to 1024 pixels, Grouping has the count of waiting spellings above its list, and a board takes the list's place. Pressing Grouping goes back to it.
 - The editor's board and the list of villages stand still while a slip or a village is held. The move is refused if another editor has regrouped that meaning, or changed the villages' order, meanwhile.
 
 ### Searching the word list
-- For a fieldworker, an editor or an admin, the search also looks in the notes of the answers that the list shows, whoever recorded them, grouped or not. It doesn't look in the reasons for setting answers aside.
+- For a fieldworker, an editor or an admin, the search also looks in the notes of the answers that the list shows, whoever recorded them, grouped or not. It doesn't look in the reasons for setting answers aside, and a reader's doesn't look in the notes.
 - It ignores case and accents, and finds parts of words. Each typed word has to be somewhere in a meaning's row, but they may be in different notes or spellings.
 - During a search, a village's cell shows, below its spellings, each of its notes that has any of the typed words. Each is whole, with its answer's spelling, oldest answer first. Two answers that say the same are both shown.
 - A number that's typed as "1,200" or "1.200" also lists a row that has "1200", though a note is only shown if it has the number as typed.
@@ -82,7 +82,7 @@ Each role may also do all that the ones above it in this table may.
 README.md explains the sheet, its limits and its preview.
 - A village that's set aside has no sheet to download.
 - An empty line has a row number, as in a spreadsheet, and counts toward the 5,000 unless it's at the end. An empty cell past the last heading still makes a row too wide.
-- A file with a stray quote is refused whole, since its cells may have run together. So is one with a zero byte, which is taken for UTF-16.
+- A file whose quotes aren't valid CSV is refused whole, since its cells may have run together. So is one with a zero byte, which is taken for UTF-16.
 - A name is first read as the download wrote it. So if there are both "-li" and "'-li", the cell `'-li` is the first, and `''-li` the second.
 - Only its exact name fits an earlier survey's twin, even if the other twin is set aside. The same goes for a blank name, so an empty cell fits nothing.
 - The preview gives a problem row all of its reasons. It shows today's names where they fit, so even a change of their case makes it a different preview.

@@ -17,7 +17,7 @@ Open http://127.0.0.1:8081 and sign in. Mail, such as a code to join, is printed
 
 An empty survey offers its editor a sample valley, whose villages and answers are invented. Answers can't be deleted, so use a new DATA folder for real fieldwork.
 
-In comparing names, case and invisible characters are ignored, and any run of whitespace is one space. Letters that merely resemble each other stay different, so "Au" with a Greek or Cyrillic A is another name than "Au".
+In comparing names, case and invisible characters are ignored, and any run of whitespace is one space. Letters that merely resemble each other stay different, so "Au" with a Greek or Cyrillic A is another name than "Au". So is one that's written backward after a right-to-left override, and a Braille blank doesn't count as blank.
 
 ## Field sheets
 A fieldworker, an editor or an admin can do a whole interview in a spreadsheet, with no connection.
@@ -40,6 +40,23 @@ The preview leaves out a row whose Spelling and Note are both blank. Any other i
 | New | None of those fits | It's recorded |
 
 If a row repeats answers of yours and none of them counts, it says that it's withdrawn if they all are, as a corrected answer is, and otherwise that it's set aside. A warning above the rows gives the number of such rows. Recording won't make them count, but you can restore a withdrawn answer, or its sheet, in your notebook.
+
+### What the preview doesn't catch
+A spreadsheet writes quotes and commas correctly, so the first two only affect a sheet that's typed as plain text.
+- **Ditto marks.** A `"` opens a quoted cell, and the next one closes it. So with ditto marks as the notes of two rows, all from the first to the second becomes one note, and the rows in it aren't recorded. One alone gets the file refused. Write the text out.
+- **Unquoted commas.** A comma starts a new cell, as a semicolon does in a sheet that's parted by those. `Au,butter,Anke, Ankä` is the spelling "Anke" with the note " Ankä", and the note `Rosa, 81` is cut to "Rosa". You're only told if the rest lands past the last heading, or in a column that isn't kept. Put such a cell in quotes.
+- **Cells of two lines.** Two spellings in one cell become one answer, so give each its own row. A note's lines are kept, but are run together on a meaning's screen and in the notebook.
+- **Sending it twice.** A note of two lines is a new one if the file's line endings have changed, and all of a sheet is new to a second sender.
+- **Swapped names.** A sheet follows names, so if two villages swap theirs after it was filled in, its rows go to the other village.
+
+## Other limits
+- With no signal, a form can't be closed after Save until the connection is back, so the next answer has to wait. A sheet needs no signal.
+- The examples under the chart have today's names, even if their answers were recorded under others. The boundary and the word list give both.
+- If an author corrects an answer that's set aside, even to the same spelling, the correction counts, and the editor's reason goes from the meaning's screen.
+- A word that was named after a spelling keeps that name when the answer is set aside, so a reader may still see it.
+- The word list's search also looks in each meaning's topic and Standard German, which its row doesn't show.
+- What's searched for is in the address, so a speaker's name can end up in the browser's history or a copied link.
+- Disabling someone who's invited ends their link for good, though they're listed as invited again once they're enabled.
 
 ## What's proved, and what's tested
 Nearly all of the proofs are about what the server saves and sends, and how the page draws that is only tested. The proofs don't cover a call that crashes, and they trust Stet's store and its Unicode functions. Which names look alike, and which texts are blank, is up to share/naming.stet, which is only tested.
@@ -90,7 +107,7 @@ Where this says that a change is accepted, its texts have to be within their lim
 Only an admin can set someone else's name.
 
 ### Only tested
-All else, including accounts, who may see which screen, the editor's board, and all that the page shows. src/survey.tests takes generated steps on the server and in a plain model. They record, correct, withdraw, restore, group, ungroup, merge, reorder, rename, set aside, bring back and restart, and they send, withdraw and restore sheets. After each it compares the chart, the boundaries, the word list, the notes to search, the CSV, the gaps, the boards and the notebook. Other tests cover stale screens, people acting at once, lost replies, a survey of 30 villages and 300 meanings, and sheets of the largest size. src/meanwhile.tests has the team change things while someone holds a row or has a form open, src/note_search.tests tries generated notes and searches on the page, and src/old_survey.tests works on a survey that an earlier release saved.
+All else, including accounts, who may see which screen, the editor's board, and all that the page shows. src/survey.tests takes generated steps on the server and in a plain model. They record, correct, withdraw, restore, group, ungroup, merge, reorder, rename, set aside, bring back and restart, and they send, withdraw and restore sheets. After each it compares the chart, the boundaries, the word list, the notes to search, the CSV, the gaps, the boards and the notebook. Other tests cover stale screens, people acting at once, lost replies, a survey of 30 villages and 300 meanings, and sheets of the largest size. src/meanwhile.tests has the team change things while someone holds a row or has a form open, src/note_search.tests tries generated notes and searches on the page, src/phones.tests opens the screens in narrow windows, src/word_colors.tests tells any number of words apart, and src/old_survey.tests works on a survey that an earlier release saved.
 
 ## Reading the code
 src/ is the server. Begin with rows.stet and state.stet, then compare.stet, survey.stet and gaps.stet. A sheet goes through sheet_file.stet, sheet_preview.stet and field_sheets.stet. facts.stet, sheet_facts.stet and soundness.stet say what the claims mean. site/src/ has a file for each screen, and share/ has what the page and the server may both use. src/team.tests has the small valley that most tests read back.

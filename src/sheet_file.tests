@@ -31,6 +31,15 @@ test "a row has extra cells if it goes past the last heading" {
   expect rows.map(it => it.has_extra_cells) == [false, false, true, true]
 }
 
+test "ditto marks, unquoted commas and cells of two lines are read as README.md says" {
+  header = "Village,Meaning,Spelling,Note"
+  expect cells("{header}\nAu,child,Goof,\"\nRied,child,Chind,\"")
+    == ["2|Au|child|Goof|\nRied,child,Chind,"]
+  expect refusal("{header}\nAu,child,Goof,\"\nRied,child,Chind,").contains("a quote isn't closed")
+  expect cells("{header}\nAu,butter,Anke, Ankä") == ["2|Au|butter|Anke| Ankä"]
+  expect cells("{header}\nAu,butter,\"Anke\nSchmalz\"") == ["2|Au|butter|Anke\nSchmalz|"]
+}
+
 test "another encoding is refused, and never guessed" {
   windows_1252 = concat(["Village;Meaning;Spelling\nRied;butter;Ank", [u8(0xe4)]])
   utf16 = "Village;Meaning;Spelling\nRied;butter;Anke".bytes.flat_map(byte => [byte, u8(0)])
