@@ -137,7 +137,11 @@ pub fn findings(sender: TestClient, file: [u8]) -> List<(Int, Finding)> {
 
 // Previews a sheet, and returns the call that would confirm it.
 pub fn confirmation(sender: TestClient, file: [u8], name: Str = "rosa.csv") -> ExportCall<Text> {
-  Server.field_sheets.record(name, file, Seen.of(sender.send(Server.field_sheets.preview(file)).rows))
+  Server.field_sheets.record(
+    name,
+    file,
+    Seen.of(sender.send(Server.field_sheets.preview(file)).rows),
+  )
 }
 
 // Previews a sheet and records it, and returns its id.

@@ -11,7 +11,12 @@ import ../../src/sheet_file { UnkeptColumn }
 import ../../src/sheet_preview { Finding, PreviewRow }
 
 // The file is read once, so what's recorded is what was previewed, even if it's edited meanwhile.
-data Previewed { file_name: Text, bytes: List<u8>, rows: List<PreviewRow>, unkept_columns: List<UnkeptColumn> }
+data Previewed {
+  file_name: Text,
+  bytes: List<u8>,
+  rows: List<PreviewRow>,
+  unkept_columns: List<UnkeptColumn>,
+}
 
 pub view SheetIntake() {
   var previewed: Previewed? = none
@@ -114,7 +119,14 @@ data Row { shown: PreviewRow, kind: Kind }
 
 Row is fields.Fields
 
-view Preview(file_name: Str, rows: [PreviewRow], unkept_columns: [UnkeptColumn], is_recording: Bool, on.record, on.cancel) {
+view Preview(
+  file_name: Str,
+  rows: [PreviewRow],
+  unkept_columns: [UnkeptColumn],
+  is_recording: Bool,
+  on.record,
+  on.cancel,
+) {
   live listed = rows
     .map(shown => Row { shown, kind: kind_of(shown.finding) })
     .sorted_by(row => row.kind != :problem)
@@ -190,7 +202,11 @@ view ColumnWarning(columns: [UnkeptColumn]) {
 }
 
 fn name_of(column: UnkeptColumn) -> Text {
-  if column.heading is some(heading) { "“{shortened(heading)}”" } else { "column {column.position}" }
+  if column.heading is some(heading) {
+    "“{shortened(heading)}”"
+  } else {
+    "column {column.position}"
+  }
 }
 
 view LapseWarning(rows: [PreviewRow]) {

@@ -28,7 +28,9 @@ pub view Chips(forms: [Form], words: [Text]) {
     for index, form in forms key form.spelling {
       if index > 0 { " " }
       match words.find(form.word else "") {
-        some(number) => <WordChip number={number} word_count={words.size}><Spelling form={form}/></WordChip>
+        some(number) => <WordChip number={number} word_count={words.size}>
+          <Spelling form={form}/>
+        </WordChip>
         none => <Spelling form={form}/>
       }
     }

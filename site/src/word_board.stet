@@ -86,7 +86,11 @@ pub view WordBoard(saved: Board) {
     name = headword else if box == 0 { "Not grouped yet" } else { "New word" }
     <div class="box" class.loose={headword is none}>
       <h2>
-        if headword is none { {name} } else { <WordChip number={box - 1} word_count={@headwords.size}>{name}</WordChip> }
+        if headword is none {
+          {name}
+        } else {
+          <WordChip number={box - 1} word_count={@headwords.size}>{name}</WordChip>
+        }
       </h2>
       <sortable.Column class="slips" board={@board} index={box} label={name}>
         view row(slip) {
