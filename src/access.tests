@@ -103,11 +103,10 @@ test "nothing that anyone else is sent depends on a sheet's file name" with scen
   set_time_limit(5m)
   two_worlds.run(play, worlds => {
     (team, rita) = (Team(["Au", "Ried"], ["butter"]), joined("rita"))
-    (flora, _) = invited("flora", :fieldworker)
     sheet = "Village,Meaning,Spelling\nAu,butter,Anke"
     _ = worlds.secretly_either(
       owner: team.fritz,
-      outsiders: [rita, flora, signed_in("admin")],
+      outsiders: [rita, copy team.flora, signed_in("admin")],
       () => team.fritz.post_call(confirmation(team.fritz, sheet, "rosa.csv")),
       () => team.fritz.post_call(confirmation(team.fritz, sheet, "hans.csv")),
     )

@@ -1,11 +1,9 @@
-import calls { Edit }
 import tasks
 import test_tabs { css }
 import server/scenarios { anonymous, kill, start, wait }
 import ./account { joined, signed_in }
 import ./main { play }
 import ./people { invited }
-import ./rows { Wording }
 import ./team { Team }
 import ./word_list
 
@@ -38,7 +36,7 @@ test "not even an editor or an admin can correct or withdraw someone else's answ
   play(() => {
     team = Team(["Au"], ["butter"])
     id = team.record("Au", "butter", "Anke")
-    for other in [copy team.eva, signed_in("admin"), invited("flo", :fieldworker).0] {
+    for other in [copy team.eva, signed_in("admin"), copy team.flora] {
       expect other.send(Server.answers.correct(id, Heard { spelling: "Butter" })) fails e
         and e.kind is :forbidden
       expect other.send(Server.answers.set_withdrawn(id, true)) fails e and e.kind is :forbidden
@@ -65,9 +63,8 @@ test "of two corrections at once, one is saved, and the first spelling is kept" 
 
 test "an answer is refused if its question has been reworded or set aside meanwhile" {
   play(() => {
-    team = Team(["Au", "Ried"], ["butter", "ant", "bee"])
-    rewording = Edit.of(Wording { gloss: "butter" }, Wording { gloss: "cream" })
-    _ = team.eva.send(Server.meanings.reword(team.id("butter"), rewording))
+    var team = Team(["Au", "Ried"], ["butter", "ant", "bee"])
+    team.reword("butter", "cream")
     expect team.record("Au", "butter", "Anke") fails e and e.message.contains("now reads “cream”")
     team.eva.send(Server.meanings.set_aside(team.id("ant"), true))
     expect team.record("Au", "ant", "Ameisi") fails e and e.message.contains("that meaning aside")
@@ -91,11 +88,10 @@ test "an answer can be corrected after its village and its meaning are set aside
 
 test "a correction keeps the names under which its question was asked" {
   play(() => {
-    team = Team(["Au"], ["butter"])
+    var team = Team(["Au"], ["butter"])
     id = team.record("Au", "butter", "Ankr")
-    _ = team.eva.send(Server.villages.rename(team.id("Au"), Edit.of("Au", "Ried")))
-    rewording = Edit.of(Wording { gloss: "butter" }, Wording { gloss: "cream" })
-    _ = team.eva.send(Server.meanings.reword(team.id("butter"), rewording))
+    team.rename("Au", "Ried")
+    team.reword("butter", "cream")
     _ = team.fritz.send(Server.answers.correct(id, Heard { spelling: "Anke" }))
     asked = team.question("Au", "butter").value
     expect team.fritz.send(Server.answers.mine()).map(it => it.asked) == [asked, asked]
@@ -115,8 +111,7 @@ test "a correction has its own note, and the first answer keeps the one that it 
 test "a fieldworker who is made a reader loses even their own notes, and their answers stay" {
   play(() => {
     (team, (flo, flo_id)) = (Team(["Au"], ["butter"]), invited("flo", :fieldworker))
-    heard = Heard { spelling: "Anke", note: "Rosa, 81" }
-    id = flo.send(Server.answers.record(team.question("Au", "butter"), heard))
+    id = team.record("Au", "butter", "Anke", note: "Rosa, 81", by: flo)
     signed_in("admin").send(Server.people.set_role(flo_id, :reader))
     reader = signed_in("flo")
     expect reader.send(Server.answers.mine()) fails e and e.kind is :forbidden

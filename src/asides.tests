@@ -6,19 +6,12 @@ import test_tabs { css }
 import server/scenarios { TestClient, kill, start, wait }
 import ./account { joined, signed_in }
 import ./answers { Heard }
-import ./boundaries
 import ./fieldwork
 import ./main { play }
 import ./people { invited }
 import ./team { ButterValley, Team, sheet_rows }
 
 with scenarios
-
-// Each boundary's count of differences, and of meanings that aren't compared.
-fn figures(team: Team) -> List<(Int, Int)> {
-  boundaries = team.eva.send(Server.boundaries.valley()).boundaries
-  boundaries.map(it => (it.tally.different, it.tally.unknown))
-}
 
 fn villages_with_gaps(team: Team) -> List<Text> {
   team.eva.send(Server.fieldwork.agenda(none, 1)).questions.map(it => it.question.village)
@@ -39,14 +32,14 @@ test "an answer stays aside when its author restores it, but its correction coun
     }
 
     _ = team.fritz.send(Server.answers.correct(in_ried, Heard { spelling: "Anke" }))
-    expect figures(team) == [(0, 0), (1, 0)]
+    expect team.chart() == ["Au-Ried 0 of 1, 0 unknown", "Ried-Berg 1 of 1, 0 unknown"]
     expect team.fritz.send(Server.answers.mine())
         .map(it => (Text(it.heard.spelling), it.set_aside?.by))
       == [("Anke", none), ("Putter", some("eva")), ("Anke", none)]
 
     // "Putter" is still withdrawn, or Ried would share it with Berg.
     team.eva.send(Server.asides.bring_back(newest_decision(team.fritz)))
-    expect figures(team) == [(0, 0), (1, 0)]
+    expect team.chart() == ["Au-Ried 0 of 1, 0 unknown", "Ried-Berg 1 of 1, 0 unknown"]
   })
 }
 
@@ -125,7 +118,8 @@ test "an editor stops an answer from counting after its author has left" with te
       start([])
     }
 
-    expect figures(team) == [(0, 1), (0, 1)] and villages_with_gaps(team) == ["Ried"]
+    expect team.chart() == ["Au-Ried 0 of 0, 1 unknown", "Ried-Berg 0 of 0, 1 unknown"]
+    expect villages_with_gaps(team) == ["Ried"]
     expect sheet_rows(rita)
       == ["Other,butter,,Au,Anke,Anke,butter,Au", "Other,butter,,Berg,Putter,Butter,butter,Berg"]
     colleague = flora.open_tab(address)
@@ -140,7 +134,8 @@ test "an editor stops an answer from counting after its author has left" with te
 
     tab.reload()
     tab.click("Bring back Putter in Ried")
-    expect figures(team) == [(1, 0), (0, 0)] and not tab.has_text(css("main"), "Wrong village")
+    expect team.chart() == ["Au-Ried 1 of 1, 0 unknown", "Ried-Berg 0 of 1, 0 unknown"]
+    expect not tab.has_text(css("main"), "Wrong village")
   })
 }
 

@@ -10,24 +10,19 @@ import ./villages
 
 with scenarios
 
-fn chart(team: Team) -> List<Text> {
-  team.fritz.send(Server.boundaries.valley()).boundaries.map(it => {
-    "{it.upper.name}-{it.lower.name} {it.tally.different} of {it.tally.different + it.tally.same}"
-  })
-}
-
 test "the chart follows the order of the villages, and what's set aside" {
   play(() => {
     team = small_valley()
-    expect chart(team) == ["Alp-Berg 1 of 3", "Berg-Ried 2 of 3", "Ried-See 0 of 0"]
+    expect team.chart()
+      == ["Alp-Berg 1 of 3, 2 unknown", "Berg-Ried 2 of 3, 2 unknown", "Ried-See 0 of 0, 5 unknown"]
     team.eva.send(Server.villages.set_aside(team.id("Berg"), true))
-    expect chart(team) == ["Alp-Ried 4 of 4", "Ried-See 0 of 0"]
+    expect team.chart() == ["Alp-Ried 4 of 4, 1 unknown", "Ried-See 0 of 0, 5 unknown"]
     team.eva.send(Server.meanings.set_aside(team.id("ant"), true))
-    expect chart(team) == ["Alp-Ried 3 of 3", "Ried-See 0 of 0"]
+    expect team.chart() == ["Alp-Ried 3 of 3, 1 unknown", "Ried-See 0 of 0, 4 unknown"]
 
     order = ["Alp", "Berg", "Ried", "See"].map(name => team.id(name))
     team.eva.send(Server.villages.reorder(Seen.of(order), order.reversed()))
-    expect chart(team) == ["See-Ried 0 of 0", "Ried-Alp 3 of 3"]
+    expect team.chart() == ["See-Ried 0 of 0, 4 unknown", "Ried-Alp 3 of 3, 1 unknown"]
   })
 }
 
@@ -35,9 +30,9 @@ test "a spelling that's already grouped counts as soon as it's recorded, and unt
   play(() => {
     team = small_valley()
     id = team.record("See", "butter", "Anke")
-    expect chart(team)[2] == "Ried-See 1 of 1"
+    expect team.chart()[2] == "Ried-See 1 of 1, 4 unknown"
     team.fritz.send(Server.answers.set_withdrawn(id, true))
-    expect chart(team)[2] == "Ried-See 0 of 0"
+    expect team.chart()[2] == "Ried-See 0 of 0, 5 unknown"
   })
 }
 
@@ -45,9 +40,9 @@ test "a spelling is grouped on the chart however its spaces and accents were typ
   play(() => {
     team = small_valley()
     team.record("See", "butter", "anke")  // Case counts, so this one isn't grouped.
-    expect chart(team)[2] == "Ried-See 0 of 0"
+    expect team.chart()[2] == "Ried-See 0 of 0, 5 unknown"
     team.record("See", "butter", each("Anke ", "\u{a0}Anke", "Anka\u{0308}"))
-    expect chart(team)[2] == "Ried-See 1 of 1"
+    expect team.chart()[2] == "Ried-See 1 of 1, 4 unknown"
   })
 }
 
@@ -110,7 +105,7 @@ fn expected_bar(history: [Said], upper: Int) -> Text {
     if not above.any(word => below.has(word)) { different += 1 }
   }
 
-  "v{upper}-v{upper + 1} {different} of {compared}"
+  "v{upper}-v{upper + 1} {different} of {compared}, {3 - compared} unknown"
 }
 
 test "the chart matches a plain count, whatever is recorded" (history: List<Said>) {
@@ -127,6 +122,6 @@ test "the chart matches a plain count, whatever is recorded" (history: List<Said
       if said.is_withdrawn { team.fritz.send(Server.answers.set_withdrawn(id, true)) }
     }
 
-    expect chart(team) == [expected_bar(history, 0), expected_bar(history, 1)]
+    expect team.chart() == [expected_bar(history, 0), expected_bar(history, 1)]
   })
 }

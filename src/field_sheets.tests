@@ -1,15 +1,12 @@
-import calls { Edit }
 import tasks
 import test_tabs { css, in_row }
 import server/scenarios { TestClient, kill, start, wait }
 import ./account { joined, signed_in }
 import ./asides
-import ./boundaries
 import ./fieldwork
 import ./main { play }
-import ./meanings { Wording }
-import ./team { SheetValley, Team, confirmation, findings, rosa_csv, send_sheet }
-import ./villages
+import ./meanings
+import ./team { SheetValley, Team, answer_id, confirmation, findings, rosa_csv, send_sheet }
 import ./word_list
 
 with scenarios
@@ -20,18 +17,13 @@ fn notebook(author: TestClient) -> List<Text> {
   oldest_first.map(it => if it.is_withdrawn { "({it.heard.spelling})" } else { it.heard.spelling })
 }
 
-fn id_of(author: TestClient, spelling: Str) -> Text {
-  author.send(Server.answers.mine()).first_where(it => it.heard.spelling == spelling)?.id
-    else panic("not in the notebook")
-}
-
 fn sheets_of(sender: TestClient) -> List<(Text, Int)> {
   sender.send(Server.field_sheets.mine()).map(it => (it.file_name, it.answer_count))
 }
 
-fn differences(team: Team) -> List<Int> {
-  team.eva.send(Server.boundaries.valley()).boundaries.map(it => it.tally.different)
-}
+// The chart once Ried's "Anke" counts, and while it doesn't.
+const with_anke: List<Text> = ["Au-Ried 0 of 1, 1 unknown", "Ried-Berg 1 of 1, 1 unknown"]
+const without_anke: List<Text> = ["Au-Ried 0 of 0, 2 unknown", "Ried-Berg 0 of 0, 2 unknown"]
 
 test "each new row becomes an ordinary answer, in the sheet's order" {
   play(() => {
@@ -43,7 +35,7 @@ test "each new row becomes an ordinary answer, in the sheet's order" {
       (team.question("Ried", "butter").value, Heard { spelling: "Ankä" }),
       (team.question("Ried", "child").value, Heard { spelling: "'s Chind" }),
     ]
-    expect recorded.all(it => it.author == "fritz") and differences(team) == [0, 1]
+    expect recorded.all(it => it.author == "fritz") and team.chart() == with_anke
     gaps = flora.send(Server.fieldwork.agenda(none, 1)).questions.map(it => it.question)
     expect gaps.map(it => "{it.gloss} in {it.village}").sorted() == ["child in Au", "child in Berg"]
 
@@ -61,9 +53,12 @@ test "a sheet doesn't add an answer again, though it's withdrawn, corrected or s
     SheetValley { team, flora } = SheetValley()
     fritz = team.fritz
     send_sheet(fritz, rosa_csv)
-    fritz.send(Server.answers.set_withdrawn(id_of(fritz, "Ankä"), true))
-    _ = fritz.send(Server.answers.correct(id_of(fritz, "'s Chind"), Heard { spelling: "Chind" }))
-    team.eva.send(Server.asides.set_aside(id_of(fritz, "Anke"), "Unsure"))
+    fritz.send(Server.answers.set_withdrawn(answer_id(fritz, "Ankä"), true))
+    _ = fritz.send(Server.answers.correct(answer_id(fritz, "'s Chind"), Heard {
+      spelling: "Chind",
+    }))
+
+    team.eva.send(Server.asides.set_aside(answer_id(fritz, "Anke"), "Unsure"))
     for (person, words) in [(copy flora, "No answer counts"), (joined("rita"), "No answer yet")] {
       expect person.open_tab("/words/{team.id("butter")}").texts(css(".no-answer")) == [words]
     }
@@ -100,21 +95,17 @@ test "a call that skips the page records nothing from a reader, or from a sheet 
   })
 }
 
-fn rename(team: Team, village: Str, from: Str, to: Str) {
-  _ = team.eva.send(Server.villages.rename(team.id(village), Edit.of(from, to)))
-}
-
 type Meanwhile = new_case | swapped_names | meaning_aside | recorded_by_hand
 
 test "nothing is saved if the preview would be different by then" {
   play(() => {
-    team = SheetValley().team
+    var team = SheetValley().team
     confirming = confirmation(team.fritz, rosa_csv)
     match each(Meanwhile.all) {
-      :new_case => rename(team, "Ried", "Ried", "RIED")
+      :new_case => team.rename("Ried", "RIED")
       :swapped_names => {
-        rename(team, "Ried", "Ried", "Matt")
-        rename(team, "Au", "Au", "Ried")
+        team.rename("Ried", "Matt")
+        team.rename("Au", "Ried")
       }
       :meaning_aside => team.eva.send(Server.meanings.set_aside(team.id("child"), true))
       :recorded_by_hand => team.record("Ried", "butter", "Ankä")
@@ -159,16 +150,19 @@ test "a sheet is withdrawn and restored, but for its corrections and what they r
   play(() => {
     team = SheetValley().team
     (fritz, id) = (team.fritz, send_sheet(team.fritz, rosa_csv))
-    _ = fritz.send(Server.answers.correct(id_of(fritz, "'s Chind"), Heard { spelling: "Chind" }))
+    _ = fritz.send(Server.answers.correct(answer_id(fritz, "'s Chind"), Heard {
+      spelling: "Chind",
+    }))
+
     for _ in 0..each(1, 2) { fritz.send(Server.field_sheets.withdraw(id)) }
     expect notebook(fritz) == ["(Anke)", "(Ankä)", "('s Chind)", "Chind"]
-    expect differences(team) == [0, 0]
+    expect team.chart() == without_anke
 
     kill()
     start([])
     fritz.send(Server.field_sheets.restore(id))
     expect notebook(fritz) == ["Anke", "Ankä", "('s Chind)", "Chind"]
-    expect differences(team) == [0, 1] and sheets_of(fritz) == [("rosa.csv", 3)]
+    expect team.chart() == with_anke and sheets_of(fritz) == [("rosa.csv", 3)]
   })
 }
 
@@ -176,18 +170,21 @@ test "restoring a sheet leaves what its author has changed since, and what's set
   play(() => {
     team = SheetValley().team
     (fritz, id) = (team.fritz, send_sheet(team.fritz, rosa_csv))
-    team.eva.send(Server.asides.set_aside(id_of(fritz, "Anke"), "Unsure"))
+    team.eva.send(Server.asides.set_aside(answer_id(fritz, "Anke"), "Unsure"))
     fritz.send(Server.field_sheets.withdraw(id))
     for spelling in ["Ankä", "'s Chind"] {
-      fritz.send(Server.answers.set_withdrawn(id_of(fritz, spelling), false))
+      fritz.send(Server.answers.set_withdrawn(answer_id(fritz, spelling), false))
     }
 
-    fritz.send(Server.answers.set_withdrawn(id_of(fritz, "Ankä"), true))
-    _ = fritz.send(Server.answers.correct(id_of(fritz, "'s Chind"), Heard { spelling: "Chind" }))
+    fritz.send(Server.answers.set_withdrawn(answer_id(fritz, "Ankä"), true))
+    _ = fritz.send(Server.answers.correct(answer_id(fritz, "'s Chind"), Heard {
+      spelling: "Chind",
+    }))
+
     expect notebook(fritz) == ["(Anke)", "(Ankä)", "('s Chind)", "Chind"]
     fritz.send(Server.field_sheets.restore(id))
     expect notebook(fritz) == ["Anke", "(Ankä)", "('s Chind)", "Chind"]
-    expect differences(team) == [0, 0]
+    expect team.chart() == without_anke
   })
 }
 

@@ -1,10 +1,8 @@
-import calls { Edit }
 import test_tabs { css }
 import server/scenarios { becomes_true, wait }
 import ./account { joined }
 import ./main { play }
 import ./team { Team, small_valley }
-import ./villages
 
 with scenarios
 
@@ -84,12 +82,12 @@ test "two fieldworkers fill the same gap, and both answers are kept" with test_t
 test "an answer can still be saved after its gap is filled and its village is renamed"
     with test_tabs {
   play(() => {
-    team = Team(["Au"], ["ant"])
+    var team = Team(["Au"], ["ant"])
     tab = team.fritz.open_tab("/fieldwork")
     tab.click("Record ant in Au")
     tab.type("Spelling, as you heard it", "Ameisi")
     team.record("Au", "ant", "Ambeissi")
-    _ = team.eva.send(Server.villages.rename(team.id("Au"), Edit.of("Au", "Oberau")))
+    team.rename("Au", "Oberau")
     wait(3s)
     tab.click("Save")  // This only asks them to look at the new name.
     tab.click("Save")

@@ -1,15 +1,12 @@
 // Names that a reader couldn't tell apart, and names and spellings that they couldn't see at all.
-import calls { Edit, Seen }
 import test_tabs { css }
 import server/scenarios
-import ../share/words { Grouping }
 import ./answers { Heard }
 import ./fieldwork
 import ./grouping
 import ./main { play }
 import ./meanings { Wording }
 import ./team { Team }
-import ./villages
 
 with scenarios
 
@@ -24,12 +21,9 @@ test "a meaning can't be listed again with other whitespace" {
 
 test "an invisible character doesn't make a second village, or a second word" {
   play(() => {
-    team = Team(["Au", "Ried"], ["butter"])
-    expect team.eva.send(Server.villages.add("Au\u{200b}")) fails e
-      and e.message.contains("already a village")
-    expect team.eva.send(
-      Server.villages.rename(team.id("Ried"), Edit.of("Ried", "Au\u{200b}"))
-    ) fails e and e.message.contains("already a village")
+    var team = Team(["Au", "Ried"], ["butter"])
+    expect team.add_village("Au\u{200b}") fails e and e.message.contains("already a village")
+    expect team.rename("Ried", "Au\u{200b}") fails e and e.message.contains("already a village")
 
     for spelling in ["Anke", "Putter"] { team.record("Au", "butter", spelling) }
     team.group("butter", "Anke", ["Anke"])
@@ -52,21 +46,15 @@ test "an invisible spelling doesn't fill a gap" with test_tabs {
 
 test "nothing can be given a blank name, and no answer corrected to a blank" {
   play(() => {
-    (team, blank) = (Team(["Au"], ["butter"]), each("\u{200b}", " \u{ad}\u{7} \u{3164}"))
-    id = team.record("Au", "butter", "Anke")
-    rewording = Edit.of(Wording { gloss: "butter" }, Wording { gloss: blank })
-    grouping = words.moved(Map(), "Anke", blank)
-    for reply in [
-      team.eva.post_call(Server.villages.add(blank)),
-      team.eva.post_call(Server.villages.rename(team.id("Au"), Edit.of("Au", blank))),
-      team.eva.post_call(Server.meanings.add(Wording { gloss: blank })),
-      team.eva.post_call(Server.meanings.reword(team.id("butter"), rewording)),
-      team.eva.post_call(Server.grouping.regroup(team.id("butter"), Seen.of(Grouping()), grouping)),
-      team.fritz.post_call(Server.answers.correct(id, Heard { spelling: blank })),
-    ] {
-      expect reply.contains("is blank")
-    }
-
+    var team = Team(["Au"], ["butter"])
+    (id, blank) = (team.record("Au", "butter", "Anke"), each("\u{200b}", " \u{ad}\u{7} \u{3164}"))
+    expect team.add_village(blank) fails e and e.message.contains("is blank")
+    expect team.rename("Au", blank) fails e and e.message.contains("is blank")
+    expect team.add_meaning(Wording { gloss: blank }) fails e and e.message.contains("is blank")
+    expect team.reword("butter", blank) fails e and e.message.contains("is blank")
+    expect team.group("butter", blank, ["Anke"]) fails e and e.message.contains("is blank")
+    expect team.fritz.send(Server.answers.correct(id, Heard { spelling: blank })) fails e
+      and e.message.contains("is blank")
     expect team.fritz.send(Server.answers.mine()).map(it => it.is_withdrawn) == [false]
   })
 }

@@ -1,6 +1,6 @@
 // An open screen follows the rest of the team. These tests have them make each kind of change while
 // someone is halfway through their own.
-import calls { Edit, Seen }
+import calls { Seen }
 import test_tabs { css }
 import server/scenarios { wait }
 import ../share/words { Grouping }
@@ -132,7 +132,8 @@ fn saved_texts(team: Team, form: RowForm) -> List<Text> {
 test "a form stays open and can be saved, wherever its row has moved to" {
   set_time_limit(5m)
   play(() => {
-    (team, form, field) = (two_words(), each(RowForm.all), css("dialog input[autofocus]"))
+    var team = two_words()
+    (form, field) = (each(RowForm.all), css("dialog input[autofocus]"))
     person = if form is :answer | :correction { copy team.fritz } else { copy team.eva }
     tab = person.open_tab(form.screen.replace("ID", team.id("butter")))
     tab.click(form.opener)
@@ -145,7 +146,7 @@ test "a form stays open and can be saved, wherever its row has moved to" {
 
     // These fill the first page of the questionnaire and of the notebook.
     for n in 0..25 {
-      _ = team.eva.send(Server.meanings.add(Wording { gloss: "dish {n}", topic: :food }))
+      team.add_meaning(Wording { gloss: "dish {n}", topic: :food })
       team.record("Berg", "butter", "Anke")
     }
 
@@ -159,15 +160,15 @@ test "a form stays open and can be saved, wherever its row has moved to" {
 test "a form doesn't undo what another editor has done to its own row" {
   set_time_limit(2m)
   play(() => {
-    (team, form) = (two_words(), each(RowForm.word_name, :village_name, :wording))
+    var team = two_words()
+    form = each(RowForm.word_name, :village_name, :wording)
     tab = team.eva.open_tab(form.screen.replace("ID", team.id("butter")))
     tab.click(form.opener)
     tab.click(form.item)
     tab.type(css("dialog input[autofocus]"), "Typed")
     team.group("butter", "Theirs", ["Putter"])
-    _ = team.eva.send(Server.villages.rename(team.id("Alp"), Edit.of("Alp", "Theirs")))
-    rewording = Edit.of(Wording { gloss: "butter" }, Wording { gloss: "Theirs" })
-    _ = team.eva.send(Server.meanings.reword(team.id("butter"), rewording))
+    team.rename("Alp", "Theirs")
+    team.reword("butter", "Theirs")
     wait(3s)
     tab.click("Save")
     expect saved_texts(team, form).has("Theirs")
@@ -188,7 +189,8 @@ type Origin = meaning_screen | listed_gap | filled_gap | gap_on_a_later_page
 test "an answer is saved under its question's new names, once the fieldworker has been shown them" {
   set_time_limit(5m)
   play(() => {
-    (team, origin) = (Team(["Au"], ["ant"]), each(Origin.all))
+    var team = Team(["Au"], ["ant"])
+    origin = each(Origin.all)
     is_gap = origin is not :meaning_screen
     tab = team.fritz.open_tab(if is_gap { "/fieldwork" } else { "/words/{team.id("ant")}" })
     tab.click(if is_gap { "Record ant in Au" } else { "Record in Au" })
@@ -196,14 +198,13 @@ test "an answer is saved under its question's new names, once the fieldworker ha
     if origin is :filled_gap { team.record("Au", "ant", "Ambeissi") }
     if origin is :gap_on_a_later_page {
       for n in 0..20 {
-        _ = team.eva.send(Server.meanings.add(Wording { gloss: "dish {n}", topic: :food }))
+        team.add_meaning(Wording { gloss: "dish {n}", topic: :food })
       }
     }
 
     (village, gloss) = each(("Oberau", "ant"), ("Au", "wood ant"))
-    _ = team.eva.send(Server.villages.rename(team.id("Au"), Edit.of("Au", village)))
-    rewording = Edit.of(Wording { gloss: "ant" }, Wording { gloss })
-    _ = team.eva.send(Server.meanings.reword(team.id("ant"), rewording))
+    team.rename("Au", village)
+    team.reword("ant", gloss)
     wait(3s)
     earlier = team.fritz.send(Server.answers.mine())
     tab.click("Save")

@@ -23,10 +23,10 @@ fn NotedValley.new() -> NotedValley {
     Wording { gloss: "butter", topic: :food },
     Wording { gloss: "child", topic: :people },
   ] {
-    team.ids[wording.gloss] = team.eva.send(Server.meanings.add(wording))
+    team.add_meaning(wording)
   }
 
-  (flora, _) = invited("flora", :fieldworker)
+  flora = copy team.flora
   anke = team.record("Au", "butter", "Anke", note: "Rosa Müller, 81")
   team.record("Au", "child", "Goof", note: "Hans, an old word")
   floras = [

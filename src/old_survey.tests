@@ -10,7 +10,7 @@ import calls { Edit, Seen }
 import test_tabs { css }
 import server/scenarios { day, kill, move_clock, start, wait }
 import ./account { signed_in }
-import ./answers { Heard }
+import ./answers
 import ./grouping
 import ./main { play_on }
 import ./meanings { Wording }
@@ -25,18 +25,18 @@ with scenarios
 const state_0: [u8] = embed "old_survey/state.0"
 const state_1: [u8] = embed "old_survey/state.1"
 
-fn play_old_survey(scene: fn(Team)) {
+fn play_old_survey(scene: fn(edit Team)) {
   play_on([("data/state.0", state_0), ("data/state.1", state_1)], () => {
     // Every scene uses the same idempotency keys, so the saved ones have to expire first.
     move_clock(day * 30)
     wait(1m)
-    var team = Team { eva: signed_in("eva"), fritz: signed_in("fritz") }
+    var team = Team { eva: signed_in("eva"), fritz: signed_in("fritz"), flora: signed_in("flora") }
     for it in team.eva.send(Server.villages.list()) { team.ids[it.name] = it.id }
     for it in team.eva.send(Server.meanings.list()) {
       _ = team.ids.get_or_insert(it.wording.gloss, it.id)
     }
 
-    scene(team)
+    scene(edit team)
   })
 }
 
@@ -58,11 +58,10 @@ test "an old survey opens with its twins and its blanks" with test_tabs {
 
 test "both of an old survey's namesakes can record answers, and save their name or change it" {
   play_old_survey(team => {
-    flora = signed_in("flora")
+    flora = team.flora
     for person in [copy team.fritz, copy flora] {
       _ = person.send(Server.account.rename(Edit.of("Fritz", "Fritz")))
-      question = team.question("Au\u{200b}", "apple  core")
-      _ = person.send(Server.answers.record(question, Heard { spelling: "Bütschgi" }))
+      team.record("Au\u{200b}", "apple  core", "Bütschgi", by: person)
     }
 
     _ = flora.send(Server.account.rename(Edit.of("Fritz", "Flora")))
@@ -75,9 +74,9 @@ test "an old survey's twin or blank meaning can be changed, whether or not it ke
   play_old_survey(team => {
     meaning = copy team.eva.send(Server.meanings.list())[each(1, 2, 3)]
     wording = Wording { gloss: each(meaning.wording.gloss, "pear core"), german: "Kerngehäuse" }
-    _ = team.eva.send(Server.meanings.reword(meaning.id, Edit.of(meaning.wording, wording)))
+    team.set_wording(meaning.wording.gloss, wording)
     team.eva.send(Server.meanings.set_aside(meaning.id, true))
-    _ = team.eva.send(Server.meanings.add(Wording { gloss: "ant" }))
+    team.add_meaning(Wording { gloss: "ant" })
     expect team.eva.send(Server.meanings.list()).count(it => it.wording == wording) == 1
   })
 }
@@ -86,10 +85,10 @@ test "an old survey's twin or blank village can be moved and renamed" {
   play_old_survey(team => {
     ids = team.eva.send(Server.villages.list()).map(it => it.id)
     team.eva.send(Server.villages.reorder(Seen.of(ids), ids.reversed()))
-    _ = team.eva.send(Server.villages.add("Matt"))
+    team.add_village("Matt")
     for (name, next) in [("Au\u{200b}", "Berg"), ("\u{200b}", "See")] {
-      _ = team.eva.send(Server.villages.rename(team.id(name), Edit.of(name, name)))
-      _ = team.eva.send(Server.villages.rename(team.id(name), Edit.of(name, next)))
+      team.rename(name, name)
+      team.rename(name, next)
     }
 
     expect team.eva.send(Server.villages.list()).map(it => it.name)
@@ -131,9 +130,7 @@ test "renaming an old survey's word can't merge it with its twin, or blank it" w
 
 test "an old survey's twin can't be given another name that's just as like the other's" {
   play_old_survey(team => {
-    rewording = Edit.of(Wording { gloss: "apple  core" }, Wording { gloss: "Apple  core" })
-    expect team.eva.send(Server.meanings.reword(team.id("apple  core"), rewording)) fails e
-      and e.message.contains("already in")
+    expect team.reword("apple  core", "Apple  core") fails e and e.message.contains("already in")
     expect team.group("butter", "Anke\u{ad}", ["Ankä"]) fails e and e.message.contains("same name")
   })
 }

@@ -1,14 +1,11 @@
 // The screens in a narrow window.
-import calls { Edit }
 import test_tabs { BrowserTab, css }
 import server/scenarios
 import ./account { signed_in }
 import ./main { play }
-import ./meanings { Wording }
 import ./people { invited }
 import ./sample
 import ./team { Team }
-import ./villages
 import ./word_list
 
 with scenarios, test_tabs
@@ -132,23 +129,18 @@ fn expect_readable_list(tab: BrowserTab) {
   expect tab.bounding_boxes(contents).all(it => right_of(it) <= right_of(frame))
 }
 
-fn reword(team: Team, from: Str, to: Str) {
-  rewording = Edit.of(Wording { gloss: from }, Wording { gloss: to })
-  _ = team.eva.send(Server.meanings.reword(team.id(from), rewording))
-}
-
 test "on a phone, a long meaning leaves room for the spellings and the notes" {
   set_time_limit(2m)
   play(() => {
     var glosses: List<Text> = ["butter", beestings, "m".repeat(80)]
-    team = Team(["Au", "Ried"], ["butter", beestings, "m".repeat(80)])
+    var team = Team(["Au", "Ried"], ["butter", beestings, "m".repeat(80)])
     for gloss in glosses {
       for village in ["Au", "Ried"] { team.record(village, gloss, "Biestmilch", note: "Rosa") }
     }
 
     var asked_as = List<Text>()
     if each(false, true) {
-      reword(team, beestings, "beestings")
+      team.reword(beestings, "beestings")
       glosses[1] = "beestings"
       asked_as.push("Asked as “{beestings}”")
     }
@@ -191,19 +183,18 @@ data DrawnList {
 
 fn expect_readable_at(sizes: [Int], drawn: DrawnList) {
   play(() => {
-    var team = Team([], [])
     gloss = drawn.asked_as.text("a", 80)
-    team.ids[gloss] = team.eva.send(Server.meanings.add(Wording { gloss }))
+    var team = Team([], [gloss])
     for number in 0..drawn.village_count {
       village = drawn.village.text("{number}", 60)
-      team.ids[village] = team.eva.send(Server.villages.add(village))
+      team.add_village(village)
       team.record(village, gloss, drawn.spelling.text("s", 80), note: drawn.note.text("Rosa", 500))
     }
 
     tab = team.fritz.open_tab("/words")
     for is_reworded in [false, true] {
       if is_reworded {
-        reword(team, gloss, drawn.gloss.text("b", 80))
+        team.reword(gloss, drawn.gloss.text("b", 80))
         tab.visit("/words?search=rosa")
       }
 

@@ -1,28 +1,19 @@
 // What readers are told of answers whose village or meaning has been renamed since.
-import calls { Edit, Seen }
 import test_tabs { css }
 import server/scenarios { TestClient }
 import ./account { joined }
-import ./answers { Heard, Question }
+import ./answers
 import ./main { play }
-import ./meanings { Wording }
-import ./team { ButterValley, Team, sheet_rows }
+import ./meanings
+import ./team { ButterValley, Team, answer_id, sheet_rows }
 import ./villages
 
 with scenarios, test_tabs
 
-// The team's helpers go on knowing them as "Au" and "butter".
-fn rename(team: Team, village: Str, gloss: Str) {
-  rewording = Edit.of(team.eva.send(Server.meanings.list())[0].wording, Wording { gloss })
-  _ = team.eva.send(Server.meanings.reword(team.id("butter"), rewording))
-  renaming: Edit<villages.VillageName> =
-    Edit.of(team.eva.send(Server.villages.list())[0].name, village)
-  _ = team.eva.send(Server.villages.rename(team.id("Au"), renaming))
-}
-
-fn record_anke(team: Team, person: TestClient, village: Str, gloss: Str) {
-  asked = Question { village_id: team.id("Au"), village, meaning_id: team.id("butter"), gloss }
-  _ = person.send(Server.answers.record(Seen.of(asked), Heard { spelling: "Anke" }))
+// Renames what began as Au and "butter".
+fn rename_both(edit team: Team, village: Str, gloss: Str) {
+  team.reword(team.eva.send(Server.meanings.list())[0].wording.gloss, gloss)
+  team.rename(team.eva.send(Server.villages.list())[0].name, village)
 }
 
 // What the word list and the two boundaries say about earlier names.
@@ -42,9 +33,10 @@ const as_au = "Recorded as “Au”"
 test "the word list and a boundary show the names that their answers were recorded under" {
   set_time_limit(2m)
   play(() => {
-    (team, rita) = (ButterValley().team, joined("rita"))
+    var team = ButterValley().team
+    rita = joined("rita")
     expect notices(team, rita) == [[], [], []]
-    rename(team, "Oberau", "cream")
+    rename_both(edit team, "Oberau", "cream")
     expect notices(team, rita) == [[as_au, as_butter], [as_au, as_butter], [as_butter]]
     expect sheet_rows(rita)[0] == "Other,cream,,Oberau,Anke,Anke,butter,Au"
 
@@ -57,9 +49,10 @@ test "the word list and a boundary show the names that their answers were record
 test "an earlier name is shown for as long as an answer that has it counts" {
   set_time_limit(2m)
   play(() => {
-    ButterValley { team, flora, in_au, .. } = ButterValley()
-    rename(team, "Oberau", "cream")
-    record_anke(team, flora, "Oberau", "cream")
+    var team = ButterValley().team
+    (flora, in_au) = (copy team.flora, answer_id(team.fritz, "Anke"))
+    rename_both(edit team, "Oberau", "cream")
+    team.record("Oberau", "cream", "Anke", by: flora)
     expect sheet_rows(flora)[0] == "Other,cream,,Oberau,Anke,Anke,butter; cream,Au; Oberau"
 
     team.fritz.send(Server.answers.set_withdrawn(in_au, true))
@@ -71,13 +64,14 @@ test "an earlier name is shown for as long as an answer that has it counts" {
 test "each earlier name is listed once, oldest answer first, and today's isn't" {
   set_time_limit(2m)
   play(() => {
-    ButterValley { team, flora, .. } = ButterValley()
+    var team = ButterValley().team
+    flora = copy team.flora
     for (village, gloss) in [("Oberau", "cream"), ("AU", "Butter"), ("Au", "butter")] {
-      rename(team, village, gloss)
-      record_anke(team, flora, village, gloss)
+      rename_both(edit team, village, gloss)
+      team.record(village, gloss, "Anke", by: flora)
     }
 
-    rename(team, "Oberau", "cream")
+    rename_both(edit team, "Oberau", "cream")
     all: List<Text> = [as_au, "Recorded as “AU”", as_butter, "Asked as “Butter”"]
     expect notices(team, flora) == [all, all, [as_butter]]
     expect sheet_rows(flora)[0].ends_with(",butter; cream; Butter,Au; Oberau; AU")

@@ -1,5 +1,4 @@
 // A sheet is brought back through the fieldwork screen.
-import calls { Edit }
 import test_tabs { BrowserTab, css }
 import server/scenarios { TestClient, wait }
 import ./answers { Heard }
@@ -7,8 +6,7 @@ import ./asides
 import ./field_sheets
 import ./main { play }
 import ./meanings { Wording }
-import ./people { invited }
-import ./team { SheetValley, Team, rosa_csv, send_sheet }
+import ./team { SheetValley, Team, answer_id, rosa_csv, send_sheet }
 
 with scenarios, test_tabs
 
@@ -97,11 +95,9 @@ test "a refused file says why, and takes the last preview away" {
 
 test "if the preview has changed, the page says so and shows the new one" {
   play(() => {
-    team = SheetValley().team
+    var team = SheetValley().team
     tab = previewing(team.fritz, rosa_csv)
-    butter = copy team.eva.send(Server.meanings.list())[0]
-    rewording = Edit.of(butter.wording, Wording { ..butter.wording, gloss: "cream" })
-    _ = team.eva.send(Server.meanings.reword(butter.id, rewording))
+    team.reword("butter", "cream")
     wait(3s)
     tab.click("Record 3 answers")
     expect tab.is_visible("The preview has changed, so nothing was saved this time.")
@@ -168,14 +164,8 @@ fn two_villages() -> Team { Team(["Au", "Ried"], ["butter", "child"]) }
 
 fn warnings(tab: BrowserTab) -> List<Text> { tab.texts(css(".sheet-preview .alert")) }
 
-// Fritz's newest answer with this spelling.
-fn id_of(team: Team, spelling: Str) -> Text {
-  team.fritz.send(Server.answers.mine()).first_where(it => it.heard.spelling == spelling)?.id
-    else panic("not in the notebook")
-}
-
 fn withdraw(team: Team, spelling: Str) {
-  team.fritz.send(Server.answers.set_withdrawn(id_of(team, spelling), true))
+  team.fritz.send(Server.answers.set_withdrawn(answer_id(team.fritz, spelling), true))
 }
 
 fn counted(team: Team) -> List<Text> { team.eva.open_tab("/words").texts(css(".spelling")) }
@@ -203,10 +193,13 @@ test "a repeat says why none of its answers counts, and only to their author" {
   play(() => {
     team = two_villages()
     send_sheet(team.fritz, sheet_a)
-    _ = team.fritz.send(Server.answers.correct(id_of(team, "Chimd"), Heard { spelling: "Chind" }))
+    _ = team.fritz.send(Server.answers.correct(answer_id(team.fritz, "Chimd"), Heard {
+      spelling: "Chind",
+    }))
+
     withdraw(team, "Anke")
     team.record("Au", "butter", "Anke")
-    team.eva.send(Server.asides.set_aside(id_of(team, "Goof"), "Unsure"))
+    team.eva.send(Server.asides.set_aside(answer_id(team.fritz, "Goof"), "Unsure"))
     tab = previewing(team.fritz, sheet_a)
     expect column(tab, 6) == [ordinary, set_aside, withdrawn]
     expect warnings(tab) == ["{two_rows} {restoring}"]
@@ -214,7 +207,7 @@ test "a repeat says why none of its answers counts, and only to their author" {
     withdraw(team, "Goof")
     choose(tab, sheet_a)
     expect column(tab, 6) == [ordinary, withdrawn, withdrawn]
-    floras = previewing(invited("flora", :fieldworker).0, sheet_a)
+    floras = previewing(team.flora, sheet_a)
     expect column(floras, 6) == ["New", "New", "New"] and warnings(floras).is_empty()
   })
 }
@@ -284,10 +277,9 @@ test "a column with no heading is named by its position" {
 
 test "the download's own columns get no warning" {
   play(() => {
-    team = two_villages()
+    var team = two_villages()
     wording = Wording { gloss: "butter", german: "Butter", prompt: "What do you churn?" }
-    rewording = Edit.of(Wording { gloss: "butter" }, wording)
-    _ = team.eva.send(Server.meanings.reword(team.id("butter"), rewording))
+    team.set_wording("butter", wording)
     sheet = team.field_sheet("Au").replace(`"`, "").replace("churn?,,", "churn?,Anke,Rosa")
     tab = previewing(team.fritz, sheet)
     expect column(tab, 5) == ["Rosa"] and warnings(tab).is_empty()

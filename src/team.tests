@@ -1,51 +1,112 @@
-// A survey with an editor and a fieldworker, which scenes begin from. Its methods go by the names
-// of villages and meanings, and make the calls that the page would.
-import calls { ExportCall, Seen }
+// A survey with the editor Eva and the fieldworkers Fritz and Flora, which scenes begin from. Its
+// methods go by the names of villages and meanings, and make the calls that the page would.
+import calls { Edit, ExportCall, Seen }
 import server/scenarios { TestClient }
 import ./answers { Heard, Question }
+import ./boundaries
 import ./field_sheets
 import ./grouping
-import ./meanings { Wording }
+import ./meanings { ListedMeaning, Wording }
 import ./people { invited }
 import ./sheet_preview { Finding }
 import ./villages
 
-pub data Team { eva: TestClient, fritz: TestClient, ids: Map<Text, Text> = Map() }
+// `ids` has each village and meaning under every name that it has had.
+pub data Team {
+  eva: TestClient,
+  fritz: TestClient,
+  flora: TestClient,
+  ids: Map<Text, Text> = Map(),
+}
 
 pub fn Team.new(village_names: [Str], glosses: [Str]) -> Team {
-  var team = Team { eva: invited("eva", :editor).0, fritz: invited("fritz", :fieldworker).0 }
-  for name in village_names { team.ids[name] = team.eva.send(Server.villages.add(name)) }
-  for gloss in glosses {
-    team.ids[gloss] = team.eva.send(Server.meanings.add(Wording { gloss }))
+  var team = Team {
+    eva: invited("eva", :editor).0,
+    fritz: invited("fritz", :fieldworker).0,
+    flora: invited("flora", :fieldworker).0,
   }
 
+  for name in village_names { team.add_village(name) }
+  for gloss in glosses { team.add_meaning(Wording { gloss }) }
   team
 }
 
 pub fn Team.id(self, name: Str) -> Text { @ids.get(name) else panic("not in the survey") }
 
+// ## Fieldwork
+
 pub fn Team.question(self, village: Str, gloss: Str) -> Seen<Question> {
   Seen.of(Question { village_id: @id(village), village, meaning_id: @id(gloss), gloss })
 }
 
-// Has Fritz record an answer, and returns its id.
+// Records an answer, and returns its id. It's Fritz's, unless it's `by` someone else.
 pub fn Team.record(
   self,
   village: Str,
   gloss: Str,
   spelling: Str,
   note: Str = "",
+  by: TestClient? = none,
 ) -> ignorable Text {
-  @fritz.send(Server.answers.record(@question(village, gloss), Heard { spelling, note }))
+  (by else @fritz).send(Server.answers.record(@question(village, gloss), Heard { spelling, note }))
 }
 
-// Has Eva put these spellings in one word.
+// The id of their newest answer with this spelling.
+pub fn answer_id(author: TestClient, spelling: Str) -> Text {
+  author.send(Server.answers.mine()).first_where(it => it.heard.spelling == spelling)?.id
+    else panic("not in the notebook")
+}
+
+// ## Eva's editing
+
+pub fn Team.add_village(edit self, name: Str) { @ids[name] = @eva.send(Server.villages.add(name)) }
+
+pub fn Team.add_meaning(edit self, wording: Wording) {
+  @ids[wording.gloss] = @eva.send(Server.meanings.add(wording))
+}
+
+pub fn Team.rename(edit self, from: Str, to: Str) {
+  village = @eva.send(Server.villages.list()).first_where(it => it.name == from)
+    else panic("no village has that name now")
+  _ = @eva.send(Server.villages.rename(village.id, Edit.of(village.name, to)))
+  @ids[to] = village.id
+}
+
+// Changes a meaning's name, and keeps the rest of its wording.
+pub fn Team.reword(edit self, from: Str, to: Str) {
+  @set_wording(from, Wording { ..@meaning(from).wording, gloss: to })
+}
+
+pub fn Team.set_wording(edit self, gloss: Str, wording: Wording) {
+  meaning = @meaning(gloss)
+  _ = @eva.send(Server.meanings.reword(meaning.id, Edit.of(meaning.wording, wording)))
+  @ids[wording.gloss] = meaning.id
+}
+
+fn Team.meaning(self, gloss: Str) -> ListedMeaning {
+  @eva.send(Server.meanings.list()).first_where(it => it.wording.gloss == gloss)
+    else panic("no meaning has that name now")
+}
+
+// Puts these spellings in one word.
 pub fn Team.group(self, gloss: Str, headword: Str, spellings: [Str]) {
   seen = @eva.send(Server.grouping.board(@id(gloss))).grouping
   var next = copy seen
   for spelling in spellings { next[spelling] = headword }
   @eva.send(Server.grouping.regroup(@id(gloss), Seen.of(seen), next))
 }
+
+// ## Reading back
+
+// Each boundary's differences, out of the meanings that are compared, and how many aren't.
+pub fn Team.chart(self) -> List<Text> {
+  @eva.send(Server.boundaries.valley()).boundaries.map(it => {
+    figures = "{it.tally.different} of {it.tally.different + it.tally.same}"
+    "{it.upper.name}-{it.lower.name} {figures}, {it.tally.unknown} unknown"
+  })
+}
+
+// ## Surveys that have answers
 
 // This has one of each case. Brackets mark a spelling that isn't grouped.
 //
@@ -87,15 +148,13 @@ pub fn small_valley() -> Team {
 pub data ButterValley { team: Team, flora: TestClient, in_au: Text, in_ried: Text }
 
 pub fn ButterValley.new() -> ButterValley {
-  (team, (flora, _)) = (Team(["Au", "Ried", "Berg"], ["butter"]), invited("flora", :fieldworker))
+  team = Team(["Au", "Ried", "Berg"], ["butter"])
   (in_au, in_ried) = (team.record("Au", "butter", "Anke"), team.record("Ried", "butter", "Putter"))
-  _ = flora.send(Server.answers.record(team.question("Berg", "butter"), Heard {
-    spelling: "Putter",
-  }))
+  team.record("Berg", "butter", "Putter", by: team.flora)
 
   team.group("butter", "Anke", ["Anke"])
   team.group("butter", "Butter", ["Putter"])
-  ButterValley { team, flora, in_au, in_ried }
+  ButterValley { flora: team.flora, team, in_au, in_ried }
 }
 
 // Nothing is recorded in Ried, or for "child". For "butter", Flora has recorded "Anke" in Au and
@@ -109,17 +168,18 @@ pub fn SheetValley.new() -> SheetValley {
     Wording { gloss: "child", topic: :people },
     Wording { gloss: "butter", german: "Butter", topic: :food, prompt },
   ] {
-    team.ids[wording.gloss] = team.eva.send(Server.meanings.add(wording))
+    team.add_meaning(wording)
   }
 
-  (flora, _) = invited("flora", :fieldworker)
   for (village, spelling, word) in [("Au", "Anke", "Anke"), ("Berg", "Putter", "Butter")] {
-    _ = flora.send(Server.answers.record(team.question(village, "butter"), Heard { spelling }))
+    team.record(village, "butter", spelling, by: team.flora)
     team.group("butter", word, [spelling])
   }
 
-  SheetValley { team, flora }
+  SheetValley { flora: team.flora, team }
 }
+
+// ## Field sheets
 
 pub const rosa_csv = """
   \u{feff}Village;Meaning;Spelling;Note

@@ -1,10 +1,8 @@
-import calls { Edit }
 import test_tabs { css }
 import server/scenarios
 import ./account { joined }
 import ./main { play }
 import ./team { Team, small_valley }
-import ./villages
 
 with scenarios
 
@@ -53,17 +51,11 @@ test "an answer is credited to the name that its author now goes by" with test_t
 
 test "renaming can't pass an answer off as another village's, or another meaning's" with test_tabs {
   play(() => {
-    team = Team(["Au"], ["butter"])
+    var team = Team(["Au"], ["butter"])
     team.record("Au", "butter", "Anke")
     tab = team.fritz.open_tab("/words/{team.id("butter")}")
     expect not tab.has_text(css("main"), "Asked as")
-    if each(true, false) {
-      _ = team.eva.send(Server.villages.rename(team.id("Au"), Edit.of("Au", "Ried")))
-    } else {
-      rewording = Edit.of(Wording { gloss: "butter" }, Wording { gloss: "cream" })
-      _ = team.eva.send(Server.meanings.reword(team.id("butter"), rewording))
-    }
-
+    if each(true, false) { team.rename("Au", "Ried") } else { team.reword("butter", "cream") }
     tab.reload()
     expect tab.is_visible("Asked as “butter” in Au")
   })
