@@ -9,12 +9,13 @@ import ./answers { Heard }
 import ./fieldwork
 import ./main { play }
 import ./people { invited }
-import ./team { ButterValley, Team, sheet_rows }
+import ./team { Team, answer_id, sheet_rows, three_villages }
 
 with scenarios
 
-fn villages_with_gaps(team: Team) -> List<Text> {
-  team.eva.send(Server.fieldwork.agenda(none, 1)).questions.map(it => it.question.village)
+fn lacking_butter(team: Team) -> List<Text> {
+  gaps = team.eva.send(Server.fieldwork.agenda(none, 1)).questions.map(it => it.question)
+  gaps.filter(it => it.gloss == "butter").map(it => it.village)
 }
 
 fn newest_decision(author: TestClient) -> Seen<SetAside> {
@@ -24,30 +25,33 @@ fn newest_decision(author: TestClient) -> Seen<SetAside> {
 
 test "an answer stays aside when its author restores it, but its correction counts" {
   play(() => {
-    ButterValley { team, in_ried, .. } = ButterValley()
+    team = three_villages()
+    in_ried = team.record("Ried", "butter", "Putter")
     team.eva.send(Server.asides.set_aside(in_ried, "Wrong village"))
     for is_withdrawn in [true, false] {
       team.fritz.send(Server.answers.set_withdrawn(in_ried, is_withdrawn))
-      expect villages_with_gaps(team) == ["Ried"]
+      expect lacking_butter(team) == ["Ried"]
     }
 
     _ = team.fritz.send(Server.answers.correct(in_ried, Heard { spelling: "Anke" }))
-    expect team.chart() == ["Au-Ried 0 of 1, 0 unknown", "Ried-Berg 1 of 1, 0 unknown"]
+    expect team.chart() == ["Au-Ried 0 of 1, 1 unknown", "Ried-Berg 1 of 1, 1 unknown"]
     expect team.fritz.send(Server.answers.mine())
         .map(it => (Text(it.heard.spelling), it.set_aside?.by))
-      == [("Anke", none), ("Putter", some("eva")), ("Anke", none)]
+      == [("Anke", none), ("Putter", some("eva"))]
 
     // "Putter" is still withdrawn, or Ried would share it with Berg.
     team.eva.send(Server.asides.bring_back(newest_decision(team.fritz)))
-    expect team.chart() == ["Au-Ried 0 of 1, 0 unknown", "Ried-Berg 1 of 1, 0 unknown"]
+    expect team.chart() == ["Au-Ried 0 of 1, 1 unknown", "Ried-Berg 1 of 1, 1 unknown"]
   })
 }
 
 test "a fieldworker or a reader can't set an answer aside or bring one back, even their own" {
   play(() => {
-    ButterValley { team, flora, in_au, in_ried } = ButterValley()
+    team = three_villages()
+    in_ried = team.record("Ried", "butter", "Putter")
     signed_in("admin").send(Server.asides.set_aside(in_ried, "Wrong village"))
-    for person in [copy team.fritz, flora, joined("rita")] {
+    in_au = answer_id(team.flora, "Anke")
+    for person in [copy team.fritz, copy team.flora, joined("rita")] {
       expect person.send(Server.asides.set_aside(in_au, "Unsure")) fails e and e.kind is :forbidden
       expect person.send(Server.asides.bring_back(newest_decision(team.fritz))) fails e
         and e.kind is :forbidden
@@ -57,7 +61,8 @@ test "a fieldworker or a reader can't set an answer aside or bring one back, eve
 
 test "a reason has 1 to 200 characters, and isn't blank" {
   play(() => {
-    ButterValley { team, in_ried, .. } = ButterValley()
+    team = three_villages()
+    in_ried = team.record("Ried", "butter", "Putter")
     for reason in [Text(""), " ", "\u{200b}", "ä".repeat(201), "ä".repeat(200)] {
       reply = team.eva.post(
         "/_calls/asides/set_aside",
@@ -87,7 +92,8 @@ test "of two editors who set an answer aside at once, the second is told" {
 
 test "an answer isn't brought back if it has been set aside again, for another reason" {
   play(() => {
-    ButterValley { team, in_ried, .. } = ButterValley()
+    team = three_villages()
+    in_ried = team.record("Ried", "butter", "Putter")
     team.eva.send(Server.asides.set_aside(in_ried, "Wrong village"))
     bringing_back = Server.asides.bring_back(newest_decision(team.fritz))
     team.eva.send(bringing_back)
@@ -102,7 +108,8 @@ test "an answer isn't brought back if it has been set aside again, for another r
 test "an editor stops an answer from counting after its author has left" with test_tabs {
   set_time_limit(2m)
   play(() => {
-    ButterValley { team, flora, .. } = ButterValley()
+    team = three_villages()
+    team.record("Ried", "butter", "Putter")
     (admin, rita, address) = (signed_in("admin"), joined("rita"), "/words/{team.id("butter")}")
     fritz = admin.send(Server.people.list()).first_where(it => it.name == "fritz")
       else panic("not listed")
@@ -118,11 +125,13 @@ test "an editor stops an answer from counting after its author has left" with te
       start([])
     }
 
-    expect team.chart() == ["Au-Ried 0 of 0, 1 unknown", "Ried-Berg 0 of 0, 1 unknown"]
-    expect villages_with_gaps(team) == ["Ried"]
-    expect sheet_rows(rita)
-      == ["Other,butter,,Au,Anke,Anke,butter,Au", "Other,butter,,Berg,Putter,Butter,butter,Berg"]
-    colleague = flora.open_tab(address)
+    expect team.chart() == ["Au-Ried 0 of 0, 2 unknown", "Ried-Berg 0 of 0, 2 unknown"]
+    expect lacking_butter(team) == ["Ried"]
+    expect sheet_rows(rita) == [
+      "Food and kitchen,butter,Butter,Au,Anke,Anke,butter,Au",
+      "Food and kitchen,butter,Butter,Berg,Putter,Butter,butter,Berg",
+    ]
+    colleague = team.flora.open_tab(address)
     expect colleague.texts(css(".set-aside .spelling")) == ["Putter"]
     expect colleague.is_visible("Set aside by eva: Wrong village")
     expect colleague.texts(css(".no-answer")) == ["No answer counts"]
@@ -134,14 +143,15 @@ test "an editor stops an answer from counting after its author has left" with te
 
     tab.reload()
     tab.click("Bring back Putter in Ried")
-    expect team.chart() == ["Au-Ried 1 of 1, 0 unknown", "Ried-Berg 0 of 1, 0 unknown"]
+    expect team.chart() == ["Au-Ried 1 of 1, 1 unknown", "Ried-Berg 0 of 1, 1 unknown"]
     expect not tab.has_text(css("main"), "Wrong village")
   })
 }
 
 test "its author's notebook says why an answer is aside, even once it's withdrawn" with test_tabs {
   play(() => {
-    ButterValley { team, in_ried, .. } = ButterValley()
+    team = three_villages()
+    in_ried = team.record("Ried", "butter", "Putter")
     team.eva.send(Server.asides.set_aside(in_ried, "Wrong village"))
     tab = team.fritz.open_tab("/fieldwork/notebook")
     expect tab.texts(css(".aside-note")) == ["Set aside by eva: Wrong village"]
@@ -158,7 +168,8 @@ test "its author's notebook says why an answer is aside, even once it's withdraw
 test "the form asks for a reason, and keeps it if the answer is withdrawn meanwhile"
     with test_tabs {
   play(() => {
-    ButterValley { team, in_ried, .. } = ButterValley()
+    team = three_villages()
+    in_ried = team.record("Ried", "butter", "Putter")
     tab = team.eva.open_tab("/words/{team.id("butter")}")
     tab.click("Set aside Putter in Ried")
     tab.type("Reason", "\u{200b}")

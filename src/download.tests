@@ -2,7 +2,7 @@ import test_tabs
 import server/scenarios { anonymous }
 import ./account { joined, signed_in }
 import ./main { play }
-import ./team { SheetValley, Team }
+import ./team { Team, three_villages }
 import ./villages
 
 test "a reader can download the word list, and a visitor can't" with scenarios {
@@ -23,7 +23,7 @@ test "a reader can download the word list, and a visitor can't" with scenarios {
 
 test "a village's sheet has each meaning of the word list, and no answer" with scenarios {
   play(() => {
-    team = SheetValley().team
+    team = three_villages()
     expect team.field_sheet("Au").starts_with("\u{feff}")
     expect csv.rows(team.field_sheet("Au"), ',') == [
       ["Village", "Meaning", "Standard German", "How to ask", "Spelling", "Note"],
@@ -50,7 +50,7 @@ test "only the team downloads a sheet, and only of a village that's being survey
 
 test "a village's fieldwork screen offers its sheet" with scenarios, test_tabs {
   play(() => {
-    team = SheetValley().team
+    team = three_villages()
     tab = team.fritz.open_tab("/fieldwork")
     expect not tab.is_visible("Download sheet")
     tab.click("Ried: 0 of 2 answered")

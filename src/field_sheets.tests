@@ -6,7 +6,7 @@ import ./asides
 import ./fieldwork
 import ./main { play }
 import ./meanings
-import ./team { SheetValley, Team, answer_id, confirmation, findings, rosa_csv, send_sheet }
+import ./team { Team, answer_id, confirmation, findings, rosa_csv, send_sheet, three_villages }
 import ./word_list
 
 with scenarios
@@ -27,7 +27,7 @@ const without_anke: List<Text> = ["Au-Ried 0 of 0, 2 unknown", "Ried-Berg 0 of 0
 
 test "each new row becomes an ordinary answer, in the sheet's order" {
   play(() => {
-    SheetValley { team, flora } = SheetValley()
+    team = three_villages()
     send_sheet(team.fritz, rosa_csv)
     recorded = team.fritz.send(Server.answers.mine()).reversed()
     expect recorded.map(it => (it.asked, it.heard)) == [
@@ -36,21 +36,21 @@ test "each new row becomes an ordinary answer, in the sheet's order" {
       (team.question("Ried", "child").value, Heard { spelling: "'s Chind" }),
     ]
     expect recorded.all(it => it.author == "fritz") and team.chart() == with_anke
-    gaps = flora.send(Server.fieldwork.agenda(none, 1)).questions.map(it => it.question)
+    gaps = team.flora.send(Server.fieldwork.agenda(none, 1)).questions.map(it => it.question)
     expect gaps.map(it => "{it.gloss} in {it.village}").sorted() == ["child in Au", "child in Berg"]
 
     rita = joined("rita")
     earlier = rita.send(Server.word_list.whole()).earlier
     expect earlier.asked_as.is_empty() and earlier.recorded_as.is_empty()
     expect not rita.post_call(Server.word_list.one(team.id("butter"))).contains("Rosa")
-    expect sheets_of(team.fritz) == [("rosa.csv", 3)] and sheets_of(flora).is_empty()
+    expect sheets_of(team.fritz) == [("rosa.csv", 3)] and sheets_of(team.flora).is_empty()
   })
 }
 
 test "a sheet doesn't add an answer again, though it's withdrawn, corrected or set aside"
     with test_tabs {
   play(() => {
-    SheetValley { team, flora } = SheetValley()
+    team = three_villages()
     fritz = team.fritz
     send_sheet(fritz, rosa_csv)
     fritz.send(Server.answers.set_withdrawn(answer_id(fritz, "Ankä"), true))
@@ -59,7 +59,10 @@ test "a sheet doesn't add an answer again, though it's withdrawn, corrected or s
     }))
 
     team.eva.send(Server.asides.set_aside(answer_id(fritz, "Anke"), "Unsure"))
-    for (person, words) in [(copy flora, "No answer counts"), (joined("rita"), "No answer yet")] {
+    for (person, words) in [
+      (copy team.flora, "No answer counts"),
+      (joined("rita"), "No answer yet"),
+    ] {
       expect person.open_tab("/words/{team.id("butter")}").texts(css(".no-answer")) == [words]
     }
 
@@ -68,7 +71,7 @@ test "a sheet doesn't add an answer again, though it's withdrawn, corrected or s
       :no_spelling,
     ]
     expect send_sheet(fritz, rosa_csv) fails e and e.message.contains("nothing to record")
-    expect findings(flora, rosa_csv).map(it => it.1) == [:new, :new, :new, :no_spelling]
+    expect findings(team.flora, rosa_csv).map(it => it.1) == [:new, :new, :new, :no_spelling]
 
     longer = "{rosa_csv}\nRied;butter;Anke;Hans\nRied;butter;Anke;Hans"
     expect findings(fritz, longer)[4..] == [(7, :new), (8, :repeat)]
@@ -84,7 +87,7 @@ test "a sheet doesn't add an answer again, though it's withdrawn, corrected or s
 
 test "a call that skips the page records nothing from a reader, or from a sheet with a problem" {
   play(() => {
-    team = SheetValley().team
+    team = three_villages()
     expect joined("rita").send(confirmation(team.fritz, rosa_csv)) fails e and e.kind is :forbidden
     faulty = "{rosa_csv}\nReid;butter;Anke"
     expect send_sheet(team.fritz, faulty) fails e and e.message.contains("problems")
@@ -99,7 +102,7 @@ type Meanwhile = new_case | swapped_names | meaning_aside | recorded_by_hand
 
 test "nothing is saved if the preview would be different by then" {
   play(() => {
-    var team = SheetValley().team
+    var team = three_villages()
     confirming = confirmation(team.fritz, rosa_csv)
     match each(Meanwhile.all) {
       :new_case => team.rename("Ried", "RIED")
@@ -119,15 +122,16 @@ test "nothing is saved if the preview would be different by then" {
 
 test "a sheet that's confirmed twice at once is recorded once, and a colleague's is no obstacle" {
   play(() => {
-    SheetValley { team, flora } = SheetValley()
-    senders = [copy team.fritz, copy team.fritz, copy flora]
+    team = three_villages()
+    senders = [copy team.fritz, copy team.fritz, copy team.flora]
     confirming = confirmation(team.fritz, rosa_csv)
     simulate(only: [], () => {
       replies = tasks.map_index(3, i => senders[i].post_call(confirming))
       expect replies[..2].count(reply => reply.contains("The preview has changed")) == 1
       expect notebook(team.fritz) == ["Anke", "Ankä", "'s Chind"]
-      expect notebook(flora) == ["Anke", "Putter", "Anke", "Ankä", "'s Chind"]
-      expect sheets_of(team.fritz) == [("rosa.csv", 3)] and sheets_of(flora) == [("rosa.csv", 3)]
+      expect notebook(team.flora) == ["Anke", "Putter", "Anke", "Ankä", "'s Chind"]
+      expect sheets_of(team.fritz) == [("rosa.csv", 3)]
+        and sheets_of(team.flora) == [("rosa.csv", 3)]
     })
   })
 }
@@ -148,7 +152,7 @@ test "a downloaded name fits though it was given a ', and a spelling keeps its o
 
 test "a sheet is withdrawn and restored, but for its corrections and what they replaced" {
   play(() => {
-    team = SheetValley().team
+    team = three_villages()
     (fritz, id) = (team.fritz, send_sheet(team.fritz, rosa_csv))
     _ = fritz.send(Server.answers.correct(answer_id(fritz, "'s Chind"), Heard {
       spelling: "Chind",
@@ -168,7 +172,7 @@ test "a sheet is withdrawn and restored, but for its corrections and what they r
 
 test "restoring a sheet leaves what its author has changed since, and what's set aside" {
   play(() => {
-    team = SheetValley().team
+    team = three_villages()
     (fritz, id) = (team.fritz, send_sheet(team.fritz, rosa_csv))
     team.eva.send(Server.asides.set_aside(answer_id(fritz, "Anke"), "Unsure"))
     fritz.send(Server.field_sheets.withdraw(id))
@@ -190,8 +194,8 @@ test "restoring a sheet leaves what its author has changed since, and what's set
 
 test "nobody else withdraws or restores a sheet" {
   play(() => {
-    SheetValley { team, flora } = SheetValley()
-    (id, other) = (send_sheet(team.fritz, rosa_csv), each(flora, signed_in("admin")))
+    team = three_villages()
+    (id, other) = (send_sheet(team.fritz, rosa_csv), each(copy team.flora, signed_in("admin")))
     expect other.send(Server.field_sheets.withdraw(id)) fails e and e.kind is :not_found
     team.fritz.send(Server.field_sheets.withdraw(id))
     expect other.send(Server.field_sheets.restore(id)) fails e and e.kind is :not_found
@@ -201,7 +205,7 @@ test "nobody else withdraws or restores a sheet" {
 
 test "the notebook lists its owner's sheets, and asks before withdrawing one" with test_tabs {
   play(() => {
-    SheetValley { team, flora } = SheetValley()
+    team = three_villages()
     send_sheet(team.fritz, rosa_csv)
     wait(24h)
     send_sheet(team.fritz, "Village,Meaning,Spelling\nAu,child,Goof", "hans.csv")
@@ -220,6 +224,6 @@ test "the notebook lists its owner's sheets, and asks before withdrawing one" wi
     expect tab.texts(css(".sheets tbody button")) == ["Withdraw sheet", "Restore sheet"]
     tab.click("Restore sheet")
     expect tab.count(css("del")) == 0 and not tab.is_visible("Restore sheet")
-    expect not flora.open_tab("/fieldwork/notebook").received_text().contains("rosa.csv")
+    expect not team.flora.open_tab("/fieldwork/notebook").received_text().contains("rosa.csv")
   })
 }

@@ -7,39 +7,21 @@ import ./answers { Heard, SetAside }
 import ./asides
 import ./field_sheets
 import ./main { play }
-import ./meanings { Wording }
+import ./meanings
 import ./people { invited }
-import ./team { Team, send_sheet }
+import ./team { Team, answer_id, send_sheet, three_villages }
 import ./villages
 
 with scenarios, test_tabs
 
-// `anke` and `aiche` are the ids of those answers.
-data NotedValley { team: Team, flora: TestClient, anke: Text, aiche: Text }
-
-fn NotedValley.new() -> NotedValley {
-  var team = Team(["Au", "Ried", "Berg"], [])
-  for wording in [
-    Wording { gloss: "butter", topic: :food },
-    Wording { gloss: "child", topic: :people },
-  ] {
-    team.add_meaning(wording)
-  }
-
-  flora = copy team.flora
-  anke = team.record("Au", "butter", "Anke", note: "Rosa Müller, 81")
+fn noted_villages() -> Team {
+  team = three_villages()
+  team.record("Au", "butter", "Anke", note: "Rosa Müller, 81")
   team.record("Au", "child", "Goof", note: "Hans, an old word")
-  floras = [
-    ("Au", "butter", "Aiche", "Rosa's mother said this"),
-    ("Berg", "butter", "Putter", "Hans"),
-    ("Ried", "child", "Chind", ""),
-  ].map(((village, gloss, spelling, note)) => {
-    flora.send(Server.answers.record(team.question(village, gloss), Heard { spelling, note }))
-  })
-
-  team.group("butter", "Anke", ["Anke"])
-  team.group("butter", "Butter", ["Putter"])
-  NotedValley { team, flora, anke, aiche: floras[0] }
+  team.record("Au", "butter", "Aiche", note: "Rosa's mother said this", by: team.flora)
+  team.record("Berg", "butter", "Putter", note: "Hans", by: team.flora)
+  team.record("Ried", "child", "Chind", by: team.flora)
+  team
 }
 
 const search_box = "input[type=search]"
@@ -67,8 +49,8 @@ const aiche_note: Text = "Aiche: Rosa's mother said this"
 
 test "the team finds a meaning by anyone's note, whatever its case and accents" {
   play(() => {
-    NotedValley { team, flora, .. } = NotedValley()
-    tab = each(flora, copy team.eva, signed_in("admin")).open_tab("/words")
+    team = noted_villages()
+    tab = each(copy team.flora, copy team.eva, signed_in("admin")).open_tab("/words")
     expect tab.name_of(css(search_box)) == "Search meanings, spellings and field notes"
     expect search(tab, "rosa") == ["butter"] and notes(tab, au) == [anke_note, aiche_note]
     expect tab.texts(css(berg)) == ["Putter"] and notes(tab).size == 2
@@ -81,7 +63,7 @@ test "the team finds a meaning by anyone's note, whatever its case and accents" 
 
 test "each typed word has to be somewhere in the row, and a note needs only one" {
   play(() => {
-    tab = NotedValley().team.fritz.open_tab("/words")
+    tab = noted_villages().fritz.open_tab("/words")
     expect search(tab, "hans").sorted() == ["butter", "child"]
     expect search(tab, "hans old") == ["child"] and notes(tab) == ["Goof: Hans, an old word"]
     expect search(tab, "rosa hans") == ["butter"]
@@ -96,14 +78,14 @@ test "each typed word has to be somewhere in the row, and a note needs only one"
 
 test "the topic filter narrows a search of the notes" {
   play(() => {
-    tab = NotedValley().team.fritz.open_tab("/words?filter=wording.topic:people")
+    tab = noted_villages().fritz.open_tab("/words?filter=wording.topic:people")
     expect search(tab, "hans") == ["child"] and notes(tab) == ["Goof: Hans, an old word"]
   })
 }
 
 test "a search's page is kept while the notes come, as after a reload or Back" {
   play(() => {
-    tab = NotedValley().team.fritz
+    tab = noted_villages().fritz
       .open_tab("/words?search=hans&sort=wording.gloss&page_size=1&page=2")
     expect tab.texts(css(".gloss")) == ["child"]
     tab.click("child")
@@ -114,7 +96,7 @@ test "a search's page is kept while the notes come, as after a reload or Back" {
 
 test "no note is shown unless it has a typed word, and the CSV ignores the search" {
   play(() => {
-    fritz = NotedValley().team.fritz
+    fritz = noted_villages().fritz
     (tab, csv) = (fritz.open_tab("/words"), fritz.get("/word-list.csv").body)
     unsearched = tab.texts(css("tbody tr"))
     expect unsearched.size == 2 and not tab.received_text().contains("Rosa")
@@ -129,10 +111,11 @@ test "no note is shown unless it has a typed word, and the CSV ignores the searc
 
 test "a note is only found while the list shows its answer" {
   play(() => {
-    NotedValley { team, flora, anke, aiche } = NotedValley()
+    team = noted_villages()
+    (anke, aiche) = (answer_id(team.fritz, "Anke"), answer_id(team.flora, "Aiche"))
     _ = team.fritz.send(Server.answers.correct(anke, Heard { spelling: "Ankä", note: "Vreni, 79" }))
     team.eva.send(Server.asides.set_aside(aiche, "Wrong village"))
-    tab = flora.open_tab("/words")
+    tab = team.flora.open_tab("/words")
     expect search(tab, "wrong").is_empty()
     expect search(tab, "vreni") == ["butter"] and notes(tab) == ["Ankä: Vreni, 79"]
     expect search(tab, "rosa").is_empty()
@@ -152,12 +135,12 @@ test "a note is only found while the list shows its answer" {
 
 test "a sheet's note is shown as it was written, until the sheet is withdrawn" {
   play(() => {
-    NotedValley { team, flora, .. } = NotedValley()
+    team = noted_villages()
     id = send_sheet(
       team.fritz,
       "Village;Meaning;Spelling;Note\nRied;butter;Schmalz;<b>Her sister</b>",
     )
-    tab = flora.open_tab("/words")
+    tab = team.flora.open_tab("/words")
     expect search(tab, "sister") == ["butter"]
     expect notes(tab, ried) == ["Schmalz: <b>Her sister</b>"]
     team.fritz.send(Server.field_sheets.withdraw(id))
@@ -167,10 +150,10 @@ test "a sheet's note is shown as it was written, until the sheet is withdrawn" {
 
 test "notes stay with their answers, though those share a spelling and their village moves" {
   play(() => {
-    NotedValley { team, flora, .. } = NotedValley()
+    team = noted_villages()
     team.record("Au", "butter", "Anke", note: "Rosa Müller, 81")
     team.record("Berg", "butter", "Anke", note: "Rosa's aunt")
-    tab = flora.open_tab("/words?search=rosa")
+    tab = team.flora.open_tab("/words?search=rosa")
     expect notes(tab, au) == [anke_note, aiche_note, anke_note]
     order = ["Au", "Ried", "Berg"].map(name => team.id(name))
     team.eva.send(Server.villages.reorder(Seen.of(order), order.reversed()))
@@ -182,7 +165,7 @@ test "notes stay with their answers, though those share a spelling and their vil
 
 test "a reader's search doesn't look in the notes, and doesn't say that it does" {
   play(() => {
-    _ = NotedValley()
+    _ = noted_villages()
     tab = joined("rita").open_tab("/words")
     expect tab.name_of(css(search_box)) == "Search meanings and spellings"
     expect search(tab, "rosa").is_empty() and search(tab, "putter hans").is_empty()
@@ -193,7 +176,7 @@ test "a reader's search doesn't look in the notes, and doesn't say that it does"
 
 test "the notes go from the screen of someone who is made a reader" {
   play(() => {
-    _ = NotedValley()
+    _ = noted_villages()
     (franz, id) = invited("franz", :fieldworker)
     tab = franz.open_tab("/words?search=rosa")
     expect notes(tab).size == 2
@@ -204,7 +187,7 @@ test "the notes go from the screen of someone who is made a reader" {
 
 test "with no connection, the search finds all else, and says that it lacks the notes" {
   play(() => {
-    tab = NotedValley().team.fritz.open_tab("/words")
+    tab = noted_villages().fritz.open_tab("/words")
     tab.set_network(:offline)
     expect search(tab, "putter") == ["butter"] and search(tab, "rosa").is_empty()
     test_tabs.wait(each(1s, 1m))
@@ -217,10 +200,10 @@ test "with no connection, the search finds all else, and says that it lacks the 
 
 test "a long note is shown whole, and wraps to fit a phone" {
   play(() => {
-    NotedValley { team, flora, .. } = NotedValley()
+    team = noted_villages()
     note = each("Vreni {"said ".repeat(98)}this", "Vreni{"m".repeat(495)}")
     team.record("Au", "butter", "Schmalz", note: note)
-    tab = flora.open_tab("/words?search=vreni")
+    tab = team.flora.open_tab("/words?search=vreni")
     tab.resize(390, 800)
     expect notes(tab) == ["Schmalz: {note}"]
     shown = tab.bounding_box(css(".found-note p"))

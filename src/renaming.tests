@@ -5,10 +5,17 @@ import ./account { joined }
 import ./answers
 import ./main { play }
 import ./meanings
-import ./team { ButterValley, Team, answer_id, sheet_rows }
+import ./team { Team, answer_id, sheet_rows, three_villages }
 import ./villages
 
 with scenarios, test_tabs
+
+// Au differs from Ried, which shares its word with Berg.
+fn differing_in_ried() -> Team {
+  team = three_villages()
+  team.record("Ried", "butter", "Putter")
+  team
+}
 
 // Renames what began as Au and "butter".
 fn rename_both(edit team: Team, village: Str, gloss: Str) {
@@ -33,12 +40,12 @@ const as_au = "Recorded as “Au”"
 test "the word list and a boundary show the names that their answers were recorded under" {
   set_time_limit(2m)
   play(() => {
-    var team = ButterValley().team
+    var team = differing_in_ried()
     rita = joined("rita")
     expect notices(team, rita) == [[], [], []]
     rename_both(edit team, "Oberau", "cream")
     expect notices(team, rita) == [[as_au, as_butter], [as_au, as_butter], [as_butter]]
-    expect sheet_rows(rita)[0] == "Other,cream,,Oberau,Anke,Anke,butter,Au"
+    expect sheet_rows(rita)[0] == "Food and kitchen,cream,Butter,Oberau,Anke,Anke,butter,Au"
 
     chart = rita.open_tab("/")
     expect chart.is_visible("Oberau and Ried: 1 of 1 differ")
@@ -49,31 +56,31 @@ test "the word list and a boundary show the names that their answers were record
 test "an earlier name is shown for as long as an answer that has it counts" {
   set_time_limit(2m)
   play(() => {
-    var team = ButterValley().team
-    (flora, in_au) = (copy team.flora, answer_id(team.fritz, "Anke"))
+    var team = differing_in_ried()
     rename_both(edit team, "Oberau", "cream")
-    team.record("Oberau", "cream", "Anke", by: flora)
-    expect sheet_rows(flora)[0] == "Other,cream,,Oberau,Anke,Anke,butter; cream,Au; Oberau"
+    team.record("Oberau", "cream", "Anke")
+    expect sheet_rows(team.flora)[0]
+      == "Food and kitchen,cream,Butter,Oberau,Anke,Anke,butter; cream,Au; Oberau"
 
-    team.fritz.send(Server.answers.set_withdrawn(in_au, true))
-    expect sheet_rows(flora)[0] == "Other,cream,,Oberau,Anke,Anke,cream,Oberau"
-    expect notices(team, flora) == [[as_butter], [as_butter], [as_butter]]
+    team.flora.send(Server.answers.set_withdrawn(answer_id(team.flora, "Anke"), true))
+    expect sheet_rows(team.flora)[0]
+      == "Food and kitchen,cream,Butter,Oberau,Anke,Anke,cream,Oberau"
+    expect notices(team, team.flora) == [[as_butter], [as_butter], [as_butter]]
   })
 }
 
 test "each earlier name is listed once, oldest answer first, and today's isn't" {
   set_time_limit(2m)
   play(() => {
-    var team = ButterValley().team
-    flora = copy team.flora
+    var team = differing_in_ried()
     for (village, gloss) in [("Oberau", "cream"), ("AU", "Butter"), ("Au", "butter")] {
       rename_both(edit team, village, gloss)
-      team.record(village, gloss, "Anke", by: flora)
+      team.record(village, gloss, "Anke")
     }
 
     rename_both(edit team, "Oberau", "cream")
     all: List<Text> = [as_au, "Recorded as “AU”", as_butter, "Asked as “Butter”"]
-    expect notices(team, flora) == [all, all, [as_butter]]
-    expect sheet_rows(flora)[0].ends_with(",butter; cream; Butter,Au; Oberau; AU")
+    expect notices(team, team.flora) == [all, all, [as_butter]]
+    expect sheet_rows(team.flora)[0].ends_with(",butter; cream; Butter,Au; Oberau; AU")
   })
 }

@@ -6,7 +6,7 @@ import ./asides
 import ./field_sheets
 import ./main { play }
 import ./meanings { Wording }
-import ./team { SheetValley, Team, answer_id, rosa_csv, send_sheet }
+import ./team { Team, answer_id, rosa_csv, send_sheet, three_villages }
 
 with scenarios, test_tabs
 
@@ -37,7 +37,7 @@ fn saved(sender: TestClient) -> (Int, Int) {
 
 test "a fieldworker previews a sheet, and then records it" {
   play(() => {
-    fritz = SheetValley().team.fritz
+    fritz = three_villages().fritz
     tab = previewing(fritz, rosa_csv)
     expect tab.is_visible("Preview of rosa.csv") and counts(tab) == ["0", "1", "0", "3"]
     expect [1, 2, 3, 4, 5, 6].map(number => column(tab, number).join("|")) == [
@@ -60,7 +60,7 @@ test "a fieldworker previews a sheet, and then records it" {
 
 test "a sheet that's sent back untouched has nothing to record" {
   play(() => {
-    team = SheetValley().team
+    team = three_villages()
     tab = previewing(team.fritz, team.field_sheet("Au"))
     expect tab.is_visible("There's nothing to record.") and not offers_recording(tab)
     tab.click("Close")
@@ -70,7 +70,7 @@ test "a sheet that's sent back untouched has nothing to record" {
 
 test "problems are listed first, with their reasons, and stop the recording" {
   play(() => {
-    tab = previewing(SheetValley().team.fritz, "{rosa_csv}\nReid;cheese;Chäs\nAu;child;Goof;a;b")
+    tab = previewing(three_villages().fritz, "{rosa_csv}\nReid;cheese;Chäs\nAu;child;Goof;a;b")
     expect column(tab, 1) == ["7", "8", "2", "3", "4", "5"] and counts(tab) == ["2", "1", "0", "3"]
     expect column(tab, 6)[..2] == [
       "Problem No village has that name. That meaning isn't in the word list.",
@@ -82,7 +82,7 @@ test "problems are listed first, with their reasons, and stop the recording" {
 
 test "a refused file says why, and takes the last preview away" {
   play(() => {
-    tab = previewing(SheetValley().team.fritz, rosa_csv)
+    tab = previewing(three_villages().fritz, rosa_csv)
     windows_1252 = concat(["Village;Meaning;Spelling\nRied;butter;Ank", [u8(0xe4)]])
     choose(tab, windows_1252, "hans.csv")
     expect tab.has_text(css(".alert"), "hans.csv: That file isn't UTF-8") and counts(tab).is_empty()
@@ -95,7 +95,7 @@ test "a refused file says why, and takes the last preview away" {
 
 test "if the preview has changed, the page says so and shows the new one" {
   play(() => {
-    var team = SheetValley().team
+    var team = three_villages()
     tab = previewing(team.fritz, rosa_csv)
     team.reword("butter", "cream")
     wait(3s)
@@ -108,7 +108,7 @@ test "if the preview has changed, the page says so and shows the new one" {
 
 test "a sheet that's confirmed in two tabs is recorded once" {
   play(() => {
-    fritz = SheetValley().team.fritz
+    fritz = three_villages().fritz
     tabs = [previewing(fritz, rosa_csv), previewing(fritz, rosa_csv)]
     tabs[0].set_network(:late_request(5s))
     for tab in tabs { tab.click("Record 3 answers") }
@@ -120,7 +120,7 @@ test "a sheet that's confirmed in two tabs is recorded once" {
 
 test "a sheet is recorded once, though its reply is lost or the line is down at first" {
   play(() => {
-    fritz = SheetValley().team.fritz
+    fritz = three_villages().fritz
     tab = previewing(fritz, rosa_csv)
     tab.set_network(each(:lost_reply(1), :lost_reply(100), :offline))
     tab.click("Record 3 answers")
@@ -135,7 +135,7 @@ test "a sheet is recorded once, though its reply is lost or the line is down at 
 test "a sheet of 5,000 rows is previewed a page at a time, and recorded whole" {
   set_time_limit(2m)
   play(() => {
-    fritz = SheetValley().team.fritz
+    fritz = three_villages().fritz
     lines = List.filled_by(5000, n => "Ried,butter,Wort {n},{"a".repeat(370)}")
     tab = previewing(fritz, "Village,Meaning,Spelling,Note\n{lines.join("\n")}")
     expect counts(tab) == ["0", "0", "0", "5,000"] and column(tab, 1).size == 25

@@ -3,13 +3,13 @@ import ./account { joined, signed_in }
 import ./answers { Heard }
 import ./field_sheets
 import ./main { play }
-import ./team { SheetValley, Team, findings, rosa_csv, sheet_rows }
+import ./team { findings, rosa_csv, sheet_rows, three_villages }
 
 with scenarios
 
 test "each row is listed under today's names, unless its spelling and note are blank" {
   play(() => {
-    team = SheetValley().team
+    team = three_villages()
     rows = team.fritz.send(Server.field_sheets.preview(rosa_csv)).rows
     expect rows.map(it => "{it.number}|{it.village.name}|{it.meaning.name}|{it.spelling}|{it.note}")
       == [
@@ -26,7 +26,7 @@ test "each row is listed under today's names, unless its spelling and note are b
 
 test "only the team previews a sheet" {
   play(() => {
-    team = SheetValley().team
+    team = three_villages()
     expect findings(each(copy team.eva, signed_in("admin")), rosa_csv).size == 4
     expect findings(joined("rita"), rosa_csv) fails e and e.kind is :forbidden
   })
@@ -34,7 +34,7 @@ test "only the team previews a sheet" {
 
 test "a problem has its reasons, and comes before any other finding" {
   play(() => {
-    team = SheetValley().team
+    team = three_villages()
     team.eva.send(Server.meanings.set_aside(team.id("child"), true))
     team.eva.send(Server.villages.set_aside(team.id("Au"), true))
     sheet = """
@@ -71,7 +71,7 @@ fn finding_of(sender: TestClient, spelling: Str, note: Str) -> Finding? {
 
 test "a blank, a dash or a question mark is no spelling" {
   play(() => {
-    fritz = SheetValley().team.fritz
+    fritz = three_villages().fritz
     for spelling in ["", " ", "\u{ad}", "-", "–", "?", " ? ", "-\u{200b}"] {
       expect finding_of(fritz, spelling, "Unsure") == :no_spelling
     }
@@ -85,7 +85,7 @@ test "several dashes and question marks are no spelling either" {
   play(() => {
     rows = ["??", "--", "—", "- ?", "-li", "Anke?"].map(spelling => "Ried;butter;{spelling}")
     sheet = "Village;Meaning;Spelling\n{rows.join("\n")}"
-    expect findings(SheetValley().team.fritz, sheet).map(it => it.1)
+    expect findings(three_villages().fritz, sheet).map(it => it.1)
       == [:no_spelling, :no_spelling, :no_spelling, :no_spelling, :new, :new]
   })
 }
@@ -112,7 +112,7 @@ test "any mix of those is no spelling, until it has something else" (
 
 test "a line of dashes is never too long, though its row may have another problem" {
   play(() => {
-    fritz = SheetValley().team.fritz
+    fritz = three_villages().fritz
     expect finding_of(fritz, "-".repeat(81), "") == :no_spelling
     expect finding_of(fritz, "{"-".repeat(80)}a", "") == :problem([:long_spelling])
     expect finding_of(fritz, "-".repeat(81), "a".repeat(501)) == :problem([:long_note])
@@ -121,7 +121,7 @@ test "a line of dashes is never too long, though its row may have another proble
 
 test "what a sheet skips can still be recorded by hand, and stays" {
   play(() => {
-    team = SheetValley().team
+    team = three_villages()
     team.record("Ried", "butter", "??")
     expect finding_of(team.fritz, "??", "") == :no_spelling
     expect sheet_rows(team.fritz).any(row => row.contains("Ried,??"))
@@ -130,14 +130,14 @@ test "what a sheet skips can still be recorded by hand, and stays" {
 
 test "a row repeats an answer of the sender's own, if its spelling and its note are the same" {
   play(() => {
-    SheetValley { team, flora } = SheetValley()
+    team = three_villages()
     team.record("Ried", "butter", "Anka\u{308} ", note: " Ro\u{308}si")
     team.record("Ried", "butter", "Schmalz", note: "\u{200b}")
     team.record("Au", "butter", "Aichu")
     team.record("Ried", "child", "Aichu")
     for (spelling, note) in [(" Ankä", "Rösi "), ("Schmalz", ""), ("Schmalz", "\u{200b}")] {
       expect finding_of(team.fritz, spelling, note) == :repeat
-      expect finding_of(flora, spelling, note) == :new
+      expect finding_of(team.flora, spelling, note) == :new
     }
 
     for (spelling, note) in [("ankä", "Rösi"), ("Ankä", "rösi"), ("Ankä", ""), ("Aichu", "")] {
@@ -150,7 +150,7 @@ test "a row repeats an earlier one, however each names its village" {
   play(() => {
     sheet =
       "Village,Meaning,Spelling\nAu,butter,Ankä\nAU,butter,Anka\u{308}\nAu,child,-\nAu,child,-"
-    expect findings(SheetValley().team.fritz, sheet)
+    expect findings(three_villages().fritz, sheet)
       == [(2, :new), (3, :repeat), (4, :no_spelling), (5, :no_spelling)]
   })
 }

@@ -1,5 +1,9 @@
-// A survey with the editor Eva and the fieldworkers Fritz and Flora, which scenes begin from. Its
-// methods go by the names of villages and meanings, and make the calls that the page would.
+// A survey with the editor Eva and the fieldworkers Fritz and Flora. Its methods go by the names of
+// villages and meanings, and make the calls that the page would. Begin a scene from one of these:
+//
+//   Team(villages, meanings)   has no answers, and suits most scenes.
+//   three_villages()           has a gap between two words, for an answer or a sheet to fill.
+//   small_valley()             has each way in which neighbors can compare, to read back.
 import calls { Edit, ExportCall, Seen }
 import server/scenarios { TestClient }
 import ./answers { Heard, Question }
@@ -143,40 +147,22 @@ pub fn small_valley() -> Team {
   team
 }
 
-// Fritz's "Anke" in Au differs from his "Putter" in Ried, which Flora also heard in Berg. `in_au`
-// and `in_ried` are the ids of his answers.
-pub data ButterValley { team: Team, flora: TestClient, in_au: Text, in_ried: Text }
-
-pub fn ButterValley.new() -> ButterValley {
-  team = Team(["Au", "Ried", "Berg"], ["butter"])
-  (in_au, in_ried) = (team.record("Au", "butter", "Anke"), team.record("Ried", "butter", "Putter"))
-  team.record("Berg", "butter", "Putter", by: team.flora)
-
-  team.group("butter", "Anke", ["Anke"])
-  team.group("butter", "Butter", ["Putter"])
-  ButterValley { flora: team.flora, team, in_au, in_ried }
-}
-
-// Nothing is recorded in Ried, or for "child". For "butter", Flora has recorded "Anke" in Au and
-// "Putter" in Berg, which are different words.
-pub data SheetValley { team: Team, flora: TestClient }
-
-pub fn SheetValley.new() -> SheetValley {
+// Flora has recorded these two, which are different words, and Fritz has recorded nothing.
+//
+//             Au        Ried      Berg
+//   butter    Anke                Putter
+//   child
+pub fn three_villages() -> Team {
   var team = Team(["Au", "Ried", "Berg"], [])
   prompt = "What do you churn from cream?"
-  for wording in [
-    Wording { gloss: "child", topic: :people },
-    Wording { gloss: "butter", german: "Butter", topic: :food, prompt },
-  ] {
-    team.add_meaning(wording)
-  }
-
+  team.add_meaning(Wording { gloss: "child", topic: :people })
+  team.add_meaning(Wording { gloss: "butter", german: "Butter", topic: :food, prompt })
   for (village, spelling, word) in [("Au", "Anke", "Anke"), ("Berg", "Putter", "Butter")] {
     team.record(village, "butter", spelling, by: team.flora)
     team.group("butter", word, [spelling])
   }
 
-  SheetValley { flora: team.flora, team }
+  team
 }
 
 // ## Field sheets
