@@ -9,7 +9,7 @@ import ./answers { Heard }
 import ./fieldwork
 import ./main { play }
 import ./people { invited }
-import ./team { Team, answer_id, sheet_rows, three_villages }
+import ./team { Team, answer_id, findings, sheet_rows, three_villages }
 
 with scenarios
 
@@ -42,6 +42,21 @@ test "an answer stays aside when its author restores it, but its correction coun
     // "Putter" is still withdrawn, or Ried would share it with Berg.
     team.eva.send(Server.asides.bring_back(newest_decision(team.fritz)))
     expect team.chart() == ["Au-Ried 0 of 1, 1 unknown", "Ried-Berg 1 of 1, 1 unknown"]
+  })
+}
+
+test "a word keeps the name of an answer that's aside, and an unchanged correction counts" {
+  play(() => {
+    team = Team(["Au", "Ried"], ["butter", "child"])
+    in_au = team.record("Au", "butter", "Anke")
+    team.record("Ried", "butter", "Ankä")
+    team.group("butter", "Anke", ["Anke", "Ankä"])
+    team.eva.send(Server.asides.set_aside(in_au, "Unsure"))
+    expect sheet_rows(joined("rita")) == ["Other,butter,,Ried,Ankä,Anke,butter,Ried"]
+
+    _ = team.fritz.send(Server.answers.correct(in_au, Heard { spelling: "Anke" }))
+    expect team.chart() == ["Au-Ried 0 of 1, 1 unknown"]
+    expect findings(team.fritz, "Village;Meaning;Spelling\nAu;butter;Anke") == [(2, :repeat)]
   })
 }
 

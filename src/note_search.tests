@@ -7,7 +7,7 @@ import ./answers { Heard, SetAside }
 import ./asides
 import ./field_sheets
 import ./main { play }
-import ./meanings
+import ./meanings { Wording }
 import ./people { invited }
 import ./team { Team, answer_id, send_sheet, three_villages }
 import ./villages
@@ -73,6 +73,18 @@ test "each typed word has to be somewhere in the row, and a note needs only one"
 
     // A word doesn't run on from one note into the next.
     expect search(tab, "81rosa").is_empty()
+  })
+}
+
+test "a search finds a row's topic, Standard German and numbers, but shows a note only as typed" {
+  play(() => {
+    var team = Team(["Au", "Ried"], ["butter", "child"])
+    team.set_wording("child", Wording { gloss: "child", german: "Kind", topic: :people })
+    team.record("Au", "butter", "Anke", note: "heard at 1200 m")
+    tab = team.fritz.open_tab("/words")
+    for typed in ["kind", "people"] { expect search(tab, typed) == ["child"] }
+    expect search(tab, "1200") == ["butter"] and notes(tab) == ["Anke: heard at 1200 m"]
+    expect search(tab, "1,200") == ["butter"] and notes(tab).is_empty()
   })
 }
 

@@ -7,6 +7,7 @@ import ./field_sheets
 import ./main { play }
 import ./meanings { Wording }
 import ./team { Team, answer_id, rosa_csv, send_sheet, three_villages }
+import ./villages
 
 with scenarios, test_tabs
 
@@ -226,6 +227,24 @@ test "the warning counts rows, and only points to the notebook if one is withdra
   })
 }
 
+test "a withdrawn sheet's rows are problems while their village is aside, and repeats once it's back" {
+  play(() => {
+    var team = two_villages()
+    sheet = sheet_a.replace("Chimd", "Chind")
+    team.fritz.send(Server.field_sheets.withdraw(send_sheet(team.fritz, sheet)))
+    team.eva.send(Server.villages.set_aside(team.id("Au"), true))
+    tab = previewing(team.fritz, sheet)
+    problem = "Problem An editor has set that village aside."
+    expect column(tab, 1) == ["2", "3", "4"] and column(tab, 6) == [problem, problem, withdrawn]
+    expect warnings(tab) == ["{one_row} {restoring}"]
+
+    team.eva.send(Server.villages.set_aside(team.id("Au"), false))
+    team.rename("Au", "Oberau")
+    choose(tab, sheet.replace("Au", "Oberau"))
+    expect column(tab, 6) == [withdrawn, withdrawn, withdrawn]
+  })
+}
+
 test "a sheet isn't recorded if a repeat has stopped counting since its preview" {
   play(() => {
     team = two_villages()
@@ -283,6 +302,16 @@ test "the download's own columns get no warning" {
     sheet = team.field_sheet("Au").replace(`"`, "").replace("churn?,,", "churn?,Anke,Rosa")
     tab = previewing(team.fritz, sheet)
     expect column(tab, 5) == ["Rosa"] and warnings(tab).is_empty()
+  })
+}
+
+test "a doubled heading is warned of twice, unless it's the download's own" {
+  play(() => {
+    header = "Speaker;How to ask;Spelling;how to ask;Meaning;Speaker;Village"
+    tab = previewing(two_villages().fritz, "{header}\nRosa;x;Anke;y;butter;Hans;Au")
+    expect [4, 5, 6].map(number => column(tab, number)) == [["Anke"], [""], ["New"]]
+    expect warnings(tab)
+      == ["These columns won't be kept: “Speaker”, “Speaker”. Notes belong under “Note”."]
   })
 }
 

@@ -1,9 +1,10 @@
+import json
 import server/scenarios { TestClient }
 import ./account { joined, signed_in }
 import ./answers { Heard }
 import ./field_sheets
 import ./main { play }
-import ./team { findings, rosa_csv, sheet_rows, three_villages }
+import ./team { Team, findings, rosa_csv, sheet_rows, three_villages }
 
 with scenarios
 
@@ -116,6 +117,33 @@ test "a line of dashes is never too long, though its row may have another proble
     expect finding_of(fritz, "-".repeat(81), "") == :no_spelling
     expect finding_of(fritz, "{"-".repeat(80)}a", "") == :problem([:long_spelling])
     expect finding_of(fritz, "-".repeat(81), "a".repeat(501)) == :problem([:long_note])
+  })
+}
+
+test "a spelling's 80 characters are counted as they were typed, on a sheet and by hand" {
+  play(() => {
+    team = Team(["Au", "Ried"], ["butter", "child"])
+    for (spelling, fits) in [
+      ("a\u{308}".repeat(40), true),
+      ("a\u{308}".repeat(41), false),
+      (" {"a".repeat(80)}", false),
+    ] {
+      expected: Finding = if fits { :new } else { :problem([:long_spelling]) }
+      expect finding_of(team.fritz, spelling, "") == expected
+
+      // The page's own types wouldn't let it send one that's too long.
+      by_hand = team.fritz.post(
+        "/_calls/answers/record",
+        json.fill(
+          `{"seen": {"village_id": ?, "village": "Au", "meaning_id": ?, "gloss": "butter"}, "heard": {"spelling": ?}}`,
+          team.id("Au"),
+          team.id("butter"),
+          spelling,
+        ),
+      )
+      expect (by_hand.status() == 200) == fits
+      expect fits or by_hand.contains("in up to 80 characters")
+    }
   })
 }
 

@@ -2,8 +2,9 @@
 import test_tabs { BrowserTab, css }
 import server/scenarios
 import ./account { joined }
+import ./asides
 import ./main { play }
-import ./team { Team, send_sheet, sheet_rows }
+import ./team { Team, answer_id, send_sheet, sheet_rows }
 
 with scenarios, test_tabs
 
@@ -69,6 +70,30 @@ test "of 20 words in 20 villages, no two look alike" {
     expect_alike_by_word(tab, word_of)
     tab.click("apple core")
     expect_alike_by_word(tab, word_of)
+  })
+}
+
+test "setting a ninth word's answer aside ends the numbers, except on the board" {
+  play(() => {
+    team = Team(["Au", "Ried"], ["butter", "child"])
+    words = List.filled_by(9, n => "W{n + 1}")
+    for word in words {
+      team.record("Au", "butter", word)
+      team.group("butter", word, [word])
+    }
+
+    tab = team.eva.open_tab("/words")
+    expect tab.texts(css(".word-chip")) == List.filled_by(9, n => "{words[n]} {n + 1}")
+    expect tab.has_text(css("hgroup"), "circled number")
+
+    team.eva.send(Server.asides.set_aside(answer_id(team.fritz, "W1"), "Unsure"))
+    tab.reload()
+    expect tab.texts(css(".word-chip")) == words[1..] and tab.texts(css(".word-0")) == ["W2"]
+    expect not tab.has_text(css("hgroup"), "number")
+    tab.click("butter")
+    expect tab.texts(css(".word-chip")) == words[1..] and tab.texts(css(".spelling")) == words
+    tab.click("Group the spellings")
+    expect tab.texts(css("h2 .word-chip")) == List.filled_by(9, n => "{words[(n + 1) % 9]} {n + 1}")
   })
 }
 

@@ -2,7 +2,8 @@ import test_tabs { css }
 import server/scenarios
 import ./account { joined }
 import ./main { play }
-import ./team { Team, small_valley }
+import ./team { Team, sheet_rows, small_valley }
+import ./villages
 
 with scenarios
 
@@ -58,5 +59,28 @@ test "renaming can't pass an answer off as another village's, or another meaning
     if each(true, false) { team.rename("Au", "Ried") } else { team.reword("butter", "cream") }
     tab.reload()
     expect tab.is_visible("Asked as “butter” in Au")
+  })
+}
+
+test "a village that's set aside takes its earlier names, notes and CSV rows, but not its slips"
+    with test_tabs {
+  play(() => {
+    var team = Team(["Au", "Ried"], ["butter", "child"])
+    team.record("Au", "butter", "Anke", note: "Rosa")
+    team.reword("butter", "lard")
+    team.eva.send(Server.villages.set_aside(team.id("Au"), true))
+    tab = team.fritz.open_tab("/words")
+    expect tab.texts(css(".gloss")) == ["lard", "child"] and tab.count(css(".earlier-name")) == 0
+    tab.type(css("input[type=search]"), "rosa")
+    expect tab.count(css(".gloss")) == 0 and sheet_rows(team.fritz).is_empty()
+    board = team.eva.open_tab("/grouping/{team.id("lard")}")
+    expect board.texts(css(".slip .spelling, .slip small")) == ["Anke", "Au"]
+
+    team.eva.send(Server.villages.set_aside(team.id("Au"), false))
+    tab.visit("/words")
+    expect tab.texts(css(".earlier-name")) == ["Asked as “butter”"]
+    tab.type(css("input[type=search]"), "rosa")
+    expect tab.texts(css(".found-note p")) == ["Rosa"]
+    expect sheet_rows(team.fritz) == ["Other,lard,,Au,Anke,,butter,Au"]
   })
 }
