@@ -9,7 +9,7 @@ import ./answers { Heard }
 import ./fieldwork
 import ./main { play }
 import ./people { invited }
-import ./team { Team, answer_id, findings, sheet_rows, three_villages }
+import ./team { Team, answer_id, csv_rows, findings, three_villages }
 
 with scenarios
 
@@ -52,7 +52,7 @@ test "a word keeps the name of an answer that's aside, and an unchanged correcti
     team.record("Ried", "butter", "Ankä")
     team.group("butter", "Anke", ["Anke", "Ankä"])
     team.eva.send(Server.asides.set_aside(in_au, "Unsure"))
-    expect sheet_rows(joined("rita")) == ["Other,butter,,Ried,Ankä,Anke,butter,Ried"]
+    expect csv_rows(joined("rita")) == ["Other,butter,,Ried,Ankä,Anke,butter,Ried"]
 
     _ = team.fritz.send(Server.answers.correct(in_au, Heard { spelling: "Anke" }))
     expect team.chart() == ["Au-Ried 0 of 1, 1 unknown"]
@@ -142,7 +142,7 @@ test "an editor stops an answer from counting after its author has left" with te
 
     expect team.chart() == ["Au-Ried 0 of 0, 2 unknown", "Ried-Berg 0 of 0, 2 unknown"]
     expect lacking_butter(team) == ["Ried"]
-    expect sheet_rows(rita) == [
+    expect csv_rows(rita) == [
       "Food and kitchen,butter,Butter,Au,Anke,Anke,butter,Au",
       "Food and kitchen,butter,Butter,Berg,Putter,Butter,butter,Berg",
     ]

@@ -1,4 +1,4 @@
-// The spreadsheets that people download, which are the word list and each village's field sheet.
+// The files that people download, which are the word list's CSV and each village's field sheet.
 import csv
 import error
 import server/backend
@@ -15,7 +15,7 @@ import ./survey { Survey }
 
 pub fn add_downloads(edit router: backend.Router) {
   router.read("GET /word-list.csv", (_: SignedIn<Text>, request: Request) => {
-    database.read(request, db => sheets.download("word-list.csv", sheet_of(db)))
+    database.read(request, db => sheets.download("word-list.csv", word_list_csv(db)))
   })
 
   router.read("GET /field-sheet/:id", (caller: SignedIn<Text>, request: Request, id: Str) => {
@@ -45,10 +45,10 @@ fn field_sheet(db: State, village: Str) -> csv.Writer {
 }
 
 // The word list has a row for each spelling in each village.
-fn sheet_of(db: State) -> csv.Writer {
+fn word_list_csv(db: State) -> csv.Writer {
   survey = Survey(db)
-  var sheet = csv.Writer.for_people(',', List.filled(8, csv.ColumnFormat.words))
-  sheet.write_row([
+  var file = csv.Writer.for_people(',', List.filled(8, csv.ColumnFormat.words))
+  file.write_row([
     "Topic", "Meaning", "Standard German", "Village", "Spelling", "Word", "Asked as", "Recorded in",
   ])
   for line in survey.lines {
@@ -61,7 +61,7 @@ fn sheet_of(db: State) -> csv.Writer {
       village = survey.places[column]
       for form in forms {
         row = (village.id, form.spelling)
-        sheet.write_row([
+        file.write_row([
           wording.topic.label,
           wording.gloss,
           wording.german,
@@ -75,5 +75,5 @@ fn sheet_of(db: State) -> csv.Writer {
     }
   }
 
-  sheet
+  file
 }

@@ -1,8 +1,8 @@
 // An editor's grouping of spellings into words. It's saved apart from the answers, so regrouping
 // never touches what a fieldworker wrote down.
 import calls { Seen }
-import unicode
 import server/backend { User }
+import ../share/answer_text
 import ../share/naming
 import ../share/words { Grouping }
 import ./access
@@ -13,11 +13,7 @@ import ./soundness { is_sound }
 import ./state { State }
 import ./villages
 
-// Two answers have the same spelling if they differ only in what nobody can see: the spaces around
-// them, or whether an accent was typed apart from its letter. Case counts, as it may mark a sound.
-pub fn as_compared(written: Str) -> Text { unicode.nfc(unicode.trim(written)) }
-
-pub fn spelling_of(entry: Entry) -> Text { as_compared(entry.spelling) }
+pub fn spelling_of(entry: Entry) -> Text { answer_text.as_compared(entry.spelling) }
 
 pub fn counted_entries(db: State, meaning_id: Str) -> List<Entry> {
   claim every entry: Entry {

@@ -1,5 +1,6 @@
 import tasks
 import test_tabs { css }
+import unicode
 import server/scenarios { wait }
 import ./main { play }
 import ./people { invited }

@@ -189,7 +189,7 @@ pub fn Model.listed_notes(self) -> List<ListedNote> {
   })
 }
 
-pub fn Model.sheet(self) -> List<Text> {
+pub fn Model.csv_rows(self) -> List<Text> {
   var rows = List<Text>()
   for meaning in @asked() {
     about = "{meaning.wording.topic.label},{meaning.wording.gloss},{meaning.wording.german}"

@@ -10,7 +10,7 @@ import ./roles { Role }
 import ./state { State }
 import ./word_list
 
-pub data Notes {
+pub data Secrets {
   field_notes: store.Table<Text, Private<FieldNote>>,
   reasons: store.Table<Text, Private<Reason>>,
   file_names: store.Table<Text, Private<Text>>,
@@ -22,27 +22,27 @@ fn outcome<T: Owned, E>(ask: fn() -> T fails E) -> Outcome<T, E> {
   :replied(ask() catch refusal { return :refused(refusal) })
 }
 
-fn with_notes(take db: State, take notes: Notes) -> State {
-  db.field_notes = notes.field_notes
-  db.reasons = notes.reasons
-  db.file_names = notes.file_names
+fn with_secrets(take db: State, take secrets: Secrets) -> State {
+  db.field_notes = secrets.field_notes
+  db.reasons = secrets.reasons
+  db.file_names = secrets.file_names
   db
 }
 
-pub fn the_chart_hides_the_notes(db: State, notes: Notes, user: User) -> ProofOnly<Bool>
+pub fn the_chart_hides_the_secrets(db: State, secrets: Secrets, user: User) -> ProofOnly<Bool>
     fails nothing {
   claim result
 
   if user.role > Role.reader.rank() { return proof_only(true) }
-  other = with_notes(copy db, copy notes)
+  other = with_secrets(copy db, copy secrets)
   first = outcome(() => boundaries.valley(user, db))
   second = outcome(() => boundaries.valley(user, other))
   proof_only(identical(first, second))
 }
 
-pub fn a_boundary_hides_the_notes(
+pub fn a_boundary_hides_the_secrets(
   db: State,
-  notes: Notes,
+  secrets: Secrets,
   user: User,
   upper: Text,
   lower: Text,
@@ -50,44 +50,48 @@ pub fn a_boundary_hides_the_notes(
   claim result
 
   if user.role > Role.reader.rank() { return proof_only(true) }
-  other = with_notes(copy db, copy notes)
+  other = with_secrets(copy db, copy secrets)
   first = outcome(() => boundaries.evidence(user, db, upper, lower))
   second = outcome(() => boundaries.evidence(user, other, upper, lower))
   proof_only(identical(first, second))
 }
 
-pub fn the_word_list_hides_the_notes(db: State, notes: Notes, user: User) -> ProofOnly<Bool>
+pub fn the_word_list_hides_the_secrets(db: State, secrets: Secrets, user: User) -> ProofOnly<Bool>
     fails nothing {
   claim result
 
   if user.role > Role.reader.rank() { return proof_only(true) }
-  other = with_notes(copy db, copy notes)
+  other = with_secrets(copy db, copy secrets)
   first = outcome(() => word_list.whole(user, db))
   second = outcome(() => word_list.whole(user, other))
   proof_only(identical(first, second))
 }
 
-pub fn the_search_hides_the_notes(
+pub fn the_search_hides_the_secrets(
   db: State,
-  notes: Notes,
+  secrets: Secrets,
   user: User,
   is_searching: Bool,
 ) -> ProofOnly<Bool> fails nothing {
   claim result
 
   if user.role > Role.reader.rank() { return proof_only(true) }
-  other = with_notes(copy db, copy notes)
+  other = with_secrets(copy db, copy secrets)
   first = outcome(() => word_list.notes(user, db, is_searching))
   second = outcome(() => word_list.notes(user, other, is_searching))
   proof_only(identical(first, second))
 }
 
-pub fn a_meaning_hides_the_notes(db: State, notes: Notes, user: User, id: Text) -> ProofOnly<Bool>
-    fails nothing {
+pub fn a_meaning_hides_the_secrets(
+  db: State,
+  secrets: Secrets,
+  user: User,
+  id: Text,
+) -> ProofOnly<Bool> fails nothing {
   claim result
 
   if user.role > Role.reader.rank() { return proof_only(true) }
-  other = with_notes(copy db, copy notes)
+  other = with_secrets(copy db, copy secrets)
   first = outcome(() => word_list.one(user, db, id))
   second = outcome(() => word_list.one(user, other, id))
   proof_only(identical(first, second))

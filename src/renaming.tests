@@ -5,7 +5,7 @@ import ./account { joined }
 import ./answers
 import ./main { play }
 import ./meanings
-import ./team { Team, answer_id, sheet_rows, three_villages }
+import ./team { Team, answer_id, csv_rows, three_villages }
 import ./villages
 
 with scenarios, test_tabs
@@ -45,7 +45,7 @@ test "the word list and a boundary show the names that their answers were record
     expect notices(team, rita) == [[], [], []]
     rename_both(edit team, "Oberau", "cream")
     expect notices(team, rita) == [[as_au, as_butter], [as_au, as_butter], [as_butter]]
-    expect sheet_rows(rita)[0] == "Food and kitchen,cream,Butter,Oberau,Anke,Anke,butter,Au"
+    expect csv_rows(rita)[0] == "Food and kitchen,cream,Butter,Oberau,Anke,Anke,butter,Au"
 
     chart = rita.open_tab("/")
     expect chart.is_visible("Oberau and Ried: 1 of 1 differ")
@@ -59,12 +59,11 @@ test "an earlier name is shown for as long as an answer that has it counts" {
     var team = differing_in_ried()
     rename_both(edit team, "Oberau", "cream")
     team.record("Oberau", "cream", "Anke")
-    expect sheet_rows(team.flora)[0]
+    expect csv_rows(team.flora)[0]
       == "Food and kitchen,cream,Butter,Oberau,Anke,Anke,butter; cream,Au; Oberau"
 
     team.flora.send(Server.answers.set_withdrawn(answer_id(team.flora, "Anke"), true))
-    expect sheet_rows(team.flora)[0]
-      == "Food and kitchen,cream,Butter,Oberau,Anke,Anke,cream,Oberau"
+    expect csv_rows(team.flora)[0] == "Food and kitchen,cream,Butter,Oberau,Anke,Anke,cream,Oberau"
     expect notices(team, team.flora) == [[as_butter], [as_butter], [as_butter]]
   })
 }
@@ -81,6 +80,6 @@ test "each earlier name is listed once, oldest answer first, and today's isn't" 
     rename_both(edit team, "Oberau", "cream")
     all: List<Text> = [as_au, "Recorded as “AU”", as_butter, "Asked as “Butter”"]
     expect notices(team, team.flora) == [all, all, [as_butter]]
-    expect sheet_rows(team.flora)[0].ends_with(",butter; cream; Butter,Au; Oberau; AU")
+    expect csv_rows(team.flora)[0].ends_with(",butter; cream; Butter,Au; Oberau; AU")
   })
 }

@@ -38,7 +38,7 @@ pub fn read_sheet(bytes: [u8]) -> WrittenSheet {
     ','
   }
 
-  sheet_of(csv.repair(text, separator), separator)
+  read_cells(csv.repair(text, separator), separator)
 }
 
 fn not_utf8() -> calls.CallError {
@@ -54,7 +54,7 @@ fn known_headings(text: Str, separator: csv.Separator) -> Int {
   ["Village", "Meaning", "Spelling", "Note"].count(it => not columns(reader.row, it).is_empty())
 }
 
-fn sheet_of(text: Str, separator: csv.Separator) -> WrittenSheet {
+fn read_cells(text: Str, separator: csv.Separator) -> WrittenSheet {
   var reader = csv.reader(text, separator)
   if not next_row(edit reader) { fail calls.invalid("That file is empty.") }
   village = required_column(reader.row, "Village")

@@ -1,5 +1,6 @@
 // Works out what recording a field sheet would do with each of its rows.
 import server/backend { User }
+import ../share/answer_text
 import ../share/naming
 import ./access
 import ./grouping
@@ -157,8 +158,8 @@ fn PreviewRow.content(self) -> Content {
   Content {
     village_id: @village.id,
     meaning_id: @meaning.id,
-    spelling: grouping.as_compared(@spelling),
-    note: grouping.as_compared(@note),
+    spelling: answer_text.as_compared(@spelling),
+    note: answer_text.as_compared(@note),
   }
 }
 
@@ -170,7 +171,7 @@ fn saved_content(db: State, user: User, id: Str, entry: Entry) -> Content {
     village_id: entry.asked.village_id,
     meaning_id: entry.asked.meaning_id,
     spelling: grouping.spelling_of(entry),
-    note: grouping.as_compared(access.field_note(db, user, id) else ""),
+    note: answer_text.as_compared(access.field_note(db, user, id) else ""),
   }
 }
 

@@ -4,7 +4,7 @@ import ./account { joined, signed_in }
 import ./answers { Heard }
 import ./field_sheets
 import ./main { play }
-import ./team { Team, findings, rosa_csv, sheet_rows, three_villages }
+import ./team { Team, csv_rows, findings, rosa_csv, three_villages }
 
 with scenarios
 
@@ -152,7 +152,7 @@ test "what a sheet skips can still be recorded by hand, and stays" {
     team = three_villages()
     team.record("Ried", "butter", "??")
     expect finding_of(team.fritz, "??", "") == :no_spelling
-    expect sheet_rows(team.fritz).any(row => row.contains("Ried,??"))
+    expect csv_rows(team.fritz).any(row => row.contains("Ried,??"))
   })
 }
 

@@ -15,12 +15,12 @@ fn sample_state() -> State {
   sample.reasons.insert("aside", Private("eva", "Wrong village"))
   sample.field_notes.insert("1", Private("fritz", "Rosa, 81"))
   sample.words.insert(("butter", "Anke"), "Anke")
-  sample.sheets.insert(("fritz", "rosa"), sheet_of(["1"]))
+  sample.sheets.insert(("fritz", "rosa"), sheet_with(["1"]))
   sample.file_names.insert("rosa", Private("fritz", "rosa.csv"))
   sample
 }
 
-fn sheet_of(answer_ids: [Text]) -> Sheet { Sheet { recorded_at: Moment.epoch(), answer_ids } }
+fn sheet_with(answer_ids: [Text]) -> Sheet { Sheet { recorded_at: Moment.epoch(), answer_ids } }
 
 fn answer_by(
   author_id: Str,
@@ -133,7 +133,7 @@ test "a reason only changes as its answer is set aside or brought back" {
 }
 
 test "a fieldworker records a sheet in their own name, and it's never altered" {
-  (sheet, name) = (sheet_of(["2"]), Private("fritz", Text("hans.csv")))
+  (sheet, name) = (sheet_with(["2"]), Private("fritz", Text("hans.csv")))
   expect is_allowed("fritz", :fieldworker, db => db.sheets.put(("fritz", "hans"), sheet))
   expect is_allowed("fritz", :fieldworker, db => db.file_names.put("hans", name))
   expect not is_allowed("fritz", :reader, db => db.sheets.put(("fritz", "hans"), sheet))

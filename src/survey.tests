@@ -13,7 +13,7 @@ import ./grouping
 import ./main { play }
 import ./meanings { ListedMeaning }
 import ./model { Filled, Model, Noted, Said, SentSheet, Typed }
-import ./team { Team, confirmation, findings, sheet_rows }
+import ./team { Team, confirmation, csv_rows, findings }
 import ./villages { ListedVillage }
 import ./word_list
 
@@ -259,7 +259,7 @@ fn expect_same_screens(team: Team, reader: TestClient, model: Model) {
   expect eva.send(Server.word_list.whole()) == model.word_list()
   expect eva.send(Server.word_list.notes(true)) == model.listed_notes()
   expect reader.send(Server.word_list.notes(true)).is_empty()
-  expect sheet_rows(eva) == model.sheet()
+  expect csv_rows(eva) == model.csv_rows()
   for meaning in model.asked() { expect_same_meaning(team, reader, model, meaning.id) }
   expect_same_gaps(team, model)
   expect_same_boards(team, model)

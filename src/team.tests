@@ -110,6 +110,11 @@ pub fn Team.chart(self) -> List<Text> {
   })
 }
 
+// The word list's CSV, after its headings.
+pub fn csv_rows(client: TestClient) -> List<Text> {
+  client.get("/word-list.csv").body.replace(`"`, "").lines()[1..].map(row => Text(row))
+}
+
 // ## Surveys that have answers
 
 // This has one of each case. Brackets mark a spelling that isn't grouped.
@@ -198,9 +203,4 @@ pub fn send_sheet(sender: TestClient, file: [u8], name: Str = "rosa.csv") -> ign
 // A village's field sheet, as Fritz downloads it.
 pub fn Team.field_sheet(self, village: Str) -> Text {
   @fritz.get("/field-sheet/{@id(village)}").body
-}
-
-// The CSV's rows, after its headings.
-pub fn sheet_rows(client: TestClient) -> List<Text> {
-  client.get("/word-list.csv").body.replace(`"`, "").lines()[1..].map(row => Text(row))
 }

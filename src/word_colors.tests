@@ -4,7 +4,7 @@ import server/scenarios
 import ./account { joined }
 import ./asides
 import ./main { play }
-import ./team { Team, answer_id, send_sheet, sheet_rows }
+import ./team { Team, answer_id, csv_rows, send_sheet }
 
 with scenarios, test_tabs
 
@@ -58,7 +58,7 @@ test "a meaning's ninth word doesn't look like its first" {
     expect_alike_by_word(tab, word_of)
     tab.click("apple core")
     expect_alike_by_word(tab, word_of)
-    expect sheet_rows(team.eva).map(row => row.split(',').list()[4..6].join(","))
+    expect csv_rows(team.eva).map(row => row.split(',').list()[4..6].join(","))
       == word_of.map((spelling, word) => "{spelling},{word}")
   })
 }

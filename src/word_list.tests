@@ -2,7 +2,7 @@ import test_tabs { css }
 import server/scenarios
 import ./account { joined }
 import ./main { play }
-import ./team { Team, sheet_rows, small_valley }
+import ./team { Team, csv_rows, small_valley }
 import ./villages
 
 with scenarios
@@ -72,7 +72,7 @@ test "a village that's set aside takes its earlier names, notes and CSV rows, bu
     tab = team.fritz.open_tab("/words")
     expect tab.texts(css(".gloss")) == ["lard", "child"] and tab.count(css(".earlier-name")) == 0
     tab.type(css("input[type=search]"), "rosa")
-    expect tab.count(css(".gloss")) == 0 and sheet_rows(team.fritz).is_empty()
+    expect tab.count(css(".gloss")) == 0 and csv_rows(team.fritz).is_empty()
     board = team.eva.open_tab("/grouping/{team.id("lard")}")
     expect board.texts(css(".slip .spelling, .slip small")) == ["Anke", "Au"]
 
@@ -81,6 +81,6 @@ test "a village that's set aside takes its earlier names, notes and CSV rows, bu
     expect tab.texts(css(".earlier-name")) == ["Asked as “butter”"]
     tab.type(css("input[type=search]"), "rosa")
     expect tab.texts(css(".found-note p")) == ["Rosa"]
-    expect sheet_rows(team.fritz) == ["Other,lard,,Au,Anke,,butter,Au"]
+    expect csv_rows(team.fritz) == ["Other,lard,,Au,Anke,,butter,Au"]
   })
 }

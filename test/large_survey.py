@@ -90,9 +90,9 @@ def check_survey():
         call("villages/rename", id=village_id, change={"was": name, "now": f"Upper {name}"})
     earlier = timed("word_list/whole")["earlier"]["recorded_as"]
     assert earlier == {village_id: [name] for name, village_id in villages.items()}
-    sheet = list(csv.DictReader(request("GET", "/word-list.csv")[1].decode("utf-8-sig").splitlines()))
-    assert len(sheet) == sum(map(len, cells))
-    assert all(it["Village"] == f"Upper {it['Recorded in']}" and it["Asked as"] == it["Meaning"] for it in sheet)
+    csv_rows = list(csv.DictReader(request("GET", "/word-list.csv")[1].decode("utf-8-sig").splitlines()))
+    assert len(csv_rows) == sum(map(len, cells))
+    assert all(it["Village"] == f"Upper {it['Recorded in']}" and it["Asked as"] == it["Meaning"] for it in csv_rows)
 
 
 def send_sheet(lines):

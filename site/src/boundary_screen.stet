@@ -6,7 +6,7 @@ import widgets/tabs
 import ../../src/boundaries { Boundary, Contrast, Evidence }
 import ../../src/compare { Form, Tally, Verdict }
 import ./chart
-import ./earlier_notes { AskedAs, RecordedAs }
+import ./earlier_name_lines { AskedAs, RecordedAs }
 import ./layout { Shell }
 import ./spellings { Spellings }
 

@@ -7,7 +7,7 @@ import ../../src/account
 import ../../src/meanings { Wording }
 import ../../src/survey { Place }
 import ../../src/word_list { Cell, ListedLine, ListedNote }
-import ./earlier_notes { AskedAs, RecordedAs }
+import ./earlier_name_lines { AskedAs, RecordedAs }
 import ./layout { Shell }
 import ./questionnaire_screen { topic_column }
 import ./spellings { Chips }
