@@ -9,7 +9,8 @@ import ./access
 import ./earlier_names
 import ./grouping
 import ./meanings
-import ./sheet_file
+import ./rows { Wording }
+import ./sheet_file { Column }
 import ./state { database, State }
 import ./survey { Survey }
 
@@ -31,24 +32,30 @@ pub fn add_downloads(edit router: backend.Router) {
   })
 }
 
-// Spelling and Note are left empty, since known answers would sway the speaker.
 fn field_sheet(db: State, village: Str) -> csv.Writer {
-  var sheet = csv.Writer.for_people(',', List.filled(6, csv.ColumnFormat.words))
-  sheet.write_row(sheet_file.download_headings)
+  var sheet = with_headings(Column.all.map(column => Text(column.heading)))
   for meaning in meanings.in_order(db) {
     if meaning.is_set_aside { continue }
-    wording = meaning.wording
-    sheet.write_row([village, wording.gloss, wording.german, wording.prompt, "", ""])
+    sheet.write_row(Column.all.map(column => prefilled(column, village, meaning.wording)))
   }
 
   sheet
 }
 
+fn prefilled(column: Column, village: Str, wording: Wording) -> Text {
+  match column {
+    :village => village
+    :meaning => wording.gloss
+    :german => wording.german
+    :prompt => wording.prompt
+    :spelling | :note => ""  // Known answers would sway the speaker.
+  }
+}
+
 // The word list has a row for each spelling in each village.
 fn word_list_csv(db: State) -> csv.Writer {
   survey = Survey(db)
-  var file = csv.Writer.for_people(',', List.filled(8, csv.ColumnFormat.words))
-  file.write_row([
+  var file = with_headings([
     "Topic", "Meaning", "Standard German", "Village", "Spelling", "Word", "Asked as", "Recorded in",
   ])
   for line in survey.lines {
@@ -75,5 +82,11 @@ fn word_list_csv(db: State) -> csv.Writer {
     }
   }
 
+  file
+}
+
+fn with_headings(headings: [Text]) -> csv.Writer {
+  var file = csv.Writer.for_people(',', List.filled(headings.size, csv.ColumnFormat.words))
+  file.write_row(headings)
   file
 }

@@ -5,10 +5,18 @@ import csv
 import ../share/naming
 import ../share/sheet_size { max_rows }
 
-// Four of these columns are kept, and the other two only have what the download wrote.
-pub const download_headings: List<Text> = [
-  "Village", "Meaning", "Standard German", "How to ask", "Spelling", "Note",
-]
+// A `guidance` column only has what the download wrote, so it isn't read back.
+pub type Use = required | optional | guidance
+
+// The columns of a downloaded sheet, in its order. A sheet may come back with them in any order.
+pub table Column | heading: Str      | use: Use {
+  village        | "Village"         | :required
+  meaning        | "Meaning"         | :required
+  german         | "Standard German" | :guidance
+  prompt         | "How to ask"      | :guidance
+  spelling       | "Spelling"        | :required
+  note           | "Note"            | :optional
+}
 
 // Its cells are as they were written. `number` is the one that a spreadsheet shows beside it.
 pub data WrittenRow {
@@ -32,12 +40,7 @@ pub fn read_sheet(bytes: [u8]) -> WrittenSheet {
   // UTF-16 can pass for UTF-8, but for its zeros.
   text = bytes.utf8() else fail not_utf8()
   if text.has('\0') { fail not_utf8() }
-  separator: csv.Separator = if known_headings(text, ';') > known_headings(text, ',') {
-    ';'
-  } else {
-    ','
-  }
-
+  separator = separator_of(text)
   read_cells(csv.repair(text, separator), separator)
 }
 
@@ -45,22 +48,28 @@ fn not_utf8() -> calls.CallError {
   calls.invalid("That file isn't UTF-8 text. In your spreadsheet, save it as “CSV UTF-8”.")
 }
 
-// How many of the four headings are found with this separator, or -1 if the header can't be read
-// with it. Only the header decides, since notes may be full of the other one.
-fn known_headings(text: Str, separator: csv.Separator) -> Int {
+// Only the header decides, since notes may be full of the other separator.
+fn separator_of(text: Str) -> csv.Separator {
+  with_semicolons = count_known_headings(text, ';') else return ','
+  with_commas = count_known_headings(text, ',') else return ';'
+  if with_semicolons > with_commas { ';' } else { ',' }
+}
+
+// This is none if the header can't be read with that separator.
+fn count_known_headings(text: Str, separator: csv.Separator) -> Int? {
   repaired = csv.repair(text, separator)
   var reader = csv.reader(repaired, separator)
-  _ = reader.next() catch _ { return -1 }
-  ["Village", "Meaning", "Spelling", "Note"].count(it => not columns(reader.row, it).is_empty())
+  _ = reader.next() catch _ { return none }
+  Column.all.count(it => it.use is not :guidance and not positions(reader.row, it).is_empty())
 }
 
 fn read_cells(text: Str, separator: csv.Separator) -> WrittenSheet {
   var reader = csv.reader(text, separator)
   if not next_row(edit reader) { fail calls.invalid("That file is empty.") }
-  village = required_column(reader.row, "Village")
-  meaning = required_column(reader.row, "Meaning")
-  spelling = required_column(reader.row, "Spelling")
-  note = optional_column(reader.row, "Note")
+  village = position_of(reader.row, :village)
+  meaning = position_of(reader.row, :meaning)
+  spelling = position_of(reader.row, :spelling)
+  note = position_of(reader.row, :note)
   (header_number, header) = (reader.row_number, copy reader.row)
 
   var rows = List<WrittenRow>(), with_text = Set<Int>()
@@ -89,7 +98,7 @@ fn read_cells(text: Str, separator: csv.Separator) -> WrittenSheet {
 }
 
 fn unkept_among(filled: [Int], header: [Text]) -> List<UnkeptColumn> {
-  known = download_headings.map(it => naming.key(it))
+  known = Column.all.map(it => naming.key(it.heading))
   filled.filter_map(at => {
     heading = cell(header, at)
     if known.has(naming.key(heading)) { return none }
@@ -107,27 +116,33 @@ fn next_row(edit reader: csv.Reader) -> Bool {
 }
 
 // A row may leave off its last cells.
-fn cell(row: [Text], column: Int?) -> Text {
-  if column is some(at) and at < row.size { row[at] } else { "" }
+fn cell(row: [Text], position: Int?) -> Text {
+  if position is some(at) and at < row.size { row[at] } else { "" }
 }
 
-fn required_column(header: [Text], heading: Str) -> Int {
-  optional_column(header, heading) else fail calls.invalid(
-    "That file has no {heading} column. Its first row needs the headings Village, Meaning and Spelling, parted by commas or semicolons."
-  )
-}
-
-fn optional_column(header: [Text], heading: Str) -> Int? {
-  found = columns(header, heading)
+fn position_of(header: [Text], column: Column) -> Int? {
+  found = positions(header, column)
   if found.size > 1 {
-    fail calls.invalid("That file has more than one {heading} column.")
+    fail calls.invalid("That file has more than one {column.heading} column.")
+  }
+
+  if found.is_empty() and column.use is :required {
+    fail calls.invalid(
+      "That file has no {column.heading} column. Its first row needs the headings {required_headings()}, parted by commas or semicolons."
+    )
   }
 
   found.first()
 }
 
-fn columns(header: [Text], heading: Str) -> List<Int> {
-  wanted = naming.key(heading)
+fn required_headings() -> Text {
+  headings = Column.all.filter(it => it.use is :required).map(it => it.heading)
+  last = headings.size - 1
+  "{headings[..last].join(", ")} and {headings[last]}"
+}
+
+fn positions(header: [Text], column: Column) -> List<Int> {
+  wanted = naming.key(column.heading)
   var found = List<Int>()
   for at, written in header {
     if naming.key(written) == wanted { found.push(at) }

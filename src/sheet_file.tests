@@ -53,6 +53,7 @@ test "any other file is refused, with the reason" {
     ("", "is empty"),
     ("Village;Meaning;Note\nAu;butter;Rosa", "no Spelling column"),
     ("Village,Spelling", "no Meaning column"),
+    ("Village", "needs the headings Village, Meaning and Spelling, parted by"),
     ("Village\tMeaning\tSpelling", "commas or semicolons"),
     ("\"Dorf\";\"Wort\"", "no Village column"),
     ("Village;Meaning;Spelling;spelling", "more than one Spelling column"),
