@@ -1,5 +1,6 @@
 // The rows that the server saves. A form shows the message that follows each `where`.
 import unicode
+import ../share/answer_text { max_note, max_spelling }
 import ../share/naming
 import ../share/topics { Topic }
 
@@ -39,10 +40,10 @@ pub data Meaning { wording: Wording, is_set_aside: Bool = false }
 // ## Answers
 
 pub type Spelling = Text
-  where not unicode.trim(it).is_empty() and it.char_count() <= 80,
+  where not unicode.trim(it).is_empty() and it.char_count() <= max_spelling,
     "Write what you heard, in up to 80 characters."
 
-pub type FieldNote = Text where it.char_count() <= 500, "Keep the note to 500 characters."
+pub type FieldNote = Text where it.char_count() <= max_note, "Keep the note to 500 characters."
 
 // An answer keeps the names that its village and its meaning had at the time. Otherwise an editor
 // could change what it says by renaming them.

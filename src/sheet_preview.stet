@@ -1,11 +1,11 @@
 // Works out what recording a field sheet would do with each of its rows.
 import server/backend { User }
-import ../share/answer_text
+import ../share/answer_text { max_note, max_spelling }
 import ../share/naming
 import ./access
 import ./grouping
 import ./meanings
-import ./rows { Entry, FieldNote, Question }
+import ./rows { Entry, Question }
 import ./sheet_facts { can_be_recorded, is_as_written, is_in_notebook, is_repeat }
 import ./sheet_file { WrittenRow }
 import ./sheet_names { Directory, Match }
@@ -19,8 +19,8 @@ pub table Problem | reason: Str {
   unknown_meaning | "That meaning isn't in the word list."
   twin_meanings   | "Several meanings have a name like that. Write it as the downloaded sheet does."
   meaning_aside   | "An editor has set that meaning aside."
-  long_spelling   | "The spelling has more than 80 characters."
-  long_note       | "The note has more than 500 characters."
+  long_spelling   | "The spelling has more than {max_spelling} characters."
+  long_note       | "The note has more than {max_note} characters."
   extra_cells     | "There are more cells than headings. A comma or a semicolon may need quotes."
 }
 
@@ -106,8 +106,8 @@ fn judged_alone(
   if village_problem is some(problem) { problems.push(problem) }
   if meaning_problem is some(problem) { problems.push(problem) }
   has_spelling = not is_no_spelling(written.spelling)
-  if has_spelling and written.spelling.char_count() > 80 { problems.push(:long_spelling) }
-  if FieldNote.of(written.note) is none { problems.push(:long_note) }
+  if has_spelling and written.spelling.char_count() > max_spelling { problems.push(:long_spelling) }
+  if written.note.char_count() > max_note { problems.push(:long_note) }
   if written.has_extra_cells { problems.push(:extra_cells) }
 
   finding: Finding = if not problems.is_empty() {

@@ -5,18 +5,14 @@ import icons { Icon }
 import uploads
 import extra/data_table { DataTable }
 import widgets/toasts
+import ../../share/answer_text { max_note }
 import ../../share/sheet_size
 import ../../src/field_sheets { SheetPreview }
 import ../../src/sheet_file { UnkeptColumn }
 import ../../src/sheet_preview { Finding, PreviewRow }
 
 // The file is read once, so what's recorded is what was previewed, even if it's edited meanwhile.
-data Previewed {
-  file_name: Text,
-  bytes: List<u8>,
-  rows: List<PreviewRow>,
-  unkept_columns: List<UnkeptColumn>,
-}
+data Previewed { file_name: Text, bytes: List<u8>, preview: SheetPreview }
 
 pub view SheetIntake() {
   var previewed: Previewed? = none
@@ -24,8 +20,8 @@ pub view SheetIntake() {
 
   // A preview doesn't follow the team's changes, since it's what the sender is deciding on.
   fn show_preview(file_name: Str, bytes: List<u8>) {
-    SheetPreview { rows, unkept_columns } = await Server.field_sheets.preview(bytes)
-    @previewed = Previewed { file_name, bytes, rows, unkept_columns }
+    preview = await Server.field_sheets.preview(bytes)
+    @previewed = Previewed { file_name, bytes, preview }
   }
 
   fn read_file(file: File) {
@@ -47,7 +43,7 @@ pub view SheetIntake() {
     @notice = none
 
     // allow(unchecked-edit): no refresh changes a preview, so these are the rows that were shown.
-    seen = Seen.of(sheet.rows)
+    seen = Seen.of(sheet.preview.rows)
     _ = await Server.field_sheets.record(sheet.file_name, sheet.bytes, seen) catch refusal {
       if refusal.code != "changed_elsewhere" { fail refusal }
 
@@ -58,7 +54,7 @@ pub view SheetIntake() {
       return
     }
 
-    count = sheet.rows.count(row => row.finding is :new).with_noun("answer", "answers")
+    count = sheet.preview.rows.count(row => row.finding is :new).with_noun("answer", "answers")
     toasts.show("Recorded {count} from {sheet.file_name}", kind: :success)
     close()
   }
@@ -90,8 +86,7 @@ pub view SheetIntake() {
     if @previewed is some(sheet) {
       <Preview
         file_name={sheet.file_name}
-        rows={sheet.rows}
-        unkept_columns={sheet.unkept_columns}
+        preview={sheet.preview}
         is_recording={record.running}
         on.record={record(sheet)}
         on.cancel={close()}
@@ -119,15 +114,8 @@ data Row { shown: PreviewRow, kind: Kind }
 
 Row is fields.Fields
 
-view Preview(
-  file_name: Str,
-  rows: [PreviewRow],
-  unkept_columns: [UnkeptColumn],
-  is_recording: Bool,
-  on.record,
-  on.cancel,
-) {
-  live listed = rows
+view Preview(file_name: Str, preview: SheetPreview, is_recording: Bool, on.record, on.cancel) {
+  live listed = preview.rows
     .map(shown => Row { shown, kind: kind_of(shown.finding) })
     .sorted_by(row => row.kind != :problem)
   live new_count = @listed.count(row => row.kind == :new)
@@ -166,8 +154,8 @@ view Preview(
         }
       </div>
     </header>
-    <ColumnWarning columns={unkept_columns}/>
-    <LapseWarning rows={rows}/>
+    <ColumnWarning columns={preview.unkept_columns}/>
+    <LapseWarning rows={preview.rows}/>
     <dl class="stats">
       for kind in Kind.all {
         <div>
@@ -232,7 +220,7 @@ view LapseWarning(rows: [PreviewRow]) {
 
 // A heading or a problem's cell may hold most of the file. Whatever can be recorded is shown whole.
 fn shortened(cell: Str) -> Text {
-  if cell.char_count() > 500 { "{cell.first_chars(500)}…" } else { cell }
+  if cell.char_count() > max_note { "{cell.first_chars(max_note)}…" } else { cell }
 }
 
 view Outcome(row: Row) {
