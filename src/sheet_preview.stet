@@ -5,7 +5,7 @@ import ../share/naming
 import ./access
 import ./grouping
 import ./meanings
-import ./rows { Entry, Question }
+import ./rows { Answer, Entry, Question }
 import ./sheet_facts { can_be_recorded, is_as_written, is_in_notebook, is_repeat }
 import ./sheet_file { WrittenRow }
 import ./sheet_names { Directory, Match }
@@ -68,28 +68,19 @@ pub fn rows_for(db: State, user: User, sheet: [WrittenRow]) -> List<PreviewRow> 
     }
   }
 
-  village_names = Directory(villages.in_order(db).map(it => (it.id, it.name)))
-  meaning_names = Directory(meanings.in_order(db).map(it => (it.id, it.wording.gloss)))
   filled = sheet.filter(it => not naming.is_blank(it.spelling) or not naming.is_blank(it.note))
-  judged = filled.map(it => {
-    judged_alone(db, it, village_names.find(it.village), meaning_names.find(it.meaning))
-  })
-
-  contents = judged.map(row => row.content())
-  own = own_contents(db, user)
-  is_known = were_known(copy own.all, contents)
-  marked = List.filled_by(judged.size, at => {
-    row = judged[at]
-    is_repeated = row.finding is :new and is_known[at]
-    if is_repeated { PreviewRow { ..row, finding: own.repeat_of(contents[at]) } } else { row }
-  })
-
-  prove every at in 0..marked.size { sheet_facts.content_of_row(marked[at]) == contents[at] }
-  prove every at in 0..marked.size { is_known[at] == is_repeat(db, user.id, marked, at) }
-  marked
+  with_repeats_marked(db, user, judged_rows(db, filled))
 }
 
-// ## One row
+// ## Each row by itself
+
+fn judged_rows(db: State, written: [WrittenRow]) -> List<PreviewRow> {
+  village_names = Directory(villages.in_order(db).map(it => (it.id, it.name)))
+  meaning_names = Directory(meanings.in_order(db).map(it => (it.id, it.wording.gloss)))
+  written.map(it => {
+    judged_alone(db, it, village_names.find(it.village), meaning_names.find(it.meaning))
+  })
+}
 
 fn judged_alone(
   db: State,
@@ -149,6 +140,34 @@ fn named_meaning(db: State, cell: Str, found: Match) -> (Named, Problem?) {
 
 // ## Repeats
 
+fn with_repeats_marked(db: State, user: User, judged: [PreviewRow]) -> List<PreviewRow> {
+  require access.may_do(user, :fieldwork)
+
+  contents = judged.map(row => row.content())
+  (own, is_above) = (own_statuses(db, user), came_before(contents))
+  marked = List.filled_by(judged.size, at => {
+    row = judged[at]
+    if row.finding is not :new { return row }
+    PreviewRow { ..row, finding: new_or_repeat(own.get(contents[at]), is_above[at]) }
+  })
+
+  prove every at in 0..marked.size { sheet_facts.content_of_row(marked[at]) == contents[at] }
+  prove every at in 0..marked.size {
+    (own.has(contents[at]) or is_above[at]) == is_repeat(db, user.id, marked, at)
+  }
+
+  marked
+}
+
+// An answer that doesn't count still makes a repeat, or an old sheet would revive it.
+table new_or_repeat(in_notebook: Status?, is_above: Bool) -> Finding {
+  some(:counted)   | _     => :repeat
+  some(:set_aside) | _     => :lapsed_repeat(:set_aside)
+  some(:withdrawn) | _     => :lapsed_repeat(:withdrawn)
+  none             | true  => :repeat
+  none             | false => :new
+}
+
 // One answer repeats another if this is the same.
 pub data Content { village_id: Text?, meaning_id: Text?, spelling: Text, note: Text }
 
@@ -175,49 +194,40 @@ fn saved_content(db: State, user: User, id: Str, entry: Entry) -> Content {
   }
 }
 
-// Whether each was known at the start, or has come before.
-fn were_known(take known: Set<Content>, contents: [Content]) -> List<Bool> {
+// Whether each is the same as an earlier one.
+fn came_before(contents: [Content]) -> List<Bool> {
   claim result.size == contents.size
-  claim every at, it in contents {
-    result[at] == ((old known).has(it) or contents[..at].has(it))
-  }
+  claim every at, it in contents { result[at] == contents[..at].has(it) }
 
-  var found = List<Bool>()
+  var found = List<Bool>(), earlier = Set<Content>()
   for done, content in contents {
     invariant found.size == done
-    invariant every it: Content {
-      known.has(it) == ((old known).has(it) or contents[..done].has(it))
-    }
+    invariant every it: Content { earlier.has(it) == contents[..done].has(it) }
 
-    found.push(known.has(content))
-    known.add(content)
+    found.push(earlier.has(content))
+    earlier.add(content)
   }
 
   found
 }
 
-// What one author's answers say. `all` includes those that are withdrawn or set aside, or an old
-// sheet would revive them.
-data OwnContents {
-  all: Set<Content> = Set(),
-  standing: Set<Content> = Set(),
-  counted: Set<Content> = Set(),
+// What has become of an answer, from furthest from counting to nearest.
+type Status = withdrawn | set_aside | counted
+
+fn status_of(answer: Answer) -> Status {
+  if answer.counts() { :counted } else if answer.is_withdrawn { :withdrawn } else { :set_aside }
 }
 
-fn OwnContents.repeat_of(self, content: Content) -> Finding {
-  if @counted.has(content) or not @all.has(content) { return :repeat }
-  :lapsed_repeat(if @standing.has(content) { :set_aside } else { :withdrawn })
-}
-
-fn own_contents(db: State, user: User) -> OwnContents {
+// All that the user's answers say. Where several say the same, the nearest to counting decides.
+fn own_statuses(db: State, user: User) -> Map<Content, Status> {
   require access.may_do(user, :fieldwork)
-  claim every it: Content { result.all.has(it) == is_in_notebook(db, user.id, it) }
+  claim every it: Content { result.has(it) == is_in_notebook(db, user.id, it) }
   claim every it: Content {
-    result.standing.has(it) == sheet_facts.stands(db, user.id, it)
+    (result.get(it) is some(:set_aside | :counted)) == sheet_facts.stands(db, user.id, it)
   }
 
   claim every it: Content {
-    result.counted.has(it) == sheet_facts.counts(db, user.id, it)
+    (result.get(it) is some(:counted)) == sheet_facts.counts(db, user.id, it)
   }
 
   own = db.answers.all_with_key(it => it.author, user.id).to_list()
@@ -231,29 +241,27 @@ fn own_contents(db: State, user: User) -> OwnContents {
     }
   }
 
-  var found = OwnContents {}
+  var found = Map<Content, Status>()
   for done, (id, answer) in own {
     invariant every it: Content {
-      found.all.has(it)
-        == any row in own[..done] { sheet_facts.is_own_answer(db, user.id, it, row.0) }
+      found.has(it) == any row in own[..done] { sheet_facts.is_own_answer(db, user.id, it, row.0) }
     }
 
     invariant every it: Content {
-      found.standing.has(it) == any row in own[..done] {
+      (found.get(it) is some(:set_aside | :counted)) == any row in own[..done] {
         sheet_facts.is_own_answer(db, user.id, it, row.0) and not row.1.is_withdrawn
       }
     }
 
     invariant every it: Content {
-      found.counted.has(it) == any row in own[..done] {
+      (found.get(it) is some(:counted)) == any row in own[..done] {
         sheet_facts.is_own_answer(db, user.id, it, row.0) and row.1.counts()
       }
     }
 
-    content = saved_content(db, user, id, answer.entry)
-    if answer.counts() { found.counted.add(content) }
-    if not answer.is_withdrawn { found.standing.add(content) }
-    found.all.add(content)
+    status = status_of(answer)
+    edit nearest = found.get_or_insert(saved_content(db, user, id, answer.entry), status)
+    if Int(status) > Int(nearest) { nearest = status }
   }
 
   found
