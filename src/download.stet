@@ -12,7 +12,7 @@ import ./meanings
 import ./rows { Wording }
 import ./sheet_file { Column }
 import ./state { database, State }
-import ./survey { Survey }
+import ./survey { Scope, Survey }
 
 pub fn add_downloads(edit router: backend.Router) {
   router.read("GET /word-list.csv", (_: SignedIn<Text>, request: Request) => {
@@ -54,18 +54,19 @@ fn prefilled(column: Column, village: Str, wording: Wording) -> Text {
 
 // The word list has a row for each spelling in each village.
 fn word_list_csv(db: State) -> csv.Writer {
-  survey = Survey(db)
+  grid = Survey(db)
+  scope = Scope(db, grid.places)
   var file = with_headings([
     "Topic", "Meaning", "Standard German", "Village", "Spelling", "Word", "Asked as", "Recorded in",
   ])
-  for line in survey.lines {
+  for line in grid.lines {
     wording = line.wording
-    questions = grouping.counted_entries(db, line.id)
-      .map(entry => ((entry.asked.village_id, grouping.spelling_of(entry)), entry.asked))
+    questions = survey.shown_answers(db, scope, line.id)
+      .map(it => ((it.entry.asked.village_id, grouping.spelling_of(it.entry)), it.entry.asked))
     asked_as = earlier_names.by_key(questions.map(((row, asked)) => (row, asked.gloss)))
     recorded_in = earlier_names.by_key(questions.map(((row, asked)) => (row, asked.village)))
     for column, forms in line.cells {
-      village = survey.places[column]
+      village = grid.places[column]
       for form in forms {
         row = (village.id, form.spelling)
         file.write_row([

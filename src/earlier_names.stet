@@ -3,7 +3,7 @@
 import ./facts
 import ./rows { Question }
 import ./state { State }
-import ./survey { Place }
+import ./survey { Place, Scope }
 
 // Each list has a name once, oldest answer first.
 pub data EarlierNames {
@@ -11,7 +11,7 @@ pub data EarlierNames {
   recorded_as: Map<Text, List<Text>> = Map(),  // by village id
 }
 
-// This goes by the answers that count in these villages.
+// This goes by the answers that are shown for these villages.
 pub fn among(db: State, places: [Place]) -> EarlierNames {
   claim facts.are_the_earlier_names(db, places, result)
 
@@ -28,14 +28,12 @@ pub fn among(db: State, places: [Place]) -> EarlierNames {
 fn shown_questions(db: State, places: [Place]) -> List<Question> {
   claim every asked: Question { result.has(asked) == facts.is_shown(db, places, asked) }
 
-  (answers, village_ids) = (db.answers.all().values(), Set.of(places.map(place => place.id)))
+  (answers, scope) = (db.answers.all().values(), Scope(db, places))
   prove every answer in answers { not answer.counts() or facts.counts(db, answer.entry) }
-  answers.filter_map(answer => {
-    asked = answer.entry.asked
-    is_shown = answer.counts()
-      and village_ids.has(asked.village_id)
-      and db.meanings.get(asked.meaning_id)?.is_set_aside == false
-    if is_shown { some(copy asked) } else { none }
+  answers.filter_map(answer => if scope.shows(answer) {
+    some(copy answer.entry.asked)
+  } else {
+    none
   })
 }
 

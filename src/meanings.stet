@@ -15,6 +15,10 @@ pub data ListedMeaning { key id: Text, wording: Wording, is_set_aside: Bool }
 pub fn in_order(db: State) -> List<ListedMeaning> {
   claim is_permutation(result, db.meanings.entries().map(row => listed(row.0, row.1)))
   claim every it in result { db.meanings.row(it.id)?.wording == it.wording }
+  claim every it in result { db.meanings.row(it.id)?.is_set_aside == it.is_set_aside }
+  claim every id: Text {
+    db.meanings.row(id) is none or any it in result { it.id == id }
+  }
 
   oldest_first = db.meanings.all().to_list().map(row => listed(row.0, row.1))
   oldest_first.sorted_by(meaning => Int(meaning.wording.topic))

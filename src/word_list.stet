@@ -11,7 +11,7 @@ import ./meanings { Wording }
 import ./roles { Role }
 import ./rows { Answer }
 import ./state { State }
-import ./survey { Place, Survey }
+import ./survey { Place, Scope, Survey }
 
 pub data Cell { forms: List<Form>, differs_from_previous: Bool }
 pub data ListedLine { key id: Text, wording: Wording, cells: List<Cell> }
@@ -84,15 +84,21 @@ export query notes(user: User, db: State, is_searching: Bool) -> List<ListedNote
   }
 
   if not is_searching { return [] }
-  db.answers.all().to_list().filter_map(((id, answer)) => listed_note(db, user, id, answer))
+  scope = Scope(db, survey.compared_places(db))
+  oldest_first = db.answers.all().to_list()
+  prove every id: Text {
+    if facts.is_searched(db, id) {
+      any row in oldest_first { row.0 == id and scope.shows(row.1) }
+    }
+  }
+
+  oldest_first.filter_map(((id, answer)) => {
+    if scope.shows(answer) { listed_note(db, user, id, answer) } else { none }
+  })
 }
 
 fn listed_note(db: State, user: User, answer_id: Str, answer: Answer) -> ListedNote? {
   Question { village_id, meaning_id, .. } = answer.entry.asked
-  is_listed = answer.counts()
-    and db.villages.get(village_id)?.is_set_aside == false
-    and db.meanings.get(meaning_id)?.is_set_aside == false
-  if not is_listed { return none }
   note = try access.field_note(db, user, answer_id)
   ListedNote { answer_id, village_id, meaning_id, spelling: answer.entry.spelling, note }
 }
@@ -141,20 +147,22 @@ export query one(user: User, db: State, id: Text) -> MeaningInFull {
 }
 
 fn stops_for(db: State, id: Str, wording: Wording, sourced: [SourcedForm]) -> List<Stop> {
+  proved require db.meanings.row(id)?.is_set_aside == false
   claim are_true_stops(db, id, result)
   claim every stop in result {
     every it in stop.answers { sourced.has(it) }
   }
 
   places = survey.compared_places(db)
-  cells = marked(survey.cells_for(db, places, id))
+  forms = survey.cells_for(db, Scope(db, places), places, id)
+  cells = marked(forms)
   stops = List.filled_by(places.size, at => Stop {
     question: places[at].question(id, wording),
     answers: sourced.filter(it => it.answer.asked.village_id == places[at].id),
     differs_from_previous: cells[at].differs_from_previous,
   })
 
-  proof facts.cells_give_the_verdicts(db, places, id, survey.cells_for(db, places, id))
+  proof facts.cells_give_the_verdicts(db, places, id, forms)
   stops
 }
 
