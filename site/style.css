@@ -25,23 +25,6 @@ h2, h3 { font-family: var(--font-words) }
 
 .earlier-name, .aside-note { display: block; font-size: .8rem; font-weight: 400; white-space: normal }
 
-.word-chips { display: inline-flex; flex-wrap: wrap; align-items: baseline; gap: .2rem }
-.word-chip { padding: .1rem .4rem; border-radius: .3rem; background: light-dark(oklch(92% .05 var(--hue)), oklch(37% .06 var(--hue))) }
-.word-0 { --hue: 240 }
-.word-1 { --hue: 90 }
-.word-2 { --hue: 150 }
-.word-3 { --hue: 310 }
-.word-4 { --hue: 45 }
-.word-5 { --hue: 195 }
-.word-6 { --hue: 355 }
-.word-7 { --hue: 120 }
-
-/* It's upright and ringed, so that it isn't read as a letter or a tone mark, even on paper. */
-.word-number {
-  display: inline-block; min-width: 1.15rem; padding-inline: .15rem; border: 1px solid; border-radius: 1rem; background: var(--card);
-  font: 600 .7rem / calc(1.15rem - 2px) var(--font-sans); text-align: center; vertical-align: .1em; user-select: none;
-}
-
 @media screen { .word-list .pin-first { max-height: 85dvh } }
 @media (width >= 48rem) { main.word-list { max-width: 96rem; margin-inline: auto; padding-inline: 1.25rem } }
 .word-list .spelling { white-space: nowrap; font-size: 1rem }

@@ -10,7 +10,7 @@ import ../../src/meanings { Wording }
 import ../../src/word_list { SourcedForm, Stop }
 import ./answer_forms { RecordDialog, SetAsideDialog }
 import ./layout { Shell }
-import ./spellings { Chips, SetAsideNote }
+import ./spellings { Chips, PlainChip, SetAsideNote }
 
 view MeaningScreen(id: Text) at "/words/{id}" in Shell {
   live me = await Server.account.me()
@@ -106,9 +106,12 @@ view AnswerLine(
   live label = "{@answer.heard.spelling} in {question.village}"
 
   <div class="answer" class.set-aside={@answer.set_aside is not none}>
-    // An answer that's set aside doesn't get its word's color.
     <div>
-      <Chips forms={[sourced.form]} words={if @answer.set_aside is none { words } else { [] }}/>
+      if @answer.set_aside is none {
+        <Chips forms={[sourced.form]} words={words}/>
+      } else {
+        <PlainChip form={sourced.form}/>
+      }
     </div>
     <div>
       <p class="source">

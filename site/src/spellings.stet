@@ -22,21 +22,25 @@ pub view Spellings(forms: [Form]) {
   </span>
 }
 
-// The same, with each spelling in the color of its word. `words` lists all of the meaning's.
+// The same, with each grouped spelling in the color of its word. `words` lists all of the
+// meaning's.
 pub view Chips(forms: [Form], words: [Text]) {
   <span class="word-chips">
     for index, form in forms key form.spelling {
       if index > 0 { " " }
-      match words.find(form.word else "") {
-        some(number) => <WordChip number={number} word_count={words.size}>
-          <Spelling form={form}/>
-        </WordChip>
-        none => <Spelling form={form}/>
+      if form.word is some(word) and words.find(word) is some(number) {
+        <WordChip number={number} word_count={words.size}><Spelling form={form}/></WordChip>
+      } else {
+        <Spelling form={form}/>
       }
     }
   </span>
 }
 
+// A spelling that lines up with the chips, but has no color or number.
+pub view PlainChip(form: Form) { <span class="word-chips"><Spelling form={form}/></span> }
+
+// spellings.css has this many colors, which are `.word-0` and so on.
 const color_count = 8
 
 // If a meaning has this many words, their colors repeat, so each of them shows its number too.
