@@ -25,23 +25,6 @@ h2, h3 { font-family: var(--font-words) }
 
 .earlier-name, .aside-note { display: block; font-size: .8rem; font-weight: 400; white-space: normal }
 
-@media screen { .word-list .pin-first { max-height: 85dvh } }
-@media (width >= 48rem) { main.word-list { max-width: 96rem; margin-inline: auto; padding-inline: 1.25rem } }
-.word-list .spelling { white-space: nowrap; font-size: 1rem }
-.word-list :is(td, th):not(:first-child) { padding-inline: .45rem .15rem }
-.word-list input[type=search] { width: 23rem; max-width: 100% }
-
-/* The Meaning column stays over the others as they scroll. So it takes no spare width, and with its
-   padding, half of what's visible at most. */
-.word-list .pin-first { container-type: inline-size }
-.word-list thead th:first-child { width: 0 }
-.word-list .meaning { width: max-content; max-width: calc(50cqi - 1.75rem); white-space: normal; overflow-wrap: anywhere }
-
-tr:has(.found-note) > * { padding-block: .4rem; vertical-align: baseline }
-.found-note { width: max-content; max-width: min(16rem, 45vw); margin-top: .4rem }
-.found-note .spelling { white-space: normal }
-.found-note p { margin: 0; font-size: .8rem; white-space: pre-wrap; overflow-wrap: anywhere }
-
 /* A red line runs down the side of a cell whose village differs from the one before it. */
 td:has(.changes) { padding-inline-start: .75rem; box-shadow: inset 3px 0 var(--line) }
 

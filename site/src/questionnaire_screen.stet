@@ -5,21 +5,14 @@ import icons { Icon }
 import extra/data_table { DataTable }
 import widgets/dialog
 import widgets/menus
-import ../../share/topics { Topic }
 import ../../src/meanings { ListedMeaning }
 import ./layout { Shell }
 import ./meaning_forms { NewMeaningDialog, RewordDialog }
+import ./table_columns { topic_column }
 
 data Row { meaning: ListedMeaning }
 
 Row is fields.Fields
-
-// The word list has this column too.
-pub fn topic_column(field: Str, hidden: Bool = false) -> data_table.Column {
-  options =
-    Topic.all.map(topic => data_table.FilterOption { value: topic.name, label: topic.label })
-  data_table.column(field, "Topic", options: options, hidden: hidden)
-}
 
 view QuestionnaireScreen() at "/questionnaire" in Shell {
   live listed = await Server.meanings.list()
