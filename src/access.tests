@@ -4,11 +4,11 @@ import server/scenarios { TestClient, anonymous }
 import server/two_worlds
 import ../share/words
 import ./account { joined, signed_in }
-import ./answers { Heard, Question, SetAside }
+import ./answers { Heard, SetAside }
 import ./asides
 import ./main { play }
 import ./people { invited }
-import ./rows { Wording }
+import ./rows { Question, Wording }
 import ./team { Team, confirmation, send_sheet }
 import ./field_sheets
 import ./villages

@@ -7,10 +7,8 @@ import ../share/naming
 import ./access
 import ./account_mail
 import ./roles { Role }
-import ./rows
+import ./rows { UserName }
 import ./state { database, State }
-
-pub type UserName = rows.UserName
 
 pub fn name_of(db: State, user_id: Str) -> UserName { db.names.get(user_id) else "Someone" }
 

@@ -8,12 +8,10 @@ import ./access
 import ./account
 import ./meanings
 import ./roles { Role }
-import ./rows { Answer, Entry, FieldNote, Spelling }
+import ./rows { Answer, Entry, FieldNote, Question, Spelling }
 import ./soundness { is_visible }
 import ./state { State }
 import ./villages
-
-pub type Question = rows.Question
 
 pub data Heard { spelling: Spelling, note: FieldNote = "" }
 

@@ -6,10 +6,8 @@ import server/private_rows { Private }
 import ./access
 import ./answers { SetAside }
 import ./roles { Role }
-import ./rows { Answer }
+import ./rows { Answer, Reason }
 import ./state { State }
-
-pub type Reason = rows.Reason
 
 export mutation set_aside(user: User, edit db: State, edit tx: Tx, id: Text, reason: Reason) {
   spec earlier = (old db).answers.row(id)

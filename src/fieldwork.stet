@@ -1,9 +1,8 @@
 // What's left for fieldworkers to ask.
 import server/backend { User }
 import ./access
-import ./answers { Question }
 import ./gaps { Gap, Worth }
-import ./meanings { Wording }
+import ./rows { Question, Wording }
 import ./state { State }
 import ./survey { Place, Survey }
 

@@ -3,6 +3,7 @@ import server/scenarios { becomes_true, wait }
 import ./account { joined }
 import ./main { play }
 import ./team { Team, small_valley }
+import ./answers
 
 with scenarios
 

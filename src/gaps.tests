@@ -1,4 +1,4 @@
-import ./meanings { Wording }
+import ./rows { Wording }
 import ./survey { Line, Place }
 
 // Each text is a meaning, with a character for each village. A letter is a word, "?" is an

@@ -5,7 +5,8 @@ import ./answers { Heard }
 import ./fieldwork
 import ./grouping
 import ./main { play }
-import ./meanings { Wording }
+import ./meanings
+import ./rows { Wording }
 import ./team { Team }
 
 with scenarios

@@ -3,11 +3,9 @@ import calls { Edit, Seen }
 import server/backend { Tx, User }
 import ../share/naming
 import ./access
-import ./rows { Meaning }
+import ./rows { Meaning, Wording }
 import ./soundness { differ_beyond_case, is_visible, look_different }
 import ./state { State }
-
-pub type Wording = rows.Wording
 
 pub data ListedMeaning { key id: Text, wording: Wording, is_set_aside: Bool }
 

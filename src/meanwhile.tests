@@ -7,7 +7,8 @@ import ../share/words { Grouping }
 import ./answers
 import ./grouping
 import ./main { play }
-import ./meanings { Wording }
+import ./meanings
+import ./rows { Wording }
 import ./team { Team }
 import ./villages
 

@@ -7,8 +7,9 @@ import ./answers { Heard, SetAside }
 import ./asides
 import ./field_sheets
 import ./main { play }
-import ./meanings { Wording }
+import ./meanings
 import ./people { invited }
+import ./rows { Wording }
 import ./team { Team, answer_id, send_sheet, three_villages }
 import ./villages
 

@@ -13,12 +13,13 @@ import ./account { signed_in }
 import ./answers
 import ./grouping
 import ./main { play_on }
-import ./meanings { Wording }
+import ./meanings
 import ./people
 import ./team { Team, findings, send_sheet }
 import ./villages
 import ./word_list
 import ./fieldwork
+import ./rows { Wording }
 
 with scenarios
 

@@ -10,7 +10,8 @@ import ../share/words { Grouping }
 import ./access
 import ./answers { Heard }
 import ./grouping
-import ./meanings { Wording }
+import ./meanings
+import ./rows { Wording }
 import ./soundness { adds_nothing_misleading, is_sound, notes_have_answers }
 import ./state { State }
 import ./villages

@@ -5,7 +5,7 @@ import ./answers { Heard }
 import ./asides
 import ./field_sheets
 import ./main { play }
-import ./meanings { Wording }
+import ./rows { Wording }
 import ./team { Team, answer_id, rosa_csv, send_sheet, three_villages }
 import ./villages
 

@@ -5,8 +5,8 @@ import ../share/words { Grouping }
 import ./compare { Form }
 import ./facts
 import ./grouping
-import ./meanings { ListedMeaning, Wording }
-import ./rows { Answer, Entry, Question }
+import ./meanings { ListedMeaning }
+import ./rows { Answer, Entry, Question, Wording }
 import ./state { State }
 import ./villages
 

@@ -6,12 +6,13 @@
 //   small_valley()             has each way in which neighbors can compare, to read back.
 import calls { Edit, ExportCall, Seen }
 import server/scenarios { TestClient }
-import ./answers { Heard, Question }
+import ./answers { Heard }
 import ./boundaries
 import ./field_sheets
 import ./grouping
-import ./meanings { ListedMeaning, Wording }
+import ./meanings { ListedMeaning }
 import ./people { invited }
+import ./rows { Question, Wording }
 import ./sheet_preview { Finding }
 import ./villages
 

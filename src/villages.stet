@@ -4,11 +4,9 @@ import server/backend { Tx, User }
 import ../share/naming
 import ./access
 import ./facts
-import ./rows { Village }
+import ./rows { Village, VillageName }
 import ./soundness { differ_beyond_case, is_visible, look_different }
 import ./state { State }
-
-pub type VillageName = rows.VillageName
 
 pub data ListedVillage { key id: Text, name: VillageName, is_set_aside: Bool }
 

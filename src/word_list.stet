@@ -2,14 +2,14 @@
 import calls
 import server/backend { User }
 import ./access
-import ./answers { Question, ShownAnswer }
+import ./answers { ShownAnswer }
 import ./compare { Form }
 import ./earlier_names { EarlierNames }
 import ./facts
 import ./grouping
-import ./meanings { Wording }
+import ./meanings
 import ./roles { Role }
-import ./rows { Answer }
+import ./rows { Answer, Question, Wording }
 import ./state { State }
 import ./survey { Place, Scope, Survey }
 

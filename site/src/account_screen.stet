@@ -1,6 +1,7 @@
 // A user's own account.
 import editing { Draft }
-import ../../src/account { UserName }
+import ../../src/account
+import ../../src/rows { UserName }
 import ./layout { Field, Shell }
 
 view AccountScreen() at "/account" in Shell {

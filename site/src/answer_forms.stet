@@ -2,9 +2,9 @@
 import calls
 import editing { Draft }
 import widgets/toasts
-import ../../src/answers { Heard, Question, ShownAnswer }
-import ../../src/asides { Reason }
-import ../../src/meanings { Wording }
+import ../../src/answers { Heard, ShownAnswer }
+import ../../src/asides
+import ../../src/rows { Question, Reason, Wording }
 import ./layout { Field, FormDialog, SaveOrCancel }
 
 pub view RecordDialog(question: Question, wording: Wording, on.close) {

@@ -2,7 +2,8 @@
 import editing { Draft }
 import widgets/toasts
 import ../../share/topics { Topic }
-import ../../src/meanings { ListedMeaning, Wording }
+import ../../src/meanings { ListedMeaning }
+import ../../src/rows { Wording }
 import ./layout { Field, FormDialog, SaveOrCancel }
 
 pub view NewMeaningDialog(on.close) {

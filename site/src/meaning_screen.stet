@@ -3,10 +3,10 @@ import calls
 import icons { Icon }
 import locale
 import ../../src/account { Me }
-import ../../src/answers { Question, SetAside, ShownAnswer }
+import ../../src/answers { SetAside, ShownAnswer }
 import ../../src/asides
 import ../../src/compare { Form }
-import ../../src/meanings { Wording }
+import ../../src/rows { Question, Wording }
 import ../../src/word_list { SourcedForm, Stop }
 import ./answer_forms { RecordDialog, SetAsideDialog }
 import ./layout { Shell }

@@ -2,7 +2,7 @@
 import fields
 import text_search
 import extra/data_table { Query }
-import ../../src/meanings { Wording }
+import ../../src/rows { Wording }
 import ../../src/survey { Place }
 import ../../src/word_list { Cell, ListedLine, ListedNote, WordList }
 import ./earlier_name_lines { RecordedAs }
