@@ -82,6 +82,9 @@ test "a link to a boundary that has gone says so" with test_tabs {
 }
 
 // ## Against a plain model
+// survey.tests compares the chart with a fuller model, but on two meanings, and for up to 24 steps
+// after a fixed set of answers. This begins with no answers, and takes any number. It has three
+// meanings, so one boundary can have a difference, a shared word and a gap at once.
 
 type OneOfThree = Int where 0 <= it < 3
 

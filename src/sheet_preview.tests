@@ -70,24 +70,19 @@ fn finding_of(sender: TestClient, spelling: Str, note: Str) -> Finding? {
   findings(sender, sheet).first().map(it => it.1)
 }
 
-test "a blank, a dash or a question mark is no spelling" {
+test "blanks, dashes and question marks are no spelling, alone or together" {
   play(() => {
     fritz = three_villages().fritz
-    for spelling in ["", " ", "\u{ad}", "-", "–", "?", " ? ", "-\u{200b}"] {
+    for spelling in ["", " ", "\u{ad}"] {
       expect finding_of(fritz, spelling, "Unsure") == :no_spelling
+    }
+
+    for spelling in ["-", "–", "—", "?", " ? ", "-\u{200b}", "??", "--", "- ?"] {
+      for note in ["", "Unsure"] { expect finding_of(fritz, spelling, note) == :no_spelling }
     }
 
     for spelling in ["-li", "Anke?", "'-"] { expect finding_of(fritz, spelling, "") == :new }
     expect finding_of(fritz, "\u{200b}", "\u{ad} ") is none
-  })
-}
-
-test "several dashes and question marks are no spelling either" {
-  play(() => {
-    rows = ["??", "--", "—", "- ?", "-li", "Anke?"].map(spelling => "Ried;butter;{spelling}")
-    sheet = "Village;Meaning;Spelling\n{rows.join("\n")}"
-    expect findings(three_villages().fritz, sheet).map(it => it.1)
-      == [:no_spelling, :no_spelling, :no_spelling, :no_spelling, :new, :new]
   })
 }
 
