@@ -8,7 +8,7 @@ import ./rows { Answer, Sheet }
 import ./sheet_facts { adds_just, adds_no_repeat, can_be_recorded, is_from }
 import ./sheet_file { UnkeptColumn }
 import ./sheet_preview { PreviewRow }
-import ./soundness { notes_have_answers }
+import ./soundness { notes_have_answers, questions_exist }
 import ./state { State }
 
 pub data SheetPreview { rows: List<PreviewRow>, unkept_columns: List<UnkeptColumn> }
@@ -66,6 +66,7 @@ export mutation record(
 fn write_down_all(edit db: State, edit tx: Tx, new_rows: [PreviewRow]) -> List<Text> {
   proved require every row in new_rows { can_be_recorded(db, row) }
   proved require sheet_facts.are_all_new(db, tx.user_id, new_rows)
+  claim if succeeds and questions_exist(old db) { questions_exist(db) }
   claim if succeeds and notes_have_answers(old db) { adds_no_repeat(old db, db) }
   claim if succeeds and notes_have_answers(old db) {
     adds_just(old db, db, (old tx).user_id, new_rows, result)
@@ -73,6 +74,7 @@ fn write_down_all(edit db: State, edit tx: Tx, new_rows: [PreviewRow]) -> List<T
 
   var ids = List<Text>()
   for done, row in new_rows {
+    invariant if questions_exist(old db) { questions_exist(db) }
     invariant if notes_have_answers(old db) { notes_have_answers(db) }
     invariant if notes_have_answers(old db) {
       adds_just(old db, db, tx.user_id, new_rows[..done], ids)
