@@ -1,5 +1,5 @@
-// A survey kept in plain lists, and what each screen should show of it. It's written from SPEC.md
-// and NOTES.md, and calls none of the server's code. survey.tests compares the two.
+// A survey kept in plain lists, and what each screen should show of it. It's written from SPEC.md,
+// README.md and NOTES.md, and calls none of the server's code. survey.tests compares the two.
 import ../share/topics { Topic }
 import ./boundaries { Boundary, Contrast, Evidence, Valley }
 import ./compare { Form, Tally, Verdict }

@@ -1,5 +1,5 @@
-// What the claims about field sheets mean. This is written from the rules in NOTES.md, so the code
-// that it judges mustn't call it.
+// What the claims about field sheets mean. This is written from the rules in README.md and
+// NOTES.md, so the code that it judges mustn't call it.
 import unicode
 import server/private_rows
 import ./answers
